@@ -1,0 +1,31 @@
+@import "stet/look";
+
+/* Red, amber and green belong to the lamps, so everything else is a cool blue. */
+@palette { color: #2f6fdb; gray: cool }
+
+:root {
+  --radius: 8px;
+  --signal-green: #2fd67b;
+  --signal-amber: #ffb224;
+  --signal-red: #ff5a52;
+}
+
+.top-bar {
+  display: flex; align-items: center; gap: .75rem;
+  height: 3.25rem; padding-inline: 1.25rem; border-bottom: 1px solid var(--border);
+}
+.top-bar a { display: flex; align-items: center; gap: .55rem; color: inherit; text-decoration: none }
+.top-bar .account { margin-inline-start: auto; min-width: 0; font-size: .9rem; white-space: nowrap; overflow: hidden }
+.wordmark { font-weight: 700; letter-spacing: -.01em; white-space: nowrap }
+.logo { display: flex; gap: 3px; padding: 5px 6px; border-radius: 1rem; background: #0b1220; outline: 1px solid #2b3850 }
+.logo i { width: 8px; height: 8px; border-radius: 50%; background: var(--signal-red) }
+.logo i:nth-child(2) { background: var(--signal-amber) }
+.logo i:nth-child(3) { background: var(--signal-green) }
+
+.sign-in { width: 100%; max-width: 24rem; margin-inline: auto }
+.signed-out { visibility: hidden }
+.sign-in-again { width: 26rem; border: 0; background: none; box-shadow: none }
+.sign-in-again[open] { display: grid; gap: 1rem }
+.sign-in-again > .row { order: -1 }
+.sign-in-again::backdrop { background: var(--background) }
+fieldset[name=code] { display: contents }

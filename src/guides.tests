@@ -1,0 +1,23 @@
+import test_tabs { css, open_tab }
+import server/scenarios
+import ./account { join_by_form, joined }
+import ./main { play }
+
+with scenarios, test_tabs
+
+test "a newcomer starts guides, which are listed for them alone, newest first" {
+  play(() => {
+    tab = open_tab("/")
+    join_by_form(tab, "wren")
+    expect tab.is_visible("You haven't started a guide yet.")
+    for title in ["Install Kestrel", "Set up the VPN"] {
+      tab.click("New guide")
+      tab.type("Title", title)
+      tab.click("Start the guide")
+      tab.visit("/")
+    }
+
+    expect tab.texts(css(".written h3")) == ["Set up the VPN", "Install Kestrel"]
+    expect joined("bo").send(Server.guides.written()).is_empty()
+  })
+}

@@ -1,0 +1,28 @@
+// These tests break each rule in `State.rules` on purpose. The mutations never do, so nothing else
+// would notice if a rule were weakened or removed.
+
+// Returns whether the rules let `user_id` make this edit, starting from a State in which Ann has
+// one guide.
+fn is_allowed(user_id: Str, role: Int = 0, make_edit: fn(edit State)) -> Bool {
+  var before = State {}
+  before.guides.insert("g", guide_by("ann"))
+  var after = copy before, tx = saved_state.fake_tx(user_id, Moment.epoch(), role)
+  make_edit(edit after)
+  saved_state.run_rules(before, after, edit tx)
+  tx.broken_rule is none  // It's an Error, whose text() is the rule's message, or else its name.
+}
+
+test "only staff can set someone else's name" {
+  expect is_allowed("ann", current => current.names.put("ann", "Ann"))
+  expect not is_allowed("bo", current => current.names.put("ann", "Ann"))
+  expect is_allowed("bo", Role.staff.rank(), current => current.names.put("ann", "Ann"))
+}
+
+fn guide_by(writer: Str) -> Guide { Guide { writer, title: "Install", briefing: "" } }
+
+test "only its writer changes a guide" {
+  expect is_allowed("bo", current => current.guides.put("new", guide_by("bo")))
+  expect not is_allowed("bo", current => current.guides.put("new", guide_by("ann")))
+  expect not is_allowed(each("ann", "bo"), current => current.guides.put("g", guide_by("bo")))
+  expect not is_allowed(each("ann", "bo"), current => current.guides.remove("g"))
+}
