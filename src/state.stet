@@ -1,10 +1,12 @@
 // What the server saves, and the rules that it follows. Rows are held in memory, and each change is
 // synced to a log on disk before the reply is sent.
 import server/members
+import server/private_rows { Private }
 import server/saved_state
 import server/store
-import ./records { Guide }
+import ./records { Guide, Step, Wording }
 import ./roles { Role }
+import ./rules
 
 // A form shows the message that follows each `where`.
 pub type UserName = Text
@@ -14,6 +16,10 @@ pub type State {
   // By user id. Show these to others, and not email addresses.
   pub names: store.Table<Text, UserName> = store.Table(),
   pub guides: store.Table<Text, Guide, store.InMemory, GuideIndexes> = store.Table(),  // by id
+  pub steps: store.Table<(Text, Text), Step> = store.Table(),  // by guide and id
+
+  // By guide, step and version. Each belongs to its guide, and only access.stet can look inside.
+  pub wordings: store.Table<(Text, Text, Int), Private<Wording>> = store.Table(),
 }
 
 pub data GuideIndexes { writer: store.Index<Text> }
@@ -46,7 +52,7 @@ pub State is saved_state.Stored {
   // nothing is saved. state.tests breaks each one on purpose.
   fn rules(before: State, after: State, edit tx: saved_state.Tx) {
     // A new table won't compile until it's listed here. Give it a rule, or write `name: _`.
-    State { names, guides } = after
+    State { names, guides: _, steps: _, wordings: _ } = after
 
     only_own_name = names.all_changes(before.names, (member_id, _, _) => member_id == tx.user_id)
     tx.guard_rule(
@@ -54,10 +60,12 @@ pub State is saved_state.Stored {
       only_own_name or tx.role >= Role.staff.rank(),
     )
 
-    only_own_guides = guides.all_changes(before.guides, (_, old_guide, new_guide) => {
-      new_guide?.writer == tx.user_id and (old_guide is none or old_guide?.writer == tx.user_id)
-    })
-
-    tx.guard_rule("only its writer changes a guide", only_own_guides)
+    user = copy tx.user_id
+    tx.guard_rule(
+      "only its writer changes a guide",
+      rules.only_writer_changes_guide(before, after, user),
+    )
+    tx.guard_rule("a wording is never changed or removed", rules.wordings_are_kept(before, after))
+    tx.guard_rule("a step's version only goes up", rules.versions_only_go_up(before, after))
   }
 }

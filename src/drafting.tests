@@ -1,0 +1,25 @@
+import server/saved_state
+import ./records { Guide }
+
+const words = Wording { title: "Unpack", instructions: "Unpack it." }
+
+fn empty_guide() -> State {
+  var db = State {}
+  db.guides.insert("g", Guide { writer: "wren", title: "Install", briefing: "" })
+  db
+}
+
+test "a rewrite adds a version to its own step, and keeps the earlier one" {
+  var db = empty_guide(), tx = saved_state.fake_tx("wren", Moment.epoch())
+  (first, second) = (add_step(edit db, edit tx, "g", words), add_step(edit db, edit tx, "g", words))
+  rewrite(edit db, "g", first, Wording { title: "Unzip", instructions: "Unzip it." })
+  expect db.guides.get("g")?.order == [first, second]
+  expect db.steps.get(("g", first))?.version == 2 and db.steps.get(("g", second))?.version == 1
+  expect db.wordings.get(("g", first, 1)) == Private("g", words)
+}
+
+test "a guide has at most 100 steps" {
+  var db = empty_guide(), tx = saved_state.fake_tx("wren", Moment.epoch())
+  for _ in 0..100 { _ = add_step(edit db, edit tx, "g", words) }
+  expect add_step(edit db, edit tx, "g", words) fails e and e.message.contains("up to 100 steps")
+}
