@@ -18,8 +18,37 @@ pub data Guide {
   order: List<Text> = [],
 }
 
-// `version` is the number of the current wording, and the first is 1.
-pub data Step { version: Int }
+pub data Step {
+  version: Int,           // The number of the current wording. The first is 1.
+  is_held: Bool = false,  // Whether those who haven't seen it have to wait before it.
+}
 
 // All that a step says. Its title can give as much away as its instructions, so it's here too.
 pub data Wording { title: Title, instructions: Instructions }
+
+// Someone who is removed keeps their row, so that the log still has their name.
+pub data Tester { name: Text, is_removed: Bool = false }
+
+// `rereading` is for someone who was already past a step, and has opened its rewrite.
+pub type Stage = reading | stopped | past | rereading
+
+// The record that a tester has been shown a step. It's saved before the words are sent.
+pub data Sighting {
+  first_version: Int,
+  version: Int,  // The latest that they've opened, which their next entry will be about.
+  stage: Stage = :reading,
+  entry_count: Size = 0,
+}
+
+pub type Outcome = worked | guessed | helped | stopped
+
+pub data Entry {
+  tester: Text,
+  step: Text,
+  version: Int,
+  outcome: Outcome,
+  is_first_sight: Bool,  // Whether this is their first try at the first wording that they saw.
+  at: Moment,
+}
+
+pub type Note = Text where it.char_count() <= 2_000, "Keep the note to 2,000 characters."

@@ -1,5 +1,6 @@
 // The tests that `State.rules` puts every change through. Each compares the State `before` a change
 // that `user` made with the State `after` it.
+import ./records { Sighting }
 import ./state { State }
 
 pub fn only_writer_changes_guide(before: State, after: State, user: Str) -> Bool {
@@ -22,6 +23,46 @@ pub fn versions_only_go_up(before: State, after: State) -> Bool {
     step.version == old_version
       or (step.version > old_version and after.wordings.has((key.0, key.1, step.version)))
   })
+}
+
+// A tester adds themselves, and after that only the writer can change their row.
+pub fn roster_is_fair(before: State, after: State, user: Str) -> Bool {
+  after.testers.all_changes(before.testers, (key, old_tester, new_tester) => {
+    (guide_id, tester) = key
+    if new_tester is none { return false }
+    if old_tester is not none { return is_writer(after, guide_id, user) }
+    tester == user and not is_writer(after, guide_id, tester)
+  })
+}
+
+pub fn sightings_are_kept(before: State, after: State) -> Bool {
+  after.sightings.all_changes(before.sightings, (_, old_sighting, new_sighting) => {
+    was = old_sighting else return true
+    now = new_sighting else return false
+    now.first_version == was.first_version
+      and now.version >= was.version
+      and now.entry_count >= was.entry_count
+  })
+}
+
+pub fn steps_open_in_turn(before: State, after: State, user: Str) -> Bool {
+  after.sightings.all_changes(before.sightings, (key, old_sighting, new_sighting) => {
+    (guide_id, tester, step_id) = key
+    sighting = new_sighting else return true
+    if old_sighting is not none { return true }
+    tester == user and is_in_turn(before, guide_id, tester, step_id, sighting)
+  })
+}
+
+// This doesn't call progress.stet, so that a mistake there can't hide from the rule.
+fn is_in_turn(db: State, guide_id: Str, tester: Str, step_id: Str, sighting: Sighting) -> Bool {
+  guide = db.guides.get(guide_id) else return false
+  step = db.steps.get((guide_id, step_id)) else return false
+  position = guide.order.find(step_id) else return false
+  db.testers.get((guide_id, tester))?.is_removed == false
+    and not step.is_held
+    and sighting.first_version == step.version
+    and guide.order[..position].all(id => db.sightings.get((guide_id, tester, id))?.stage == :past)
 }
 
 fn is_writer(db: State, guide_id: Str, user: Str) -> Bool {

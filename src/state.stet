@@ -4,7 +4,7 @@ import server/members
 import server/private_rows { Private }
 import server/saved_state
 import server/store
-import ./records { Guide, Step, Wording }
+import ./records { Entry, Guide, Note, Sighting, Step, Tester, Wording }
 import ./roles { Role }
 import ./rules
 
@@ -20,12 +20,30 @@ pub type State {
 
   // By guide, step and version. Each belongs to its guide, and only access.stet can look inside.
   pub wordings: store.Table<(Text, Text, Int), Private<Wording>> = store.Table(),
+
+  // By guide and user.
+  pub testers: store.Table<(Text, Text), Tester, store.InMemory, TesterIndexes> = store.Table(),
+
+  // By guide, tester and step.
+  pub sightings: store.Table<(Text, Text, Text), Sighting> = store.Table(),
+
+  // By guide and id, which puts them in the order that they were logged.
+  pub entries: store.Table<(Text, Text), Entry> = store.Table(),
+
+  // Each has its entry's key, and belongs to its author. Only access.stet can look inside.
+  pub notes: store.Table<(Text, Text), Private<Note>> = store.Table(),
 }
 
 pub data GuideIndexes { writer: store.Index<Text> }
 
 pub GuideIndexes is store.Indexes<Text, Guide> {
   fn add_keys(edit self, _id: Text, guide: Guide) { @writer.add(guide.writer) }
+}
+
+pub data TesterIndexes { user: store.Index<Text> }
+
+pub TesterIndexes is store.Indexes<(Text, Text), Tester> {
+  fn add_keys(edit self, key: (Text, Text), _tester: Tester) { @user.add(key.1) }
 }
 
 pub State is store.Tables
@@ -52,7 +70,16 @@ pub State is saved_state.Stored {
   // nothing is saved. state.tests breaks each one on purpose.
   fn rules(before: State, after: State, edit tx: saved_state.Tx) {
     // A new table won't compile until it's listed here. Give it a rule, or write `name: _`.
-    State { names, guides: _, steps: _, wordings: _ } = after
+    State {
+      names,
+      guides: _,
+      steps: _,
+      wordings: _,
+      testers: _,
+      sightings: _,
+      entries: _,
+      notes: _,
+    } = after
 
     only_own_name = names.all_changes(before.names, (member_id, _, _) => member_id == tx.user_id)
     tx.guard_rule(
@@ -67,5 +94,17 @@ pub State is saved_state.Stored {
     )
     tx.guard_rule("a wording is never changed or removed", rules.wordings_are_kept(before, after))
     tx.guard_rule("a step's version only goes up", rules.versions_only_go_up(before, after))
+    tx.guard_rule(
+      "only the writer changes who tests, and isn't one of them",
+      rules.roster_is_fair(before, after, user),
+    )
+    tx.guard_rule(
+      "what someone has seen is never forgotten",
+      rules.sightings_are_kept(before, after),
+    )
+    tx.guard_rule(
+      "a step is only opened in its turn",
+      rules.steps_open_in_turn(before, after, user),
+    )
   }
 }

@@ -1,14 +1,23 @@
 // These tests break each rule in `State.rules` on purpose. The mutations never do, so nothing else
 // would notice if a rule were weakened or removed.
 
-// Wren's guide has the steps a, b and c. She has rewritten a.
+// Wren's guide has the steps a, b and c. Ann is past a, which has since been rewritten. Bo is
+// reading the rewrite, Cy hasn't begun, and Di has been removed.
 fn fixture() -> State {
   var db = State {}
   db.guides.insert("g", guide_by("wren"))
   for step in ["a", "b", "c"] { put_version(edit db, step, 1) }
   put_version(edit db, "a", 2)
+  for name in ["ann", "bo", "cy", "di"] {
+    db.testers.insert(("g", name), Tester { name, is_removed: name == "di" })
+  }
+
+  db.sightings.insert(("g", "ann", "a"), Sighting { ..seen(1), stage: :past, entry_count: 1 })
+  db.sightings.insert(("g", "bo", "a"), seen(2))
   db
 }
+
+fn seen(version: Int) -> Sighting { Sighting { first_version: version, version } }
 
 fn guide_by(writer: Str) -> Guide {
   Guide { writer, title: "Install", briefing: "", order: ["a", "b", "c"] }
@@ -20,8 +29,12 @@ fn put_version(edit db: State, step: Str, version: Int, title: records.Title = "
 }
 
 // Returns the name of the rule that stops `user` from making this edit, or "" if none does.
-fn broken_by(user: Str, role: Int = 0, make_edit: fn(edit State)) -> Text {
-  before = fixture()
+fn broken_by(
+  user: Str,
+  role: Int = 0,
+  before: State = fixture(),
+  make_edit: fn(edit State),
+) -> Text {
   var after = copy before, tx = saved_state.fake_tx(user, Moment.epoch(), role)
   make_edit(edit after)
   saved_state.run_rules(before, after, edit tx)
@@ -55,4 +68,41 @@ test "a step's version only goes up" {
   expect broken_by("wren", db => put_version(edit db, "a", 1)) == rule
   expect broken_by("wren", db => db.steps.remove(("g", "a"))) == rule
   expect broken_by("wren", db => db.steps.put(("g", "b"), Step { version: 2 })) == rule
+}
+
+test "only the writer changes who tests, and isn't one of them" {
+  rule = "only the writer changes who tests, and isn't one of them"
+  tester = Tester { name: "Someone" }
+  expect broken_by("ed", db => db.testers.put(("g", "ed"), tester)) == ""
+  expect broken_by("wren", db => db.testers.put(("g", "di"), tester)) == ""
+  expect broken_by("di", db => db.testers.put(("g", "di"), tester)) == rule
+  expect broken_by("wren", db => db.testers.put(("g", each("wren", "ed")), tester)) == rule
+  expect broken_by("wren", db => db.testers.remove(("g", "ann"))) == rule
+}
+
+test "what someone has seen is never forgotten" {
+  rule = "what someone has seen is never forgotten"
+  user = each("ann", "wren")
+  key: (Text, Text, Text) = ("g", "ann", "a")
+  expect broken_by(user, db => db.sightings.remove(key)) == rule
+  expect broken_by(user, db => db.sightings.put(key, Sighting { ..seen(2), entry_count: 1 }))
+    == rule
+  expect broken_by(user, db => db.sightings.put(key, seen(1))) == rule
+}
+
+test "a step is only opened in its turn" {
+  rule = "a step is only opened in its turn"
+  expect broken_by("ann", db => db.sightings.put(("g", "ann", "b"), seen(1))) == ""
+  expect broken_by("ann", db => db.sightings.put(("g", "ann", "c"), seen(1))) == rule
+  expect broken_by("bo", db => db.sightings.put(("g", "bo", "b"), seen(1))) == rule
+  expect broken_by("wren", db => db.sightings.put(("g", "ann", "b"), seen(1))) == rule
+
+  expect broken_by("cy", db => db.sightings.put(("g", "cy", "a"), seen(2))) == ""
+  expect broken_by("cy", db => db.sightings.put(("g", "cy", "a"), seen(each(1, 3)))) == rule
+  outsider = each("di", "ed", "wren")
+  expect broken_by(outsider, db => db.sightings.put(("g", outsider, "a"), seen(2))) == rule
+
+  var held = fixture()
+  held.steps.put(("g", "b"), Step { version: 1, is_held: true })
+  expect broken_by("ann", before: held, db => db.sightings.put(("g", "ann", "b"), seen(1))) == rule
 }
