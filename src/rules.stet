@@ -65,6 +65,23 @@ fn is_in_turn(db: State, guide_id: Str, tester: Str, step_id: Str, sighting: Sig
     and guide.order[..position].all(id => db.sightings.get((guide_id, tester, id))?.stage == :past)
 }
 
+pub fn log_is_kept(before: State, after: State) -> Bool {
+  after.entries.all_old_rows(before.entries, _ => false)
+    and after.notes.all_old_rows(before.notes, _ => false)
+}
+
+pub fn entries_are_true(before: State, after: State, user: Str) -> Bool {
+  after.entries.all_changes(before.entries, (key, _, new_entry) => {
+    entry = new_entry else return true
+    was = before.sightings.get((key.0, user, entry.step)) else return false
+    now = after.sightings.get((key.0, user, entry.step)) else return false
+    entry.tester == user
+      and entry.version == was.version
+      and entry.is_first_sight == (was.entry_count == 0 and was.first_version == entry.version)
+      and now.entry_count > was.entry_count
+  }) and after.notes.all_new_values(before.notes, note => note.owner, owner => owner == user)
+}
+
 fn is_writer(db: State, guide_id: Str, user: Str) -> Bool {
   db.guides.get(guide_id)?.writer == user
 }

@@ -88,23 +88,28 @@ pub State is saved_state.Stored {
     )
 
     user = copy tx.user_id
-    tx.guard_rule(
-      "only its writer changes a guide",
-      rules.only_writer_changes_guide(before, after, user),
-    )
-    tx.guard_rule("a wording is never changed or removed", rules.wordings_are_kept(before, after))
-    tx.guard_rule("a step's version only goes up", rules.versions_only_go_up(before, after))
-    tx.guard_rule(
-      "only the writer changes who tests, and isn't one of them",
-      rules.roster_is_fair(before, after, user),
-    )
-    tx.guard_rule(
-      "what someone has seen is never forgotten",
-      rules.sightings_are_kept(before, after),
-    )
-    tx.guard_rule(
-      "a step is only opened in its turn",
-      rules.steps_open_in_turn(before, after, user),
-    )
+    own_guides = rules.only_writer_changes_guide(before, after, user)
+    tx.guard_rule("only its writer changes a guide", own_guides)
+
+    same_wordings = rules.wordings_are_kept(before, after)
+    tx.guard_rule("a wording is never changed or removed", same_wordings)
+
+    later_versions = rules.versions_only_go_up(before, after)
+    tx.guard_rule("a step's version only goes up", later_versions)
+
+    fair_roster = rules.roster_is_fair(before, after, user)
+    tx.guard_rule("only the writer changes who tests, and isn't one of them", fair_roster)
+
+    same_sightings = rules.sightings_are_kept(before, after)
+    tx.guard_rule("what someone has seen is never forgotten", same_sightings)
+
+    in_turn = rules.steps_open_in_turn(before, after, user)
+    tx.guard_rule("a step is only opened in its turn", in_turn)
+
+    same_log = rules.log_is_kept(before, after)
+    tx.guard_rule("the log is only added to", same_log)
+
+    true_entries = rules.entries_are_true(before, after, user)
+    tx.guard_rule("an entry says who read which words, and whether at first sight", true_entries)
   }
 }

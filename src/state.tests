@@ -106,3 +106,47 @@ test "a step is only opened in its turn" {
   held.steps.put(("g", "b"), Step { version: 1, is_held: true })
   expect broken_by("ann", before: held, db => db.sightings.put(("g", "ann", "b"), seen(1))) == rule
 }
+
+// Bo's entry on the rewrite of a, which is the first that he has seen of it.
+const bos_entry = Entry {
+  tester: "bo",
+  step: "a",
+  version: 2,
+  outcome: :worked,
+  is_first_sight: true,
+  at: Moment.epoch(),
+}
+
+fn put_entry(edit db: State, entry: Entry, id: Str = "1", note: Note = "") {
+  db.entries.put(("g", id), entry)
+  db.notes.put(("g", id), Private(entry.tester, note))
+  _ = db.sightings.update(("g", entry.tester, entry.step), row => { row.entry_count += 1 })
+}
+
+test "the log is only added to" {
+  rule = "the log is only added to"
+  user = each("bo", "wren")
+  var logged = fixture()
+  put_entry(edit logged, bos_entry)
+  changed = Entry { ..bos_entry, outcome: :stopped }
+  expect broken_by(user, before: logged, db => db.entries.put(("g", "1"), changed)) == rule
+  expect broken_by(user, before: logged, db => db.entries.remove(("g", "1"))) == rule
+  expect broken_by(user, before: logged, db => db.notes.remove(("g", "1"))) == rule
+}
+
+test "an entry says who read which words, and whether at first sight" {
+  rule = "an entry says who read which words, and whether at first sight"
+  expect broken_by("bo", db => put_entry(edit db, bos_entry)) == ""
+  expect broken_by(each("ann", "wren"), db => put_entry(edit db, bos_entry)) == rule
+  expect broken_by("bo", db => put_entry(edit db, Entry { ..bos_entry, step: "b" })) == rule
+  expect broken_by("bo", db => put_entry(edit db, Entry { ..bos_entry, version: 1 })) == rule
+  expect broken_by("bo", db => db.entries.put(("g", "1"), bos_entry)) == rule  // It isn't counted.
+
+  var logged = fixture()
+  put_entry(edit logged, bos_entry)
+  expect broken_by("bo", before: logged, db => put_entry(edit db, bos_entry, id: "2")) == rule
+
+  var spoiled = fixture()
+  spoiled.sightings.put(("g", "bo", "a"), Sighting { first_version: 1, version: 2 })
+  expect broken_by("bo", before: spoiled, db => put_entry(edit db, bos_entry)) == rule
+}
