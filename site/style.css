@@ -5,9 +5,14 @@
 
 :root {
   --radius: 8px;
+  --mono: ui-monospace, "SF Mono", Menlo, Consolas, "DejaVu Sans Mono", monospace;
   --signal-green: #2fd67b;
   --signal-amber: #ffb224;
   --signal-red: #ff5a52;
+}
+
+@media screen {
+  :root:has(.lights-out) { color-scheme: dark }
 }
 
 .top-bar {
@@ -29,3 +34,15 @@
 .sign-in-again > .row { order: -1 }
 .sign-in-again::backdrop { background: var(--background) }
 fieldset[name=code] { display: contents }
+
+/* A main column with a narrower one beside it, for the writer's screens. */
+.workbench {
+  display: grid; grid-template-columns: minmax(0, 1fr) 26rem; align-items: start; gap: 2rem;
+  max-width: 80rem; margin-inline: auto; padding: 1.5rem 1.25rem 3rem;
+}
+.workbench h2 { margin: 0; font-size: 1.05rem }
+textarea { min-height: 5.5rem }
+
+@media (max-width: 60rem) {
+  .workbench { grid-template-columns: minmax(0, 1fr) }
+}

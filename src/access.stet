@@ -1,10 +1,42 @@
 // Who may see and do what. Queries and mutations get their rows from these functions, and don't
 // test the user themselves.
+import calls
 import server/backend { User }
-import ./records { Guide }
+import server/private_rows
+import ./records { Guide, Wording }
 import ./state { State }
 
 // The guides that `user` writes, by id, with the newest first.
 pub fn written_guides(db: State, user: User) -> List<(Text, Guide)> {
   db.guides.all_with_key(it => it.writer, user.id).to_list().reversed()
+}
+
+// Returns the guide if `user` is its writer. Anyone else can't tell that it exists.
+pub fn written_guide(db: State, user: User, id: Str) -> Guide {
+  claim succeeds == (db.guides.row(id)?.writer == user.id)
+
+  if db.guides.get(id) is some(guide) and guide.writer == user.id { return guide }
+  fail no_such_guide()
+}
+
+// This is the only way to a step's words. A tester gets those that they're on record as having
+// opened, and so none that's earlier than the first version that they saw.
+pub fn wording(db: State, user: User, guide_id: Str, step_id: Str, version: Int) -> Wording {
+  claim if succeeds {
+    db.guides.row(guide_id)?.writer == user.id
+      or (db.sightings.row((guide_id, user.id, step_id)) is some(seen)
+        and seen.first_version <= version <= seen.version)
+  }
+
+  is_writer = db.guides.get(guide_id)?.writer == user.id
+  has_opened = db.sightings.get((guide_id, user.id, step_id)) is some(sighting)
+    and sighting.first_version <= version <= sighting.version
+  if not (is_writer or has_opened) { fail calls.not_found() }
+
+  stored = db.wordings.get((guide_id, step_id, version)) else fail calls.not_found()
+  copy (stored.read(private_rows.read_as(guide_id)) else fail calls.not_found())
+}
+
+fn no_such_guide() -> calls.CallError {
+  calls.not_found("That guide doesn't exist, or isn't open to you.")
 }

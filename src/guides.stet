@@ -1,4 +1,5 @@
 // Starting a guide, and listing one's own.
+import calls { Edit }
 import server/backend { Tx, User }
 import ./access
 import ./records { Briefing, Guide, Title }
@@ -15,4 +16,16 @@ export mutation create(user: User, edit db: State, edit tx: Tx, details: Details
   id = tx.new_id()
   db.guides.insert(id, Guide { writer: user.id, title: details.title, briefing: details.briefing })
   id
+}
+
+export query details(user: User, db: State, id: Text) -> Details {
+  guide = access.written_guide(db, user, id)
+  Details { title: guide.title, briefing: guide.briefing }
+}
+
+export mutation update(user: User, edit db: State, id: Text, change: Edit<Details>) -> Details {
+  guide = access.written_guide(db, user, id)
+  typed = change.over(Details { title: guide.title, briefing: guide.briefing })
+  db.guides.put(id, Guide { ..guide, title: typed.title, briefing: typed.briefing })
+  typed
 }

@@ -2,6 +2,7 @@ import test_tabs { css, open_tab }
 import server/scenarios
 import ./account { join_by_form, joined }
 import ./main { play }
+import ./scenes { drafted }
 
 with scenarios, test_tabs
 
@@ -19,5 +20,17 @@ test "a newcomer starts guides, which are listed for them alone, newest first" {
 
     expect tab.texts(css(".written h3")) == ["Set up the VPN", "Install Kestrel"]
     expect joined("bo").send(Server.guides.written()).is_empty()
+  })
+}
+
+test "a writer changes the title and the briefing" {
+  play(() => {
+    guide = drafted()
+    tab = guide.wren.open_tab("/guides/{guide.id}/steps")
+    tab.type("Title", "Install Kestrel 2")
+    tab.type("Briefing", "Any laptop will do.")
+    tab.click("Save")
+    expect tab.texts(css("h1")) == ["Install Kestrel 2"]
+    expect guide.wren.send(Server.guides.details(guide.id)).briefing == "Any laptop will do."
   })
 }

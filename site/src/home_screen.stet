@@ -1,5 +1,6 @@
 // The first screen, which lists a person's guides.
 import icons { Icon }
+import router
 import widgets/dialog
 import ../../src/guides
 import ./layout { Field, Shell, TextBox }
@@ -19,7 +20,9 @@ view HomeScreen() at "/" in Shell {
     </header>
     if @written.is_empty() { <p class="empty">"You haven't started a guide yet."</p> }
     <ul class="written">
-      for guide in @written { <li><h3>{guide.title}</h3></li> }
+      for guide in @written {
+        <li><h3><a href="/guides/{guide.id}/steps">{guide.title}</a></h3></li>
+      }
     </ul>
   </main>
   if @is_starting { <NewGuideDialog on.close={@is_starting = false}/> }
@@ -30,8 +33,8 @@ view NewGuideDialog(on.close) {
     <h2>"Start a guide"</h2>
     <form
       on.submit={
-        _ = await Server.guides.create(form)
-        await on.close()
+        id = await Server.guides.create(form)
+        router.push("/guides/{id}/steps")
       }
     >
       <Field label="Title" name="title" required autofocus autocomplete="off"/>

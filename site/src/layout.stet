@@ -1,5 +1,6 @@
 // What the screens share.
 import avatar { Avatar }
+import router
 import widgets/dialog
 import widgets/toasts
 import ../../src/account
@@ -10,8 +11,14 @@ pub view Layout(children: view()) {
   <title>"Cold Read"</title>
   if Server.session_ended { <SignInAgain/> }
 
-  // An invisible screen keeps its typing and its scroll position.
-  <div class.signed-out={Server.session_ended}>children()</div>
+  // The writer's screens are always dark, and the rest follow the device. A screen that's invisible
+  // keeps its typing and its scroll position.
+  <div
+    class.lights-out={router.segments().first() == "guides"}
+    class.signed-out={Server.session_ended}
+  >
+    children()
+  </div>
   <dialog.ConfirmDialog/>
   <toasts.ToastList/>
 

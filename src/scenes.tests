@@ -1,0 +1,27 @@
+// What the scenes share. Wren is always the writer.
+import server/scenarios { TestClient }
+import ./account { joined }
+import ./guides { Details }
+import ./steps { ListedStep, Words }
+
+pub data Draft { wren: TestClient, id: Text }
+
+// A guide whose steps have these titles. Each one's instructions are "How to TITLE."
+pub fn drafted(titles: [Str] = ["Unpack", "Configure", "Launch"], writer: Str = "wren") -> Draft {
+  wren = joined(writer)
+  details = Details { title: "Install Kestrel", briefing: "Use a clean laptop." }
+  id = wren.send(Server.guides.create(details))
+  for title in titles { wren.send(Server.steps.add(id, words(title))) }
+  Draft { wren, id }
+}
+
+pub fn words(title: Str) -> Words { Words { title, instructions: "How to {title}." } }
+
+// Steps are numbered from 1, as they are on the screen.
+pub fn Draft.step(self, number: Int) -> ListedStep {
+  copy @wren.send(Server.steps.list(@id))[number - 1]
+}
+
+pub fn Draft.titles(self) -> List<Text> {
+  @wren.send(Server.steps.list(@id)).map(step => step.words.title)
+}

@@ -1,0 +1,57 @@
+// The writer's list of steps, and what they do to it.
+import calls { Seen }
+import server/backend { Tx, User }
+import ./access
+import ./drafting
+import ./records { Guide, Instructions, Title, Wording }
+import ./state { State }
+
+// What the writer types for a step.
+pub data Words { title: Title, instructions: Instructions }
+
+pub data ListedStep { key id: Text, version: Int, words: Words }
+
+export query list(user: User, db: State, id: Text) -> List<ListedStep> {
+  guide = access.written_guide(db, user, id)
+  guide.order.map(step_id => listed(db, user, id, guide, step_id))
+}
+
+fn listed(db: State, user: User, guide_id: Str, guide: Guide, step_id: Str) -> ListedStep {
+  if not guide.order.has(step_id) { fail calls.not_found("That step has been taken out.") }
+  step = db.steps.get((guide_id, step_id)) else panic("each step in a guide's order is saved")
+  Wording { title, instructions } = access.wording(db, user, guide_id, step_id, step.version)
+  ListedStep { id: step_id, version: step.version, words: Words { title, instructions } }
+}
+
+export mutation add(user: User, edit db: State, edit tx: Tx, id: Text, words: Words) {
+  _ = access.written_guide(db, user, id)
+  wording = Wording { title: words.title, instructions: words.instructions }
+  _ = drafting.add_step(edit db, edit tx, id, wording)
+}
+
+// Puts a step in front of the step `before`, or else at the end.
+export mutation move(user: User, edit db: State, id: Text, step_id: Text, before: Text?) {
+  var guide = access.written_guide(db, user, id)
+  from = guide.order.find(step_id) else fail steps_have_changed()
+  moved = guide.order.remove(from)
+  to = match before {
+    some(next) => guide.order.find(next) else fail steps_have_changed()
+    none => guide.order.size
+  }
+
+  guide.order.insert(to, moved)
+  db.guides.put(id, guide)
+}
+
+fn steps_have_changed() -> calls.CallError {
+  calls.invalid("The steps have changed since you saw them, so nothing was moved.")
+}
+
+// Its wordings and entries stay in the log.
+export mutation take_out(user: User, edit db: State, id: Text, seen: Seen<ListedStep>) {
+  var guide = access.written_guide(db, user, id)
+  step_id = seen.value.id
+  seen.check_unchanged(listed(db, user, id, guide, step_id))
+  guide.order.retain(other => other != step_id)
+  db.guides.put(id, guide)
+}
