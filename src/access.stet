@@ -19,6 +19,17 @@ pub fn written_guide(db: State, user: User, id: Str) -> Guide {
   fail no_such_guide()
 }
 
+// Returns the guide that a link leads to, and its id.
+pub fn invited_guide(db: State, user: User, code: Str) -> (Text, Guide) {
+  (id, guide) = db.guides.find(it => it.invitation, code)
+    else fail calls.not_found("That link doesn't work. Ask the guide's writer for a new one.")
+  if db.testers.get((id, user.id))?.is_removed == true {
+    fail calls.forbidden("The writer has taken you off this guide.")
+  }
+
+  (id, guide)
+}
+
 // This is the only way to a step's words. A tester gets those that they're on record as having
 // opened, and so none that's earlier than the first version that they saw.
 pub fn wording(db: State, user: User, guide_id: Str, step_id: Str, version: Int) -> Wording {

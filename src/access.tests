@@ -4,6 +4,9 @@ import server/two_worlds
 import ./account { joined, signed_in }
 import ./main { play }
 import ./people { invited }
+import ./scenes { drafted }
+import ./steps
+import ./testers
 
 // This fails if a user can see or change what's another's, or use what's only for staff. It finds
 // each export by itself.
@@ -12,6 +15,8 @@ test "each route keeps users apart" with scenarios {
   access_test.run(play, set_up_users, [
     :shared("/_calls/account/join"),
     :shared("/_calls/reset/*"),
+    // It's for whoever has it.
+    :shared_input("/_calls/testers/invitation /_calls/testers/join", "code"),
   ])
 }
 
@@ -39,12 +44,17 @@ const only_for_admins = """
 // This is called for each of two users, on one server. If the test can't make an export work, it
 // prints a line to add here, and a release waits for that.
 fn set_up_users(name: Str) -> Customer {
-  (user, signed_out, admin) = (joined(name), joined("old-{name}"), signed_in("admin"))
+  guide = drafted(["Unpack {name}", "Configure {name}", "Launch {name}"], writer: name)
+  guide.wren.send(Server.steps.move(guide.id, guide.step(3).id, guide.step(2).id))
+  tester = guide.tester("tester-{name}")
+  guide.wren.send(Server.testers.set_removed(guide.id, guide.tester_id("tester-{name}"), false))
+
+  (signed_out, admin) = (joined("old-{name}"), signed_in("admin"))
   expect signed_out.post("/_calls/sign_out", "").status() == 204
   ((clerk, _), (leaver, leaver_id)) =
     (invited("clerk-{name}", :staff), invited("left-{name}", :staff))
   Customer {
-    people: [user],
+    people: [guide.wren, tester.client],
     staff: [copy admin, copy clerk],  // They may see every user's data.
     staff_only: ["/_calls/people/*"],
     refused: [(signed_out, "/_calls/account/my_name"), (clerk, only_for_admins)],

@@ -5,7 +5,13 @@ const words = Wording { title: "Unpack", instructions: "Unpack it." }
 
 fn empty_guide() -> State {
   var db = State {}
-  db.guides.insert("g", Guide { writer: "wren", title: "Install", briefing: "" })
+  db.guides.insert("g", Guide {
+    writer: "wren",
+    title: "Install",
+    briefing: "",
+    invitation: "code",
+  })
+
   db
 }
 

@@ -14,7 +14,8 @@ export query written(user: User, db: State) -> List<WrittenGuide> {
 
 export mutation create(user: User, edit db: State, edit tx: Tx, details: Details) -> Text {
   id = tx.new_id()
-  db.guides.insert(id, Guide { writer: user.id, title: details.title, briefing: details.briefing })
+  Details { title, briefing } = details
+  db.guides.insert(id, Guide { writer: user.id, title, briefing, invitation: tx.new_id() })
   id
 }
 

@@ -9,7 +9,13 @@ data Bench { db: State, tx: Tx, first: Text, second: Text }
 
 fn bench() -> Bench {
   var db = State {}, tx = saved_state.fake_tx("ann", Moment.epoch())
-  db.guides.insert("g", Guide { writer: "wren", title: "Install", briefing: "" })
+  db.guides.insert("g", Guide {
+    writer: "wren",
+    title: "Install",
+    briefing: "",
+    invitation: "code",
+  })
+
   first = drafting.add_step(edit db, edit tx, "g", words)
   second = drafting.add_step(edit db, edit tx, "g", words)
   Bench { db, tx, first, second }

@@ -13,6 +13,7 @@ pub data Guide {
   writer: Text,
   title: Title,
   briefing: Briefing,  // What testers are told before they begin, such as what machine to use.
+  invitation: Text,    // The code in the link by which testers join.
 
   // The ids of its steps. One that's taken out is only dropped from here, so its log stays whole.
   order: List<Text> = [],

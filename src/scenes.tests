@@ -3,6 +3,7 @@ import server/scenarios { TestClient }
 import ./account { joined }
 import ./guides { Details }
 import ./steps { ListedStep, Words }
+import ./testers
 
 pub data Draft { wren: TestClient, id: Text }
 
@@ -24,4 +25,20 @@ pub fn Draft.step(self, number: Int) -> ListedStep {
 
 pub fn Draft.titles(self) -> List<Text> {
   @wren.send(Server.steps.list(@id)).map(step => step.words.title)
+}
+
+pub fn Draft.code(self) -> Text { @wren.send(Server.testers.roster(@id)).code }
+
+pub data Reader { client: TestClient, id: Text }
+
+// Has someone make an account, and join the guide by its link.
+pub fn Draft.tester(self, name: Str) -> Reader {
+  client = joined(name)
+  id = client.send(Server.testers.join(@code()))
+  Reader { client, id }
+}
+
+pub fn Draft.tester_id(self, name: Str) -> Text {
+  testers = @wren.send(Server.testers.roster(@id)).testers
+  copy (testers.first_where(tester => tester.name == name) else panic("not listed")).id
 }

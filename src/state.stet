@@ -34,10 +34,13 @@ pub type State {
   pub notes: store.Table<(Text, Text), Private<Note>> = store.Table(),
 }
 
-pub data GuideIndexes { writer: store.Index<Text> }
+pub data GuideIndexes { writer: store.Index<Text>, invitation: store.Index<Text> }
 
 pub GuideIndexes is store.Indexes<Text, Guide> {
-  fn add_keys(edit self, _id: Text, guide: Guide) { @writer.add(guide.writer) }
+  fn add_keys(edit self, _id: Text, guide: Guide) {
+    @writer.add(guide.writer)
+    @invitation.add_unique(guide.invitation)
+  }
 }
 
 pub data TesterIndexes { user: store.Index<Text> }

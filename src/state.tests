@@ -20,7 +20,7 @@ fn fixture() -> State {
 fn seen(version: Int) -> Sighting { Sighting { first_version: version, version } }
 
 fn guide_by(writer: Str) -> Guide {
-  Guide { writer, title: "Install", briefing: "", order: ["a", "b", "c"] }
+  Guide { writer, title: "Install", briefing: "", invitation: writer, order: ["a", "b", "c"] }
 }
 
 fn put_version(edit db: State, step: Str, version: Int, title: records.Title = "Unpack") {

@@ -1,8 +1,8 @@
 // A user's own account.
 import ../../src/account
-import ./layout { Field, Settings }
+import ./layout { Field, Narrow }
 
-view AccountScreen() at "/account" in Settings {
+view AccountScreen() at "/account" in Narrow {
   live is_staff = await Server.account.is_staff()
   var is_changed = false
 

@@ -5,10 +5,12 @@ import site
 import ./layout { Lobby }
 import ./account_screen
 import ./home_screen
+import ./join_screen
 import ./people_screen
 import ./reset_screens
 import ./sign_in { SignInForm }
 import ./steps_screen
+import ./testers_screen
 
 const config = site.Config {}
 

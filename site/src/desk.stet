@@ -16,6 +16,10 @@ pub view Desk(id: Text, children: view()) at "/guides/{id}" in Shell {
         <Icon name={icons.list_ordered}/>
         "Steps"
       </a>
+      <a href="/guides/{id}/testers" aria-current={if @section == "testers" { "page" }}>
+        <Icon name={icons.users}/>
+        "Testers"
+      </a>
     </nav>
   </header>
   children()

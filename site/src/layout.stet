@@ -41,8 +41,8 @@ pub view Shell(children: view()) in Layout {
   children()
 }
 
-// Goes around the screens for accounts.
-pub view Settings(children: view()) in Shell { <main class="flow narrow">children()</main> }
+// Goes around the small screens, such as those for accounts.
+pub view Narrow(children: view()) in Shell { <main class="flow narrow">children()</main> }
 
 // Goes around the few screens that a visitor can see.
 pub view Lobby(children: view()) in Layout {

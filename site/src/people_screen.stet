@@ -2,9 +2,9 @@
 import ../../src/account
 import ../../src/people { Person }
 import ../../src/roles { Role }
-import ./layout { Field, Settings }
+import ./layout { Field, Narrow }
 
-view PeopleScreen() at "/people" in Settings {
+view PeopleScreen() at "/people" in Narrow {
   live everyone = await Server.people.list()
   live is_admin = await Server.account.is_admin()
 

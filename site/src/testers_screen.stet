@@ -1,0 +1,91 @@
+// Where the writer invites testers, and sees who has joined.
+import avatar { Avatar }
+import browser
+import icons { Icon }
+import widgets/dialog
+import widgets/toasts
+import ../../src/testers { ListedTester }
+import ./desk { Desk }
+import ./phrases
+
+view TestersScreen(id: Text) at "/guides/{id}/testers" in Desk {
+  live roster = await Server.testers.roster(id)
+
+  <main class="workbench">
+    <section class="stack">
+      <h2>"Testers"</h2>
+      if @roster.testers.is_empty() {
+        <p class="empty">"Nobody has joined yet. Send the link to a few colleagues."</p>
+      }
+      <ul class="list roster">
+        for tester in @roster.testers { <TesterRow guide_id={id} tester={tester}/> }
+      </ul>
+    </section>
+    <InvitationCard guide_id={id} code={@roster.code}/>
+  </main>
+}
+
+view TesterRow(guide_id: Text, tester: ListedTester) {
+  <li>
+    <Avatar name={tester.name} aria-hidden="true"/>
+    <div>
+      <b>{tester.name}</b>
+      <small>
+        if tester.is_removed { "Removed" } else { {phrases.whereabouts(tester.place)} }
+      </small>
+    </div>
+    verb = if tester.is_removed { "Bring back" } else { "Remove" }
+    <button
+      class="ghost small"
+      aria-label="{verb} {tester.name}"
+      on.click={await Server.testers.set_removed(guide_id, tester.id, not tester.is_removed)}
+    >
+      {verb}
+    </button>
+  </li>
+}
+
+view InvitationCard(guide_id: Text, code: Text) {
+  var origin = browser.window.location.origin
+  live link = "{@origin}/join/{code}"
+
+  <aside class="card stack">
+    <h2>"Invite testers"</h2>
+    <p class="muted">
+      "Anyone who has this link can join. Keep someone in reserve, since each person can read a step cold only once."
+    </p>
+    <input aria-label="Invitation link" readonly value={@link}/>
+    <div class="row">
+      <button
+        class="primary"
+        on.click={
+          if await Clipboard.write(@link) {
+            toasts.show("The link is copied.", kind: :success)
+          } else {
+            toasts.show(
+              "The link couldn't be copied. Select it, and copy it yourself.",
+              kind: :error,
+            )
+          }
+        }
+      >
+        <Icon name={icons.link}/>
+        "Copy link"
+      </button>
+      <button
+        class="ghost"
+        on.click={
+          if await dialog.confirm(
+            "Replace the link?",
+            detail: "The old one will stop working. Those who have joined will stay.",
+            accept: "Replace it",
+          ) {
+            await Server.testers.replace_link(guide_id)
+          }
+        }
+      >
+        "Replace link"
+      </button>
+    </div>
+  </aside>
+}

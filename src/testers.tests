@@ -1,0 +1,64 @@
+import test_tabs { css, open_tab }
+import server/scenarios { becomes_true }
+import ./account { join_by_form, joined }
+import ./main { play }
+import ./scenes { drafted }
+
+with scenarios, test_tabs
+
+test "a colleague with no account follows the copied link, joins, and appears in the list" {
+  play(() => {
+    guide = drafted()
+    desk = guide.wren.open_tab("/guides/{guide.id}/testers")
+    desk.click("Copy link")
+    expect desk.copied() is some(link) and link.ends_with("/join/{guide.code()}")
+
+    tab = open_tab("/join/{guide.code()}", browser: "ann's")
+    join_by_form(tab, "ann")
+    expect tab.is_visible("wren is looking for fresh readers")
+    expect tab.has_text(css("main"), "You'll follow 3 steps")
+    tab.click("Join as a tester")
+    expect becomes_true(2s, () => desk.texts(css(".roster b")) == ["ann"])
+    expect desk.texts(css(".roster small")) == ["Step 1 is next"]
+  })
+}
+
+test "a writer can't test their own guide" {
+  play(() => {
+    guide = drafted()
+    expect not guide.wren.open_tab("/join/{guide.code()}").is_visible("Join as a tester")
+    expect guide.wren.send(Server.testers.join(guide.code())) fails e
+      and e.message == "You wrote this guide, so you can't test it."
+  })
+}
+
+test "a link that has been replaced stops working, and its testers stay" {
+  play(() => {
+    guide = drafted()
+    (old_code, _) = (guide.code(), guide.tester("ann"))
+    desk = guide.wren.open_tab("/guides/{guide.id}/testers")
+    desk.click("Replace link")
+    desk.click("Replace it")
+    expect desk.value("Invitation link").ends_with(guide.code())
+    expect joined("bo").send(Server.testers.join(old_code)) fails e
+      and e.message.contains("Ask the guide's writer for a new one")
+    expect desk.texts(css(".roster b")) == ["ann"]
+  })
+}
+
+test "someone who is removed can't come back by the link, or by themselves" {
+  play(() => {
+    guide = drafted()
+    ann = guide.tester("ann")
+    desk = guide.wren.open_tab("/guides/{guide.id}/testers")
+    desk.click("Remove ann")
+    expect desk.texts(css(".roster small")) == ["Removed"]
+    expect ann.client.send(Server.testers.join(guide.code())) fails e and e.kind is :forbidden
+    expect ann.client.send(
+      Server.testers.set_removed(guide.id, guide.tester_id("ann"), false)
+    ) fails e and e.kind is :not_found
+
+    desk.click("Bring back ann")
+    expect ann.client.send(Server.testers.join(guide.code())) == guide.id
+  })
+}
