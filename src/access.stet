@@ -19,6 +19,14 @@ pub fn written_guide(db: State, user: User, id: Str) -> Guide {
   fail no_such_guide()
 }
 
+// Returns the guide if `user` is one of its testers, and hasn't been removed.
+pub fn tested_guide(db: State, user: User, id: Str) -> Guide {
+  claim succeeds == (db.guides.has(id) and db.testers.row((id, user.id))?.is_removed == false)
+
+  if db.testers.get((id, user.id))?.is_removed != false { fail no_such_guide() }
+  db.guides.get(id) else fail no_such_guide()
+}
+
 // Returns the guide that a link leads to, and its id.
 pub fn invited_guide(db: State, user: User, code: Str) -> (Text, Guide) {
   (id, guide) = db.guides.find(it => it.invitation, code)
@@ -46,6 +54,18 @@ pub fn wording(db: State, user: User, guide_id: Str, step_id: Str, version: Int)
 
   stored = db.wordings.get((guide_id, step_id, version)) else fail calls.not_found()
   copy (stored.read(private_rows.read_as(guide_id)) else fail calls.not_found())
+}
+
+// This is the only way to a note, which is for its author and the guide's writer.
+pub fn note(db: State, user: User, guide_id: Str, entry_id: Str) -> Text {
+  claim if succeeds {
+    db.guides.row(guide_id)?.writer == user.id
+      or db.notes.row((guide_id, entry_id))?.owner == user.id
+  }
+
+  stored = db.notes.get((guide_id, entry_id)) else fail calls.not_found()
+  owner = if db.guides.get(guide_id)?.writer == user.id { stored.owner } else { user.id }
+  copy (stored.read(private_rows.read_as(owner)) else fail calls.not_found())
 }
 
 fn no_such_guide() -> calls.CallError {

@@ -35,6 +35,22 @@ test "only staff can tell what a member's email address is" with scenarios {
   })
 }
 
+test "a tester can't tell what another has logged" with scenarios {
+  set_time_limit(5m)
+  two_worlds.run(play, worlds => {
+    guide = drafted()
+    (ann, bo) = (guide.tester("ann"), guide.tester("bo"))
+    bo.pass(2)
+    ann.open()
+    _ = worlds.secretly_either(
+      owner: ann.client,
+      outsiders: [bo.client, signed_in("admin"), anonymous()],
+      () => ann.client.post_call(ann.log_call(:stopped, "There's no such file.")),
+      () => ann.client.post_call(ann.log_call(:guessed, "I used sudo.")),
+    )
+  })
+}
+
 // List what a lower role may use after `except`, so that a route that's added later is refused too.
 const only_for_admins = """
   /_calls/people/* except /_calls/people/list /_calls/people/invite /_calls/people/withdraw
@@ -48,6 +64,8 @@ fn set_up_users(name: Str) -> Customer {
   guide.wren.send(Server.steps.move(guide.id, guide.step(3).id, guide.step(2).id))
   tester = guide.tester("tester-{name}")
   guide.wren.send(Server.testers.set_removed(guide.id, guide.tester_id("tester-{name}"), false))
+  tester.attempt(:guessed, "A note by {name}")
+  tester.open()
 
   (signed_out, admin) = (joined("old-{name}"), signed_in("admin"))
   expect signed_out.post("/_calls/sign_out", "").status() == 204

@@ -17,8 +17,8 @@ import ./people
 import ./routes
 import ./state { database }
 
-// Only this can look inside a saved wording, and it has a claim about whom it does that for.
-claim never uses private_rows.read_as except [access.wording]
+// Only these can look inside a saved wording or note, and each claims whom it does that for.
+claim never uses private_rows.read_as except [access.wording, access.note]
 
 fn main() {
   system.private_file_modes()  // so that this machine's other users can't read what it saves

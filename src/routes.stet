@@ -4,11 +4,13 @@ import server/http
 import ./account
 import ./account_mail
 import ./guides
+import ./journal
 import ./people
 import ./reset
 import ./state { database }
 import ./steps
 import ./testers
+import ./walk
 
 // To keep one user from filling the server, add `calls_per_tenant` (`stet doc OVERLOAD`).
 pub fn config() -> http.Config {
@@ -21,10 +23,12 @@ pub fn config() -> http.Config {
 pub fn add(edit router: backend.Router) {
   account.add_routes(edit router)
   guides.add_routes(edit router)
+  journal.add_routes(edit router)
   people.add_routes(edit router)
   reset.add_routes(edit router)
   steps.add_routes(edit router)
   testers.add_routes(edit router)
+  walk.add_routes(edit router)
   backend.add_sign_out(edit router, database)
   router.background(() => account_mail.send_codes(database))
   router.background(() => account_mail.send_links(database))

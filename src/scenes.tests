@@ -1,9 +1,13 @@
 // What the scenes share. Wren is always the writer.
+import calls { ExportCall, Seen }
 import server/scenarios { TestClient }
 import ./account { joined }
 import ./guides { Details }
+import ./reading { Report }
+import ./records { Note, Outcome }
 import ./steps { ListedStep, Words }
 import ./testers
+import ./walk { Walk }
 
 pub data Draft { wren: TestClient, id: Text }
 
@@ -29,6 +33,7 @@ pub fn Draft.titles(self) -> List<Text> {
 
 pub fn Draft.code(self) -> Text { @wren.send(Server.testers.roster(@id)).code }
 
+// A tester, and the id of the guide that they're testing.
 pub data Reader { client: TestClient, id: Text }
 
 // Has someone make an account, and join the guide by its link.
@@ -41,4 +46,29 @@ pub fn Draft.tester(self, name: Str) -> Reader {
 pub fn Draft.tester_id(self, name: Str) -> Text {
   testers = @wren.send(Server.testers.roster(@id)).testers
   copy (testers.first_where(tester => tester.name == name) else panic("not listed")).id
+}
+
+pub fn Reader.walk(self) -> Walk { @client.send(Server.walk.current(@id)) }
+
+// Opens the step that they're at, or its rewrite if they're stopped there.
+pub fn Reader.open(self) {
+  @client.send(Server.walk.open(@id, @walk().step_id else panic("they've finished")))
+}
+
+pub fn Reader.log_call(self, outcome: Outcome, note: Note = "") -> ExportCall<()> {
+  turn = @walk().open_step?.turn else panic("they have no step open")
+  Server.walk.log(@id, Seen.of(turn), Report { outcome, note })
+}
+
+pub fn Reader.log(self, outcome: Outcome, note: Note = "") {
+  @client.send(@log_call(outcome, note))
+}
+
+pub fn Reader.attempt(self, outcome: Outcome, note: Note = "It wasn't clear.") {
+  @open()
+  @log(outcome, note)
+}
+
+pub fn Reader.pass(self, step_count: Int) {
+  for _ in 0..step_count { @attempt(:worked, "") }
 }

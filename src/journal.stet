@@ -1,0 +1,51 @@
+// The log, with each entry beside the words that its author read.
+import server/backend { User }
+import ./access
+import ./records { Entry, Guide, Outcome }
+import ./state { State }
+
+pub data Line {
+  key id: Text,
+  tester: Text,
+  step_id: Text,
+  number: Int?,  // The step's place in the guide now, or none if it has been taken out.
+  title: Text,   // As the tester read it.
+  version: Int,
+  is_current: Bool,  // Whether the step still has that wording.
+  outcome: Outcome,
+  is_first_sight: Bool,
+  note: Text,
+  at: Moment,
+}
+
+fn line(db: State, user: User, guide_id: Str, guide: Guide, id: Str, entry: Entry) -> Line {
+  Line {
+    id,
+    tester: db.testers.get((guide_id, entry.tester))?.name else "",
+    step_id: entry.step,
+    number: guide.order.find(entry.step).map(position => position + 1),
+    title: access.wording(db, user, guide_id, entry.step, entry.version).title,
+    version: entry.version,
+    is_current: db.steps.get((guide_id, entry.step))?.version == entry.version,
+    outcome: entry.outcome,
+    is_first_sight: entry.is_first_sight,
+    note: access.note(db, user, guide_id, id),
+    at: entry.at,
+  }
+}
+
+pub data OwnLine { line: Line, instructions: Text, has_unread_rewrite: Bool }
+
+// A tester's own entries, with the newest first.
+export query own(user: User, db: State, id: Text) -> List<OwnLine> {
+  guide = access.tested_guide(db, user, id)
+  rows =
+    db.entries.all().under(id).reversed().to_list().filter(((_, entry)) => entry.tester == user.id)
+  rows.map(((key, entry)) => OwnLine {
+    line: line(db, user, id, guide, key.1, entry),
+    instructions: access.wording(db, user, id, entry.step, entry.version).instructions,
+    has_unread_rewrite: guide.order.has(entry.step)
+      and db.sightings.get((id, user.id, entry.step))?.version == entry.version
+      and db.steps.get((id, entry.step))?.version != entry.version,
+  })
+}

@@ -1,0 +1,80 @@
+// A tester's way through a guide. A query can't record that it showed something, so a step's words
+// are only sent once `open` has saved a sighting.
+import calls { Seen }
+import server/backend { Tx, User }
+import ./access
+import ./account
+import ./progress { Place }
+import ./reading { Report }
+import ./records { Guide, Outcome, Sighting }
+import ./state { State }
+
+// What an entry is about. The page sends this back, so that a tab that has fallen behind can't log
+// the same try twice, or attach its entry to words that it doesn't show.
+pub data Turn { step_id: Text, version: Int, entry_count: Int }
+
+pub data OpenStep { turn: Turn, title: Text, instructions: Text, has_rewrite: Bool }
+
+pub data Walk {
+  title: Text,
+  briefing: Text,
+  writer: Text,
+  step_count: Int,
+  place: Place,
+  step_id: Text?,        // The step at their place, unless they've finished.
+  open_step: OpenStep?,  // The same one, if they've opened it.
+}
+
+export query current(user: User, db: State, id: Text) -> Walk {
+  guide = access.tested_guide(db, user, id)
+  place = progress.place(db, id, guide, user.id)
+  step_id = guide.order.get(place.position)
+  Walk {
+    title: guide.title,
+    briefing: guide.briefing,
+    writer: account.name_of(db, guide.writer),
+    step_count: guide.order.size,
+    place,
+    step_id,
+    open_step: if step_id is some(step) { open_step(db, user, id, step) } else { none },
+  }
+}
+
+fn open_step(db: State, user: User, guide_id: Str, step_id: Str) -> OpenStep? {
+  sighting = try db.sightings.get((guide_id, user.id, step_id))
+  wording = access.wording(db, user, guide_id, step_id, sighting.version)
+  OpenStep {
+    turn: turn(step_id, sighting),
+    title: wording.title,
+    instructions: wording.instructions,
+    has_rewrite: db.steps.get((guide_id, step_id))?.version != sighting.version,
+  }
+}
+
+fn turn(step_id: Str, sighting: Sighting) -> Turn {
+  Turn { step_id, version: sighting.version, entry_count: sighting.entry_count }
+}
+
+export mutation open(user: User, edit db: State, id: Text, step_id: Text) {
+  _ = access.tested_guide(db, user, id)
+  reading.open(edit db, id, user.id, step_id)
+}
+
+export mutation log(
+  user: User,
+  edit db: State,
+  edit tx: Tx,
+  id: Text,
+  seen: Seen<Turn>,
+  report: Report,
+) {
+  _ = access.tested_guide(db, user, id)
+  step_id = seen.value.step_id
+  if db.sightings.get((id, user.id, step_id)) is some(sighting) {
+    message = "You've moved on in another tab, so this entry wasn't saved."
+    seen.check_unchanged(turn(step_id, sighting), message: message)
+  }
+
+  at = tx.now
+  reading.log(edit db, edit tx, id, user.id, step_id, report, at)
+}
