@@ -46,3 +46,33 @@ textarea { min-height: 5.5rem }
 @media (max-width: 60rem) {
   .workbench { grid-template-columns: minmax(0, 1fr) }
 }
+
+[data-outcome=worked] { --tone: var(--signal-green) }
+[data-outcome=guessed] { --tone: var(--signal-amber) }
+[data-outcome=helped] { --tone: #ff8a3d }
+[data-outcome=stopped] { --tone: var(--signal-red) }
+
+.eyebrow { margin: 0; color: var(--muted-foreground); font: 600 .75rem/1.6 var(--mono); letter-spacing: .08em; text-transform: uppercase }
+
+.notice {
+  display: flex; flex-wrap: wrap; align-items: center; justify-content: space-between; gap: .75rem;
+  padding: .75rem 1rem; border-radius: var(--radius); background: color-mix(in oklab, var(--primary) 14%, transparent);
+}
+.notice p { margin: 0 }
+
+/* A list of entries, whether a tester's own or the whole guide's. */
+.log { display: grid; grid-template-columns: minmax(0, 1fr); align-content: start; margin: 0; padding: 0; list-style: none }
+.log > li { position: relative; display: grid; grid-template-columns: minmax(0, 1fr); gap: .25rem; margin: 0; padding: .7rem 0 .7rem 1.25rem; overflow-wrap: anywhere }
+.log > li + li { border-top: 1px solid var(--border) }
+.log > li::before {
+  content: ""; position: absolute; inset: 1.1rem auto auto 0; width: .55rem; height: .55rem;
+  border-radius: 50%; background: var(--tone);
+}
+.log header { display: flex; flex-wrap: wrap; align-items: baseline; gap: 0 .5rem }
+.log b { font-weight: 600 }
+.log .outcome { color: light-dark(color-mix(in oklab, var(--tone) 62%, black), var(--tone)) }
+.log time { margin-inline-start: auto; color: var(--muted-foreground); font-size: .8rem }
+.log blockquote { margin: 0; padding: 0; border: 0; color: inherit; white-space: pre-wrap }
+.log details { padding: 0; border: 0 }
+.log summary { justify-content: start; padding: 0; color: var(--muted-foreground); font-size: .85rem; font-weight: 400 }
+.log button { justify-self: start }

@@ -1,10 +1,12 @@
 import tasks
-import server/scenarios { anonymous, kill, start }
+import test_tabs { BrowserTab, css }
+import server/scenarios { anonymous, becomes_true, kill, start, wait }
 import ./account { joined }
 import ./journal
 import ./main { play }
 import ./scenes { drafted }
 import ./testers
+import ./steps
 
 with scenarios
 
@@ -78,5 +80,72 @@ test "an entry is saved once, even if the server crashes or its disk fails" {
     kill()
     start([])
     expect ann.client.send(Server.journal.own(ann.id)).size == 1 and ann.walk().place.position == 1
+  })
+}
+
+// ## Through the page
+
+pub fn report(tab: BrowserTab, outcome: Str, note: Str = "") {
+  tab.click(outcome)
+  tab.type("What did you expect?", note)
+  tab.click("Log it")
+}
+
+test "a tester walks a guide from its briefing to its end" with test_tabs {
+  play(() => {
+    guide = drafted(["Unpack", "Launch"])
+    tab = guide.tester("ann").client.open_tab("/walk/{guide.id}")
+    expect tab.is_visible("Use a clean laptop.") and not tab.screen().contains("Unpack")
+    tab.click("Show step 1")
+    expect tab.is_visible("Step 1 of 2") and tab.is_visible("How to Unpack.")
+    report(tab, "It worked")
+    expect tab.is_visible("Step 2 of 2 is next") and not tab.screen().contains("Launch")
+
+    tab.click("Show step 2")
+    report(tab, "I took a guess")
+    expect tab.is_visible("Say what you expected, so that the writer can mend it.")
+    report(tab, "I took a guess", "A port number.")
+    expect tab.is_visible("You've reached the end")
+    expect tab.texts(css(".log b")) == ["2. Launch", "1. Unpack"]
+    expect tab.texts(css(".log .outcome")) == ["took a guess", "worked"]
+    expect tab.texts(css(".log blockquote")) == ["A port number."]
+    expect tab.attribute(css(".trail li:nth-child(2)"), "data-outcome") == "guessed"
+  })
+}
+
+test "a stopped tester stays at the step, and can log another try" with test_tabs {
+  play(() => {
+    guide = drafted()
+    tab = guide.tester("ann").client.open_tab("/walk/{guide.id}")
+    tab.click("Show step 1")
+    report(tab, "It stopped me", "There's no archive.")
+    expect tab.has_text(css(".notice"), "This step stopped you")
+      and tab.value("What did you expect?") == ""
+    report(tab, "I needed outside help", "Wren sent it to me.")
+    expect tab.is_visible("Show step 2")
+  })
+}
+
+test "an entry whose reply is lost is logged once" with test_tabs {
+  play(() => {
+    ann = drafted().tester("ann")
+    tab = ann.client.open_tab("/walk/{ann.id}")
+    tab.click("Show step 1")
+    tab.set_network(:lost_reply(1))
+    report(tab, "It stopped me", "There's no archive.")
+    wait(45s)
+    expect tab.texts(css(".log blockquote")) == ["There's no archive."]
+  })
+}
+
+test "a tester whose step is taken out moves on, and keeps their entry on it" with test_tabs {
+  play(() => {
+    guide = drafted()
+    ann = guide.tester("ann")
+    ann.attempt(:stopped)
+    tab = ann.client.open_tab("/walk/{guide.id}")
+    guide.wren.send(Server.steps.take_out(guide.id, Seen.of(guide.step(1))))
+    expect becomes_true(2s, () => tab.is_visible("Step 1 of 2 is next"))
+    expect tab.texts(css(".log b")) == ["Unpack (taken out)"]
   })
 }

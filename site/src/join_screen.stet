@@ -23,8 +23,8 @@ view JoinScreen(code: Text) at "/join/{code}" in Narrow {
       <button
         class="primary"
         on.click={
-          _ = await Server.testers.join(code)
-          router.replace("/")
+          id = await Server.testers.join(code)
+          router.replace("/walk/{id}")
         }
       >
         "Join as a tester"

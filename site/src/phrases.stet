@@ -1,5 +1,7 @@
 // The words that several screens use for the same thing.
+import ../../src/journal { Line }
 import ../../src/progress { Place }
+import ../../src/records { Outcome }
 
 pub fn whereabouts(place: Place) -> Text {
   number = place.position + 1
@@ -10,4 +12,15 @@ pub fn whereabouts(place: Place) -> Text {
     :stopped => "Stopped at step {number}"
     :finished => if place.position == 0 { "Waiting for the first step" } else { "Finished" }
   }
+}
+
+pub table outcome(logged: Outcome) -> Str {
+  :worked  => "worked"
+  :guessed => "took a guess"
+  :helped  => "needed help"
+  :stopped => "stopped"
+}
+
+pub fn step_name(line: Line) -> Text {
+  if line.number is some(number) { "{number}. {line.title}" } else { "{line.title} (taken out)" }
 }
