@@ -1,10 +1,11 @@
+import calls { Edit }
 import server/access_test { Customer }
 import server/scenarios { anonymous }
 import server/two_worlds
 import ./account { joined, signed_in }
 import ./main { play }
 import ./people { invited }
-import ./scenes { drafted }
+import ./scenes { drafted, words }
 import ./steps
 import ./testers
 
@@ -47,6 +48,26 @@ test "a tester can't tell what another has logged" with scenarios {
       outsiders: [bo.client, signed_in("admin"), anonymous()],
       () => ann.client.post_call(ann.log_call(:stopped, "There's no such file.")),
       () => ann.client.post_call(ann.log_call(:guessed, "I used sudo.")),
+    )
+  })
+}
+
+test "a tester can't tell what a later step says" with scenarios {
+  set_time_limit(5m)
+  two_worlds.run(play, worlds => {
+    guide = drafted()
+    ann = guide.tester("ann")
+    ann.pass(1)
+    later = guide.step(3)
+    _ = worlds.secretly_either(
+      owner: guide.wren,
+      outsiders: [ann.client, joined("mal")],
+      () => guide.wren.post_call(
+        Server.steps.rewrite(guide.id, later.id, Edit.of(later.words, words("Reboot")))
+      ),
+      () => guide.wren.post_call(
+        Server.steps.rewrite(guide.id, later.id, Edit.of(later.words, words("Log in")))
+      ),
     )
   })
 }

@@ -3,6 +3,7 @@ import server/backend { User }
 import ./access
 import ./records { Entry, Guide, Outcome }
 import ./state { State }
+import ./testers
 
 pub data Line {
   key id: Text,
@@ -21,7 +22,7 @@ pub data Line {
 fn line(db: State, user: User, guide_id: Str, guide: Guide, id: Str, entry: Entry) -> Line {
   Line {
     id,
-    tester: db.testers.get((guide_id, entry.tester))?.name else "",
+    tester: testers.name_of(db, guide_id, entry.tester),
     step_id: entry.step,
     number: guide.order.find(entry.step).map(position => position + 1),
     title: access.wording(db, user, guide_id, entry.step, entry.version).title,

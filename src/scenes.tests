@@ -1,8 +1,10 @@
 // What the scenes share. Wren is always the writer.
-import calls { ExportCall, Seen }
+import calls { Edit, ExportCall, Seen }
 import server/scenarios { TestClient }
 import ./account { joined }
+import ./board { Signal }
 import ./guides { Details }
+import ./lamps { Lamp }
 import ./reading { Report }
 import ./records { Note, Outcome }
 import ./steps { ListedStep, Words }
@@ -29,6 +31,19 @@ pub fn Draft.step(self, number: Int) -> ListedStep {
 
 pub fn Draft.titles(self) -> List<Text> {
   @wren.send(Server.steps.list(@id)).map(step => step.words.title)
+}
+
+pub fn Draft.rewrite(self, number: Int, title: Str) {
+  step = @step(number)
+  _ = @wren.send(Server.steps.rewrite(@id, step.id, Edit.of(step.words, words(title))))
+}
+
+pub fn Draft.signal(self, number: Int) -> Signal {
+  copy @wren.send(Server.board.of(@id)).signals[number - 1]
+}
+
+pub fn Draft.lamps(self) -> List<Lamp> {
+  @wren.send(Server.board.of(@id)).signals.map(signal => signal.lamp)
 }
 
 pub fn Draft.code(self) -> Text { @wren.send(Server.testers.roster(@id)).code }

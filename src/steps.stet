@@ -1,5 +1,5 @@
 // The writer's list of steps, and what they do to it.
-import calls { Seen }
+import calls { Edit, Seen }
 import server/backend { Tx, User }
 import ./access
 import ./drafting
@@ -27,6 +27,30 @@ export mutation add(user: User, edit db: State, edit tx: Tx, id: Text, words: Wo
   _ = access.written_guide(db, user, id)
   wording = Wording { title: words.title, instructions: words.instructions }
   _ = drafting.add_step(edit db, edit tx, id, wording)
+}
+
+// Saving the same words again makes no new version, since that would clear the lamp for nothing.
+export mutation rewrite(
+  user: User,
+  edit db: State,
+  id: Text,
+  step_id: Text,
+  change: Edit<Words>,
+) -> Words {
+  guide = access.written_guide(db, user, id)
+  saved = listed(db, user, id, guide, step_id).words
+  typed = change.over(saved)
+  if typed.title.trim() == saved.title.trim()
+      and typed.instructions.trim() == saved.instructions.trim() {
+    return saved
+  }
+
+  drafting.rewrite(edit db, id, step_id, Wording {
+    title: typed.title,
+    instructions: typed.instructions,
+  })
+
+  typed
 }
 
 // Puts a step in front of the step `before`, or else at the end.

@@ -55,6 +55,10 @@ pub fn listed(db: State, guide_id: Str, guide: Guide) -> List<ListedTester> {
   testers.sorted_by(tester => unicode.lower(tester.name))
 }
 
+pub fn name_of(db: State, guide_id: Str, tester_id: Str) -> Text {
+  db.testers.get((guide_id, tester_id))?.name else panic("a tester's row is never removed")
+}
+
 // The old link stops working, and those who joined by it stay.
 export mutation replace_link(user: User, edit db: State, edit tx: Tx, id: Text) {
   guide = access.written_guide(db, user, id)

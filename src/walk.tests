@@ -126,6 +126,40 @@ test "a stopped tester stays at the step, and can log another try" with test_tab
   })
 }
 
+test "a rewrite doesn't change the words under a reader, and is offered once they're stopped"
+    with test_tabs {
+  play(() => {
+    guide = drafted()
+    tab = guide.tester("ann").client.open_tab("/walk/{guide.id}")
+    tab.click("Show step 1")
+    tab.type("What did you expect?", "A zip file.")
+    guide.rewrite(1, "Unzip")
+    expect becomes_true(2s, () => tab.screen().contains("rewritten this step since you opened it"))
+    expect tab.is_visible("How to Unpack.") and tab.value("What did you expect?") == "A zip file."
+
+    wait(1s)
+    tab.click("It stopped me")
+    tab.click("Log it")
+    tab.click("Read the rewrite")
+    expect tab.is_visible("How to Unzip.") and tab.texts(css(".log b")) == ["1. Unpack"]
+  })
+}
+
+test "a tester can go back to a rewrite between steps, and then carries on" with test_tabs {
+  play(() => {
+    guide = drafted()
+    ann = guide.tester("ann")
+    ann.pass(2)
+    guide.rewrite(1, "Unzip")
+    tab = ann.client.open_tab("/walk/{guide.id}")
+    expect tab.count(css(".log button", text: "Try the rewrite")) == 1
+    tab.click("Try the rewrite of Unpack")
+    expect tab.is_visible("Step 1 of 3") and tab.is_visible("How to Unzip.")
+    report(tab, "It worked")
+    expect tab.is_visible("Show step 3") and not tab.screen().contains("Try the rewrite")
+  })
+}
+
 test "an entry whose reply is lost is logged once" with test_tabs {
   play(() => {
     ann = drafted().tester("ann")

@@ -1,0 +1,104 @@
+// The spec's rule about green lamps, from end to end.
+import calls { Edit }
+import tasks
+import server/scenarios { kill, start }
+import ./journal
+import ./main { play }
+import ./scenes { drafted, words }
+import ./steps { Words }
+import ./walk
+
+with scenarios
+
+test "a rewrite clears that lamp alone, and only a fresh reader turns it green again" {
+  play(() => {
+    guide = drafted()
+    (ann, bo) = (guide.tester("ann"), guide.tester("bo"))
+    ann.pass(3)
+    expect guide.lamps() == [:green, :green, :green]
+
+    guide.rewrite(2, "Set it up")
+    expect guide.lamps() == [:green, :dark, :green] and guide.signal(2).unspoiled == ["bo"]
+    ann.client.send(Server.walk.open(guide.id, guide.step(2).id))
+    ann.log(:worked)
+    expect guide.lamps() == [:green, :blue, :green] and guide.signal(2).passed_by.is_empty()
+
+    bo.pass(2)
+    kill()
+    start([])
+    expect guide.lamps() == [:green, :green, :green]
+    expect guide.signal(1).passed_by == ["ann", "bo"] and guide.signal(2).passed_by == ["bo"]
+  })
+}
+
+test "only opening a step spoils a tester for its rewrite, even after they've been removed" {
+  play(() => {
+    guide = drafted()
+    (ann, _) = (guide.tester("ann"), guide.tester("bo"))
+    ann.open()
+    expect guide.signal(1).unspoiled == ["ann", "bo"] and guide.signal(1).unseen_by == ["bo"]
+    guide.rewrite(1, "Unzip")
+    for is_removed in [true, false] {
+      guide.wren.send(Server.testers.set_removed(guide.id, guide.tester_id("ann"), is_removed))
+    }
+
+    expect guide.signal(1).unspoiled == ["bo"]
+  })
+}
+
+test "a tester who is removed isn't counted as unspoiled, but their pass stands" {
+  play(() => {
+    guide = drafted()
+    guide.tester("ann").pass(1)
+    guide.wren.send(Server.testers.set_removed(guide.id, guide.tester_id("ann"), true))
+    expect guide.signal(1).passed_by == ["ann"] and guide.signal(2).unspoiled.is_empty()
+  })
+}
+
+test "a pass that races a rewrite stays with the old words, and doesn't light the new" {
+  play(() => {
+    simulate(only: [], () => {
+      guide = drafted()
+      ann = guide.tester("ann")
+      ann.open()
+      _ = tasks.map_index(2, i => if i == 0 { ann.log(:worked) } else { guide.rewrite(1, "Unzip") })
+      line = copy ann.client.send(Server.journal.own(guide.id))[0].line
+      expect line.title == "Unpack" and line.version == 1 and not line.is_current
+      expect guide.signal(1).lamp is :dark
+    })
+  })
+}
+
+test "going back to earlier words is a new version, which doesn't bring back their lamp" {
+  play(() => {
+    guide = drafted()
+    guide.tester("ann").pass(1)
+    guide.rewrite(1, "Unzip")
+    guide.rewrite(1, "Unpack")
+    expect guide.signal(1).version == 3 and guide.signal(1).lamp is :dark
+  })
+}
+
+test "saving the same words, moving a step or adding one clears no lamp" {
+  play(() => {
+    guide = drafted(["Unpack", "Launch"])
+    guide.tester("ann").pass(1)
+    step = guide.step(1)
+    same = Words { title: " Unpack", instructions: "How to Unpack.\n" }
+    _ = guide.wren.send(Server.steps.rewrite(guide.id, step.id, Edit.of(step.words, same)))
+    guide.wren.send(Server.steps.add(guide.id, words("Check")))
+    guide.wren.send(Server.steps.move(guide.id, step.id, none))
+    expect guide.lamps() == [:dark, :dark, :green]
+  })
+}
+
+test "a tester can't see the board, or rewrite a step" {
+  play(() => {
+    guide = drafted()
+    (ann, step) = (guide.tester("ann").client, guide.step(1))
+    expect ann.send(Server.board.of(guide.id)) fails e and e.kind is :not_found
+    expect ann.send(
+      Server.steps.rewrite(guide.id, step.id, Edit.of(step.words, words("Mine")))
+    ) fails e and e.kind is :not_found
+  })
+}
