@@ -20,6 +20,6 @@ The guide and its log:
 4. Nobody is shown a step before they're past every step that comes before it, and nobody has two steps open at once.
 5. Nobody is shown a step without that being recorded, and the record is never forgotten. Nobody becomes a fresh reader again.
 6. A tester never sees anyone else's notes.
-7. Nobody logs an entry in someone else's name, or on a step that they haven't opened.
+7. Nobody logs an entry in someone else's name, or on a step that they haven't opened. The one exception is the sample's made-up testers, whose history arrives with it.
 8. A writer can't test their own guide.
 9. No fresh reader is shown a step while the writer holds it.

@@ -14,6 +14,7 @@ pub data Guide {
   title: Title,
   briefing: Briefing,  // What testers are told before they begin, such as what machine to use.
   invitation: Text,    // The code in the link by which testers join.
+  is_sample: Bool = false,
 
   // The ids of its steps. One that's taken out is only dropped from here, so its log stays whole.
   order: List<Text> = [],

@@ -8,6 +8,7 @@ import ./guides
 import ./journal
 import ./people
 import ./reset
+import ./sample
 import ./state { database }
 import ./steps
 import ./testers
@@ -28,6 +29,7 @@ pub fn add(edit router: backend.Router) {
   journal.add_routes(edit router)
   people.add_routes(edit router)
   reset.add_routes(edit router)
+  sample.add_routes(edit router)
   steps.add_routes(edit router)
   testers.add_routes(edit router)
   walk.add_routes(edit router)

@@ -31,7 +31,8 @@ pub fn roster_is_fair(before: State, after: State, user: Str) -> Bool {
     (guide_id, tester) = key
     if new_tester is none { return false }
     if old_tester is not none { return is_writer(after, guide_id, user) }
-    tester == user and not is_writer(after, guide_id, tester)
+    (tester == user and not is_writer(after, guide_id, tester))
+      or is_made_up(before, after, guide_id, tester)
   })
 }
 
@@ -50,7 +51,8 @@ pub fn steps_open_in_turn(before: State, after: State, user: Str) -> Bool {
     (guide_id, tester, step_id) = key
     sighting = new_sighting else return true
     if old_sighting is not none { return true }
-    tester == user and is_in_turn(before, guide_id, tester, step_id, sighting)
+    (tester == user and is_in_turn(before, guide_id, tester, step_id, sighting))
+      or is_made_up(before, after, guide_id, tester)
   })
 }
 
@@ -73,13 +75,32 @@ pub fn log_is_kept(before: State, after: State) -> Bool {
 pub fn entries_are_true(before: State, after: State, user: Str) -> Bool {
   after.entries.all_changes(before.entries, (key, _, new_entry) => {
     entry = new_entry else return true
+    if is_made_up(before, after, key.0, entry.tester) { return true }
     was = before.sightings.get((key.0, user, entry.step)) else return false
     now = after.sightings.get((key.0, user, entry.step)) else return false
     entry.tester == user
       and entry.version == was.version
       and entry.is_first_sight == (was.entry_count == 0 and was.first_version == entry.version)
       and now.entry_count > was.entry_count
-  }) and after.notes.all_new_values(before.notes, note => note.owner, owner => owner == user)
+  })
+}
+
+pub fn notes_are_own(before: State, after: State, user: Str) -> Bool {
+  after.notes.all_changes(before.notes, (key, _, new_note) => {
+    note = new_note else return true
+    note.owner == user or is_made_up(before, after, key.0, note.owner)
+  })
+}
+
+// No account's id begins with this.
+pub const made_up_prefix = "sample-"
+
+// The sample arrives with a history, in the one change that adds it. After that, nobody can act
+// for its made-up testers.
+fn is_made_up(before: State, after: State, guide_id: Str, tester: Str) -> Bool {
+  tester.starts_with(made_up_prefix)
+    and not before.guides.has(guide_id)
+    and after.guides.get(guide_id)?.is_sample == true
 }
 
 fn is_writer(db: State, guide_id: Str, user: Str) -> Bool {

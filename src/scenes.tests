@@ -10,6 +10,7 @@ import ./records { Note, Outcome }
 import ./steps { ListedStep, Words }
 import ./testers
 import ./walk { Walk }
+import ./sample
 
 pub data Draft { wren: TestClient, id: Text }
 
@@ -19,6 +20,12 @@ pub fn drafted(titles: [Str] = ["Unpack", "Configure", "Launch"], writer: Str = 
   details = Details { title: "Install Kestrel", briefing: "Use a clean laptop." }
   id = wren.send(Server.guides.create(details))
   for title in titles { wren.send(Server.steps.add(id, words(title))) }
+  Draft { wren, id }
+}
+
+pub fn sampled() -> Draft {
+  wren = joined("wren")
+  id = wren.send(Server.sample.load())
   Draft { wren, id }
 }
 

@@ -150,3 +150,28 @@ test "an entry says who read which words, and whether at first sight" {
   spoiled.sightings.put(("g", "bo", "a"), Sighting { first_version: 1, version: 2 })
   expect broken_by("bo", before: spoiled, db => put_entry(edit db, bos_entry)) == rule
 }
+
+test "a note belongs to whoever wrote it" {
+  note: Note = "It worked."
+  expect broken_by("bo", db => db.notes.put(("g", "1"), Private("bo", note))) == ""
+  expect broken_by("bo", db => db.notes.put(("g", "1"), Private("ann", note)))
+    == "a note belongs to whoever wrote it"
+}
+
+test "a history can be made up only for a new sample, and never for a real person" {
+  sample = Guide { ..guide_by("wren"), is_sample: true }
+  made_up = Entry { ..bos_entry, tester: "sample-0" }
+  expect broken_by("wren", before: State {}, db => add_guide(edit db, sample, made_up)) == ""
+  expect broken_by("wren", before: State {}, db => add_guide(edit db, sample, bos_entry)) != ""
+  expect broken_by("wren", before: State {}, db => add_guide(edit db, guide_by("wren"), made_up))
+    != ""
+
+  var loaded = State {}
+  loaded.guides.put("g", sample)
+  expect broken_by("wren", before: loaded, db => put_entry(edit db, made_up)) != ""
+}
+
+fn add_guide(edit db: State, guide: Guide, entry: Entry) {
+  db.guides.put("g", guide)
+  put_entry(edit db, entry)
+}

@@ -1,0 +1,47 @@
+// Gives a writer a guide that's partway through its testing, to look around in.
+import server/backend { Tx, User }
+import ./drafting
+import ./reading { Report }
+import ./records { Guide, Tester }
+import ./rules { made_up_prefix }
+import ./sample_story { Event }
+import ./state { State }
+
+// The story is played through the same code as real testers use, so its lamps are honest.
+export mutation load(user: User, edit db: State, edit tx: Tx) -> Text {
+  id = tx.new_id()
+  db.guides.insert(id, Guide {
+    writer: user.id,
+    title: sample_story.title,
+    briefing: sample_story.briefing,
+    invitation: tx.new_id(),
+    is_sample: true,
+  })
+
+  var step_ids = List<Text>()
+  for wording in sample_story.steps {
+    step_ids.push(drafting.add_step(edit db, edit tx, id, wording))
+  }
+
+  for i, name in sample_story.testers { db.testers.insert((id, tester_id(i)), Tester { name }) }
+  for i, event in sample_story.events {
+    at = tx.now - 2m * (sample_story.events.size - i)
+    act_out(edit db, edit tx, id, step_ids, event, at)
+  }
+
+  id
+}
+
+fn act_out(edit db: State, edit tx: Tx, guide_id: Str, step_ids: [Text], event: Event, at: Moment) {
+  match event {
+    :opens(tester, step) => reading.open(edit db, guide_id, tester_id(tester), step_ids[step - 1])
+    :tries(tester, step, outcome, note) => {
+      (who, step_id) = (tester_id(tester), step_ids[step - 1])
+      reading.open(edit db, guide_id, who, step_id)
+      reading.log(edit db, edit tx, guide_id, who, step_id, Report { outcome, note }, at)
+    }
+    :rewrites(step, wording) => drafting.rewrite(edit db, guide_id, step_ids[step - 1], wording)
+  }
+}
+
+fn tester_id(number: Int) -> Text { "{made_up_prefix}{number}" }
