@@ -8,12 +8,25 @@
   --mono: ui-monospace, "SF Mono", Menlo, Consolas, "DejaVu Sans Mono", monospace;
   --signal-green: #2fd67b;
   --signal-amber: #ffb224;
+  --signal-blue: #6cb8ff;
   --signal-red: #ff5a52;
 }
 
 @media screen {
-  :root:has(.lights-out) { color-scheme: dark }
+  :root:has(.lights-out) {
+    color-scheme: dark;
+    --background: #080d17;
+    --card: #0e1626;
+    --popover: #141e32;
+    --muted: #182338;
+    --border: #212e46;
+  }
 }
+
+form { max-width: none }
+form > footer { padding-top: 0; border: 0 }
+textarea { min-height: 5.5rem }
+.flow > section { border-color: var(--border); border-top-width: 1px }
 
 .top-bar {
   display: flex; align-items: center; gap: .75rem;
@@ -41,11 +54,22 @@ fieldset[name=code] { display: contents }
   max-width: 80rem; margin-inline: auto; padding: 1.5rem 1.25rem 3rem;
 }
 .workbench h2 { margin: 0; font-size: 1.05rem }
-textarea { min-height: 5.5rem }
 
 @media (max-width: 60rem) {
   .workbench { grid-template-columns: minmax(0, 1fr) }
 }
+
+/* A part of one of the writer's screens. */
+.panel {
+  display: grid; grid-template-columns: minmax(0, 1fr); align-content: start; gap: .75rem; padding: 1rem;
+  border: 1px solid var(--border); border-radius: var(--radius); background: var(--card);
+}
+
+[data-lamp=green] { --light: var(--signal-green) }
+[data-lamp=blue] { --light: var(--signal-blue) }
+[data-lamp=amber] { --light: var(--signal-amber) }
+[data-lamp=red] { --light: var(--signal-red) }
+[data-lamp=dark] { --light: #4a5a76 }
 
 [data-outcome=worked] { --tone: var(--signal-green) }
 [data-outcome=guessed] { --tone: var(--signal-amber) }

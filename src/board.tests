@@ -1,10 +1,11 @@
 // The spec's rule about green lamps, from end to end.
 import calls { Edit }
 import tasks
-import server/scenarios { kill, start }
+import test_tabs { css }
+import server/scenarios { becomes_true, kill, start }
 import ./journal
 import ./main { play }
-import ./scenes { drafted, words }
+import ./scenes { drafted, sampled, words }
 import ./steps { Words }
 import ./walk
 
@@ -100,5 +101,53 @@ test "a tester can't see the board, or rewrite a step" {
     expect ann.send(
       Server.steps.rewrite(guide.id, step.id, Edit.of(step.words, words("Mine")))
     ) fails e and e.kind is :not_found
+  })
+}
+
+// ## Through the page
+
+test "the control room shows the sample's lamps, testers and figures" with test_tabs {
+  play(() => {
+    guide = sampled()
+    tab = guide.wren.open_tab("/guides/{guide.id}")
+    expect tab.texts(css(".gauges dd")) == ["5 of 9", "0", "1", "0 of 5"]
+    for i, lamp in ["green", "green", "green", "green", "blue", "amber", "red", "green", "dark"] {
+      expect tab.attribute(css(".station:nth-child({i + 1}) .lamp"), "data-lamp") == lamp
+    }
+
+    riders = [1, 3, 5, 7, 9].map(number => tab.name_of(css(".station:nth-child({number}) .rider")))
+    expect riders == [
+      "Amara Okafor: Step 1 is next",
+      "Jonas Berg: Step 3 is next",
+      "Mei Tanaka: Reading step 5",
+      "Tomás Reyes: Stopped at step 7",
+      "Priya Nair: Reading step 9",
+    ]
+    expect tab.texts(css(".fresh")) == ["3 fresh", "3 fresh", "3 fresh", "5 fresh"]
+  })
+}
+
+test "the control room follows a tester to the end, and warns when fresh readers run out"
+    with test_tabs {
+  play(() => {
+    guide = drafted()
+    tab = guide.wren.open_tab("/guides/{guide.id}")
+    expect tab.is_visible("Nobody is on the line yet.")
+    ann = guide.tester("ann")
+    ann.attempt(:guessed)
+    ann.pass(2)
+    expect becomes_true(2s, () => tab.texts(css(".gauges dd")) == ["2 of 3", "1", "0", "1 of 1"])
+    expect tab.texts(css(".end-of-line .name")) == ["ann"]
+      and tab.texts(css(".none-left")) == ["0 fresh"]
+  })
+}
+
+test "the control room of an empty guide says what to do, and is closed to a tester"
+    with test_tabs {
+  play(() => {
+    guide = drafted([])
+    expect guide.wren.open_tab("/guides/{guide.id}").is_visible("Write the first step")
+    tab = guide.tester("ann").client.open_tab("/guides/{guide.id}")
+    expect tab.is_visible("That guide doesn't exist, or isn't open to you.")
   })
 }

@@ -12,6 +12,10 @@ pub view Desk(id: Text, children: view()) at "/guides/{id}" in Shell {
   <header class="desk-bar">
     <h1>{@details.title}</h1>
     <nav aria-label="This guide">
+      <a href="/guides/{id}" aria-current={if @section == "" { "page" }}>
+        <Icon name={icons.radio_tower}/>
+        "Control room"
+      </a>
       <a href="/guides/{id}/steps" aria-current={if @section == "steps" { "page" }}>
         <Icon name={icons.list_ordered}/>
         "Steps"

@@ -24,3 +24,5 @@ pub table outcome(logged: Outcome) -> Str {
 pub fn step_name(line: Line) -> Text {
   if line.number is some(number) { "{number}. {line.title}" } else { "{line.title} (taken out)" }
 }
+
+pub fn first_name(name: Str) -> Text { Text(name.trim().cut(' ').0) }

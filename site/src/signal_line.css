@@ -1,0 +1,43 @@
+/* A long guide wraps onto more lines, so that every lamp stays in view. */
+.line { display: grid; grid-template-columns: repeat(auto-fit, minmax(5.1rem, 1fr)); margin: 0; padding: 0; list-style: none }
+.station { display: grid; grid-row: span 3; grid-template: subgrid / minmax(0, 1fr); margin: 0; padding-bottom: 1rem; text-align: center }
+
+.platform { display: flex; flex-direction: column; align-items: center; justify-content: end; gap: .25rem; min-height: 1.75rem; padding-bottom: .6rem }
+.rider {
+  position: relative; z-index: 1; display: flex; align-items: center; gap: .3rem; max-width: 100%; padding: 2px .5rem 2px 2px;
+  border: 1px solid #8ea2c4; border-radius: 1rem; background: #1a2740; font-size: .78rem; font-weight: 600;
+}
+.rider :global(.avatar) { width: 1.3rem; height: 1.3rem; font-size: .55rem }
+.name { overflow: hidden; text-overflow: ellipsis; white-space: nowrap }
+.rider[data-status=ready], .rider[data-status=held] { border-style: dashed; border-color: #5b6d8c; background: none; color: var(--muted-foreground) }
+.rider[data-status=stopped] { border-color: var(--signal-red); background: #4a1a1c }
+
+.track { position: relative; display: grid; place-items: center; height: 3.25rem }
+.track::before {
+  content: ""; position: absolute; inset: calc(50% - 5px) 0; border-block: 2px solid #3a4a66;
+  background: repeating-linear-gradient(90deg, transparent 0 6px, #26334a 6px 8px);
+}
+.station[data-lamp=green] .track::before { border-color: #23915a }
+.station:first-child .track::before { inset-inline-start: 50% }
+.end-of-line .track::before { inset-inline-end: 50% }
+.track > :global(*) { position: relative }
+.buffer { display: grid; place-items: center; width: 2rem; height: 2rem; border: 1px solid #3a4a66; border-radius: 6px; background: var(--card); color: var(--muted-foreground) }
+
+.plate { display: flex; flex-direction: column; align-items: center; gap: .15rem; padding-inline: .2rem }
+.station .eyebrow { margin-top: .45rem; color: var(--foreground) }
+.version { color: var(--muted-foreground); font-weight: 400; text-transform: none }
+.plate a { max-width: 100%; color: inherit; font-size: .8rem; line-height: 1.3; text-decoration: none; overflow-wrap: anywhere }
+.fresh { margin: auto 0 0; padding-top: .35rem; color: var(--signal-blue); font: .72rem var(--mono) }
+.none-left { color: var(--signal-red) }
+
+/* The link covers its whole station. */
+.station { position: relative; border-radius: var(--radius) }
+.plate a::after { content: ""; position: absolute; inset: 0 }
+.station:has(a:hover) { background: #ffffff0a }
+
+@media (prefers-reduced-motion: no-preference) {
+  .rider { animation: arrive .7s ease-out }
+  .rider[data-status=stopped] { animation: alarm 1.6s infinite }
+}
+@keyframes arrive { from { translate: -5rem 0; opacity: 0 } }
+@keyframes alarm { from { box-shadow: 0 0 0 0 #ff5a5280 } to { box-shadow: 0 0 0 9px #ff5a5200 } }
