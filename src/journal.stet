@@ -35,6 +35,22 @@ fn line(db: State, user: User, guide_id: Str, guide: Guide, id: Str, entry: Entr
   }
 }
 
+pub data Latest { lines: List<Line>, has_more: Bool }
+
+// Everyone's newest entries, for the writer.
+export query latest(user: User, db: State, id: Text, only_trouble: Bool, count: Int) -> Latest {
+  guide = access.written_guide(db, user, id)
+  var lines = List<Line>()
+  for row in db.entries.all().under(id).reversed() {
+    entry = row.value()
+    if only_trouble and entry.outcome is :worked { continue }
+    if lines.size >= count { return Latest { lines, has_more: true } }
+    lines.push(line(db, user, id, guide, row.key().1, entry))
+  }
+
+  Latest { lines, has_more: false }
+}
+
 pub data OwnLine { line: Line, instructions: Text, has_unread_rewrite: Bool }
 
 // A tester's own entries, with the newest first.

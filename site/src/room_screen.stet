@@ -1,11 +1,15 @@
 // The control room, where the writer watches the testing as it happens.
 import ../../src/board { Board }
+import ../../src/journal
 import ./desk { Desk }
 import ./lamp { Legend }
+import ./live_log { LiveLog }
 import ./signal_line { SignalLine }
+import ./trouble_spots { TroubleSpots }
 
-view RoomScreen(id: Text) at "/guides/{id}" in Desk {
+view RoomScreen(id: Text, edit only_trouble: Bool = false, edit entries: Int = live_log.lines_at_once) at "/guides/{id}" in Desk {
   live current = await Server.board.of(id)
+  live latest = await Server.journal.latest(id, @only_trouble, @entries)
 
   <main class="room">
     <div class="console">
@@ -26,8 +30,10 @@ view RoomScreen(id: Text) at "/guides/{id}" in Desk {
             <a class="button primary" href="/guides/{id}/testers">"Invite testers"</a>
           </div>
         }
+        <TroubleSpots guide_id={id} signals={@current.signals}/>
       }
     </div>
+    <LiveLog guide_id={id} latest={@latest} only_trouble={edit @only_trouble} count={edit @entries}/>
   </main>
 }
 
