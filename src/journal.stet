@@ -1,8 +1,10 @@
 // The log, with each entry beside the words that its author read.
+import calls
 import server/backend { User }
 import ./access
-import ./records { Entry, Guide, Outcome }
+import ./records { Entry, Guide, Outcome, Wording }
 import ./state { State }
+import ./steps { Words }
 import ./testers
 
 pub data Line {
@@ -49,6 +51,27 @@ export query latest(user: User, db: State, id: Text, only_trouble: Bool, count: 
   }
 
   Latest { lines, has_more: false }
+}
+
+pub data Version { key number: Int, words: Words, lines: List<Line> }
+
+// Every wording that a step has had, with the newest first, and the entries on each in order.
+export query history(user: User, db: State, id: Text, step_id: Text) -> List<Version> {
+  guide = access.written_guide(db, user, id)
+  step = db.steps.get((id, step_id)) else fail calls.not_found("This guide has no such step.")
+  rows = db.entries.all().under(id).to_list().filter(((_, entry)) => entry.step == step_id)
+  lines = rows.map(((key, entry)) => line(db, user, id, guide, key.1, entry))
+  var versions = List<Version>()
+  for number in reverse 1..=step.version {
+    Wording { title, instructions } = access.wording(db, user, id, step_id, number)
+    versions.push(Version {
+      number,
+      words: Words { title, instructions },
+      lines: lines.filter(it => it.version == number),
+    })
+  }
+
+  versions
 }
 
 pub data OwnLine { line: Line, instructions: Text, has_unread_rewrite: Bool }

@@ -3,6 +3,7 @@ import server/scenarios { wait }
 import ./account { joined, signed_in }
 import ./main { play }
 import ./scenes { drafted, words }
+import ./journal
 
 with scenarios, test_tabs
 
@@ -62,5 +63,59 @@ test "neither a stranger nor an admin can read or change a guide's steps" {
       expect other.send(Server.steps.take_out(guide.id, Seen.of(guide.step(1)))) fails e
         and e.kind is :not_found
     }
+  })
+}
+
+test "a writer is told what a rewrite costs, and old entries stay under the old words" {
+  play(() => {
+    guide = drafted()
+    (ann, bo, _) = (guide.tester("ann"), guide.tester("bo"), guide.tester("cy"))
+    ann.attempt(:worked, "Easy.")
+    bo.open()
+    tab = guide.wren.open_tab("/guides/{guide.id}")
+    tab.click("Unpack")
+    expect tab.texts(css(".passed .name")) == ["ann"]
+      and tab.texts(css(".unspoiled .name")) == ["bo", "cy"]
+    tab.click("Rewrite")
+    expect tab.is_visible("This will put out a green lamp. cy could still turn it green.")
+    tab.type("Instructions", "Unzip it.")
+    tab.click("Save the rewrite")
+
+    expect tab.texts(css(".version .instructions")) == ["Unzip it.", "How to Unpack."]
+    expect tab.texts(css(".version blockquote")) == ["Easy."]
+      and tab.texts(css(".earlier blockquote")) == ["Easy."]
+    expect tab.texts(css(".standing h2")) == ["Untried"]
+      and tab.texts(css(".unspoiled .name")) == ["cy"]
+    expect ann.client.send(Server.journal.history(guide.id, guide.step(1).id)) fails e
+      and e.kind is :not_found
+  })
+}
+
+test "a screen that's out of date can't overwrite a rewrite, or take out a step that has one" {
+  play(() => {
+    guide = drafted()
+    stale = guide.step(1)
+    guide.rewrite(1, "Unzip")
+    expect guide.wren.send(
+      Server.steps.rewrite(guide.id, stale.id, Edit.of(stale.words, words("Untar")))
+    ) fails e and e.code == "changed_elsewhere"
+    expect guide.wren.send(Server.steps.take_out(guide.id, Seen.of(stale))) fails e
+      and e.code == "changed_elsewhere"
+    expect guide.titles() == ["Unzip", "Configure", "Launch"]
+  })
+}
+
+test "a step that has been taken out still shows its log, and can't be rewritten" {
+  play(() => {
+    guide = drafted()
+    guide.tester("ann").attempt(:guessed, "Which file?")
+    step = guide.step(1)
+    guide.wren.send(Server.steps.take_out(guide.id, Seen.of(step)))
+    tab = guide.wren.open_tab("/guides/{guide.id}")
+    tab.click("Unpack (taken out)")
+    expect tab.is_visible("Which file?") and not tab.is_visible("Rewrite")
+    expect guide.wren.send(
+      Server.steps.rewrite(guide.id, step.id, Edit.of(step.words, words("Untar")))
+    ) fails e and e.message == "That step has been taken out."
   })
 }

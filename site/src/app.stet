@@ -10,6 +10,7 @@ import ./people_screen
 import ./reset_screens
 import ./room_screen
 import ./sign_in { SignInForm }
+import ./step_screen
 import ./steps_screen
 import ./testers_screen
 import ./walk_screen

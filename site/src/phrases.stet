@@ -26,3 +26,5 @@ pub fn step_name(line: Line) -> Text {
 }
 
 pub fn first_name(name: Str) -> Text { Text(name.trim().cut(' ').0) }
+
+pub const code_hint = "Put `backticks` around a name, and a line of ``` above and below a command."

@@ -4,3 +4,5 @@
 .step-row > div { flex: 1; min-width: 0 }
 .step-row h3 { margin: 0; font-size: 1rem; overflow-wrap: anywhere }
 .step-row p { margin: 0; overflow: hidden; font-size: .875rem; text-overflow: ellipsis; white-space: nowrap }
+.step-row a { color: inherit; text-decoration: none }
+.step-row a:hover { text-decoration: underline }

@@ -9,6 +9,7 @@ import ../../src/guides { Details }
 import ../../src/steps { ListedStep }
 import ./desk { Desk }
 import ./layout { Field, TextBox }
+import ./phrases
 
 view StepsScreen(id: Text) at "/guides/{id}/steps" in Desk {
   live details = await Server.guides.details(id)
@@ -45,8 +46,8 @@ view StepRow(guide_id: Text, step: ListedStep) {
 
   <div class="step-row">
     <div>
-      <h3>{step.words.title}</h3>
-      <p class="muted">{step.words.instructions}</p>
+      <h3><a href="/guides/{guide_id}/steps/{step.id}">{step.words.title}</a></h3>
+      <p class="muted">{step.words.instructions.replace("`", "")}</p>
     </div>
     <span class="badge">"v{step.version}"</span>
     <button
@@ -79,7 +80,7 @@ view NewStepForm(guide_id: Text) {
   >
     <h2>"Add a step"</h2>
     <Field label="Step title" name="title" required autocomplete="off"/>
-    <TextBox label="Instructions" name="instructions" required/>
+    <TextBox label="Instructions" hint={phrases.code_hint} name="instructions" required/>
     <footer><button class="primary">"Add step"</button></footer>
   </form>
 }

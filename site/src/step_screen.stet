@@ -1,0 +1,88 @@
+// One step, for its writer: every wording that it has had, each with the entries made on it.
+import icons { Icon }
+import extra/diff_view
+import extra/prose_diff { Paragraph, Span }
+import ../../src/board { Signal }
+import ../../src/journal { Version }
+import ../../src/steps { Words }
+import ./desk { Desk }
+import ./instructions { Instructions }
+import ./lamp { LampLight }
+import ./live_log { LogLine }
+import ./people_chips { Chips }
+import ./rewrite_form { RewriteForm }
+
+view StepScreen(id: Text, step_id: Text) at "/guides/{id}/steps/{step_id}" in Desk {
+  live versions = await Server.journal.history(id, step_id)
+  live current = await Server.board.of(id)
+  live signal = @current.signals.first_where(it => it.id == step_id)
+  var is_rewriting = false
+
+  <main class="workbench">
+    <div class="stack">
+      for i, version in @versions {
+        <article class="panel version" class.earlier={i > 0}>
+          <header>
+            <p class="eyebrow">"Version {version.number}" if i == 0 and @signal is some(_) { " · current" }</p>
+            if i == 0 and @signal is some(_) and not @is_rewriting {
+              <button class="primary" on.click={@is_rewriting = true}><Icon name={icons.pencil}/>"Rewrite"</button>
+            }
+          </header>
+          if i == 0 and @is_rewriting and @signal is some(signal) {
+            <RewriteForm guide_id={id} signal={signal} words={version.words} on.close={@is_rewriting = false}/>
+          } else {
+            <h2>{version.words.title}</h2>
+            <Instructions text={version.words.instructions}/>
+          }
+          if @versions.get(i + 1) is some(earlier) { <Changes earlier={earlier} later={version}/> }
+          <Entries version={version}/>
+        </article>
+      }
+    </div>
+    if @signal is some(signal) {
+      <Standing signal={signal} step_count={@current.signals.size}/>
+    } else {
+      <p class="notice">"This step has been taken out of the guide."</p>
+    }
+  </main>
+}
+
+view Changes(earlier: Version, later: Version) {
+  <details>
+    <summary>"What changed from version {earlier.number}"</summary>
+    <diff_view.Prose before={paragraphs(earlier.words)} after={paragraphs(later.words)} whole_text={true}/>
+  </details>
+}
+
+fn paragraphs(words: Words) -> List<Paragraph> {
+  heading = Paragraph { kind: :heading(3), spans: [Span { text: words.title }] }
+  [heading] + prose_diff.from_text(words.instructions)
+}
+
+view Entries(version: Version) {
+  if version.lines.is_empty() {
+    <p class="muted entries">"Nobody has logged this wording."</p>
+  } else {
+    <ol class="log entries">
+      for line in version.lines { <LogLine line={line}></LogLine> }
+    </ol>
+  }
+}
+
+view Standing(signal: Signal, step_count: Int) {
+  <aside class="panel standing">
+    <header>
+      <LampLight lamp={signal.lamp} is_large={true}/>
+      <div>
+        <p class="eyebrow">"Step {signal.number} of {step_count}"</p>
+        <h2>{lamp.meaning(signal.lamp)}</h2>
+      </div>
+    </header>
+    if signal.lamp is :green {
+      <h3>"Passed by"</h3>
+      <Chips names={signal.passed_by} class="passed"/>
+    }
+    <h3>"Still unspoiled"</h3>
+    <Chips names={signal.unspoiled} class="unspoiled"/>
+  </aside>
+}
