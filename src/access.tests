@@ -8,6 +8,7 @@ import ./people { invited }
 import ./scenes { drafted, words }
 import ./steps
 import ./testers
+import ./traffic
 
 // This fails if a user can see or change what's another's, or use what's only for staff. It finds
 // each export by itself.
@@ -86,7 +87,11 @@ fn set_up_users(name: Str) -> Customer {
   tester = guide.tester("tester-{name}")
   guide.wren.send(Server.testers.set_removed(guide.id, guide.tester_id("tester-{name}"), false))
   tester.attempt(:guessed, "A note by {name}")
-  tester.open()
+  tester.attempt(:stopped, "Another note by {name}")
+  guide.wren.send(
+    Server.traffic.wave_on(guide.id, guide.tester_id("tester-{name}"), guide.step(2).id)
+  )
+  tester.attempt(:stopped, "A third note by {name}")
 
   (signed_out, admin) = (joined("old-{name}"), signed_in("admin"))
   expect signed_out.post("/_calls/sign_out", "").status() == 204

@@ -40,7 +40,7 @@ pub data Sighting {
   version: Int,  // The latest that they've opened, which their next entry will be about.
   stage: Stage = :reading,
   entry_count: Size = 0,
-}
+} where stage is :reading or entry_count > 0  // Nobody gets past a step without logging it.
 
 pub type Outcome = worked | guessed | helped | stopped
 

@@ -12,6 +12,7 @@ import ./sample
 import ./state { database }
 import ./steps
 import ./testers
+import ./traffic
 import ./walk
 
 // To keep one user from filling the server, add `calls_per_tenant` (`stet doc OVERLOAD`).
@@ -32,6 +33,7 @@ pub fn add(edit router: backend.Router) {
   sample.add_routes(edit router)
   steps.add_routes(edit router)
   testers.add_routes(edit router)
+  traffic.add_routes(edit router)
   walk.add_routes(edit router)
   backend.add_sign_out(edit router, database)
   router.background(() => account_mail.send_codes(database))

@@ -67,6 +67,18 @@ fn is_in_turn(db: State, guide_id: Str, tester: Str, step_id: Str, sighting: Sig
     and guide.order[..position].all(id => db.sightings.get((guide_id, tester, id))?.stage == :past)
 }
 
+pub fn testers_move_themselves(before: State, after: State, user: Str) -> Bool {
+  after.sightings.all_changes(before.sightings, (key, old_sighting, new_sighting) => {
+    was = old_sighting else return true
+    now = new_sighting else return true
+    is_waved_on = was.stage is :stopped
+      and now.stage is :past
+      and now.version == was.version
+      and now.entry_count == was.entry_count
+    key.1 == user or (is_waved_on and is_writer(after, key.0, user))
+  })
+}
+
 pub fn log_is_kept(before: State, after: State) -> Bool {
   after.entries.all_old_rows(before.entries, _ => false)
     and after.notes.all_old_rows(before.notes, _ => false)

@@ -41,6 +41,8 @@ fn act_out(edit db: State, edit tx: Tx, guide_id: Str, step_ids: [Text], event: 
       reading.log(edit db, edit tx, guide_id, who, step_id, Report { outcome, note }, at)
     }
     :rewrites(step, wording) => drafting.rewrite(edit db, guide_id, step_ids[step - 1], wording)
+    :holds(step) =>
+      _ = db.steps.update((guide_id, step_ids[step - 1]), row => { row.is_held = true })
   }
 }
 

@@ -52,6 +52,7 @@ pub type Event =
   | opens(tester: Int, step: Int)
   | tries(tester: Int, step: Int, outcome: Outcome, note: Note)
   | rewrites(step: Int, wording: Wording)
+  | holds(step: Int)
 
 const priya = 0
 const tomas = 1
@@ -94,6 +95,7 @@ pub const events: List<Event> = [
   :tries(mei, 4, :worked, ""),
   :tries(jonas, 2, :worked, ""),
   :tries(tomas, 7, :stopped, "ufw says “Invalid syntax”. I expected the guide to name the port."),
+  :holds(7),
   :opens(mei, 5),
   :opens(priya, 9),
 ]

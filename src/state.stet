@@ -115,6 +115,9 @@ pub State is saved_state.Stored {
     true_entries = rules.entries_are_true(before, after, user)
     tx.guard_rule("an entry says who read which words, and whether at first sight", true_entries)
 
+    own_moves = rules.testers_move_themselves(before, after, user)
+    tx.guard_rule("testers move themselves, unless the writer waves them on", own_moves)
+
     own_notes = rules.notes_are_own(before, after, user)
     tx.guard_rule("a note belongs to whoever wrote it", own_notes)
   }

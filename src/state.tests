@@ -107,6 +107,18 @@ test "a step is only opened in its turn" {
   expect broken_by("ann", before: held, db => db.sightings.put(("g", "ann", "b"), seen(1))) == rule
 }
 
+test "testers move themselves, unless the writer waves them on" {
+  rule = "testers move themselves, unless the writer waves them on"
+  key: (Text, Text, Text) = ("g", "bo", "a")
+  past = Sighting { ..seen(2), stage: :past, entry_count: 1 }
+  expect broken_by("wren", db => db.sightings.put(key, past)) == rule
+
+  var stopped = fixture()
+  stopped.sightings.put(key, Sighting { ..past, stage: :stopped })
+  expect broken_by("wren", before: stopped, db => db.sightings.put(key, past)) == ""
+  expect broken_by("ann", before: stopped, db => db.sightings.put(key, past)) == rule
+}
+
 // Bo's entry on the rewrite of a, which is the first that he has seen of it.
 const bos_entry = Entry {
   tester: "bo",

@@ -10,20 +10,30 @@ pub view LiveLog(guide_id: Text, latest: Latest, edit only_trouble: Bool, edit c
     <div class="heading">
       <h2 class="eyebrow">"Log"</h2>
       <div class="segmented" role="group" aria-label="Which entries">
-        <button class="small" aria-pressed={not @only_trouble} on.click={@only_trouble = false}>"All"</button>
-        <button class="small" aria-pressed={@only_trouble} on.click={@only_trouble = true}>"Trouble"</button>
+        <button class="small" aria-pressed={not @only_trouble} on.click={@only_trouble = false}>
+          "All"
+        </button>
+        <button class="small" aria-pressed={@only_trouble} on.click={@only_trouble = true}>
+          "Trouble"
+        </button>
       </div>
     </div>
     if latest.lines.is_empty() {
       <p class="empty">
-        if @only_trouble { "Nobody has had any trouble." } else { "Entries appear here as they're logged." }
+        if @only_trouble {
+          "Nobody has had any trouble."
+        } else {
+          "Entries appear here as they're logged."
+        }
       </p>
     }
     <ol class="log">
       for line in latest.lines {
         <LogLine line={line}>
           <a href="/guides/{guide_id}/steps/{line.step_id}">{phrases.step_name(line)}</a>
-          if not line.is_current { <span class="badge">"v{line.version}, since rewritten"</span> }
+          if not line.is_current {
+            <span class="badge">"v{line.version}, since rewritten"</span>
+          }
         </LogLine>
       }
     </ol>

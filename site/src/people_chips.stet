@@ -5,7 +5,9 @@ pub view Chips(names: List<Text>, ...div) {
   <div ...>
     if names.is_empty() { <span class="muted">"Nobody"</span> }
     for i, name in names key i {
-      <span class="person"><Avatar name={name} aria-hidden="true"/><span class="name">{name}</span></span>
+      <span class="person">
+        <Avatar name={name} aria-hidden="true"/><span class="name">{name}</span>
+      </span>
     }
   </div>
 }

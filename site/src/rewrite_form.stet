@@ -18,7 +18,13 @@ pub view RewriteForm(guide_id: Text, signal: Signal, words: Words, on.close) {
     }
   >
     <Field label="Step title" value={edit @draft.title} required autocomplete="off"/>
-    <TextBox label="Instructions" hint={phrases.code_hint} value={edit @draft.instructions} required autofocus/>
+    <TextBox
+      label="Instructions"
+      hint={phrases.code_hint}
+      value={edit @draft.instructions}
+      required
+      autofocus
+    />
     <p class="notice">{cost(signal)}</p>
     <footer>
       <button type="button" on.click={on.close()}>"Cancel"</button>

@@ -6,8 +6,13 @@ import ./lamp { Legend }
 import ./live_log { LiveLog }
 import ./signal_line { SignalLine }
 import ./trouble_spots { TroubleSpots }
+import ./waiting_list { WaitingList }
 
-view RoomScreen(id: Text, edit only_trouble: Bool = false, edit entries: Int = live_log.lines_at_once) at "/guides/{id}" in Desk {
+view RoomScreen(
+  id: Text,
+  edit only_trouble: Bool = false,
+  edit entries: Int = live_log.lines_at_once,
+) at "/guides/{id}" in Desk {
   live current = await Server.board.of(id)
   live latest = await Server.journal.latest(id, @only_trouble, @entries)
 
@@ -30,10 +35,16 @@ view RoomScreen(id: Text, edit only_trouble: Bool = false, edit entries: Int = l
             <a class="button primary" href="/guides/{id}/testers">"Invite testers"</a>
           </div>
         }
+        <WaitingList guide_id={id} board={@current}/>
         <TroubleSpots guide_id={id} signals={@current.signals}/>
       }
     </div>
-    <LiveLog guide_id={id} latest={@latest} only_trouble={edit @only_trouble} count={edit @entries}/>
+    <LiveLog
+      guide_id={id}
+      latest={@latest}
+      only_trouble={edit @only_trouble}
+      count={edit @entries}
+    />
   </main>
 }
 

@@ -21,6 +21,10 @@
 .station:first-child .track::before { inset-inline-start: 50% }
 .end-of-line .track::before { inset-inline-end: 50% }
 .track > :global(*) { position: relative }
+.track > .hold {
+  position: absolute; inset: .35rem auto .35rem calc(50% - 2.35rem); width: .45rem; border-radius: 2px;
+  background: repeating-linear-gradient(45deg, var(--signal-red) 0 5px, white 5px 10px);
+}
 .buffer { display: grid; place-items: center; width: 2rem; height: 2rem; border: 1px solid #3a4a66; border-radius: 6px; background: var(--card); color: var(--muted-foreground) }
 
 .plate { display: flex; flex-direction: column; align-items: center; gap: .15rem; padding-inline: .2rem }

@@ -11,7 +11,12 @@ pub view SignalLine(guide_id: Text, board: Board) {
     for position, signal in board.signals {
       <li class="station" data-lamp={signal.lamp.name}>
         <Platform testers={testers_at(board, position)}/>
-        <div class="track"><LampLight lamp={signal.lamp} is_large={true}/></div>
+        <div class="track">
+          if signal.is_held {
+            <span class="hold" role="img" aria-label="Fresh readers are held here"></span>
+          }
+          <LampLight lamp={signal.lamp} is_large={true}/>
+        </div>
         <Plate guide_id={guide_id} signal={signal}/>
       </li>
     }

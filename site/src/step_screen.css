@@ -10,3 +10,4 @@ p.entries { padding-top: .75rem }
 .standing { padding: 1.25rem }
 .standing header { display: flex; align-items: center; gap: 1.1rem; padding: .3rem }
 .standing h3 { margin: .5rem 0 0; color: var(--muted-foreground); font-size: .85rem; font-weight: 400 }
+.holding { display: grid; gap: .35rem; margin-top: .5rem; padding-top: 1rem; border-top: 1px solid var(--border) }

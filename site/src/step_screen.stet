@@ -5,6 +5,7 @@ import extra/prose_diff { Paragraph, Span }
 import ../../src/board { Signal }
 import ../../src/journal { Version }
 import ../../src/steps { Words }
+import ../../src/traffic
 import ./desk { Desk }
 import ./instructions { Instructions }
 import ./lamp { LampLight }
@@ -20,16 +21,26 @@ view StepScreen(id: Text, step_id: Text) at "/guides/{id}/steps/{step_id}" in De
 
   <main class="workbench">
     <div class="stack">
-      for i, version in @versions {
+      // The key is the position, so that a rewrite from another tab doesn't close the form.
+      for i, version in @versions key i {
         <article class="panel version" class.earlier={i > 0}>
           <header>
-            <p class="eyebrow">"Version {version.number}" if i == 0 and @signal is some(_) { " · current" }</p>
-            if i == 0 and @signal is some(_) and not @is_rewriting {
-              <button class="primary" on.click={@is_rewriting = true}><Icon name={icons.pencil}/>"Rewrite"</button>
+            <p class="eyebrow">
+              "Version {version.number}" if i == 0 and @signal is not none { " · current" }
+            </p>
+            if i == 0 and @signal is not none and not @is_rewriting {
+              <button class="primary" on.click={@is_rewriting = true}>
+                <Icon name={icons.pencil}/>"Rewrite"
+              </button>
             }
           </header>
           if i == 0 and @is_rewriting and @signal is some(signal) {
-            <RewriteForm guide_id={id} signal={signal} words={version.words} on.close={@is_rewriting = false}/>
+            <RewriteForm
+              guide_id={id}
+              signal={signal}
+              words={version.words}
+              on.close={@is_rewriting = false}
+            />
           } else {
             <h2>{version.words.title}</h2>
             <Instructions text={version.words.instructions}/>
@@ -40,7 +51,7 @@ view StepScreen(id: Text, step_id: Text) at "/guides/{id}/steps/{step_id}" in De
       }
     </div>
     if @signal is some(signal) {
-      <Standing signal={signal} step_count={@current.signals.size}/>
+      <Standing guide_id={id} signal={signal} step_count={@current.signals.size}/>
     } else {
       <p class="notice">"This step has been taken out of the guide."</p>
     }
@@ -50,7 +61,11 @@ view StepScreen(id: Text, step_id: Text) at "/guides/{id}/steps/{step_id}" in De
 view Changes(earlier: Version, later: Version) {
   <details>
     <summary>"What changed from version {earlier.number}"</summary>
-    <diff_view.Prose before={paragraphs(earlier.words)} after={paragraphs(later.words)} whole_text={true}/>
+    <diff_view.Prose
+      before={paragraphs(earlier.words)}
+      after={paragraphs(later.words)}
+      whole_text={true}
+    />
   </details>
 }
 
@@ -69,7 +84,9 @@ view Entries(version: Version) {
   }
 }
 
-view Standing(signal: Signal, step_count: Int) {
+view Standing(guide_id: Text, signal: Signal, step_count: Int) {
+  live is_held = Server.traffic.set_held.pending_for(guide_id)?.is_held else signal.is_held
+
   <aside class="panel standing">
     <header>
       <LampLight lamp={signal.lamp} is_large={true}/>
@@ -84,5 +101,19 @@ view Standing(signal: Signal, step_count: Int) {
     }
     <h3>"Still unspoiled"</h3>
     <Chips names={signal.unspoiled} class="unspoiled"/>
+    <div class="holding">
+      <label>
+        <input
+          type="checkbox"
+          role="switch"
+          checked={@is_held}
+          on.change={Server.traffic.set_held(guide_id, signal.id, checked)}
+        />
+        "Hold fresh readers here"
+      </label>
+      <small class="muted">
+        "Anyone who hasn't seen this step waits before it, so you can rewrite it without spending them."
+      </small>
+    </div>
   </aside>
 }

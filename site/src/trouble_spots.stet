@@ -13,7 +13,9 @@ pub view TroubleSpots(guide_id: Text, signals: List<Signal>) {
       <h2 class="eyebrow">"Trouble spots"</h2>
       <small class="muted">"On the current wording, a stop counts 5, help 3 and a guess 1."</small>
     </header>
-    if @ranked.is_empty() { <p class="muted">"No current wording has troubled anyone."</p> }
+    if @ranked.is_empty() {
+      <p class="muted">"No current wording has troubled anyone."</p>
+    }
     <ol class="spots">
       for signal in @ranked {
         <li data-lamp={signal.lamp.name}>
