@@ -21,8 +21,11 @@ pub data Signal {
   trouble_score: Int,
 }
 
+// A tester, and the numbers of the steps that aren't green, but that they could turn green.
+pub data Reserve { key id: Text, name: Text, steps: List<Int> }
+
 // `testers` leaves out those who have been removed, though their entries still light the lamps.
-pub data Board { signals: List<Signal>, testers: List<ListedTester> }
+pub data Board { signals: List<Signal>, testers: List<ListedTester>, reserves: List<Reserve> }
 
 export query of(user: User, db: State, id: Text) -> Board {
   guide = access.written_guide(db, user, id)
@@ -48,7 +51,26 @@ export query of(user: User, db: State, id: Text) -> Board {
     })
   }
 
-  Board { signals, testers: active }
+  Board { reserves: reserves(db, id, signals, active), signals, testers: active }
+}
+
+// Those who could turn the most lamps green come first.
+fn reserves(db: State, guide_id: Str, signals: [Signal], among: [ListedTester]) -> List<Reserve> {
+  unproved = signals.filter(signal => signal.lamp is not :green)
+  everyone = among.map(tester => Reserve {
+    id: tester.id,
+    name: tester.name,
+    steps: unproved
+      .filter(
+        signal => lamps.is_unspoiled(
+          db.sightings.get((guide_id, tester.id, signal.id)),
+          signal.version,
+        )
+      )
+      .map(signal => signal.number),
+  })
+
+  everyone.filter(reserve => not reserve.steps.is_empty()).sorted_by(reserve => -reserve.steps.size)
 }
 
 fn authors(db: State, guide_id: Str, entries: [Entry]) -> List<Text> {

@@ -151,3 +151,44 @@ test "the control room of an empty guide says what to do, and is closed to a tes
     expect tab.is_visible("That guide doesn't exist, or isn't open to you.")
   })
 }
+
+test "the summary says who passed each green step, and who is unspoiled for the rest"
+    with test_tabs {
+  play(() => {
+    guide = drafted()
+    (ann, bo, cy) = (guide.tester("ann"), guide.tester("bo"), guide.tester("cy"))
+    ann.pass(3)
+    bo.pass(1)
+    bo.attempt(:guessed)
+    guide.rewrite(2, "Set it up")
+    guide.rewrite(3, "Start it")
+    tab = guide.wren.open_tab("/guides/{guide.id}/summary")
+    expect tab.is_visible("1 of 3 steps passed on first sight")
+      and tab.is_visible("Each of the rest still has a fresh reader.")
+    expect tab.texts(css("a.step")) == ["1. Unpack", "2. Set it up", "3. Start it"]
+    expect tab.texts(css(".state")) == ["Passed on first sight", "Untried", "Untried"]
+    expect tab.texts(css(".passed .name")) == ["ann", "bo"]
+    expect tab.texts(css("tr:has(a[href$='{guide.step(2).id}']) .name")) == ["cy"]
+    expect tab.texts(css("tr:has(a[href$='{guide.step(3).id}']) .name")) == ["bo", "cy"]
+    expect tab.texts(css(".reserves b")) == ["cy", "bo"]
+    expect tab.texts(css(".reserves small"))
+      == ["Unspoiled for steps 2 and 3", "Unspoiled for step 3"]
+
+    cy.pass(1)
+    cy.attempt(:helped)
+    expect becomes_true(2s, () => tab.is_visible("You need a new tester for step 2."))
+    guide.tester("di").pass(3)
+    expect becomes_true(
+      2s,
+      () => tab.is_visible("Every lamp is green, so the guide is ready to ship."),
+    )
+  })
+}
+
+test "a guide with no steps isn't called ready to ship" with test_tabs {
+  play(() => {
+    guide = drafted([])
+    expect guide.wren.open_tab("/guides/{guide.id}/summary")
+      .is_visible("There's nothing to test yet.")
+  })
+}

@@ -12,6 +12,7 @@ import ./room_screen
 import ./sign_in { SignInForm }
 import ./step_screen
 import ./steps_screen
+import ./summary_screen
 import ./testers_screen
 import ./walk_screen
 

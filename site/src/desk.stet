@@ -16,6 +16,10 @@ pub view Desk(id: Text, children: view()) at "/guides/{id}" in Shell {
         <Icon name={icons.radio_tower}/>
         "Control room"
       </a>
+      <a href="/guides/{id}/summary" aria-current={if @section == "summary" { "page" }}>
+        <Icon name={icons.clipboard_check}/>
+        "Summary"
+      </a>
       <a href="/guides/{id}/steps" aria-current={if @section == "steps" { "page" }}>
         <Icon name={icons.list_ordered}/>
         "Steps"
