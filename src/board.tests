@@ -165,8 +165,8 @@ test "the summary says who passed each green step, and who is unspoiled for the 
     tab = guide.wren.open_tab("/guides/{guide.id}/summary")
     expect tab.is_visible("1 of 3 steps passed on first sight")
       and tab.is_visible("Each of the rest still has a fresh reader.")
-    expect tab.texts(css("a.step")) == ["1. Unpack", "2. Set it up", "3. Start it"]
-    expect tab.texts(css(".state")) == ["Passed on first sight", "Untried", "Untried"]
+    expect tab.texts(css("a.step")) == ["2. Set it up", "3. Start it", "1. Unpack"]
+    expect tab.texts(css(".state")) == ["Untried", "Untried", "Passed on first sight"]
     expect tab.texts(css(".passed .name")) == ["ann", "bo"]
     expect tab.texts(css("tr:has(a[href$='{guide.step(2).id}']) .name")) == ["cy"]
     expect tab.texts(css("tr:has(a[href$='{guide.step(3).id}']) .name")) == ["bo", "cy"]

@@ -7,3 +7,4 @@
 .step:hover { text-decoration: underline }
 .state { display: inline-flex; align-items: center; gap: .5rem; white-space: nowrap }
 aside p { margin: 0 }
+.people { padding-block: .25rem }

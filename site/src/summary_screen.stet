@@ -10,11 +10,18 @@ import ./people_chips { Chips }
 
 view SummaryScreen(id: Text) at "/guides/{id}/summary" in Desk {
   live current = await Server.board.of(id)
+  live passed = @current.signals.filter(signal => signal.lamp is :green)
+  live unproved = @current.signals.filter(signal => signal.lamp is not :green)
 
   <main class="workbench summary">
     <section class="stack">
       <Verdict signals={@current.signals}/>
-      <StepTable guide_id={id} signals={@current.signals}/>
+      if not @unproved.is_empty() {
+        <StepTable guide_id={id} signals={@unproved} label="Still to pass" who="Still unspoiled" class="unspoiled"/>
+      }
+      if not @passed.is_empty() {
+        <StepTable guide_id={id} signals={@passed} label="Passed on first sight" who="Passed by" class="passed"/>
+      }
     </section>
     <Reserves reserves={@current.reserves}/>
   </main>
@@ -43,38 +50,42 @@ fn steps_named(numbers: [Int]) -> Text {
   "{noun} {locale.list(numbers.map(number => "{number}"))}"
 }
 
-// What the table sorts by. Its cells are drawn from the step's Signal.
-data Row { id: Text, number: Int, lamp: Int, passed: Int, unspoiled: Int }
+// What a table sorts by. Its cells are drawn from the step's Signal.
+data Row { id: Text, step: Text, lamp: Text, people: Text }
 
 Row is fields.Fields
 
-view StepTable(guide_id: Text, signals: List<Signal>) {
+fn people(signal: Signal) -> List<Text> {
+  if signal.lamp is :green { signal.passed_by } else { signal.unspoiled }
+}
+
+view StepTable(guide_id: Text, signals: List<Signal>, label: Str, who: Str, ...div) {
   live columns = [
-    data_table.column("number", "Step"),
-    data_table.column("lamp", "Lamp"),
-    data_table.column("passed", "Passed by"),
-    data_table.column("unspoiled", "Still unspoiled"),
+    data_table.column("step", "Step", width: 250),
+    data_table.column("lamp", "Lamp", width: 190),
+    data_table.column("people", who),
   ]
   live rows = signals.map(signal => Row {
     id: signal.id,
-    number: signal.number,
-    lamp: Int(signal.lamp),
-    passed: signal.passed_by.size,
-    unspoiled: signal.unspoiled.size,
+    step: signal.number.zero_pad(3),
+    lamp: lamp.meaning(signal.lamp),
+    people: people(signal).size.zero_pad(3),
   })
-  live table = data_table.table(@rows, row => row.id, @columns, default_sort: "number", is_paged: false)
+  live table = data_table.table(@rows, row => row.id, @columns, default_sort: "step", is_paged: false)
 
-  <data_table.Table table={@table} label="Steps" empty="There are no steps yet.">
-    view cell(row, field) {
-      signal = signals.get(row.number - 1) else return
-      match field {
-        "number" => <a class="step" href="/guides/{guide_id}/steps/{signal.id}">"{signal.number}. {signal.title}"</a>
-        "lamp" => <span class="state"><LampLight lamp={signal.lamp}/><span aria-hidden="true">{lamp.meaning(signal.lamp)}</span></span>
-        "passed" => if signal.lamp is :green { <Chips names={signal.passed_by} class="passed"/> }
-        else => if signal.lamp is not :green { <Chips names={signal.unspoiled} class="unspoiled"/> }
+  <div ...>
+    <h3 class="eyebrow">{label}</h3>
+    <data_table.Table table={@table} label={label}>
+      view cell(row, field) {
+        signal = signals.first_where(it => it.id == row.id) else return
+        match field {
+          "step" => <a class="step" href="/guides/{guide_id}/steps/{signal.id}">"{signal.number}. {signal.title}"</a>
+          "lamp" => <span class="state"><LampLight lamp={signal.lamp}/><span aria-hidden="true">{row.lamp}</span></span>
+          else => <Chips names={people(signal)} class="people"/>
+        }
       }
-    }
-  </data_table.Table>
+    </data_table.Table>
+  </div>
 }
 
 view Reserves(reserves: List<Reserve>) {
