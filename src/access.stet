@@ -11,6 +11,14 @@ pub fn written_guides(db: State, user: User) -> List<(Text, Guide)> {
   db.guides.all_with_key(it => it.writer, user.id).to_list().reversed()
 }
 
+// The guides that `user` tests, in the same way.
+pub fn tested_guides(db: State, user: User) -> List<(Text, Guide)> {
+  rows = db.testers.all_with_key(it => it.user, user.id).to_list().reversed()
+  rows
+    .filter(((_, tester)) => not tester.is_removed)
+    .map(((key, _)) => (copy key.0, tested_guide(db, user, key.0)))
+}
+
 // Returns the guide if `user` is its writer. Anyone else can't tell that it exists.
 pub fn written_guide(db: State, user: User, id: Str) -> Guide {
   claim succeeds == (db.guides.row(id)?.writer == user.id)

@@ -3,6 +3,7 @@ import server/scenarios
 import ./account { join_by_form, joined }
 import ./main { play }
 import ./scenes { drafted }
+import ./home
 
 with scenarios, test_tabs
 
@@ -19,7 +20,7 @@ test "a newcomer starts guides, which are listed for them alone, newest first" {
     }
 
     expect tab.texts(css(".written h3")) == ["Set up the VPN", "Install Kestrel"]
-    expect joined("bo").send(Server.guides.written()).is_empty()
+    expect joined("bo").send(Server.home.written()).is_empty()
   })
 }
 

@@ -5,6 +5,7 @@ import ./account
 import ./account_mail
 import ./board
 import ./guides
+import ./home
 import ./journal
 import ./people
 import ./reset
@@ -27,6 +28,7 @@ pub fn add(edit router: backend.Router) {
   account.add_routes(edit router)
   board.add_routes(edit router)
   guides.add_routes(edit router)
+  home.add_routes(edit router)
   journal.add_routes(edit router)
   people.add_routes(edit router)
   reset.add_routes(edit router)

@@ -9,12 +9,12 @@ import ./join_screen
 import ./people_screen
 import ./reset_screens
 import ./room_screen
-import ./sign_in { SignInForm }
 import ./step_screen
 import ./steps_screen
 import ./summary_screen
 import ./testers_screen
 import ./walk_screen
+import ./welcome { Welcome }
 
 const config = site.Config {}
 
@@ -23,7 +23,7 @@ const config = site.Config {}
 view ErrorPage(error: CallError) at else in Lobby {
   // If a session has just ended, the layout is already offering a sign-in.
   if error.kind is :signed_out and not Server.session_ended {
-    <SignInForm/>
+    <Welcome/>
   } else {
     <h1>{error.message}</h1>
     <a href="/">"Go to your guides"</a>

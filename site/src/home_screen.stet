@@ -1,31 +1,95 @@
-// The first screen, which lists a person's guides.
+// The first screen, which lists the guides that a person tests and those that they write.
 import icons { Icon }
 import router
 import widgets/dialog
 import ../../src/guides
+import ../../src/home { TestedGuide, WrittenGuide }
+import ../../src/sample
+import ./lamp { LampLight }
 import ./layout { Field, Shell, TextBox }
+import ./phrases
 
 view HomeScreen() at "/" in Shell {
-  live written = await Server.guides.written()
+  live written = await Server.home.written()
+  live tested = await Server.home.tested()
   var is_starting = false
 
   <title>"Your guides · Cold Read"</title>
   <main class="flow">
     <header>
       <h1>"Your guides"</h1>
+      if not @written.any(guide => guide.is_sample) {
+        <button
+          on.click={
+            id = await Server.sample.load()
+            router.push("/guides/{id}")
+          }
+        >
+          "Load a sample guide"
+        </button>
+      }
       <button class="primary" on.click={@is_starting = true}>
-        <Icon name={icons.plus}/>
-        "New guide"
+        <Icon name={icons.plus}/>"New guide"
       </button>
     </header>
-    if @written.is_empty() { <p class="empty">"You haven't started a guide yet."</p> }
-    <ul class="written">
-      for guide in @written {
-        <li><h3><a href="/guides/{guide.id}/steps">{guide.title}</a></h3></li>
+    if not @tested.is_empty() {
+      <section>
+        <h2>"You're testing"</h2>
+        <ul class="cards tested">
+          for guide in @tested { <TestedCard guide={guide}/> }
+        </ul>
+      </section>
+    }
+    <section>
+      <h2>"You're writing"</h2>
+      if @written.is_empty() {
+        <div class="empty">
+          <p>"You haven't started a guide yet."</p>
+          <p>
+            "To look around, load the sample. To test someone else's guide, ask them for its link."
+          </p>
+        </div>
       }
-    </ul>
+      <ul class="cards written">
+        for guide in @written { <WrittenCard guide={guide}/> }
+      </ul>
+    </section>
   </main>
   if @is_starting { <NewGuideDialog on.close={@is_starting = false}/> }
+}
+
+view TestedCard(guide: TestedGuide) {
+  <li class="card">
+    <h3><a href="/walk/{guide.id}">{guide.title}</a></h3>
+    <p class="muted">"By {guide.writer} · {guide.step_count.with_noun("step", "steps")}"</p>
+    <span class="badge" class.primary={guide.place.status is :ready | :reading}>
+      {phrases.whereabouts(guide.place)}
+    </span>
+  </li>
+}
+
+view WrittenCard(guide: WrittenGuide) {
+  live green = guide.lamps.count(it => it is :green)
+
+  <li class="card">
+    <h3><a href="/guides/{guide.id}">{guide.title}</a></h3>
+    if guide.lamps.is_empty() {
+      <p class="muted">"No steps yet"</p>
+    } else {
+      <div class="strip" aria-hidden="true">
+        for i, shown in guide.lamps key i { <LampLight lamp={shown}/> }
+      </div>
+      <p class="muted">
+        "{@green} of {guide.lamps.size} green · {guide.tester_count.with_noun("tester", "testers")}"
+      </p>
+    }
+    <div class="row">
+      if guide.waiting_count > 0 {
+        <span class="badge danger">"{guide.waiting_count} waiting for you"</span>
+      }
+      if guide.is_sample { <span class="badge">"Sample, with made-up testers"</span> }
+    </div>
+  </li>
 }
 
 view NewGuideDialog(on.close) {

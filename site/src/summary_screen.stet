@@ -17,10 +17,22 @@ view SummaryScreen(id: Text) at "/guides/{id}/summary" in Desk {
     <section class="stack">
       <Verdict signals={@current.signals}/>
       if not @unproved.is_empty() {
-        <StepTable guide_id={id} signals={@unproved} label="Still to pass" who="Still unspoiled" class="unspoiled"/>
+        <StepTable
+          guide_id={id}
+          signals={@unproved}
+          label="Still to pass"
+          who="Still unspoiled"
+          class="unspoiled"
+        />
       }
       if not @passed.is_empty() {
-        <StepTable guide_id={id} signals={@passed} label="Passed on first sight" who="Passed by" class="passed"/>
+        <StepTable
+          guide_id={id}
+          signals={@passed}
+          label="Passed on first sight"
+          who="Passed by"
+          class="passed"
+        />
       }
     </section>
     <Reserves reserves={@current.reserves}/>
@@ -29,10 +41,13 @@ view SummaryScreen(id: Text) at "/guides/{id}/summary" in Desk {
 
 view Verdict(signals: List<Signal>) {
   live unproved = signals.filter(signal => signal.lamp is not :green)
-  live stranded = @unproved.filter(signal => signal.unspoiled.is_empty()).map(signal => signal.number)
+  live stranded =
+    @unproved.filter(signal => signal.unspoiled.is_empty()).map(signal => signal.number)
 
   <hgroup class="verdict">
-    <h2>"{signals.size - @unproved.size} of {signals.size.with_noun("step", "steps")} passed on first sight"</h2>
+    <h2>
+      "{signals.size - @unproved.size} of {signals.size.with_noun("step", "steps")} passed on first sight"
+    </h2>
     if signals.is_empty() {
       <p>"There's nothing to test yet."</p>
     } else if @unproved.is_empty() {
@@ -71,7 +86,8 @@ view StepTable(guide_id: Text, signals: List<Signal>, label: Str, who: Str, ...d
     lamp: lamp.meaning(signal.lamp),
     people: people(signal).size.zero_pad(3),
   })
-  live table = data_table.table(@rows, row => row.id, @columns, default_sort: "step", is_paged: false)
+  live table =
+    data_table.table(@rows, row => row.id, @columns, default_sort: "step", is_paged: false)
 
   <div ...>
     <h3 class="eyebrow">{label}</h3>
@@ -79,8 +95,12 @@ view StepTable(guide_id: Text, signals: List<Signal>, label: Str, who: Str, ...d
       view cell(row, field) {
         signal = signals.first_where(it => it.id == row.id) else return
         match field {
-          "step" => <a class="step" href="/guides/{guide_id}/steps/{signal.id}">"{signal.number}. {signal.title}"</a>
-          "lamp" => <span class="state"><LampLight lamp={signal.lamp}/><span aria-hidden="true">{row.lamp}</span></span>
+          "step" => <a class="step" href="/guides/{guide_id}/steps/{signal.id}">
+            "{signal.number}. {signal.title}"
+          </a>
+          "lamp" => <span class="state">
+            <LampLight lamp={signal.lamp}/><span aria-hidden="true">{row.lamp}</span>
+          </span>
           else => <Chips names={people(signal)} class="people"/>
         }
       }
@@ -91,12 +111,16 @@ view StepTable(guide_id: Text, signals: List<Signal>, label: Str, who: Str, ...d
 view Reserves(reserves: List<Reserve>) {
   <aside class="panel">
     <h2>"Who to ask next"</h2>
-    if reserves.is_empty() { <p class="muted">"None of your testers could turn another lamp green."</p> }
+    if reserves.is_empty() {
+      <p class="muted">"None of your testers could turn another lamp green."</p>
+    }
     <ul class="list reserves">
       for reserve in reserves {
         <li>
           <Avatar name={reserve.name} aria-hidden="true"/>
-          <div><b>{reserve.name}</b><small>"Unspoiled for {steps_named(reserve.steps)}"</small></div>
+          <div>
+            <b>{reserve.name}</b><small>"Unspoiled for {steps_named(reserve.steps)}"</small>
+          </div>
         </li>
       }
     </ul>

@@ -1,0 +1,43 @@
+// The guides that someone writes, and those that they test.
+import server/backend { User }
+import ./access
+import ./account
+import ./board
+import ./lamps { Lamp }
+import ./progress { Place }
+import ./state { State }
+
+pub data WrittenGuide {
+  key id: Text,
+  title: Text,
+  is_sample: Bool,
+  lamps: List<Lamp>,
+  tester_count: Int,
+  waiting_count: Int,
+}
+
+pub data TestedGuide { key id: Text, title: Text, writer: Text, step_count: Int, place: Place }
+
+export query written(user: User, db: State) -> List<WrittenGuide> {
+  access.written_guides(db, user).map(((id, guide)) => {
+    current = board.of(user, db, id)
+    WrittenGuide {
+      id,
+      title: guide.title,
+      is_sample: guide.is_sample,
+      lamps: current.signals.map(signal => signal.lamp),
+      tester_count: current.testers.size,
+      waiting_count: current.testers.count(tester => tester.place.status is :stopped | :held),
+    }
+  })
+}
+
+export query tested(user: User, db: State) -> List<TestedGuide> {
+  access.tested_guides(db, user).map(((id, guide)) => TestedGuide {
+    id,
+    title: guide.title,
+    writer: account.name_of(db, guide.writer),
+    step_count: guide.order.size,
+    place: progress.place(db, id, guide, user.id),
+  })
+}
