@@ -10,6 +10,7 @@ with scenarios, test_tabs
 test "a newcomer starts guides, which are listed for them alone, newest first" {
   play(() => {
     tab = open_tab("/")
+    expect tab.texts(css(".top-bar")) == ["Cold Read"]
     join_by_form(tab, "wren")
     expect tab.is_visible("You haven't started a guide yet.")
     for title in ["Install Kestrel", "Set up the VPN"] {
