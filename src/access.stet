@@ -35,6 +35,11 @@ pub fn tested_guide(db: State, user: User, id: Str) -> Guide {
   db.guides.get(id) else fail no_such_guide()
 }
 
+// Refuses to let anyone join, open a step or log one while the testing is closed.
+pub fn check_open(guide: Guide) {
+  if guide.is_closed { fail calls.forbidden("The writer has closed this guide's testing.") }
+}
+
 // Returns the guide that a link leads to, and its id.
 pub fn invited_guide(db: State, user: User, code: Str) -> (Text, Guide) {
   (id, guide) = db.guides.find(it => it.invitation, code)
@@ -43,6 +48,7 @@ pub fn invited_guide(db: State, user: User, code: Str) -> (Text, Guide) {
     fail calls.forbidden("The writer has taken you off this guide.")
   }
 
+  check_open(guide)
   (id, guide)
 }
 

@@ -36,3 +36,27 @@ test "a writer changes the title and the briefing" {
     expect guide.wren.send(Server.guides.details(guide.id)).briefing == "Any laptop will do."
   })
 }
+
+test "closing stops all testing, and reopening carries on from there" {
+  play(() => {
+    guide = drafted()
+    (ann, bo) = (guide.tester("ann"), guide.tester("bo"))
+    ann.open()
+    desk = guide.wren.open_tab("/guides/{guide.id}/testers")
+    desk.click("Close testing")
+
+    closed = "The writer has closed this guide's testing."
+    expect ann.log(:worked) fails e and e.message == closed
+    expect bo.open() fails e and e.message == closed
+    expect guide.tester("cy") fails e and e.message == closed
+    expect ann.client.open_tab("/walk/{guide.id}").is_visible("Testing is closed")
+    expect ann.client.send(Server.home.tested()).is_empty()
+    desk.visit("/")
+    expect desk.is_visible("Closed (1)") and desk.count(css(".written li")) == 0
+
+    desk.visit("/guides/{guide.id}/testers")
+    desk.click("Reopen testing")
+    ann.log(:worked)
+    expect guide.signal(1).passed_by == ["ann"]
+  })
+}

@@ -11,6 +11,7 @@ pub data WrittenGuide {
   key id: Text,
   title: Text,
   is_sample: Bool,
+  is_closed: Bool,
   lamps: List<Lamp>,
   tester_count: Int,
   waiting_count: Int,
@@ -25,6 +26,7 @@ export query written(user: User, db: State) -> List<WrittenGuide> {
       id,
       title: guide.title,
       is_sample: guide.is_sample,
+      is_closed: guide.is_closed,
       lamps: current.signals.map(signal => signal.lamp),
       tester_count: current.testers.size,
       waiting_count: current.testers.count(tester => tester.place.status is :stopped | :held),
@@ -33,7 +35,8 @@ export query written(user: User, db: State) -> List<WrittenGuide> {
 }
 
 export query tested(user: User, db: State) -> List<TestedGuide> {
-  access.tested_guides(db, user).map(((id, guide)) => TestedGuide {
+  open_guides = access.tested_guides(db, user).filter(((_, guide)) => not guide.is_closed)
+  open_guides.map(((id, guide)) => TestedGuide {
     id,
     title: guide.title,
     writer: account.name_of(db, guide.writer),

@@ -1,5 +1,7 @@
 // Gives a writer a guide that's partway through its testing, to look around in.
+import calls
 import server/backend { Tx, User }
+import ./access
 import ./drafting
 import ./reading { Report }
 import ./records { Guide, Tester }
@@ -9,6 +11,10 @@ import ./state { State }
 
 // The story is played through the same code as real testers use, so its lamps are honest.
 export mutation load(user: User, edit db: State, edit tx: Tx) -> Text {
+  if access.written_guides(db, user).any(((_, guide)) => guide.is_sample and not guide.is_closed) {
+    fail calls.invalid("You already have a sample guide. Close its testing if you want a new one.")
+  }
+
   id = tx.new_id()
   db.guides.insert(id, Guide {
     writer: user.id,

@@ -19,6 +19,7 @@ pub data Walk {
   title: Text,
   briefing: Text,
   writer: Text,
+  is_closed: Bool,
   step_count: Int,
   place: Place,
   step_id: Text?,        // The step at their place, unless they've finished.
@@ -33,6 +34,7 @@ export query current(user: User, db: State, id: Text) -> Walk {
     title: guide.title,
     briefing: guide.briefing,
     writer: account.name_of(db, guide.writer),
+    is_closed: guide.is_closed,
     step_count: guide.order.size,
     place,
     step_id,
@@ -56,7 +58,7 @@ fn turn(step_id: Str, sighting: Sighting) -> Turn {
 }
 
 export mutation open(user: User, edit db: State, id: Text, step_id: Text) {
-  _ = access.tested_guide(db, user, id)
+  access.check_open(access.tested_guide(db, user, id))
   reading.open(edit db, id, user.id, step_id)
 }
 
@@ -68,7 +70,7 @@ export mutation log(
   seen: Seen<Turn>,
   report: Report,
 ) {
-  _ = access.tested_guide(db, user, id)
+  access.check_open(access.tested_guide(db, user, id))
   step_id = seen.value.step_id
   if db.sightings.get((id, user.id, step_id)) is some(sighting) {
     message = "You've moved on in another tab, so this entry wasn't saved."

@@ -2,6 +2,7 @@
   display: flex; flex-wrap: wrap; align-items: center; justify-content: space-between; gap: 0 2rem;
   padding-inline: 1.25rem; border-bottom: 1px solid var(--border);
 }
+.row { gap: 0 .75rem }
 h1 { margin: 0; padding-block: .7rem; font-size: 1.2rem; overflow-wrap: anywhere }
 nav { display: flex; align-self: stretch; gap: 1.5rem; overflow-x: auto }
 nav a {

@@ -5,12 +5,16 @@ import ../../src/guides
 import ./layout { Shell }
 
 pub view Desk(id: Text, children: view()) at "/guides/{id}" in Shell {
-  live details = await Server.guides.details(id)
+  live heading = await Server.guides.heading(id)
   live section = router.segments().get(2) else ""
 
-  <title>"{@details.title} · Cold Read"</title>
+  <title>"{@heading.title} · Cold Read"</title>
   <header class="desk-bar">
-    <h1>{@details.title}</h1>
+    <div class="row">
+      <h1>{@heading.title}</h1>
+      if @heading.is_sample { <span class="badge">"Sample, with made-up testers"</span> }
+      if @heading.is_closed { <span class="badge warning">"Testing is closed"</span> }
+    </div>
     <nav aria-label="This guide">
       <a href="/guides/{id}" aria-current={if @section == "" { "page" }}>
         <Icon name={icons.radio_tower}/>

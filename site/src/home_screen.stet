@@ -10,7 +10,9 @@ import ./layout { Field, Shell, TextBox }
 import ./phrases
 
 view HomeScreen() at "/" in Shell {
-  live written = await Server.home.written()
+  live all_written = await Server.home.written()
+  live written = @all_written.filter(guide => not guide.is_closed)
+  live closed = @all_written.filter(guide => guide.is_closed)
   live tested = await Server.home.tested()
   var is_starting = false
 
@@ -42,7 +44,7 @@ view HomeScreen() at "/" in Shell {
     }
     <section>
       <h2>"You're writing"</h2>
-      if @written.is_empty() {
+      if @all_written.is_empty() {
         <div class="empty">
           <p>"You haven't started a guide yet."</p>
           <p>
@@ -53,6 +55,14 @@ view HomeScreen() at "/" in Shell {
       <ul class="cards written">
         for guide in @written { <WrittenCard guide={guide}/> }
       </ul>
+      if not @closed.is_empty() {
+        <details>
+          <summary>"Closed ({@closed.size})"</summary>
+          <ul class="cards closed">
+            for guide in @closed { <WrittenCard guide={guide}/> }
+          </ul>
+        </details>
+      }
     </section>
   </main>
   if @is_starting { <NewGuideDialog on.close={@is_starting = false}/> }
@@ -84,10 +94,10 @@ view WrittenCard(guide: WrittenGuide) {
       </p>
     }
     <div class="row">
-      if guide.waiting_count > 0 {
+      if guide.waiting_count > 0 and not guide.is_closed {
         <span class="badge danger">"{guide.waiting_count} waiting for you"</span>
       }
-      if guide.is_sample { <span class="badge">"Sample, with made-up testers"</span> }
+      if guide.is_sample { <span class="badge">"Sample"</span> }
     </div>
   </li>
 }

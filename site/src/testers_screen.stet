@@ -4,12 +4,14 @@ import browser
 import icons { Icon }
 import widgets/dialog
 import widgets/toasts
+import ../../src/guides
 import ../../src/testers { ListedTester }
 import ./desk { Desk }
 import ./phrases
 
 view TestersScreen(id: Text) at "/guides/{id}/testers" in Desk {
   live roster = await Server.testers.roster(id)
+  live heading = await Server.guides.heading(id)
 
   <main class="workbench">
     <section class="stack">
@@ -21,7 +23,10 @@ view TestersScreen(id: Text) at "/guides/{id}/testers" in Desk {
         for tester in @roster.testers { <TesterRow guide_id={id} tester={tester}/> }
       </ul>
     </section>
-    <InvitationCard guide_id={id} code={@roster.code}/>
+    <aside class="stack">
+      if not @heading.is_closed { <InvitationCard guide_id={id} code={@roster.code}/> }
+      <ClosingCard guide_id={id} is_closed={@heading.is_closed}/>
+    </aside>
   </main>
 }
 
@@ -49,7 +54,7 @@ view InvitationCard(guide_id: Text, code: Text) {
   var origin = browser.window.location.origin
   live link = "{@origin}/join/{code}"
 
-  <aside class="card stack">
+  <div class="card stack">
     <h2>"Invite testers"</h2>
     <p class="muted">
       "Anyone who has this link can join. Keep someone in reserve, since each person can read a step cold only once."
@@ -87,5 +92,17 @@ view InvitationCard(guide_id: Text, code: Text) {
         "Replace link"
       </button>
     </div>
-  </aside>
+  </div>
+}
+
+view ClosingCard(guide_id: Text, is_closed: Bool) {
+  <div class="card stack">
+    <h2>if is_closed { "Not finished after all?" } else { "Finished testing?" }</h2>
+    <p class="muted">"While testing is closed, nobody can join, open a step or log one. You keep the whole log."</p>
+    <div>
+      <button on.click={await Server.guides.set_closed(guide_id, not is_closed)}>
+        if is_closed { "Reopen testing" } else { "Close testing" }
+      </button>
+    </div>
+  </div>
 }

@@ -21,12 +21,18 @@ view WalkScreen(id: Text) at "/walk/{id}" in Narrow {
       <Instructions text={@current.briefing}/>
     </details>
   }
-  if @current.open_step is some(step) {
+  if @current.is_closed {
+    <div class="card between">
+      <Icon name={icons.flag}/>
+      <h2>"Testing is closed"</h2>
+      <p>"{@current.writer} has all that they need for now. Thank you."</p>
+    </div>
+  } else if @current.open_step is some(step) {
     <StepCard guide_id={id} current={@current} step={step} key={step.turn.step_id}/>
   } else {
     <BetweenSteps guide_id={id} current={@current}/>
   }
-  <OwnLog guide_id={id} own={@own} may_reread={@place.status is not :reading}/>
+  <OwnLog guide_id={id} own={@own} may_reread={@place.status is not :reading and not @current.is_closed}/>
 }
 
 // A mark for each step, in the color of this tester's own last entry on it.
