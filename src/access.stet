@@ -37,7 +37,9 @@ pub fn tested_guide(db: State, user: User, id: Str) -> Guide {
 
 // Refuses to let anyone join, open a step or log one while the testing is closed.
 pub fn check_open(guide: Guide) {
-  if guide.is_closed { fail calls.forbidden("The writer has closed this guide's testing.") }
+  if guide.is_closed {
+    fail calls.forbidden("The writer has closed this guide's testing.")
+  }
 }
 
 // Returns the guide that a link leads to, and its id.

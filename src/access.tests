@@ -3,6 +3,7 @@ import server/access_test { Customer }
 import server/scenarios { anonymous }
 import server/two_worlds
 import ./account { joined, signed_in }
+import ./guides { Details }
 import ./main { play }
 import ./people { invited }
 import ./scenes { drafted, words }
@@ -84,6 +85,10 @@ const only_for_admins = """
 fn set_up_users(name: Str) -> Customer {
   guide = drafted(["Unpack {name}", "Configure {name}", "Launch {name}"], writer: name)
   guide.wren.send(Server.steps.move(guide.id, guide.step(3).id, guide.step(2).id))
+  guide.wren.send(Server.steps.add_draft(guide.id, "# Check {name}\nLook at it."))
+  details = guide.wren.send(Server.guides.details(guide.id))
+  renamed = Details { ..details, title: "Install {name}" }
+  _ = guide.wren.send(Server.guides.update(guide.id, Edit.of(details, renamed)))
   tester = guide.tester("tester-{name}")
   guide.wren.send(Server.testers.set_removed(guide.id, guide.tester_id("tester-{name}"), false))
   tester.attempt(:guessed, "A note by {name}")

@@ -15,7 +15,8 @@ pub data Guide {
   briefing: Briefing,  // What testers are told before they begin, such as what machine to use.
   invitation: Text,    // The code in the link by which testers join.
   is_sample: Bool = false,
-  is_closed: Bool = false,  // Whether its testing is over, so that nothing more is opened or logged.
+  // Whether its testing is over, so that nothing more is opened or logged.
+  is_closed: Bool = false,
 
   // The ids of its steps. One that's taken out is only dropped from here, so its log stays whole.
   order: List<Text> = [],

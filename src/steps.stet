@@ -3,6 +3,7 @@ import calls { Edit, Seen }
 import server/backend { Tx, User }
 import ./access
 import ./drafting
+import ./outline
 import ./records { Guide, Instructions, Title, Wording }
 import ./state { State }
 
@@ -27,6 +28,12 @@ export mutation add(user: User, edit db: State, edit tx: Tx, id: Text, words: Wo
   _ = access.written_guide(db, user, id)
   wording = Wording { title: words.title, instructions: words.instructions }
   _ = drafting.add_step(edit db, edit tx, id, wording)
+}
+
+// Adds all of a Markdown draft's steps, or none of them.
+export mutation add_draft(user: User, edit db: State, edit tx: Tx, id: Text, draft: Text) {
+  _ = access.written_guide(db, user, id)
+  for wording in outline.steps_in(draft) { _ = drafting.add_step(edit db, edit tx, id, wording) }
 }
 
 // Saving the same words again makes no new version, since that would clear the lamp for nothing.

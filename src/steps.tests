@@ -119,3 +119,30 @@ test "a step that has been taken out still shows its log, and can't be rewritten
     ) fails e and e.message == "That step has been taken out."
   })
 }
+
+test "a pasted draft becomes steps, and the guide is copied out with its current words" {
+  play(() => {
+    guide = drafted(["Unpack"])
+    tab = guide.wren.open_tab("/guides/{guide.id}/steps")
+    tab.click("Paste a draft")
+    tab.type("Markdown", "No heading.")
+    tab.click("Add these steps")
+    expect tab.screen().contains("Begin with a heading")
+    tab.type("Markdown", "## Launch\nRun it.")
+    tab.click("Add these steps")
+    guide.rewrite(1, "Unzip")
+    wait(2s)
+    tab.click("Copy as Markdown")
+    expect tab.copied()
+      == "# Install Kestrel\n\n## 1. Unzip\n\nHow to Unzip.\n\n## 2. Launch\n\nRun it.\n"
+  })
+}
+
+test "a draft with too many steps adds none" {
+  play(() => {
+    guide = drafted(["Unpack"])
+    expect guide.wren.send(Server.steps.add_draft(guide.id, "# A\nDo it.\n".repeat(100))) fails e
+      and e.message.contains("up to 100 steps")
+    expect guide.titles() == ["Unpack"]
+  })
+}

@@ -47,7 +47,7 @@ pub view Shell(children: view()) in Layout {
 pub view Narrow(children: view()) in Shell { <main class="flow narrow">children()</main> }
 
 // Goes around the few screens that a visitor can see.
-pub view Lobby(children: view()) in Layout {<BareFrame>children()</BareFrame>}
+pub view Lobby(children: view()) in Layout { <BareFrame>children()</BareFrame> }
 
 pub view BareFrame(children: view()) {
   <header class="top-bar"><Brand/></header>

@@ -6,3 +6,4 @@
 .step-row p { margin: 0; overflow: hidden; font-size: .875rem; text-overflow: ellipsis; white-space: nowrap }
 .step-row a { color: inherit; text-decoration: none }
 .step-row a:hover { text-decoration: underline }
+.toolbar h2 { flex: 1 }

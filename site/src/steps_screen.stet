@@ -9,6 +9,7 @@ import ../../src/guides { Details }
 import ../../src/steps { ListedStep }
 import ./desk { Desk }
 import ./layout { Field, TextBox }
+import ./markdown_tools { MarkdownTools }
 import ./phrases
 
 view StepsScreen(id: Text) at "/guides/{id}/steps" in Desk {
@@ -17,9 +18,12 @@ view StepsScreen(id: Text) at "/guides/{id}/steps" in Desk {
 
   <main class="workbench">
     <section class="stack">
-      <h2>"Steps"</h2>
+      <div class="row toolbar">
+        <h2>"Steps"</h2>
+        <MarkdownTools guide_id={id} details={@details} listed={@listed}/>
+      </div>
       if @listed.is_empty() {
-        <p class="empty">"There are no steps yet. Testers will see them one at a time."</p>
+        <p class="empty">"There are no steps yet. Add them one by one, or paste a draft."</p>
       } else {
         <Sortable
           class="step-list"

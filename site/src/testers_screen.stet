@@ -3,9 +3,9 @@ import avatar { Avatar }
 import browser
 import icons { Icon }
 import widgets/dialog
-import widgets/toasts
 import ../../src/guides
 import ../../src/testers { ListedTester }
+import ./copying
 import ./desk { Desk }
 import ./phrases
 
@@ -61,19 +61,7 @@ view InvitationCard(guide_id: Text, code: Text) {
     </p>
     <input aria-label="Invitation link" readonly value={@link}/>
     <div class="row">
-      <button
-        class="primary"
-        on.click={
-          if await Clipboard.write(@link) {
-            toasts.show("The link is copied.", kind: :success)
-          } else {
-            toasts.show(
-              "The link couldn't be copied. Select it, and copy it yourself.",
-              kind: :error,
-            )
-          }
-        }
-      >
+      <button class="primary" on.click={await copying.copy_text(@link, "The link")}>
         <Icon name={icons.link}/>
         "Copy link"
       </button>
@@ -97,8 +85,12 @@ view InvitationCard(guide_id: Text, code: Text) {
 
 view ClosingCard(guide_id: Text, is_closed: Bool) {
   <div class="card stack">
-    <h2>if is_closed { "Not finished after all?" } else { "Finished testing?" }</h2>
-    <p class="muted">"While testing is closed, nobody can join, open a step or log one. You keep the whole log."</p>
+    <h2>
+      if is_closed { "Not finished after all?" } else { "Finished testing?" }
+    </h2>
+    <p class="muted">
+      "While testing is closed, nobody can join, open a step or log one. You keep the whole log."
+    </p>
     <div>
       <button on.click={await Server.guides.set_closed(guide_id, not is_closed)}>
         if is_closed { "Reopen testing" } else { "Close testing" }

@@ -32,7 +32,11 @@ view WalkScreen(id: Text) at "/walk/{id}" in Narrow {
   } else {
     <BetweenSteps guide_id={id} current={@current}/>
   }
-  <OwnLog guide_id={id} own={@own} may_reread={@place.status is not :reading and not @current.is_closed}/>
+  <OwnLog
+    guide_id={id}
+    own={@own}
+    may_reread={@place.status is not :reading and not @current.is_closed}
+  />
 }
 
 // A mark for each step, in the color of this tester's own last entry on it.

@@ -1,0 +1,63 @@
+// Brings a draft in from Markdown, and takes the tested guide out again.
+import icons { Icon }
+import widgets/dialog
+import ../../src/guides { Details }
+import ../../src/steps { ListedStep }
+import ./copying
+import ./layout { TextBox }
+
+pub view MarkdownTools(guide_id: Text, details: Details, listed: List<ListedStep>) {
+  var is_pasting = false
+
+  <button class="ghost" on.click={@is_pasting = true}>
+    <Icon name={icons.clipboard_paste}/>"Paste a draft"
+  </button>
+  if not listed.is_empty() {
+    <button
+      class="ghost"
+      on.click={await copying.copy_text(markdown(details, listed), "The guide")}
+    >
+      <Icon name={icons.copy_icon}/>
+      "Copy as Markdown"
+    </button>
+  }
+  if @is_pasting {
+    <PasteDialog guide_id={guide_id} on.close={@is_pasting = false}/>
+  }
+}
+
+// The briefing is only for testers, so it's left out.
+fn markdown(details: Details, listed: [ListedStep]) -> Text {
+  var text = "# {details.title}\n"
+  for i, step in listed {
+    text.add("\n## {i + 1}. {step.words.title}\n\n{step.words.instructions}\n")
+  }
+
+  text
+}
+
+view PasteDialog(guide_id: Text, on.close) {
+  <dialog.Dialog aria-label="Paste a draft" style.width="44rem" on.close={on.close()}>
+    <h2>"Paste a draft"</h2>
+    <form
+      on.submit={
+        await Server.steps.add_draft(guide_id, form)
+        await on.close()
+      }
+    >
+      <TextBox
+        label="Markdown"
+        name="draft"
+        style.height="16rem"
+        placeholder="## Download it\nRun this command…"
+        hint="Each heading that has text under it becomes a step, at the end of the guide."
+        required
+        autofocus
+      />
+      <footer>
+        <button type="button" on.click={on.close()}>"Cancel"</button>
+        <button class="primary">"Add these steps"</button>
+      </footer>
+    </form>
+  </dialog.Dialog>
+}
