@@ -25,6 +25,15 @@ pub fn add_step(edit db: State, edit tx: Tx, guide_id: Str, wording: Wording) ->
 
 // Gives a step its next version. The earlier ones stay, since entries are attached to them.
 pub fn rewrite(edit db: State, guide_id: Str, step_id: Str, wording: Wording) {
+  // A lamp comes from its step's version and entries, so no other lamp can change.
+  claim db.steps.differs_only_at(old db.steps, (guide_id, step_id))
+  claim identical(db.entries, old db.entries) and identical(db.sightings, old db.sightings)
+  claim if succeeds {
+    (old db.steps).row((guide_id, step_id)) is some(was)
+      and db.steps.row((guide_id, step_id)) is some(now)
+      and now.version == was.version + 1
+  }
+
   var step = db.steps.get((guide_id, step_id)) else fail calls.not_found()
   step.version += 1
   db.wordings.insert((guide_id, step_id, step.version), Private(guide_id, wording))

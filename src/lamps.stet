@@ -17,6 +17,9 @@ pub fn lamp(version: Int, entries: [Entry]) -> Lamp {
 
   claim (result is :dark) == every entry in entries { entry.version != version }
 
+  // However often people who know the answer succeed, that alone never ships a step.
+  claim if entries.all(entry => not entry.is_first_sight) { result is not :green }
+
   // The writer is never told that a wording only needs a fresh reader, if it has troubled someone.
   claim if result is :blue {
     every entry in entries { entry.version != version or entry.outcome is :worked }

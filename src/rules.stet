@@ -75,7 +75,9 @@ pub fn testers_move_themselves(before: State, after: State, user: Str) -> Bool {
       and now.stage is :past
       and now.version == was.version
       and now.entry_count == was.entry_count
-    key.1 == user or (is_waved_on and is_writer(after, key.0, user))
+    key.1 == user
+      or (is_waved_on and is_writer(after, key.0, user))
+      or is_made_up(before, after, key.0, key.1)
   })
 }
 

@@ -26,6 +26,9 @@ export mutation load(user: User, edit db: State, edit tx: Tx) -> Text {
 
   var step_ids = List<Text>()
   for wording in sample_story.steps {
+    // Adding a step saves the guide again, and the rules need it still to be this user's sample.
+    invariant db.guides.row(id) is some(guide) and guide.writer == user.id and guide.is_sample
+
     step_ids.push(drafting.add_step(edit db, edit tx, id, wording))
   }
 
@@ -52,4 +55,8 @@ fn act_out(edit db: State, edit tx: Tx, guide_id: Str, step_ids: [Text], event: 
   }
 }
 
-fn tester_id(number: Int) -> Text { "{made_up_prefix}{number}" }
+fn tester_id(number: Int) -> Text {
+  claim result.starts_with(made_up_prefix)
+
+  "{made_up_prefix}{number}"
+}

@@ -92,33 +92,46 @@ pub State is saved_state.Stored {
 
     user = copy tx.user_id
     own_guides = rules.only_writer_changes_guide(before, after, user)
-    tx.guard_rule("only its writer changes a guide", own_guides)
+    kept_own_guides = tx.keeps_rule("only its writer changes a guide", own_guides)
+    proved require kept_own_guides
 
     same_wordings = rules.wordings_are_kept(before, after)
-    tx.guard_rule("a wording is never changed or removed", same_wordings)
+    kept_same_wordings = tx.keeps_rule("a wording is never changed or removed", same_wordings)
+    proved require kept_same_wordings
 
     later_versions = rules.versions_only_go_up(before, after)
-    tx.guard_rule("a step's version only goes up", later_versions)
+    kept_later_versions = tx.keeps_rule("a step's version only goes up", later_versions)
+    proved require kept_later_versions
 
     fair_roster = rules.roster_is_fair(before, after, user)
-    tx.guard_rule("only the writer changes who tests, and isn't one of them", fair_roster)
+    kept_fair_roster =
+      tx.keeps_rule("only the writer changes who tests, and isn't one of them", fair_roster)
+    proved require kept_fair_roster
 
     same_sightings = rules.sightings_are_kept(before, after)
-    tx.guard_rule("what someone has seen is never forgotten", same_sightings)
+    kept_same_sightings = tx.keeps_rule("what someone has seen is never forgotten", same_sightings)
+    proved require kept_same_sightings
 
     in_turn = rules.steps_open_in_turn(before, after, user)
-    tx.guard_rule("a step is only opened in its turn", in_turn)
+    kept_in_turn = tx.keeps_rule("a step is only opened in its turn", in_turn)
+    proved require kept_in_turn
 
     same_log = rules.log_is_kept(before, after)
-    tx.guard_rule("the log is only added to", same_log)
+    kept_same_log = tx.keeps_rule("the log is only added to", same_log)
+    proved require kept_same_log
 
     true_entries = rules.entries_are_true(before, after, user)
-    tx.guard_rule("an entry says who read which words, and whether at first sight", true_entries)
+    kept_true_entries =
+      tx.keeps_rule("an entry says who read which words, and whether at first sight", true_entries)
+    proved require kept_true_entries
 
     own_moves = rules.testers_move_themselves(before, after, user)
-    tx.guard_rule("testers move themselves, unless the writer waves them on", own_moves)
+    kept_own_moves =
+      tx.keeps_rule("testers move themselves, unless the writer waves them on", own_moves)
+    proved require kept_own_moves
 
     own_notes = rules.notes_are_own(before, after, user)
-    tx.guard_rule("a note belongs to whoever wrote it", own_notes)
+    kept_own_notes = tx.keeps_rule("a note belongs to whoever wrote it", own_notes)
+    proved require kept_own_notes
   }
 }

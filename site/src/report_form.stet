@@ -12,6 +12,7 @@ table choice(outcome: Outcome) -> (Str, Str) {
 }
 
 pub view ReportForm(guide_id: Text, turn: Turn) {
+  // allow(unchecked-edit): The form starts over at each turn, so it can't be sent for one unread.
   <form key={turn.step_id} on.submit={await Server.walk.log(guide_id, Seen.of(turn), form)}>
     <fieldset class="outcomes">
       <legend>

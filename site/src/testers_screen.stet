@@ -51,8 +51,10 @@ view TesterRow(guide_id: Text, tester: ListedTester) {
 }
 
 view InvitationCard(guide_id: Text, code: Text) {
-  var origin = browser.window.location.origin
+  var origin = ""
   live link = "{@origin}/join/{code}"
+
+  task find_origin { @origin = browser.window.location.origin }
 
   <div class="card stack">
     <h2>"Invite testers"</h2>
