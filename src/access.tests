@@ -1,6 +1,6 @@
 import calls { Edit }
 import server/access_test { Customer }
-import server/scenarios { anonymous }
+import server/scenarios { TestClient, anonymous }
 import server/two_worlds
 import ./account { joined, signed_in }
 import ./guides { Details }
@@ -80,33 +80,36 @@ const only_for_admins = """
   /_calls/people/set_disabled
   """
 
-// This is called for each of two users, on one server. If the test can't make an export work, it
-// prints a line to add here, and a release waits for that.
+// This is called for each of two customers, on one server. A customer is a writer and a tester.
 fn set_up_users(name: Str) -> Customer {
-  guide = drafted(["Unpack {name}", "Configure {name}", "Launch {name}"], writer: name)
-  guide.wren.send(Server.steps.move(guide.id, guide.step(3).id, guide.step(2).id))
-  guide.wren.send(Server.steps.add_draft(guide.id, "# Check {name}\nLook at it."))
-  details = guide.wren.send(Server.guides.details(guide.id))
-  renamed = Details { ..details, title: "Install {name}" }
-  _ = guide.wren.send(Server.guides.update(guide.id, Edit.of(details, renamed)))
-  tester = guide.tester("tester-{name}")
-  guide.wren.send(Server.testers.set_removed(guide.id, guide.tester_id("tester-{name}"), false))
-  tester.attempt(:guessed, "A note by {name}")
-  tester.attempt(:stopped, "Another note by {name}")
-  guide.wren.send(
-    Server.traffic.wave_on(guide.id, guide.tester_id("tester-{name}"), guide.step(2).id)
-  )
-  tester.attempt(:stopped, "A third note by {name}")
-
   (signed_out, admin) = (joined("old-{name}"), signed_in("admin"))
   expect signed_out.post("/_calls/sign_out", "").status() == 204
   ((clerk, _), (leaver, leaver_id)) =
     (invited("clerk-{name}", :staff), invited("left-{name}", :staff))
   Customer {
-    people: [guide.wren, tester.client],
-    staff: [copy admin, copy clerk],  // They may see every user's data.
+    people: writer_and_tester(name),
+    staff: [copy admin, copy clerk],
     staff_only: ["/_calls/people/*"],
     refused: [(signed_out, "/_calls/account/my_name"), (clerk, only_for_admins)],
     leavers: [(leaver, admin.new_call(Server.people.set_disabled(leaver_id, true)))],
   }
+}
+
+// Sends each call that the test can't make up by itself.
+fn writer_and_tester(name: Str) -> List<TestClient> {
+  guide = drafted(["Unpack {name}", "Configure {name}", "Launch {name}"], writer: name)
+  guide.wren.send(Server.steps.move(guide.id, guide.step(3).id, guide.step(2).id))
+  guide.wren.send(Server.steps.add_draft(guide.id, "# Check {name}\nLook at it."))
+
+  tester = guide.tester("tester-{name}")
+  tester_id = guide.tester_id("tester-{name}")
+  guide.wren.send(Server.testers.set_removed(guide.id, tester_id, false))
+  tester.attempt(:stopped, "A note by {name}")
+  guide.wren.send(Server.traffic.wave_on(guide.id, tester_id, guide.step(1).id))
+  tester.attempt(:stopped, "Another note by {name}")
+
+  // They swap parts for a second guide, so that the writer has one to test.
+  other_id = tester.client.send(Server.guides.create(Details { title: "By {name}", briefing: "" }))
+  _ = guide.wren.send(Server.testers.join(tester.client.send(Server.testers.roster(other_id)).code))
+  [guide.wren, tester.client]
 }
