@@ -6,7 +6,7 @@ import ./account { joined, signed_in }
 import ./guides { Details }
 import ./main { play }
 import ./people { invited }
-import ./scenes { drafted, words }
+import ./scenes { Reader, drafted, words }
 import ./steps
 import ./testers
 import ./traffic
@@ -109,7 +109,9 @@ fn writer_and_tester(name: Str) -> List<TestClient> {
   tester.attempt(:stopped, "Another note by {name}")
 
   // They swap parts for a second guide, so that the writer has one to test.
-  other_id = tester.client.send(Server.guides.create(Details { title: "By {name}", briefing: "" }))
-  _ = guide.wren.send(Server.testers.join(tester.client.send(Server.testers.roster(other_id)).code))
+  id = tester.client.send(Server.guides.create(Details { title: "By {name}", briefing: "" }))
+  tester.client.send(Server.steps.add(id, words("Begin {name}")))
+  _ = guide.wren.send(Server.testers.join(tester.client.send(Server.testers.roster(id)).code))
+  Reader { client: guide.wren, id }.attempt(:stopped, "A third note by {name}")
   [guide.wren, tester.client]
 }
