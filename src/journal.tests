@@ -54,6 +54,8 @@ test "trouble spots are ranked worst first, and a rewrite takes a step off the l
     expect tab.texts(css(".spots small"))
       == ["1 stopped, 1 needed help", "1 needed help, 1 guessed", "1 guessed"]
     expect tab.texts(css(".spots .score")) == ["8", "4", "1"]
+    expect tab.attribute(css(".spots li:nth-child(2) i"), "style") is some(style)
+      and style.contains("50%")
     guide.rewrite(7, "Open port 7443")
     expect becomes_true(2s, () => tab.texts(css(".spots .score")) == ["4", "1"])
   })

@@ -1,6 +1,7 @@
 // Plays random sessions against the server, beside a plain model of the spec. The model knows only
 // which words each tester has been sent and what they logged, and none of the server's records.
 import calls { Seen }
+import random
 import server/scenarios
 import ./journal
 import ./main { play }
@@ -16,7 +17,6 @@ type Which = a | b | c
 type Move =
   | open(Who, Which)
   | attempt(Who, Outcome)
-  | pass(Who)
   | rewrite(Which)
   | move_to_end(Which)
   | hold(Which, Bool)
@@ -63,7 +63,6 @@ fn Session.make(edit self, move: Move) {
     :open(who, step) =>
       _ = @readers[Int(who)].client.post_call(Server.walk.open(id, @step_ids[Int(step)]))
     :attempt(who, outcome) => @attempt(who, outcome)
-    :pass(who) => @attempt(who, :worked)
     :rewrite(step) => {
       @model.versions[Int(step)] += 1
       @guide.rewrite(@number(step), @model.title(step))
@@ -103,16 +102,30 @@ fn Session.compare(self) {
   expect lines.map(line => (line.tester, line.title, line.outcome)) == @model.logged
 }
 
-test "lamps, unspoiled testers and the log agree with the model" (moves: [Move; 24])
-    with scenarios {
+// Testers move more often than the writer does, or few would get past the first step.
+fn random_move(edit rng: random.Rng) -> Move {
+  (who, step) = (Who.all[rng.below(3)], Which.all[rng.below(3)])
+  match rng.below(16) {
+    0..=5 => :open(who, step)
+    6..=8 => :attempt(who, :worked)
+    9..=10 => :attempt(who, Outcome.all[rng.below(4)])
+    11..=12 => :rewrite(step)
+    13 => :move_to_end(step)
+    14 => :hold(step, rng.below(3) == 0)
+    else => :wave_on(who, step)
+  }
+}
+
+test "lamps, unspoiled testers and the log agree with the model" with scenarios {
   set_time_limit(5m)
+  seed = each(0..25)
   play(() => {
     guide = drafted(["a1", "b1", "c1"])
     readers = Who.all.map(who => guide.tester(who.name))
     step_ids = [1, 2, 3].map(number => guide.step(number).id)
-    var session = Session { guide, readers, step_ids }
-    for move in moves {
-      session.make(move)
+    var session = Session { guide, readers, step_ids }, rng = random.new(seed)
+    for _ in 0..60 {
+      session.make(random_move(edit rng))
       session.compare()
     }
   })

@@ -38,6 +38,17 @@ test "a step is added once, whatever the network does" {
   })
 }
 
+test "a writer moves a step down one place with the keys" {
+  play(() => {
+    guide = drafted()
+    tab = guide.wren.open_tab("/guides/{guide.id}/steps")
+    tab.focus(css(".step-list li:first-child > button"))
+    for key in ["space", "down", "space"] { tab.press(key) }
+    expect guide.titles() == ["Configure", "Unpack", "Launch"]
+    expect tab.texts(css(".step-row h3")) == ["Configure", "Unpack", "Launch"]
+  })
+}
+
 test "steps are moved, unless the neighbor has gone" {
   play(() => {
     guide = drafted()
@@ -84,6 +95,9 @@ test "a writer is told what a rewrite costs, and old entries stay under the old 
     expect tab.texts(css(".version .instructions")) == ["Unzip it.", "How to Unpack."]
     expect tab.texts(css(".version blockquote")) == ["Easy."]
       and tab.texts(css(".earlier blockquote")) == ["Easy."]
+    tab.click("What changed from version 1")
+    expect tab.texts(css(".version del")).join(" ").contains("Unpack")
+    expect tab.texts(css(".version ins")).join(" ").contains("Unzip")
     expect tab.texts(css(".standing h2")) == ["Untried"]
       and tab.texts(css(".unspoiled .name")) == ["cy"]
     expect ann.client.send(Server.journal.history(guide.id, guide.step(1).id)) fails e

@@ -122,6 +122,7 @@ test "a stopped tester stays at the step, and can log another try" with test_tab
     expect tab.has_text(css(".notice"), "This step stopped you")
       and tab.value("What did you expect?") == ""
     report(tab, "I needed outside help", "Wren sent it to me.")
+    expect tab.attribute(css(".trail li:nth-child(1)"), "data-outcome") == "helped"
     expect tab.is_visible("Show step 2")
   })
 }
@@ -157,6 +158,23 @@ test "a tester can go back to a rewrite between steps, and then carries on" with
     expect tab.is_visible("Step 1 of 3") and tab.is_visible("How to Unzip.")
     report(tab, "It worked")
     expect tab.is_visible("Show step 3") and not tab.screen().contains("Try the rewrite")
+  })
+}
+
+test "a tester's log keeps the words that they read, and offers no rewrite in the middle of a step"
+    with test_tabs {
+  play(() => {
+    guide = drafted()
+    ann = guide.tester("ann")
+    ann.pass(1)
+    ann.open()
+    guide.rewrite(1, "Unzip")
+    tab = ann.client.open_tab("/walk/{guide.id}")
+    tab.click("The words that you read")
+    expect tab.texts(css(".log .instructions")) == ["How to Unpack."]
+    expect not tab.screen().contains("Try the rewrite")
+    expect ann.client.send(Server.walk.open(guide.id, guide.step(1).id)) fails e
+      and e.message == "First log the step that you have open."
   })
 }
 
