@@ -29,7 +29,7 @@ export query written(user: User, db: State) -> List<WrittenGuide> {
       is_closed: guide.is_closed,
       lamps: current.signals.map(signal => signal.lamp),
       tester_count: current.testers.size,
-      waiting_count: current.testers.count(tester => tester.place.status is :stopped | :held),
+      waiting_count: current.testers.count(tester => tester.is_waiting),
     }
   })
 }

@@ -2,6 +2,7 @@
 import calls
 import server/backend { User }
 import ./access
+import ./progress
 import ./records { Entry, Guide, Outcome, Wording }
 import ./state { State }
 import ./steps { Words }
@@ -74,18 +75,25 @@ export query history(user: User, db: State, id: Text, step_id: Text) -> List<Ver
   versions
 }
 
-pub data OwnLine { line: Line, instructions: Text, has_unread_rewrite: Bool }
+// Only the newest entry on a step offers its rewrite.
+pub data OwnLine { line: Line, instructions: Text, offers_rewrite: Bool }
 
 // A tester's own entries, with the newest first.
 export query own(user: User, db: State, id: Text) -> List<OwnLine> {
   guide = access.tested_guide(db, user, id)
-  rows =
-    db.entries.all().under(id).reversed().to_list().filter(((_, entry)) => entry.tester == user.id)
-  rows.map(((key, entry)) => OwnLine {
-    line: line(db, user, id, guide, key.1, entry),
-    instructions: access.wording(db, user, id, entry.step, entry.version).instructions,
-    has_unread_rewrite: guide.order.has(entry.step)
-      and db.sightings.get((id, user.id, entry.step))?.version == entry.version
-      and db.steps.get((id, entry.step))?.version != entry.version,
-  })
+  var lines = List<OwnLine>()
+  for row in db.entries.all().under(id).reversed() {
+    entry = row.value()
+    if entry.tester != user.id { continue }
+    offers_rewrite = guide.order.has(entry.step)
+      and progress.has_unread_rewrite(db, id, user.id, entry.step)
+      and lines.all(newer => newer.line.step_id != entry.step)
+    lines.push(OwnLine {
+      line: line(db, user, id, guide, row.key().1, entry),
+      instructions: access.wording(db, user, id, entry.step, entry.version).instructions,
+      offers_rewrite,
+    })
+  }
+
+  lines
 }

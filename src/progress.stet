@@ -44,3 +44,9 @@ pub fn place(db: State, guide_id: Str, guide: Guide, tester: Str) -> Place {
     is_held: db.steps.get((guide_id, step_id))?.is_held == true,
   }))
 }
+
+// Whether a step has been rewritten since this tester last opened it.
+pub fn has_unread_rewrite(db: State, guide_id: Str, tester: Str, step_id: Str) -> Bool {
+  sighting = db.sightings.get((guide_id, tester, step_id)) else return false
+  db.steps.get((guide_id, step_id))?.version != sighting.version
+}

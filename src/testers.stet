@@ -35,7 +35,14 @@ export mutation join(user: User, edit db: State, code: Text) -> Text {
   id
 }
 
-pub data ListedTester { key id: Text, name: Text, is_removed: Bool, place: Place }
+pub data ListedTester {
+  key id: Text,
+  name: Text,
+  is_removed: Bool,
+  place: Place,
+  is_waiting: Bool,  // Whether it's up to the writer to get them moving.
+}
+
 pub data Roster { code: Text, testers: List<ListedTester> }
 
 export query roster(user: User, db: State, id: Text) -> Roster {
@@ -45,11 +52,15 @@ export query roster(user: User, db: State, id: Text) -> Roster {
 
 // Everyone who has joined, in the order of their names.
 pub fn listed(db: State, guide_id: Str, guide: Guide) -> List<ListedTester> {
-  testers = db.testers.all().under(guide_id).to_list().map(((key, tester)) => ListedTester {
-    id: key.1,
-    name: tester.name,
-    is_removed: tester.is_removed,
-    place: progress.place(db, guide_id, guide, key.1),
+  testers = db.testers.all().under(guide_id).to_list().map(((key, tester)) => {
+    place = progress.place(db, guide_id, guide, key.1)
+    is_waiting = match place.status {
+      :held => true
+      :stopped => not progress.has_unread_rewrite(db, guide_id, key.1, guide.order[place.position])
+      else => false
+    }
+
+    ListedTester { id: key.1, name: tester.name, is_removed: tester.is_removed, place, is_waiting }
   })
 
   testers.sorted_by(tester => unicode.lower(tester.name))

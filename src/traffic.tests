@@ -35,9 +35,22 @@ test "a stopped tester goes on when the writer waves them on, and the lamp stays
     desk = guide.wren.open_tab("/guides/{guide.id}")
     expect desk.texts(css(".waiting .muted")) == ["Stopped at step 1"]
     desk.click("Wave on ann")
-    expect not desk.is_visible("Waiting for you") and guide.signal(1).lamp is :red
+    desk.click("Wave them on")
+    expect not desk.is_visible("At a standstill") and guide.signal(1).lamp is :red
     ann.open()
     expect ann.walk().open_step?.title == "Configure"
+  })
+}
+
+test "a stopped tester isn't waiting for the writer once there's a rewrite to read" {
+  play(() => {
+    guide = drafted()
+    guide.tester("ann").attempt(:stopped)
+    guide.rewrite(1, "Unzip")
+    desk = guide.wren.open_tab("/guides/{guide.id}")
+    expect desk.texts(css(".waiting .muted")) == ["Stopped at step 1, with your rewrite to read"]
+    desk.visit("/")
+    expect not desk.screen().contains("waiting for you")
   })
 }
 

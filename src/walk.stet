@@ -49,7 +49,7 @@ fn open_step(db: State, user: User, guide_id: Str, step_id: Str) -> OpenStep? {
     turn: turn(step_id, sighting),
     title: wording.title,
     instructions: wording.instructions,
-    has_rewrite: db.steps.get((guide_id, step_id))?.version != sighting.version,
+    has_rewrite: progress.has_unread_rewrite(db, guide_id, user.id, step_id),
   }
 }
 

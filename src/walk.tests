@@ -150,7 +150,9 @@ test "a tester can go back to a rewrite between steps, and then carries on" with
   play(() => {
     guide = drafted()
     ann = guide.tester("ann")
-    ann.pass(2)
+    ann.attempt(:stopped)
+    ann.log(:worked)
+    ann.pass(1)
     guide.rewrite(1, "Unzip")
     tab = ann.client.open_tab("/walk/{guide.id}")
     expect tab.count(css(".log button", text: "Try the rewrite")) == 1

@@ -32,7 +32,7 @@ view OwnEntry(guide_id: Text, own: OwnLine, may_reread: Bool) {
       <summary>"The words that you read"</summary>
       <Instructions text={own.instructions}/>
     </details>
-    if own.has_unread_rewrite and may_reread {
+    if own.offers_rewrite and may_reread {
       <button
         class="small"
         aria-label="Try the rewrite of {@line.title}"

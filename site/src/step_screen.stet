@@ -85,7 +85,12 @@ view Entries(version: Version) {
 }
 
 view Standing(guide_id: Text, signal: Signal, step_count: Int) {
-  live is_held = Server.traffic.set_held.pending_for(guide_id)?.is_held else signal.is_held
+  live pending = Server.traffic.set_held.pending_for(guide_id)
+  live is_held = if @pending is some(call) and call.step_id == signal.id {
+    call.is_held
+  } else {
+    signal.is_held
+  }
 
   <aside class="panel standing">
     <header>

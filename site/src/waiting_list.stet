@@ -1,5 +1,6 @@
-// The testers who can't go on until the writer does something.
+// The testers who are stopped or held, and what the writer can do for them.
 import avatar { Avatar }
+import widgets/dialog
 import ../../src/board { Board, Signal }
 import ../../src/testers { ListedTester }
 import ../../src/traffic
@@ -10,7 +11,7 @@ pub view WaitingList(guide_id: Text, board: Board) {
 
   if not @waiting.is_empty() {
     <section class="panel">
-      <h2 class="eyebrow">"Waiting for you"</h2>
+      <h2 class="eyebrow">"At a standstill"</h2>
       <ul class="waiting">
         for tester in @waiting {
           signal = board.signals.get(tester.place.position) else continue
@@ -24,7 +25,13 @@ pub view WaitingList(guide_id: Text, board: Board) {
 view Waiter(guide_id: Text, tester: ListedTester, signal: Signal) {
   <li>
     <Avatar name={tester.name} aria-hidden="true"/>
-    <p><b>{tester.name}</b><span class="muted">{phrases.whereabouts(tester.place)}</span></p>
+    <p>
+      <b>{tester.name}</b>
+      <span class="muted">
+        {phrases.whereabouts(tester.place)}
+        if not tester.is_waiting { ", with your rewrite to read" }
+      </span>
+    </p>
     <a class="button small" href="/guides/{guide_id}/steps/{signal.id}">
       "Open step {signal.number}"
     </a>
@@ -32,8 +39,7 @@ view Waiter(guide_id: Text, tester: ListedTester, signal: Signal) {
       <button
         class="small"
         aria-label="Wave on {tester.name}"
-        data-tip="Let them skip this step. Its lamp won't change."
-        on.click={await Server.traffic.wave_on(guide_id, tester.id, signal.id)}
+        on.click={await wave_on(guide_id, tester, signal)}
       >
         "Wave on"
       </button>
@@ -43,4 +49,12 @@ view Waiter(guide_id: Text, tester: ListedTester, signal: Signal) {
       </button>
     }
   </li>
+}
+
+fn wave_on(guide_id: Text, tester: ListedTester, signal: Signal) {
+  question = "Let {tester.name} skip step {signal.number}?"
+  detail = "They'll go on to the later steps without finishing this one. Its lamp won't change."
+  if await dialog.confirm(question, detail: detail, accept: "Wave them on") {
+    await Server.traffic.wave_on(guide_id, tester.id, signal.id)
+  }
 }
