@@ -19,6 +19,8 @@
     --card: #0e1626;
     --popover: #141e32;
     --muted: #182338;
+    --secondary: #1d2a43;
+    --accent: #1d2a43;
     --border: #212e46;
   }
 }
@@ -54,6 +56,7 @@ fieldset[name=code] { display: contents }
   max-width: 80rem; margin-inline: auto; padding: 1.5rem 1.25rem 3rem;
 }
 .workbench h2 { margin: 0; font-size: 1.05rem }
+.workbench dialog h2 { margin-bottom: 1rem }
 
 @media (max-width: 60rem) {
   .workbench { grid-template-columns: minmax(0, 1fr) }

@@ -11,6 +11,6 @@
 .lamp[data-lamp=dark] { background: radial-gradient(circle at 38% 30%, #36435a, #182233 60%); outline: 1px solid #4a5a76; outline-offset: -1px }
 .large[data-lamp=dark] { outline: none; box-shadow: 0 0 0 4px #04080f, 0 0 0 5px #34435e }
 
-.legend { display: flex; flex-wrap: wrap; gap: .4rem 1.25rem; margin: 0; padding: 0; list-style: none; color: var(--muted-foreground); font-size: .8rem }
+.legend { display: flex; flex-wrap: wrap; gap: .4rem 1rem; margin: 0; padding: 0; list-style: none; color: var(--muted-foreground); font-size: .8rem }
 .legend li { display: flex; align-items: center; gap: .45rem; margin: 0 }
 .legend .lamp { --size: .95rem }

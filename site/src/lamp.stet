@@ -33,5 +33,6 @@ pub view Legend() {
     for lamp in Lamp.all {
       <li><LampLight lamp={lamp}/><span aria-hidden="true">{meaning(lamp)}</span></li>
     }
+    <li>"Fresh: testers who could still turn it green"</li>
   </ul>
 }

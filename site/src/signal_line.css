@@ -27,11 +27,14 @@
 }
 .buffer { display: grid; place-items: center; width: 2rem; height: 2rem; border: 1px solid #3a4a66; border-radius: 6px; background: var(--card); color: var(--muted-foreground) }
 
-.plate { display: flex; flex-direction: column; align-items: center; gap: .15rem; padding-inline: .2rem }
+.plate { display: flex; flex-direction: column; align-items: center; gap: .15rem; padding-inline: .3rem }
 .station .eyebrow { margin-top: .45rem; color: var(--foreground) }
 .version { color: var(--muted-foreground); font-weight: 400; text-transform: none }
 .plate a { max-width: 100%; color: inherit; font-size: .8rem; line-height: 1.3; text-decoration: none; overflow-wrap: anywhere }
+.plate a span { display: -webkit-box; overflow: hidden; -webkit-box-orient: vertical; -webkit-line-clamp: 3 }
+.held { margin: .2rem 0 0; color: var(--signal-red); font: .72rem var(--mono) }
 .fresh { margin: auto 0 0; padding-top: .35rem; color: var(--signal-blue); font: .72rem var(--mono) }
+.held + .fresh { padding-top: 0 }
 .none-left { color: var(--signal-red) }
 
 /* The link covers its whole station. */

@@ -53,7 +53,8 @@ view Platform(testers: List<ListedTester>) {
 view Plate(guide_id: Text, signal: Signal) {
   <div class="plate">
     <p class="eyebrow">"{signal.number}" <span class="version">" v{signal.version}"</span></p>
-    <a href="/guides/{guide_id}/steps/{signal.id}">{signal.title}</a>
+    <a href="/guides/{guide_id}/steps/{signal.id}"><span>{signal.title}</span></a>
+    if signal.is_held { <p class="held" aria-hidden="true">"On hold"</p> }
     if signal.lamp is not :green {
       <p class="fresh" class.none-left={signal.unspoiled.is_empty()}>
         "{signal.unspoiled.size} fresh"
