@@ -9,15 +9,16 @@ import ./records { Guide, Tester }
 import ./state { State }
 
 // What someone who has the link is told before they join.
-pub data Invitation { title: Text, writer: Text, step_count: Int, is_own: Bool }
+pub data Invitation { title: Text, writer: Text, step_count: Int, is_own: Bool, has_joined: Bool }
 
 export query invitation(user: User, db: State, code: Text) -> Invitation {
-  (_, guide) = access.invited_guide(db, user, code)
+  (id, guide) = access.invited_guide(db, user, code)
   Invitation {
     title: guide.title,
     writer: account.name_of(db, guide.writer),
     step_count: guide.order.size,
     is_own: guide.writer == user.id,
+    has_joined: db.testers.has((id, user.id)),
   }
 }
 

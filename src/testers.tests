@@ -20,6 +20,10 @@ test "a colleague with no account follows the copied link, joins, and appears in
     tab.click("Join as a tester")
     expect becomes_true(2s, () => desk.texts(css(".roster b")) == ["ann"])
     expect desk.texts(css(".roster small")) == ["Step 1 is next"]
+
+    tab.visit("/join/{guide.code()}")
+    tab.click("Carry on testing")
+    expect tab.address() == "/walk/{guide.id}"
   })
 }
 

@@ -27,7 +27,7 @@ view JoinScreen(code: Text) at "/join/{code}" in Narrow {
           router.replace("/walk/{id}")
         }
       >
-        "Join as a tester"
+        if @invitation.has_joined { "Carry on testing" } else { "Join as a tester" }
       </button>
     }
   </div>
