@@ -44,7 +44,10 @@
 
 @media (prefers-reduced-motion: no-preference) {
   .rider { animation: arrive .7s ease-out }
-  .rider[data-status=stopped] { animation: alarm 1.6s infinite }
+  .rider[data-status=stopped]::after {
+    content: ""; position: absolute; inset: -1px; border: 2px solid var(--signal-red); border-radius: inherit;
+    animation: alarm 1.6s infinite;
+  }
 }
 @keyframes arrive { from { translate: -5rem 0; opacity: 0 } }
-@keyframes alarm { from { box-shadow: 0 0 0 0 #ff5a5280 } to { box-shadow: 0 0 0 9px #ff5a5200 } }
+@keyframes alarm { to { transform: scale(1.15, 1.5); opacity: 0 } }
