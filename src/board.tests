@@ -58,10 +58,10 @@ test "a tester who is removed isn't counted as unspoiled, but their pass stands"
 
 test "a pass that races a rewrite stays with the old words, and doesn't light the new" {
   play(() => {
+    guide = drafted()
+    ann = guide.tester("ann")
+    ann.open()
     simulate(only: [], () => {
-      guide = drafted()
-      ann = guide.tester("ann")
-      ann.open()
       _ = tasks.map_index(2, i => if i == 0 { ann.log(:worked) } else { guide.rewrite(1, "Unzip") })
       line = copy ann.client.send(Server.journal.own(guide.id))[0].line
       expect line.title == "Unpack" and line.version == 1 and not line.is_current

@@ -59,10 +59,10 @@ test "the writer, a stranger and a removed tester can't walk the guide" {
 
 test "of several tabs that log the same try at once, just one does" {
   play(() => {
+    ann = drafted().tester("ann")
+    ann.open()
+    logging = ann.log_call(:stopped, "No such file.")
     simulate(only: [], () => {
-      ann = drafted().tester("ann")
-      ann.open()
-      logging = ann.log_call(:stopped, "No such file.")
       replies = tasks.map_index(3, _ => ann.client.post_call(logging))
       expect replies.count(reply => reply.contains("moved on in another tab")) == 2
       expect ann.client.send(Server.journal.own(ann.id)).size == 1
