@@ -1,6 +1,6 @@
 // The tests that `State.rules` puts every change through. Each compares the State `before` a change
 // that `user` made with the State `after` it.
-import ./records { Sighting }
+import ./records { Outcome, Sighting, Stage }
 import ./state { State }
 
 pub fn only_writer_changes_guide(before: State, after: State, user: Str) -> Bool {
@@ -71,14 +71,69 @@ pub fn testers_move_themselves(before: State, after: State, user: Str) -> Bool {
   after.sightings.all_changes(before.sightings, (key, old_sighting, new_sighting) => {
     was = old_sighting else return true
     now = new_sighting else return true
-    is_waved_on = was.stage is :stopped
-      and now.stage is :past
-      and now.version == was.version
-      and now.entry_count == was.entry_count
     key.1 == user
-      or (is_waved_on and is_writer(after, key.0, user))
+      or (is_waved_on(was, now) and is_writer(after, key.0, user))
       or is_made_up(before, after, key.0, key.1)
   })
+}
+
+// A sighting's stage lets its tester on to the next step, and its version lets them read a wording.
+// So neither may move by itself.
+pub fn moves_are_earned(before: State, after: State, user: Str) -> Bool {
+  after.sightings.all_changes(before.sightings, (key, old_sighting, new_sighting) => {
+    (guide_id, tester, step_id) = key
+    now = new_sighting else return true
+    if is_made_up(before, after, guide_id, tester) { return true }
+    was = old_sighting else return is_just_opened(now)
+    opens_rewrite(was, now, before.steps.get((guide_id, step_id))?.version)
+      or (is_waved_on(was, now) and is_writer(after, guide_id, user))
+      or logs_a_try(before, after, key, was, now)
+  })
+}
+
+fn is_just_opened(sighting: Sighting) -> Bool {
+  sighting.version == sighting.first_version and sighting.entry_count == 0
+}
+
+fn opens_rewrite(was: Sighting, now: Sighting, current_version: Int?) -> Bool {
+  current_version == now.version
+    and now.version > was.version
+    and now.entry_count == was.entry_count
+    and (was.stage, now.stage) is (:stopped, :reading) | (:past, :rereading)
+}
+
+fn is_waved_on(was: Sighting, now: Sighting) -> Bool {
+  was.stage is :stopped
+    and now.stage is :past
+    and now.version == was.version
+    and now.entry_count == was.entry_count
+}
+
+fn logs_a_try(
+  before: State,
+  after: State,
+  key: (Text, Text, Text),
+  was: Sighting,
+  now: Sighting,
+) -> Bool {
+  (guide_id, tester, step_id) = key
+  has_no_entry = after.entries.all_changes(before.entries, (entry_key, _, new_entry) => {
+    entry = new_entry else return true
+    not (entry_key.0 == guide_id
+      and entry.tester == tester
+      and entry.step == step_id
+      and follows(was.stage, entry.outcome, now.stage))
+  })
+
+  not has_no_entry and now.version == was.version and now.entry_count - 1 == was.entry_count
+}
+
+// Whether logging an outcome takes a tester from one stage to the other.
+table follows(was: Stage, outcome: Outcome, now: Stage) -> Bool {
+  :reading or :stopped | :stopped                       | :stopped => true
+  :reading or :stopped | :worked or :guessed or :helped | :past    => true
+  :rereading           | _                              | :past    => true
+  _                    | _                              | _        => false
 }
 
 pub fn log_is_kept(before: State, after: State) -> Bool {
@@ -96,6 +151,8 @@ pub fn entries_are_true(before: State, after: State, user: Str) -> Bool {
       and entry.version == was.version
       and entry.is_first_sight == (was.entry_count == 0 and was.first_version == entry.version)
       and now.entry_count > was.entry_count
+      // Two entries in one change could both pass for the first.
+      and after.entries.count_under(key.0) - 1 == before.entries.count_under(key.0)
   })
 }
 

@@ -34,6 +34,8 @@ export mutation load(user: User, edit db: State, edit tx: Tx) -> Text {
 
   for i, name in sample_story.testers { db.testers.insert((id, tester_id(i)), Tester { name }) }
   for i, event in sample_story.events {
+    invariant has_only_made_up_history(old db, db, id)
+
     at = tx.now - 2m * (sample_story.events.size - i)
     act_out(edit db, edit tx, id, step_ids, event, at)
   }
@@ -59,4 +61,18 @@ fn tester_id(number: Int) -> Text {
   claim result.starts_with(made_up_prefix)
 
   "{made_up_prefix}{number}"
+}
+
+// Whether every entry and sighting that has changed is a made-up tester's, in this guide.
+spec fn has_only_made_up_history(was: State, now: State, guide_id: Str) -> Bool {
+  (every key: (Text, Text) {
+    now.entries.row(key) == was.entries.row(key)
+      or (key.0 == guide_id
+        and now.entries.row(key) is some(entry)
+        and entry.tester.starts_with(made_up_prefix))
+  })
+    and every key: (Text, Text, Text) {
+      now.sightings.row(key) == was.sightings.row(key)
+        or (key.0 == guide_id and key.1.starts_with(made_up_prefix))
+    }
 }

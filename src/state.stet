@@ -130,6 +130,11 @@ pub State is saved_state.Stored {
       tx.keeps_rule("testers move themselves, unless the writer waves them on", own_moves)
     proved require kept_own_moves
 
+    earned_moves = rules.moves_are_earned(before, after, user)
+    kept_earned_moves =
+      tx.keeps_rule("a tester only moves by an entry, a rewrite or a wave", earned_moves)
+    proved require kept_earned_moves
+
     own_notes = rules.notes_are_own(before, after, user)
     kept_own_notes = tx.keeps_rule("a note belongs to whoever wrote it", own_notes)
     proved require kept_own_notes

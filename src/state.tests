@@ -1,5 +1,6 @@
 // These tests break each rule in `State.rules` on purpose. The mutations never do, so nothing else
 // would notice if a rule were weakened or removed.
+import ./records { Stage }
 
 // Wren's guide has the steps a, b and c. Ann is past a, which has since been rewritten. Bo is
 // reading the rewrite, Cy hasn't begun, and Di has been removed.
@@ -132,7 +133,85 @@ const bos_entry = Entry {
 fn put_entry(edit db: State, entry: Entry, id: Str = "1", note: Note = "") {
   db.entries.put(("g", id), entry)
   db.notes.put(("g", id), Private(entry.tester, note))
-  _ = db.sightings.update(("g", entry.tester, entry.step), row => { row.entry_count += 1 })
+  _ = db.sightings.update(("g", entry.tester, entry.step), row => {
+    row.entry_count += 1
+    row.stage = if entry.outcome is :stopped { :stopped } else { :past }
+  })
+}
+
+const unearned = "a tester only moves by an entry, a rewrite or a wave"
+
+// The fixture, with Bo stopped by the rewrite of a.
+fn bo_stopped() -> State {
+  var db = fixture()
+  put_entry(edit db, Entry { ..bos_entry, outcome: :stopped })
+  db
+}
+
+fn put_stage(edit db: State, tester: Str, stage: Stage) {
+  _ = db.sightings.update(("g", tester, "a"), row => { row.stage = stage })
+}
+
+test "a tester doesn't get past a step without an entry that says so" {
+  stop = Entry { ..bos_entry, outcome: :stopped }
+  expect broken_by("bo", db => put_entry(edit db, stop)) == ""
+  expect broken_by("bo", db => {
+    put_entry(edit db, stop)
+    put_stage(edit db, "bo", :past)
+  }) == unearned
+
+  retry = Entry { ..bos_entry, is_first_sight: false }
+  expect broken_by("bo", before: bo_stopped(), db => put_entry(edit db, retry, id: "2")) == ""
+  expect broken_by("bo", before: bo_stopped(), db => put_stage(edit db, "bo", :past)) == unearned
+
+  // Counting an entry that isn't there doesn't do, and nor does arriving past the step.
+  past = Sighting { ..seen(2), stage: :past, entry_count: 1 }
+  expect broken_by("bo", db => db.sightings.put(("g", "bo", "a"), past)) == unearned
+  expect broken_by("cy", db => db.sightings.put(("g", "cy", "a"), past)) == unearned
+}
+
+test "an entry doesn't hold back its author unless it stopped them, or come once they're past" {
+  stage: Stage = each(:reading, :stopped, :rereading)
+  expect broken_by("bo", db => {
+    put_entry(edit db, bos_entry)
+    put_stage(edit db, "bo", stage)
+  }) == unearned
+
+  again = Entry { ..bos_entry, tester: "ann", version: 1, is_first_sight: false }
+  expect broken_by("ann", db => put_entry(edit db, again)) == unearned
+}
+
+// Ann's sighting of a, once she has gone back for its rewrite.
+const anns_return = Sighting { first_version: 1, version: 2, stage: :rereading, entry_count: 1 }
+
+test "a tester only opens the current wording, and only once they've logged the last" {
+  key: (Text, Text, Text) = ("g", "ann", "a")
+  expect broken_by("ann", db => db.sightings.put(key, anns_return)) == ""
+  wrong = each(
+    Sighting { ..anns_return, version: 3 },
+    Sighting { ..anns_return, version: 1 },
+    Sighting { ..anns_return, stage: :past },
+    Sighting { ..anns_return, entry_count: 2 },
+  )
+  expect broken_by("ann", db => db.sightings.put(key, wrong)) == unearned
+
+  ahead = Sighting { first_version: 2, version: 3 }
+  expect broken_by("cy", db => db.sightings.put(("g", "cy", "a"), ahead)) == unearned
+
+  var rewritten = fixture()
+  put_version(edit rewritten, "a", 3)
+  expect broken_by("bo", before: rewritten, db => db.sightings.put(("g", "bo", "a"), ahead))
+    == unearned
+}
+
+test "a stopped tester who opens a rewrite still has to get past it" {
+  var db = bo_stopped()
+  put_version(edit db, "a", 3)
+  key: (Text, Text, Text) = ("g", "bo", "a")
+  opened = Sighting { first_version: 2, version: 3, entry_count: 1 }
+  expect broken_by("bo", before: db, it => it.sightings.put(key, opened)) == ""
+  skipping = Sighting { ..opened, stage: each(:rereading, :past) }
+  expect broken_by("bo", before: db, it => it.sightings.put(key, skipping)) == unearned
 }
 
 test "the log is only added to" {
@@ -157,6 +236,10 @@ test "an entry says who read which words, and whether at first sight" {
   var logged = fixture()
   put_entry(edit logged, bos_entry)
   expect broken_by("bo", before: logged, db => put_entry(edit db, bos_entry, id: "2")) == rule
+  expect broken_by("bo", db => {
+    put_entry(edit db, bos_entry)
+    db.entries.put(("g", "2"), bos_entry)
+  }) == rule
 
   var spoiled = fixture()
   spoiled.sightings.put(("g", "bo", "a"), Sighting { first_version: 1, version: 2 })
