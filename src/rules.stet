@@ -25,12 +25,26 @@ pub fn versions_only_go_up(before: State, after: State) -> Bool {
   })
 }
 
-// A tester adds themselves, and after that only the writer can change their row.
+// A step that came back could be one that somebody still has open, beside the one that they went on
+// to.
+pub fn steps_stay_out(before: State, after: State) -> Bool {
+  after.guides.all_changes(before.guides, (guide_id, old_guide, new_guide) => {
+    was = old_guide else return true
+    now = new_guide else return true
+    now.order.all(step_id => was.order.has(step_id) or not before.steps.has((guide_id, step_id)))
+  })
+}
+
+// A tester adds themselves, and after that only the writer can change their row. Their name stays,
+// since their entries are shown under it.
 pub fn roster_is_fair(before: State, after: State, user: Str) -> Bool {
   after.testers.all_changes(before.testers, (key, old_tester, new_tester) => {
     (guide_id, tester) = key
     if new_tester is none { return false }
-    if old_tester is not none { return is_writer(after, guide_id, user) }
+    if old_tester is some(was) {
+      return is_writer(after, guide_id, user) and new_tester?.name == was.name
+    }
+
     (tester == user and not is_writer(after, guide_id, tester))
       or is_made_up(before, after, guide_id, tester)
   })
@@ -135,6 +149,45 @@ table follows(was: Stage, outcome: Outcome, now: Stage) -> Bool {
   :rereading           | _                              | :past    => true
   _                    | _                              | _        => false
 }
+
+pub fn only_testers_test(before: State, after: State) -> Bool {
+  after.sightings.all_changes(before.sightings, (key, old_sighting, new_sighting) => {
+    not opens_or_logs(old_sighting, new_sighting)
+      or before.testers.get((key.0, key.1))?.is_removed == false
+      or is_made_up(before, after, key.0, key.1)
+  })
+}
+
+pub fn closed_guides_rest(before: State, after: State) -> Bool {
+  nobody_joins = after.testers.all_changes(before.testers, (key, old_tester, _) => {
+    old_tester is not none or not is_closed(before, key.0)
+  })
+
+  nobody_joins
+    and after.sightings.all_changes(before.sightings, (key, old_sighting, new_sighting) => {
+      not (opens_or_logs(old_sighting, new_sighting) and is_closed(before, key.0))
+    })
+}
+
+// Every entry has to be counted in its author's sighting, so this misses none.
+fn opens_or_logs(old_sighting: Sighting?, new_sighting: Sighting?) -> Bool {
+  not (old_sighting is some(was) and new_sighting is some(now) and is_waved_on(was, now))
+}
+
+fn is_closed(db: State, guide_id: Str) -> Bool { db.guides.get(guide_id)?.is_closed == true }
+
+pub fn one_step_is_open(before: State, after: State) -> Bool {
+  after.sightings.all_changes(before.sightings, (key, old_sighting, new_sighting) => {
+    (guide_id, tester, step_id) = key
+    if is_open(old_sighting) or not is_open(new_sighting) { return true }
+    if is_made_up(before, after, guide_id, tester) { return true }
+    guide = after.guides.get(guide_id) else return false
+    guide.order.has(step_id)
+      and guide.order.all(id => id == step_id or not is_open(after.sightings.get((guide_id, tester, id))))
+  })
+}
+
+fn is_open(sighting: Sighting?) -> Bool { sighting?.stage is some(:reading | :rereading) }
 
 pub fn log_is_kept(before: State, after: State) -> Bool {
   after.entries.all_old_rows(before.entries, _ => false)

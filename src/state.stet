@@ -103,6 +103,10 @@ pub State is saved_state.Stored {
     kept_later_versions = tx.keeps_rule("a step's version only goes up", later_versions)
     proved require kept_later_versions
 
+    no_returns = rules.steps_stay_out(before, after)
+    kept_no_returns = tx.keeps_rule("a step that's taken out isn't put back", no_returns)
+    proved require kept_no_returns
+
     fair_roster = rules.roster_is_fair(before, after, user)
     kept_fair_roster =
       tx.keeps_rule("only the writer changes who tests, and isn't one of them", fair_roster)
@@ -134,6 +138,18 @@ pub State is saved_state.Stored {
     kept_earned_moves =
       tx.keeps_rule("a tester only moves by an entry, a rewrite or a wave", earned_moves)
     proved require kept_earned_moves
+
+    only_testers = rules.only_testers_test(before, after)
+    kept_only_testers = tx.keeps_rule("a removed tester opens and logs nothing", only_testers)
+    proved require kept_only_testers
+
+    at_rest = rules.closed_guides_rest(before, after)
+    kept_at_rest = tx.keeps_rule("nothing is joined, opened or logged in a closed guide", at_rest)
+    proved require kept_at_rest
+
+    one_open = rules.one_step_is_open(before, after)
+    kept_one_open = tx.keeps_rule("nobody opens a step while they have another open", one_open)
+    proved require kept_one_open
 
     own_notes = rules.notes_are_own(before, after, user)
     kept_own_notes = tx.keeps_rule("a note belongs to whoever wrote it", own_notes)

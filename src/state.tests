@@ -71,13 +71,28 @@ test "a step's version only goes up" {
   expect broken_by("wren", db => db.steps.put(("g", "b"), Step { version: 2 })) == rule
 }
 
+test "a step that's taken out isn't put back" {
+  shorter = Guide { ..guide_by("wren"), order: ["c", "b"] }
+  expect broken_by("wren", it => it.guides.put("g", shorter)) == ""
+
+  var db = fixture()
+  db.guides.put("g", shorter)
+  expect broken_by("wren", before: db, it => it.guides.put("g", guide_by("wren")))
+    == "a step that's taken out isn't put back"
+  expect broken_by("wren", before: db, it => {
+    put_version(edit it, "d", 1)
+    it.guides.put("g", Guide { ..guide_by("wren"), order: ["b", "d", "c"] })
+  }) == ""
+}
+
 test "only the writer changes who tests, and isn't one of them" {
   rule = "only the writer changes who tests, and isn't one of them"
-  tester = Tester { name: "Someone" }
+  tester = Tester { name: "di" }
   expect broken_by("ed", db => db.testers.put(("g", "ed"), tester)) == ""
   expect broken_by("wren", db => db.testers.put(("g", "di"), tester)) == ""
   expect broken_by("di", db => db.testers.put(("g", "di"), tester)) == rule
   expect broken_by("wren", db => db.testers.put(("g", each("wren", "ed")), tester)) == rule
+  expect broken_by("wren", db => db.testers.put(("g", "ann"), tester)) == rule  // It's Di's name.
   expect broken_by("wren", db => db.testers.remove(("g", "ann"))) == rule
 }
 
@@ -212,6 +227,57 @@ test "a stopped tester who opens a rewrite still has to get past it" {
   expect broken_by("bo", before: db, it => it.sightings.put(key, opened)) == ""
   skipping = Sighting { ..opened, stage: each(:rereading, :past) }
   expect broken_by("bo", before: db, it => it.sightings.put(key, skipping)) == unearned
+}
+
+test "a removed tester opens and logs nothing" {
+  rule = "a removed tester opens and logs nothing"
+  var db = fixture()
+  for name in ["ann", "bo"] {
+    db.testers.put(("g", name), Tester { name, is_removed: true })
+  }
+
+  expect broken_by("ann", before: db, it => it.sightings.put(("g", "ann", "a"), anns_return))
+    == rule
+  expect broken_by("bo", before: db, it => put_entry(edit it, bos_entry)) == rule
+}
+
+test "nothing is joined, opened or logged in a closed guide" {
+  rule = "nothing is joined, opened or logged in a closed guide"
+  var db = fixture()
+  db.guides.put("g", Guide { ..guide_by("wren"), is_closed: true })
+  expect broken_by("ed", before: db, it => it.testers.put(("g", "ed"), Tester { name: "ed" }))
+    == rule
+  expect broken_by("cy", before: db, it => it.sightings.put(("g", "cy", "a"), seen(2))) == rule
+  expect broken_by("ann", before: db, it => it.sightings.put(("g", "ann", "a"), anns_return))
+    == rule
+  expect broken_by("bo", before: db, it => put_entry(edit it, bos_entry)) == rule
+
+  // Its writer can still tidy it up.
+  expect broken_by("wren", before: db, it => it.testers.put(("g", "di"), Tester { name: "di" }))
+    == ""
+  expect broken_by("wren", before: db, it => put_version(edit it, "b", 2)) == ""
+}
+
+test "nobody opens a step while they have another open" {
+  rule = "nobody opens a step while they have another open"
+  var db = fixture()
+  db.sightings.put(("g", "ann", "b"), seen(1))
+  expect broken_by("ann", before: db, it => it.sightings.put(("g", "ann", "a"), anns_return))
+    == rule
+  expect broken_by("ann", it => {
+    it.sightings.put(("g", "ann", "a"), anns_return)
+    it.sightings.put(("g", "ann", "b"), seen(1))
+  }) == rule
+
+  // Bo has a open, and c is moved in front of it.
+  db.guides.put("g", Guide { ..guide_by("wren"), order: ["c", "a", "b"] })
+  expect broken_by("bo", before: db, it => it.sightings.put(("g", "bo", "c"), seen(1))) == rule
+
+  // Once a is taken out, it's no longer in his way, and Ann can't go back for its rewrite.
+  db.guides.put("g", Guide { ..guide_by("wren"), order: ["c"] })
+  expect broken_by("bo", before: db, it => it.sightings.put(("g", "bo", "c"), seen(1))) == ""
+  expect broken_by("ann", before: db, it => it.sightings.put(("g", "ann", "a"), anns_return))
+    == rule
 }
 
 test "the log is only added to" {
