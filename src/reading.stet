@@ -5,10 +5,13 @@ import server/private_rows { Private }
 import ./progress
 import ./records { Entry, Note, Outcome, Sighting, Stage }
 import ./state { State }
+import ./validity { is_valid }
 
 // Records that the tester is shown a step's current wording. It has to be their next step, or a
 // rewrite of one that they've logged.
 pub fn open(edit db: State, guide_id: Str, tester: Str, step_id: Str) {
+  claim if is_valid(old db) { is_valid(db) }
+
   guide = db.guides.get(guide_id) else fail calls.not_found()
   sighting = db.sightings.get((guide_id, tester, step_id))
   position = guide.order.find(step_id) else fail step_is_gone()
@@ -45,6 +48,8 @@ pub fn log(
   report: Report,
   at: Moment,
 ) {
+  claim if is_valid(old db) { is_valid(db) }
+
   sighting = db.sightings.get((guide_id, tester, step_id))
     else fail calls.invalid("You haven't opened that step.")
   if sighting.stage is :past { fail calls.invalid("You're already past that step.") }

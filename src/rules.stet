@@ -183,7 +183,9 @@ pub fn one_step_is_open(before: State, after: State) -> Bool {
     if is_made_up(before, after, guide_id, tester) { return true }
     guide = after.guides.get(guide_id) else return false
     guide.order.has(step_id)
-      and guide.order.all(id => id == step_id or not is_open(after.sightings.get((guide_id, tester, id))))
+      and guide.order.all(
+        id => id == step_id or not is_open(after.sightings.get((guide_id, tester, id)))
+      )
   })
 }
 

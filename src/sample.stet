@@ -8,6 +8,7 @@ import ./records { Guide, Tester }
 import ./rules { made_up_prefix }
 import ./sample_story { Event }
 import ./state { State }
+import ./validity { is_valid }
 
 // The story is played through the same code as real testers use, so its lamps are honest.
 export mutation load(user: User, edit db: State, edit tx: Tx) -> Text {
@@ -34,6 +35,7 @@ export mutation load(user: User, edit db: State, edit tx: Tx) -> Text {
 
   for i, name in sample_story.testers { db.testers.insert((id, tester_id(i)), Tester { name }) }
   for i, event in sample_story.events {
+    invariant if is_valid(old db) { is_valid(db) }
     invariant has_only_made_up_history(old db, db, id)
 
     at = tx.now - 2m * (sample_story.events.size - i)
@@ -44,6 +46,9 @@ export mutation load(user: User, edit db: State, edit tx: Tx) -> Text {
 }
 
 fn act_out(edit db: State, edit tx: Tx, guide_id: Str, step_ids: [Text], event: Event, at: Moment) {
+  claim if is_valid(old db) { is_valid(db) }
+  claim has_only_made_up_history(old db, db, guide_id)
+
   match event {
     :opens(tester, step) => reading.open(edit db, guide_id, tester_id(tester), step_ids[step - 1])
     :tries(tester, step, outcome, note) => {

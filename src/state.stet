@@ -7,6 +7,7 @@ import server/store
 import ./records { Entry, Guide, Note, Sighting, Step, Tester, Wording }
 import ./roles { Role }
 import ./rules
+import ./validity { is_valid }
 
 // A form shows the message that follows each `where`.
 pub type UserName = Text
@@ -154,5 +155,16 @@ pub State is saved_state.Stored {
     own_notes = rules.notes_are_own(before, after, user)
     kept_own_notes = tx.keeps_rule("a note belongs to whoever wrote it", own_notes)
     proved require kept_own_notes
+
+    if not tx.skips_proof {
+      proved require if is_valid(before) { is_valid(after) }
+    }
+  }
+
+  // A start runs this with an empty `before`, if another release may have saved the rows.
+  fn invariants(before: State, after: State, edit checks: saved_state.Checks) {
+    rows_agree = before.sightings.size() > 0 or validity.test_all_rows(after)
+    checks.guard_rule("the entries, the sightings and the steps agree", rows_agree)
+    proved require if is_valid(before) and rows_agree and checks.have_passed() { is_valid(after) }
   }
 }

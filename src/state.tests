@@ -334,5 +334,33 @@ test "a history can be made up only for a new sample, and never for a real perso
 
 fn add_guide(edit db: State, guide: Guide, entry: Entry) {
   db.guides.put("g", guide)
+  put_version(edit db, "a", 2)
+  db.sightings.put(("g", entry.tester, "a"), seen(2))
   put_entry(edit db, entry)
+}
+
+test "a start accepts rows that agree, and refuses those that don't" {
+  var db = bo_stopped()
+  db.sightings.put(("g", "ann", "b"), seen(1))
+  expect validity.test_all_rows(db)
+
+  match each(0..8) {
+    0 => db.sightings.put(("g", "cy", "a"), seen(3))
+    1 => db.sightings.put(("g", "cy", "a"), Sighting { first_version: 2, version: 1 })
+    2 => db.sightings.put(("g", "cy", "no such step"), seen(1))
+    3 => db.sightings.put(("g", "ann", "a"), anns_return)  // She has b open too.
+    4 => db.entries.put(("g", "2"), Entry { ..bos_entry, tester: "cy" })
+    5 => db.entries.put(("g", "2"), Entry { ..bos_entry, tester: "ann", step: "b", version: 1 })
+    6 => db.entries.put(("g", "2"), Entry { ..bos_entry, version: 1, is_first_sight: false })
+    else => db.sightings.put(("g", "bo", "a"), Sighting { ..anns_return, stage: :stopped })
+  }
+
+  expect not validity.test_all_rows(db)
+}
+
+test "the store runs that test when it begins with no rows" {
+  sample = Guide { ..guide_by("wren"), is_sample: true }
+  unwritten = Entry { ..bos_entry, tester: "sample-0", version: 3 }
+  expect broken_by("wren", before: State {}, db => add_guide(edit db, sample, unwritten))
+    == "the entries, the sightings and the steps agree"
 }
