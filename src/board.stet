@@ -2,10 +2,12 @@
 import server/backend { User }
 import ./access
 import ./lamps { Lamp }
+import ./meaning { lamp_of, was_read_cold }
 import ./records { Entry }
 import ./state { State }
 import ./testers { ListedTester }
 import ./trouble { Trouble }
+import ./validity { is_valid }
 
 pub data Signal {
   key id: Text,
@@ -28,30 +30,80 @@ pub data Reserve { key id: Text, name: Text, steps: List<Int> }
 pub data Board { signals: List<Signal>, testers: List<ListedTester>, reserves: List<Reserve> }
 
 export query of(user: User, db: State, id: Text) -> Board {
+  claim if succeeds {
+    db.guides.row(id) is some(saved)
+      and saved.writer == user.id
+      and result.signals.size == saved.order.size
+      and every i, signal in result.signals {
+        signal.id == saved.order[i] and signal.number == i + 1
+      }
+  }
+
+  claim if succeeds {
+    every signal in result.signals { signal.lamp == lamp_of(db, id, signal.id) }
+  }
+
+  // The writer is never told to ship a step that only spoiled readers have passed.
+  claim if succeeds and is_valid(db) {
+    every signal in result.signals {
+      if signal.lamp is :green { was_read_cold(db, id, signal.id) }
+    }
+  }
+
   guide = access.written_guide(db, user, id)
   active = testers.listed(db, id, guide).filter(tester => not tester.is_removed)
   entries = db.entries.all().under(id).values()
   var signals = List<Signal>()
   for position, step_id in guide.order {
-    step = db.steps.get((id, step_id)) else panic("each step in a guide's order is saved")
-    logged = entries.filter(entry => entry.step == step_id)
-    found = trouble.trouble(step.version, logged)
-    signals.push(Signal {
-      id: step_id,
-      number: position + 1,
-      title: access.wording(db, user, id, step_id, step.version).title,
-      version: step.version,
-      lamp: lamps.lamp(step.version, logged),
-      is_held: step.is_held,
-      passed_by: authors(db, id, logged.filter(entry => lamps.proves(entry, step.version))),
-      unspoiled: unspoiled(db, id, step_id, step.version, active),
-      unseen_by: unspoiled(db, id, step_id, step.version + 1, active),
-      trouble: found,
-      trouble_score: found.score(),
-    })
+    invariant signals.size == position
+    invariant every i, signal in signals { signal.id == guide.order[i] and signal.number == i + 1 }
+    invariant every signal in signals { signal.lamp == lamp_of(db, id, signal.id) }
+
+    signals.push(signal_of(db, user, id, step_id, position + 1, entries, active))
   }
 
   Board { reserves: reserves(db, id, signals, active), signals, testers: active }
+}
+
+// `entries` are the whole guide's.
+fn signal_of(
+  db: State,
+  user: User,
+  guide_id: Text,
+  step_id: Text,
+  number: Int,
+  entries: [Entry],
+  active: [ListedTester],
+) -> Signal {
+  proved require are_all_entries(db, guide_id, entries)
+  claim if succeeds { result.id == step_id and result.number == number }
+  claim if succeeds { result.lamp == lamp_of(db, guide_id, step_id) }
+
+  step = db.steps.get((guide_id, step_id)) else panic("each step in a guide's order is saved")
+  logged = entries.filter(entry => entry.step == step_id)
+  found = trouble.trouble(step.version, logged)
+  Signal {
+    id: step_id,
+    number,
+    title: access.wording(db, user, guide_id, step_id, step.version).title,
+    version: step.version,
+    lamp: lamps.lamp(step.version, logged),
+    is_held: step.is_held,
+    passed_by: authors(db, guide_id, logged.filter(entry => lamps.proves(entry, step.version))),
+    unspoiled: unspoiled(db, guide_id, step_id, step.version, active),
+    unseen_by: unspoiled(db, guide_id, step_id, step.version + 1, active),
+    trouble: found,
+    trouble_score: found.score(),
+  }
+}
+
+spec fn are_all_entries(db: State, guide_id: Text, entries: [Entry]) -> Bool {
+  (every entry in entries {
+    any key: (Text, Text) { key.0 == guide_id and db.entries.row(key) == entry }
+  })
+    and every key: (Text, Text) {
+      if key.0 == guide_id and db.entries.row(key) is some(entry) { entries.has(entry) }
+    }
 }
 
 // Those who could turn the most lamps green come first.

@@ -4,6 +4,7 @@ import ./access
 import ./account
 import ./board
 import ./lamps { Lamp }
+import ./meaning { lamp_of }
 import ./progress { Place }
 import ./state { State }
 
@@ -20,6 +21,15 @@ pub data WrittenGuide {
 pub data TestedGuide { key id: Text, title: Text, writer: Text, step_count: Int, place: Place }
 
 export query written(user: User, db: State) -> List<WrittenGuide> {
+  claim if succeeds {
+    every card in result {
+      db.guides.row(card.id) is some(saved)
+        and saved.writer == user.id
+        and card.lamps.size == saved.order.size
+        and every i, lamp in card.lamps { lamp == lamp_of(db, card.id, saved.order[i]) }
+    }
+  }
+
   access.written_guides(db, user).map(((id, guide)) => {
     current = board.of(user, db, id)
     WrittenGuide {

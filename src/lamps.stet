@@ -17,6 +17,10 @@ pub fn lamp(version: Int, entries: [Entry]) -> Lamp {
 
   claim (result is :dark) == every entry in entries { entry.version != version }
 
+  claim (result is :red)
+    == (result is not :green
+      and any entry in entries { entry.version == version and entry.outcome is :stopped })
+
   // However often people who know the answer succeed, that alone never ships a step.
   claim if entries.all(entry => not entry.is_first_sight) { result is not :green }
 

@@ -1,0 +1,50 @@
+// What the spec's words mean, in terms of the saved rows. Claims use these, and they call none of
+// the code that they judge, so that a slip there can't change both.
+import ./lamps { Lamp }
+import ./records { Entry, Outcome }
+import ./state { State }
+
+pub spec fn lamp_of(db: State, guide_id: Text, step_id: Text) -> Lamp {
+  if has_fresh_pass(db, guide_id, step_id) { return :green }
+  if has_outcome(db, guide_id, step_id, :stopped) { return :red }
+  if has_outcome(db, guide_id, step_id, :guessed) or has_outcome(db, guide_id, step_id, :helped) {
+    return :amber
+  }
+
+  if has_outcome(db, guide_id, step_id, :worked) { :blue } else { :dark }
+}
+
+pub spec fn has_fresh_pass(db: State, guide_id: Text, step_id: Text) -> Bool {
+  any key: (Text, Text) {
+    key.0 == guide_id
+      and db.entries.row(key) is some(entry)
+      and is_on_current_wording(db, guide_id, step_id, entry)
+      and entry.is_first_sight
+      and entry.outcome is :worked
+  }
+}
+
+pub spec fn has_outcome(db: State, guide_id: Text, step_id: Text, outcome: Outcome) -> Bool {
+  any key: (Text, Text) {
+    key.0 == guide_id
+      and db.entries.row(key) is some(entry)
+      and is_on_current_wording(db, guide_id, step_id, entry)
+      and entry.outcome == outcome
+  }
+}
+
+spec fn is_on_current_wording(db: State, guide_id: Text, step_id: Text, entry: Entry) -> Bool {
+  entry.step == step_id and db.steps.row((guide_id, step_id))?.version == entry.version
+}
+
+// Whether someone got through the current wording unaided, and never opened an earlier one. This
+// goes by their sighting, and not by how their entry is marked.
+pub spec fn was_read_cold(db: State, guide_id: Text, step_id: Text) -> Bool {
+  any key: (Text, Text) {
+    key.0 == guide_id
+      and db.entries.row(key) is some(entry)
+      and is_on_current_wording(db, guide_id, step_id, entry)
+      and entry.outcome is :worked
+      and db.sightings.row((guide_id, entry.tester, step_id))?.first_version == entry.version
+  }
+}
