@@ -3,6 +3,7 @@
 import calls
 import server/backend { User }
 import server/private_rows
+import ./meaning { words_at }
 import ./records { Guide, Wording }
 import ./state { State }
 
@@ -62,6 +63,8 @@ pub fn wording(db: State, user: User, guide_id: Str, step_id: Str, version: Int)
       or (db.sightings.row((guide_id, user.id, step_id)) is some(seen)
         and seen.first_version <= version <= seen.version)
   }
+
+  claim if succeeds { words_at(db, guide_id, step_id, version) == result }
 
   is_writer = db.guides.get(guide_id)?.writer == user.id
   has_opened = db.sightings.get((guide_id, user.id, step_id)) is some(sighting)

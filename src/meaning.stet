@@ -1,7 +1,8 @@
 // What the spec's words mean, in terms of the saved rows. Claims use these, and they call none of
 // the code that they judge, so that a slip there can't change both.
+import server/private_rows
 import ./lamps { Lamp }
-import ./records { Entry, Outcome }
+import ./records { Entry, Outcome, Wording }
 import ./state { State }
 
 pub spec fn lamp_of(db: State, guide_id: Text, step_id: Text) -> Lamp {
@@ -47,4 +48,13 @@ pub spec fn was_read_cold(db: State, guide_id: Text, step_id: Text) -> Bool {
       and entry.outcome is :worked
       and db.sightings.row((guide_id, entry.tester, step_id))?.first_version == entry.version
   }
+}
+
+pub spec fn words_at(db: State, guide_id: Text, step_id: Text, version: Int) -> Wording? {
+  stored = try db.wordings.row((guide_id, step_id, version))
+  stored.read(private_rows.read_as(guide_id))
+}
+
+pub spec fn current_words(db: State, guide_id: Text, step_id: Text) -> Wording? {
+  words_at(db, guide_id, step_id, (try db.steps.row((guide_id, step_id))).version)
 }

@@ -1,11 +1,14 @@
 // The writer's list of steps, and what they do to it.
 import calls { Edit, Seen }
 import server/backend { Tx, User }
+import server/private_rows { Private }
 import ./access
 import ./drafting
+import ./meaning { current_words, lamp_of }
 import ./outline
 import ./records { Guide, Instructions, Title, Wording }
 import ./state { State }
+import ./validity { is_valid }
 
 // What the writer types for a step.
 pub data Words { title: Title, instructions: Instructions }
@@ -44,6 +47,26 @@ export mutation rewrite(
   step_id: Text,
   change: Edit<Words>,
 ) -> Words {
+  // No other lamp changes, in this guide or any other.
+  claim every key: (Text, Text) {
+    key == (id, step_id) or lamp_of(db, key.0, key.1) == lamp_of(old db, key.0, key.1)
+  }
+
+  // Only new words clear this one, and then they're what the step says.
+  claim if succeeds and is_valid(old db) {
+    current_words(old db, id, step_id) is some(was)
+      and change.over(Words { title: was.title, instructions: was.instructions }) returns sent
+      and if sent.title.trim() == was.title.trim()
+          and sent.instructions.trim() == was.instructions.trim() {
+            identical(db, old db)
+          } else {
+            lamp_of(db, id, step_id) is :dark
+              and db.steps.row((id, step_id)) is some(now)
+              and db.wordings.row((id, step_id, now.version))
+                == Private(id, Wording { title: sent.title, instructions: sent.instructions })
+          }
+  }
+
   guide = access.written_guide(db, user, id)
   saved = listed(db, user, id, guide, step_id).words
   typed = change.over(saved)
