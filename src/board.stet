@@ -2,8 +2,8 @@
 import server/backend { User }
 import ./access
 import ./lamps { Lamp }
-import ./meaning { lamp_of, was_read_cold }
-import ./records { Entry }
+import ./meaning { is_fresh, is_tester, lamp_of, was_read_cold }
+import ./records { Entry, Tester }
 import ./state { State }
 import ./testers { ListedTester }
 import ./trouble { Trouble }
@@ -50,6 +50,34 @@ export query of(user: User, db: State, id: Text) -> Board {
     }
   }
 
+  // It lists every tester who hasn't been removed, and nobody else.
+  claim if succeeds {
+    (every it in result.testers { db.testers.row((id, it.id)) == Tester { name: it.name } })
+      and every who: Text {
+        if is_tester(db, id, who) { result.testers.any(it => it.id == who) }
+      }
+  }
+
+  claim if succeeds {
+    every signal in result.signals {
+      signal.unspoiled == fresh_names(db, id, signal.id, result.testers)
+    }
+  }
+
+  claim if succeeds {
+    every it in result.reserves { db.testers.row((id, it.id)) == Tester { name: it.name } }
+  }
+
+  // Someone is offered for a step exactly when it isn't green, and they're fresh for it.
+  claim if succeeds {
+    every tester in result.testers {
+      every signal in result.signals {
+        is_offered(result.reserves, tester.id, signal.number)
+          == (signal.lamp is not :green and is_fresh(db, id, tester.id, signal.id))
+      }
+    }
+  }
+
   guide = access.written_guide(db, user, id)
   active = testers.listed(db, id, guide).filter(tester => not tester.is_removed)
   entries = db.entries.all().under(id).values()
@@ -58,6 +86,10 @@ export query of(user: User, db: State, id: Text) -> Board {
     invariant signals.size == position
     invariant every i, signal in signals { signal.id == guide.order[i] and signal.number == i + 1 }
     invariant every signal in signals { signal.lamp == lamp_of(db, id, signal.id) }
+    invariant every signal in signals {
+      signal.unspoiled == fresh_names(db, id, signal.id, active)
+        and db.steps.row((id, signal.id))?.version == signal.version
+    }
 
     signals.push(signal_of(db, user, id, step_id, position + 1, entries, active))
   }
@@ -78,6 +110,11 @@ fn signal_of(
   proved require are_all_entries(db, guide_id, entries)
   claim if succeeds { result.id == step_id and result.number == number }
   claim if succeeds { result.lamp == lamp_of(db, guide_id, step_id) }
+  claim if succeeds {
+    result.unspoiled == fresh_names(db, guide_id, step_id, active)
+  }
+
+  claim if succeeds { db.steps.row((guide_id, step_id))?.version == result.version }
 
   step = db.steps.get((guide_id, step_id)) else panic("each step in a guide's order is saved")
   logged = entries.filter(entry => entry.step == step_id)
@@ -97,6 +134,14 @@ fn signal_of(
   }
 }
 
+pub spec fn fresh_names(db: State, guide_id: Text, step_id: Text, among: [ListedTester]) -> [Text] {
+  among.filter(tester => is_fresh(db, guide_id, tester.id, step_id)).map(tester => tester.name)
+}
+
+pub spec fn is_offered(reserves: [Reserve], tester: Text, number: Int) -> Bool {
+  any reserve in reserves { reserve.id == tester and reserve.steps.has(number) }
+}
+
 spec fn are_all_entries(db: State, guide_id: Text, entries: [Entry]) -> Bool {
   (every entry in entries {
     any key: (Text, Text) { key.0 == guide_id and db.entries.row(key) == entry }
@@ -108,21 +153,60 @@ spec fn are_all_entries(db: State, guide_id: Text, entries: [Entry]) -> Bool {
 
 // Those who could turn the most lamps green come first.
 fn reserves(db: State, guide_id: Str, signals: [Signal], among: [ListedTester]) -> List<Reserve> {
+  proved require every i, signal in signals {
+    signal.number == i + 1 and db.steps.row((guide_id, signal.id))?.version == signal.version
+  }
+
+  claim every tester in among {
+    every signal in signals {
+      is_offered(result, tester.id, signal.number)
+        == (signal.lamp is not :green and is_fresh(db, guide_id, tester.id, signal.id))
+    }
+  }
+
+  claim every reserve in result {
+    among.any(it => it.id == reserve.id and it.name == reserve.name)
+  }
+
   unproved = signals.filter(signal => signal.lamp is not :green)
   everyone = among.map(tester => Reserve {
     id: tester.id,
     name: tester.name,
-    steps: unproved
-      .filter(
-        signal => lamps.is_unspoiled(
-          db.sightings.get((guide_id, tester.id, signal.id)),
-          signal.version,
-        )
-      )
-      .map(signal => signal.number),
+    steps: fresh_steps(db, guide_id, tester.id, unproved),
   })
 
-  everyone.filter(reserve => not reserve.steps.is_empty()).sorted_by(reserve => -reserve.steps.size)
+  prove every reserve in everyone {
+    every signal in signals {
+      reserve.steps.has(signal.number)
+        == (signal.lamp is not :green and is_fresh(db, guide_id, reserve.id, signal.id))
+    }
+  }
+
+  useful = everyone.filter(reserve => not reserve.steps.is_empty())
+  prove every reserve in everyone { reserve.steps.is_empty() or useful.has(reserve) }
+  sorted = useful.sorted_by(reserve => -reserve.steps.size)
+  prove every reserve in sorted { everyone.has(reserve) }
+  prove every reserve in everyone { reserve.steps.is_empty() or sorted.has(reserve) }
+  prove every i, tester in among { everyone[i].id == tester.id }
+  sorted
+}
+
+fn fresh_steps(db: State, guide_id: Str, tester_id: Str, signals: [Signal]) -> List<Int> {
+  claim every number: Int {
+    result.has(number) == any signal in signals {
+      signal.number == number
+        and lamps.is_unspoiled(db.sightings.row((guide_id, tester_id, signal.id)), signal.version)
+    }
+  }
+
+  signals
+    .filter(
+      signal => lamps.is_unspoiled(
+        db.sightings.get((guide_id, tester_id, signal.id)),
+        signal.version,
+      )
+    )
+    .map(signal => signal.number)
 }
 
 fn authors(db: State, guide_id: Str, entries: [Entry]) -> List<Text> {

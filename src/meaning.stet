@@ -50,6 +50,16 @@ pub spec fn was_read_cold(db: State, guide_id: Text, step_id: Text) -> Bool {
   }
 }
 
+// Whether they've opened no earlier wording of the step, and haven't logged this one.
+pub spec fn is_fresh(db: State, guide_id: Text, tester: Text, step_id: Text) -> Bool {
+  seen = db.sightings.row((guide_id, tester, step_id)) else return true
+  db.steps.row((guide_id, step_id))?.version == seen.first_version and seen.entry_count == 0
+}
+
+pub spec fn is_tester(db: State, guide_id: Text, user: Text) -> Bool {
+  db.testers.row((guide_id, user))?.is_removed == false
+}
+
 pub spec fn words_at(db: State, guide_id: Text, step_id: Text, version: Int) -> Wording? {
   stored = try db.wordings.row((guide_id, step_id, version))
   stored.read(private_rows.read_as(guide_id))

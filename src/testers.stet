@@ -53,6 +53,14 @@ export query roster(user: User, db: State, id: Text) -> Roster {
 
 // Everyone who has joined, in the order of their names.
 pub fn listed(db: State, guide_id: Str, guide: Guide) -> List<ListedTester> {
+  claim every it in result {
+    db.testers.row((guide_id, it.id)) == Tester { name: it.name, is_removed: it.is_removed }
+  }
+
+  claim every user: Text {
+    if db.testers.row((guide_id, user)) is not none { result.any(it => it.id == user) }
+  }
+
   testers = db.testers.all().under(guide_id).to_list().map(((key, tester)) => {
     place = progress.place(db, guide_id, guide, key.1)
     is_waiting = match place.status {

@@ -4,10 +4,12 @@ import calls { Seen }
 import server/backend { Tx, User }
 import ./access
 import ./account
+import ./meaning { has_fresh_pass, is_fresh, lamp_of }
 import ./progress { Place }
 import ./reading { Report }
 import ./records { Guide, Outcome, Sighting }
 import ./state { State }
+import ./validity { is_valid }
 
 // What an entry is about. The page sends this back, so that a tab that has fallen behind can't log
 // the same try twice, or attach its entry to words that it doesn't show.
@@ -58,6 +60,12 @@ fn turn(step_id: Str, sighting: Sighting) -> Turn {
 }
 
 export mutation open(user: User, edit db: State, id: Text, step_id: Text) {
+  // Looking at a step lights no lamp, and doesn't spoil anyone for the words that they're shown.
+  claim every key: (Text, Text) { lamp_of(db, key.0, key.1) == lamp_of(old db, key.0, key.1) }
+  claim if is_valid(old db) {
+    is_valid(db) and is_fresh(db, id, user.id, step_id) == is_fresh(old db, id, user.id, step_id)
+  }
+
   access.check_open(access.tested_guide(db, user, id))
   reading.open(edit db, id, user.id, step_id)
 }
@@ -70,6 +78,12 @@ export mutation log(
   seen: Seen<Turn>,
   report: Report,
 ) {
+  claim if succeeds and is_valid(old db) {
+    has_fresh_pass(db, id, seen.value.step_id)
+      == (has_fresh_pass(old db, id, seen.value.step_id)
+        or (report.outcome is :worked and is_fresh(old db, id, user.id, seen.value.step_id)))
+  }
+
   access.check_open(access.tested_guide(db, user, id))
   step_id = seen.value.step_id
   if db.sightings.get((id, user.id, step_id)) is some(sighting) {
