@@ -4,6 +4,7 @@ import server/private_rows
 import ./lamps { Lamp }
 import ./records { Entry, Outcome, Wording }
 import ./state { State }
+import ./validity { has_open }
 
 pub spec fn lamp_of(db: State, guide_id: Text, step_id: Text) -> Lamp {
   if has_fresh_pass(db, guide_id, step_id) { return :green }
@@ -58,6 +59,27 @@ pub spec fn is_fresh(db: State, guide_id: Text, tester: Text, step_id: Text) -> 
 
 pub spec fn is_tester(db: State, guide_id: Text, user: Text) -> Bool {
   db.testers.row((guide_id, user))?.is_removed == false
+}
+
+pub spec fn may_test(db: State, guide_id: Text, user: Text) -> Bool {
+  is_tester(db, guide_id, user) and db.guides.row(guide_id)?.is_closed == false
+}
+
+// Whether it's a step of the guide that they already have open, or else they have none open and
+// it's either their next one or a rewrite of one that they've logged.
+pub spec fn may_open(db: State, guide_id: Text, tester: Text, step_id: Text) -> Bool {
+  guide = db.guides.row(guide_id) else return false
+  step = db.steps.row((guide_id, step_id)) else return false
+  position = guide.order.find(step_id) else return false
+  if has_open(db, guide_id, tester, step_id) { return true }
+  if guide.order.any(id => has_open(db, guide_id, tester, id)) { return false }
+  if db.sightings.row((guide_id, tester, step_id)) is some(seen) {
+    return seen.version < step.version
+  }
+
+  not step.is_held and every i in 0..position {
+    db.sightings.row((guide_id, tester, guide.order[i]))?.stage == :past
+  }
 }
 
 pub spec fn words_at(db: State, guide_id: Text, step_id: Text, version: Int) -> Wording? {

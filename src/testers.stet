@@ -4,6 +4,7 @@ import unicode
 import server/backend { Tx, User }
 import ./access
 import ./account
+import ./meaning { may_test }
 import ./progress { Place }
 import ./records { Guide, Tester }
 import ./state { State }
@@ -24,6 +25,10 @@ export query invitation(user: User, db: State, code: Text) -> Invitation {
 
 // Returns the guide's id. Joining again changes nothing.
 export mutation join(user: User, edit db: State, code: Text) -> Text {
+  claim if succeeds {
+    (old db).guides.row(result)?.invitation == code and may_test(db, result, user.id)
+  }
+
   (id, guide) = access.invited_guide(db, user, code)
   if guide.writer == user.id {
     fail calls.forbidden("You wrote this guide, so you can't test it.")

@@ -15,6 +15,12 @@ export mutation set_held(user: User, edit db: State, id: Text, step_id: Text, is
 
 // This adds no entry, so it changes no lamp.
 export mutation wave_on(user: User, edit db: State, id: Text, tester_id: Text, step_id: Text) {
+  claim succeeds
+    == ((old db).guides.row(id)?.writer == user.id
+      and (old db).sightings.row((id, tester_id, step_id))?.stage == :stopped)
+  claim if succeeds { db.sightings.row((id, tester_id, step_id))?.stage == :past }
+  claim identical(db, State { ..old db, sightings: db.sightings })
+
   _ = access.written_guide(db, user, id)
   if db.sightings.get((id, tester_id, step_id)) is some(sighting) and sighting.stage is :stopped {
     db.sightings.put((id, tester_id, step_id), Sighting { ..sighting, stage: :past })

@@ -46,7 +46,7 @@ spec fn has_one_step_open_each(db: State) -> Bool {
 }
 
 // A step that has been taken out doesn't count, since it's no longer shown.
-spec fn has_open(db: State, guide_id: Text, tester: Text, step_id: Text) -> Bool {
+pub spec fn has_open(db: State, guide_id: Text, tester: Text, step_id: Text) -> Bool {
   db.sightings.row((guide_id, tester, step_id))?.stage is some(:reading | :rereading)
     and db.guides.row(guide_id) is some(guide)
     and guide.order.has(step_id)

@@ -2,14 +2,15 @@
 // are only sent once `open` has saved a sighting.
 import calls { Seen }
 import server/backend { Tx, User }
+import server/private_rows { Private }
 import ./access
 import ./account
-import ./meaning { has_fresh_pass, is_fresh, lamp_of }
+import ./meaning { has_fresh_pass, is_fresh, lamp_of, may_open, may_test }
 import ./progress { Place }
 import ./reading { Report }
 import ./records { Guide, Outcome, Sighting }
 import ./state { State }
-import ./validity { is_valid }
+import ./validity { has_open, is_valid }
 
 // What an entry is about. The page sends this back, so that a tab that has fallen behind can't log
 // the same try twice, or attach its entry to words that it doesn't show.
@@ -60,6 +61,9 @@ fn turn(step_id: Str, sighting: Sighting) -> Turn {
 }
 
 export mutation open(user: User, edit db: State, id: Text, step_id: Text) {
+  claim succeeds == (may_test(old db, id, user.id) and may_open(old db, id, user.id, step_id))
+  claim if succeeds { has_open(db, id, user.id, step_id) }
+
   // Looking at a step lights no lamp, and doesn't spoil anyone for the words that they're shown.
   claim every key: (Text, Text) { lamp_of(db, key.0, key.1) == lamp_of(old db, key.0, key.1) }
   claim if is_valid(old db) {
@@ -78,6 +82,27 @@ export mutation log(
   seen: Seen<Turn>,
   report: Report,
 ) {
+  // It's accepted exactly if it's about the try that they're on, and any trouble has a note.
+  claim succeeds
+    == (may_test(old db, id, user.id)
+      and (old db).sightings.row((id, user.id, seen.value.step_id)) is some(was)
+      and was.stage is not :past
+      and was.version == seen.value.version
+      and was.entry_count == seen.value.entry_count
+      and (report.outcome is :worked or not report.note.is_blank()))
+
+  // What's saved is what they sent, about the version that their screen showed.
+  claim if succeeds {
+    any key: (Text, Text) {
+      key.0 == id
+        and (old db).entries.row(key) is none
+        and db.entries.row(key) is some(entry)
+        and (entry.tester, entry.outcome) == (user.id, report.outcome)
+        and (entry.step, entry.version) == (seen.value.step_id, seen.value.version)
+        and db.notes.row(key) == Private(user.id, report.note)
+    }
+  }
+
   claim if succeeds and is_valid(old db) {
     has_fresh_pass(db, id, seen.value.step_id)
       == (has_fresh_pass(old db, id, seen.value.step_id)
