@@ -3,7 +3,7 @@
 import calls
 import server/backend { User }
 import server/private_rows
-import ./meaning { words_at }
+import ./meaning { note_of, words_at }
 import ./records { Guide, Wording }
 import ./state { State }
 
@@ -80,6 +80,10 @@ pub fn note(db: State, user: User, guide_id: Str, entry_id: Str) -> Text {
   claim if succeeds {
     db.guides.row(guide_id)?.writer == user.id
       or db.notes.row((guide_id, entry_id))?.owner == user.id
+  }
+
+  claim if succeeds {
+    note_of(db, guide_id, entry_id) is some(saved) and saved == result
   }
 
   stored = db.notes.get((guide_id, entry_id)) else fail calls.not_found()

@@ -2,6 +2,7 @@
 import calls
 import server/backend { User }
 import ./access
+import ./meaning { note_of, words_at }
 import ./progress
 import ./records { Entry, Guide, Outcome, Wording }
 import ./state { State }
@@ -22,7 +23,23 @@ pub data Line {
   at: Moment,
 }
 
+// Whether it's a saved entry, under its author's name and beside the title that they read.
+pub spec fn is_true(db: State, guide_id: Text, shown: Line) -> Bool {
+  db.entries.row((guide_id, shown.id)) is some(entry)
+    and (shown.step_id, shown.version) == (entry.step, entry.version)
+    and (shown.outcome, shown.is_first_sight) == (entry.outcome, entry.is_first_sight)
+    and db.testers.row((guide_id, entry.tester))?.name == shown.tester
+    and words_at(db, guide_id, entry.step, entry.version) is some(words)
+    and words.title == shown.title
+    and note_of(db, guide_id, shown.id) is some(note)
+    and note == shown.note
+}
+
 fn line(db: State, user: User, guide_id: Str, guide: Guide, id: Str, entry: Entry) -> Line {
+  claim if succeeds and db.entries.row((guide_id, id)) == entry {
+    result.id == id and is_true(db, guide_id, result)
+  }
+
   Line {
     id,
     tester: testers.name_of(db, guide_id, entry.tester),
@@ -42,6 +59,10 @@ pub data Latest { lines: List<Line>, has_more: Bool }
 
 // Everyone's newest entries, for the writer.
 export query latest(user: User, db: State, id: Text, only_trouble: Bool, count: Int) -> Latest {
+  claim if succeeds {
+    every it in result.lines { is_true(db, id, it) }
+  }
+
   guide = access.written_guide(db, user, id)
   var lines = List<Line>()
   for row in db.entries.all().under(id).reversed() {
@@ -56,14 +77,29 @@ export query latest(user: User, db: State, id: Text, only_trouble: Bool, count: 
 
 pub data Version { key number: Int, words: Words, lines: List<Line> }
 
+pub spec fn is_true_version(db: State, guide_id: Text, step_id: Text, shown: Version) -> Bool {
+  words_at(db, guide_id, step_id, shown.number) is some(words)
+    and (shown.words.title, shown.words.instructions) == (words.title, words.instructions)
+    and every it in shown.lines {
+      is_true(db, guide_id, it) and (it.step_id, it.version) == (step_id, shown.number)
+    }
+}
+
 // Every wording that a step has had, with the newest first, and the entries on each in order.
 export query history(user: User, db: State, id: Text, step_id: Text) -> List<Version> {
+  claim if succeeds {
+    every version in result { is_true_version(db, id, step_id, version) }
+  }
+
   guide = access.written_guide(db, user, id)
   step = db.steps.get((id, step_id)) else fail calls.not_found("This guide has no such step.")
   rows = db.entries.all().under(id).to_list().filter(((_, entry)) => entry.step == step_id)
   lines = rows.map(((key, entry)) => line(db, user, id, guide, key.1, entry))
+  prove every it in lines { is_true(db, id, it) and it.step_id == step_id }
   var versions = List<Version>()
   for number in reverse 1..=step.version {
+    invariant every version in versions { is_true_version(db, id, step_id, version) }
+
     Wording { title, instructions } = access.wording(db, user, id, step_id, number)
     versions.push(Version {
       number,
@@ -78,8 +114,19 @@ export query history(user: User, db: State, id: Text, step_id: Text) -> List<Ver
 // Only the newest entry on a step offers its rewrite.
 pub data OwnLine { line: Line, instructions: Text, offers_rewrite: Bool }
 
+pub spec fn is_own_line(db: State, guide_id: Text, user: Text, shown: OwnLine) -> Bool {
+  is_true(db, guide_id, shown.line)
+    and db.entries.row((guide_id, shown.line.id))?.tester == user
+    and words_at(db, guide_id, shown.line.step_id, shown.line.version) is some(words)
+    and words.instructions == shown.instructions
+}
+
 // A tester's own entries, with the newest first.
 export query own(user: User, db: State, id: Text) -> List<OwnLine> {
+  claim if succeeds {
+    every it in result { is_own_line(db, id, user.id, it) }
+  }
+
   guide = access.tested_guide(db, user, id)
   var lines = List<OwnLine>()
   for row in db.entries.all().under(id).reversed() {

@@ -2,7 +2,7 @@
 // the code that they judge, so that a slip there can't change both.
 import server/private_rows
 import ./lamps { Lamp }
-import ./records { Entry, Outcome, Wording }
+import ./records { Entry, Note, Outcome, Wording }
 import ./state { State }
 import ./validity { has_open }
 
@@ -89,4 +89,9 @@ pub spec fn words_at(db: State, guide_id: Text, step_id: Text, version: Int) -> 
 
 pub spec fn current_words(db: State, guide_id: Text, step_id: Text) -> Wording? {
   words_at(db, guide_id, step_id, (try db.steps.row((guide_id, step_id))).version)
+}
+
+pub spec fn note_of(db: State, guide_id: Text, entry_id: Text) -> Note? {
+  stored = try db.notes.row((guide_id, entry_id))
+  stored.read(private_rows.read_as(stored.owner))
 }

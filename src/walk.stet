@@ -5,7 +5,7 @@ import server/backend { Tx, User }
 import server/private_rows { Private }
 import ./access
 import ./account
-import ./meaning { has_fresh_pass, is_fresh, lamp_of, may_open, may_test }
+import ./meaning { has_fresh_pass, is_fresh, is_tester, lamp_of, may_open, may_test, words_at }
 import ./progress { Place }
 import ./reading { Report }
 import ./records { Guide, Outcome, Sighting }
@@ -30,6 +30,15 @@ pub data Walk {
 }
 
 export query current(user: User, db: State, id: Text) -> Walk {
+  claim if succeeds { is_tester(db, id, user.id) }
+
+  // They're shown the version that they opened, which is the one that their entry will be about.
+  claim if succeeds and result.open_step is some(shown) {
+    db.sightings.row((id, user.id, shown.turn.step_id))?.version == shown.turn.version
+      and words_at(db, id, shown.turn.step_id, shown.turn.version) is some(words)
+      and (shown.title, shown.instructions) == (words.title, words.instructions)
+  }
+
   guide = access.tested_guide(db, user, id)
   place = progress.place(db, id, guide, user.id)
   step_id = guide.order.get(place.position)
