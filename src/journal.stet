@@ -1,6 +1,7 @@
 // The log, with each entry beside the words that its author read.
 import calls
 import server/backend { User }
+import server/store
 import ./access
 import ./meaning { note_of, words_at }
 import ./progress
@@ -128,19 +129,47 @@ export query own(user: User, db: State, id: Text) -> List<OwnLine> {
   }
 
   guide = access.tested_guide(db, user, id)
-  var lines = List<OwnLine>()
-  for row in db.entries.all().under(id).reversed() {
-    entry = row.value()
-    if entry.tester != user.id { continue }
-    offers_rewrite = guide.order.has(entry.step)
-      and progress.has_unread_rewrite(db, id, user.id, entry.step)
-      and lines.all(newer => newer.line.step_id != entry.step)
-    lines.push(OwnLine {
-      line: line(db, user, id, guide, row.key().1, entry),
-      instructions: access.wording(db, user, id, entry.step, entry.version).instructions,
-      offers_rewrite,
-    })
+  rows = entries_by(db.entries, id, user.id)
+  rows.map(
+    ((key, entry)) => own_line(db, user, id, guide, key.1, entry, is_newest(rows, key, entry.step))
+  )
+}
+
+// It's given only this table, so a proof can tell that no wording or note affects which it finds.
+fn entries_by(
+  entries: store.Table<(Text, Text), Entry>,
+  guide_id: Text,
+  tester: Text,
+) -> List<((Text, Text), Entry)> {
+  claim every (key, entry) in result {
+    key.0 == guide_id and entries.row(key) == entry and entry.tester == tester
   }
 
-  lines
+  entries.all().under(guide_id).reversed().to_list().filter(((_, entry)) => entry.tester == tester)
+}
+
+fn is_newest(rows: [((Text, Text), Entry)], key: (Text, Text), step_id: Str) -> Bool {
+  rows.all(((other_key, other)) => other.step != step_id or other_key <= key)
+}
+
+fn own_line(
+  db: State,
+  user: User,
+  guide_id: Str,
+  guide: Guide,
+  id: Str,
+  entry: Entry,
+  is_newest_on_step: Bool,
+) -> OwnLine {
+  claim if succeeds and db.entries.row((guide_id, id)) == entry {
+    is_own_line(db, guide_id, entry.tester, result)
+  }
+
+  OwnLine {
+    line: line(db, user, guide_id, guide, id, entry),
+    instructions: access.wording(db, user, guide_id, entry.step, entry.version).instructions,
+    offers_rewrite: is_newest_on_step
+      and guide.order.has(entry.step)
+      and progress.has_unread_rewrite(db, guide_id, user.id, entry.step),
+  }
 }

@@ -14,7 +14,8 @@ import server/private_rows
 import server/saved_state
 import ./access
 import ./people
-import ./promises  // so that they're proved
+import ./privacy
+import ./promises
 import ./routes
 import ./state { database }
 
