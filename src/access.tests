@@ -1,15 +1,17 @@
-import calls { Edit }
+import calls { Edit, Seen }
 import server/access_test { Customer }
-import server/scenarios { TestClient, anonymous }
-import server/two_worlds
-import ./account { joined, signed_in }
+import server/scenarios { TestClient, anonymous, checkpoint }
+import server/two_worlds { Worlds }
+import ./account { joined, mailed_code, signed_in }
 import ./guides { Details }
 import ./main { play }
 import ./people { invited }
-import ./scenes { Reader, drafted, words }
-import ./steps
+import ./scenes { Draft, Reader, drafted, words }
+import ./reset
+import ./steps { ListedStep }
 import ./testers
 import ./traffic
+import ./walk
 
 // This fails if a user can see or change what's another's, or use what's only for staff. It finds
 // each export by itself.
@@ -28,13 +30,16 @@ test "each route keeps users apart" with scenarios {
 test "only staff can tell what a member's email address is" with scenarios {
   set_time_limit(5m)
   two_worlds.run(play, worlds => {
-    (admin, (bo, _)) = (signed_in("admin"), invited("bo"))
+    (guide, admin, (bo, _)) = (drafted(), signed_in("admin"), invited("bo"))
+    guide.tester("cy").attempt(:stopped)
     _ = worlds.secretly_either(
       owner: admin,
       outsiders: [bo, anonymous()],
       () => admin.post_call(Server.people.invite("Ann", "ann@example.com", :member)),
       () => admin.post_call(Server.people.invite("Ann", "amy@example.com", :member)),
     )
+
+    pry([bo, anonymous()], guide, "cy")
   })
 }
 
@@ -45,12 +50,15 @@ test "a tester can't tell what another has logged" with scenarios {
     (ann, bo) = (guide.tester("ann"), guide.tester("bo"))
     bo.pass(2)
     ann.open()
+    outsiders = [bo.client, signed_in("admin"), anonymous()]
     _ = worlds.secretly_either(
       owner: ann.client,
-      outsiders: [bo.client, signed_in("admin"), anonymous()],
+      outsiders: outsiders,
       () => ann.client.post_call(ann.log_call(:stopped, "There's no such file.")),
       () => ann.client.post_call(ann.log_call(:guessed, "I used sudo.")),
     )
+
+    pry(outsiders, guide, "ann")  // Waving her on would only work in the world where she's stopped.
   })
 }
 
@@ -60,18 +68,100 @@ test "a tester can't tell what a later step says" with scenarios {
     guide = drafted()
     ann = guide.tester("ann")
     ann.pass(1)
-    later = guide.step(3)
-    _ = worlds.secretly_either(
-      owner: guide.wren,
-      outsiders: [ann.client, joined("mal")],
-      () => guide.wren.post_call(
-        Server.steps.rewrite(guide.id, later.id, Edit.of(later.words, words("Reboot")))
-      ),
-      () => guide.wren.post_call(
-        Server.steps.rewrite(guide.id, later.id, Edit.of(later.words, words("Log in")))
-      ),
-    )
+    outsiders = [ann.client, joined("mal")]
+    rewrite_secretly(edit worlds, guide, 3, outsiders)
+    pry(outsiders, guide, "ann")
   })
+}
+
+test "a fresh reader can't tell what a step said before they opened it" with scenarios {
+  set_time_limit(5m)
+  two_worlds.run(play, worlds => {
+    guide = drafted()
+    ann = guide.tester("ann")
+    rewrite_secretly(edit worlds, guide, 1, [ann.client])
+    guide.rewrite(1, "Unzip")
+    ann.attempt(:stopped)
+    pry([ann.client], guide, "ann")
+  })
+}
+
+// Opening the rewrite is meant to tell, so the scene makes its own calls of `walk.open`.
+test "a tester can't tell what a rewrite says until they open it" with scenarios {
+  set_time_limit(5m)
+  two_worlds.run(play, except: ["POST /_calls/walk/open"], worlds => {
+    guide = drafted()
+    (reading, stopped, past) = (guide.tester("ann"), guide.tester("bo"), guide.tester("cy"))
+    reading.open()
+    stopped.attempt(:stopped)
+    past.pass(1)
+    outsiders = [reading.client, stopped.client, past.client]
+    rewrite_secretly(edit worlds, guide, 1, outsiders)
+    pry(outsiders, guide, "bo")
+
+    // Neither of these opens the rewrite: Ann keeps the words that she has, and Cy is in step 2.
+    reading.open()
+    past.open()
+    expect past.client.send(Server.walk.open(guide.id, guide.step(1).id)) fails _
+    reading.log(:worked)
+  })
+}
+
+test "a stranger can't tell that a guide exists" with scenarios {
+  set_time_limit(5m)
+  two_worlds.run(play, worlds => {
+    guide = drafted()
+    ann = guide.tester("ann")
+    ann.attempt(:stopped)
+    outsiders = [ann.client, signed_in("admin"), anonymous()]
+    _ = worlds.secretly(
+      owner: guide.wren,
+      outsiders: outsiders,
+      () => guide.wren.post_call(Server.guides.create(Details { title: "Osprey", briefing: "" })),
+    )
+
+    pry(outsiders, guide, "ann")
+  })
+}
+
+// Gives a step different words in each world.
+fn rewrite_secretly(edit worlds: Worlds, guide: Draft, number: Int, outsiders: [TestClient]) {
+  step = guide.step(number)
+  _ = worlds.secretly_either(
+    owner: guide.wren,
+    outsiders: outsiders,
+    () => guide.wren.post_call(
+      Server.steps.rewrite(guide.id, step.id, Edit.of(step.words, words("Reboot")))
+    ),
+    () => guide.wren.post_call(
+      Server.steps.rewrite(guide.id, step.id, Edit.of(step.words, words("Log in")))
+    ),
+  )
+}
+
+// Has each outsider send the writes whose arguments two_worlds can't make up. They also guess at
+// the secret words, since a refusal of a stale screen could say whether the guess was right.
+fn pry(outsiders: [TestClient], guide: Draft, tester: Str) {
+  (tester_id, listed) = (guide.tester_id(tester), guide.wren.send(Server.steps.list(guide.id)))
+  for outsider in outsiders {
+    for step in listed {
+      _ = outsider.post_call(Server.traffic.wave_on(guide.id, tester_id, step.id))
+      guess = words("Reboot")
+      _ = outsider.post_call(Server.steps.rewrite(guide.id, step.id, Edit.of(guess, guess)))
+      _ = outsider.post_call(Server.steps.take_out(guide.id, Seen.of(ListedStep {
+        id: step.id,
+        version: 2,
+        words: guess,
+      })))
+    }
+
+    _ = outsider.post_call(Server.steps.add_draft(guide.id, "# Reboot\nHow to Reboot."))
+  }
+
+  // It only learns a route's arguments from a call that works.
+  (_, since) = (joined("fay"), checkpoint())
+  anonymous().send(Server.reset.send_link("fay@example.com"))
+  anonymous().send(Server.reset.set_password(mailed_code("fay", since), "another-password"))
 }
 
 // List what a lower role may use after `except`, so that a route that's added later is refused too.
