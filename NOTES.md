@@ -5,6 +5,7 @@
 - **Does a second try count?** Here it doesn't. Someone who was stopped and then gets the same wording to work has already struggled with it, so only their first entry on a step can turn it green.
 - **What if one fresh reader passes a wording and another is stopped by it?** The lamp is green, as the spec's rule says, and stays so until a rewrite. The step still ranks as a trouble spot.
 - **May a stopped tester go on?** Not by themselves, since that would show them later steps. They can try again or read a rewrite, and the writer can wave them on.
+- **Is a rewrite a "later step" if another has been put in front of it?** Here it is, since its new words may give that one away. The tester reads it once they're past the steps that now come before it.
 - **Who has "seen" a step?** Any account that has opened it here. The app can't know that someone read a draft elsewhere or made a second account, or that a new step repeats one that was taken out.
 - **Who is a writer?** Anyone with an account, for the guides that they start. Colleagues take turns at writing and testing, so it isn't a role that an admin gives.
 
@@ -29,7 +30,7 @@ The guide and its log:
 - A lamp that isn't green is red if its current wording has stopped someone, amber if it took a guess or help, blue if it has only worked for people who knew the step, and otherwise dark.
 - Opening a step spoils a tester for its rewrites, whether or not they log it. So the next step waits until they ask for it.
 - Any change to a step's title or instructions is a rewrite, even going back to earlier words. Spaces at either end don't count, and moving a step clears no lamp.
-- A rewrite doesn't change the words under someone who is reading them. They can read it once they've logged the step, and being stopped by it doesn't cost them their place if they were already past it.
+- A rewrite doesn't change the words under someone who is reading them. They can read it once they've logged the step and are past all that come before it, and being stopped by it doesn't cost them their place if they were already past it.
 - A tester is at the first step that they aren't past. So one that's put in behind them comes next, after the one that they have open.
 - Any outcome but "It worked" needs a note.
 - Trouble spots are ranked by the current wording alone. Each tester counts once, at their worst: 5 for a stop, 3 for help and 1 for a guess. A tie goes to the earlier step.

@@ -169,7 +169,7 @@ fn own_line(
     line: line(db, user, guide_id, guide, id, entry),
     instructions: access.wording(db, user, guide_id, entry.step, entry.version).instructions,
     offers_rewrite: is_newest_on_step
-      and guide.order.has(entry.step)
-      and progress.has_unread_rewrite(db, guide_id, user.id, entry.step),
+      and progress.has_unread_rewrite(db, guide_id, user.id, entry.step)
+      and progress.has_reached(db, guide_id, guide, user.id, entry.step),
   }
 }

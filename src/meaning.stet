@@ -65,19 +65,20 @@ pub spec fn may_test(db: State, guide_id: Text, user: Text) -> Bool {
   is_tester(db, guide_id, user) and db.guides.row(guide_id)?.is_closed == false
 }
 
-// Whether it's a step of the guide that they already have open, or else they have none open and
-// it's either their next one or a rewrite of one that they've logged.
+// Whether it's a step of the guide that they already have open. Or else they have none open,
+// they're past all that come before it, and it's either new to them and not held, or rewritten.
 pub spec fn may_open(db: State, guide_id: Text, tester: Text, step_id: Text) -> Bool {
   guide = db.guides.row(guide_id) else return false
   step = db.steps.row((guide_id, step_id)) else return false
   position = guide.order.find(step_id) else return false
   if has_open(db, guide_id, tester, step_id) { return true }
   if guide.order.any(id => has_open(db, guide_id, tester, id)) { return false }
-  if db.sightings.row((guide_id, tester, step_id)) is some(seen) {
-    return seen.version < step.version
+  is_on_offer = match db.sightings.row((guide_id, tester, step_id)) {
+    some(seen) => seen.version < step.version
+    none => not step.is_held
   }
 
-  not step.is_held and every i in 0..position {
+  is_on_offer and every i in 0..position {
     db.sightings.row((guide_id, tester, guide.order[i]))?.stage == :past
   }
 }

@@ -45,6 +45,12 @@ pub fn place(db: State, guide_id: Str, guide: Guide, tester: Str) -> Place {
   }))
 }
 
+// Whether a step is in the guide, and this tester is past every one that comes before it.
+pub fn has_reached(db: State, guide_id: Str, guide: Guide, tester: Str, step_id: Str) -> Bool {
+  position = guide.order.find(step_id) else return false
+  guide.order[..position].all(id => db.sightings.get((guide_id, tester, id))?.stage == :past)
+}
+
 // Whether a step has been rewritten since this tester last opened it.
 pub fn has_unread_rewrite(db: State, guide_id: Str, tester: Str, step_id: Str) -> Bool {
   sighting = db.sightings.get((guide_id, tester, step_id)) else return false

@@ -8,7 +8,7 @@ import ./state { State }
 import ./validity { is_valid }
 
 // Records that the tester is shown a step's current wording. It has to be their next step, or a
-// rewrite of one that they've logged.
+// rewrite of one that they've logged, and that hasn't been moved ahead of them.
 pub fn open(edit db: State, guide_id: Str, tester: Str, step_id: Str) {
   claim if is_valid(old db) { is_valid(db) }
 
@@ -22,6 +22,10 @@ pub fn open(edit db: State, guide_id: Str, tester: Str, step_id: Str) {
   if place.status is :reading { fail calls.invalid("First log the step that you have open.") }
   if sighting is some(seen) {
     if step.version <= seen.version { fail calls.invalid("You've already read this wording.") }
+    if not progress.has_reached(db, guide_id, guide, tester, step_id) {
+      fail calls.invalid("First get past the steps that now come before it.")
+    }
+
     stage: Stage = if seen.stage is :past { :rereading } else { :reading }
     db.sightings.put((guide_id, tester, step_id), Sighting { ..seen, version: step.version, stage })
     return

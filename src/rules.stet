@@ -60,25 +60,30 @@ pub fn sightings_are_kept(before: State, after: State) -> Bool {
   })
 }
 
+// A rewrite waits its turn too, since it can give away a step that has been put in front of it.
 pub fn steps_open_in_turn(before: State, after: State, user: Str) -> Bool {
   after.sightings.all_changes(before.sightings, (key, old_sighting, new_sighting) => {
     (guide_id, tester, step_id) = key
     sighting = new_sighting else return true
-    if old_sighting is not none { return true }
-    (tester == user and is_in_turn(before, guide_id, tester, step_id, sighting))
-      or is_made_up(before, after, guide_id, tester)
+    if is_made_up(before, after, guide_id, tester) { return true }
+    if old_sighting is some(was) {
+      return sighting.version == was.version or is_in_turn(before, guide_id, tester, step_id)
+    }
+
+    step = before.steps.get((guide_id, step_id)) else return false
+    tester == user
+      and before.testers.get((guide_id, tester))?.is_removed == false
+      and not step.is_held
+      and sighting.first_version == step.version
+      and is_in_turn(before, guide_id, tester, step_id)
   })
 }
 
 // This doesn't call progress.stet, so that a mistake there can't hide from the rule.
-fn is_in_turn(db: State, guide_id: Str, tester: Str, step_id: Str, sighting: Sighting) -> Bool {
+fn is_in_turn(db: State, guide_id: Str, tester: Str, step_id: Str) -> Bool {
   guide = db.guides.get(guide_id) else return false
-  step = db.steps.get((guide_id, step_id)) else return false
   position = guide.order.find(step_id) else return false
-  db.testers.get((guide_id, tester))?.is_removed == false
-    and not step.is_held
-    and sighting.first_version == step.version
-    and guide.order[..position].all(id => db.sightings.get((guide_id, tester, id))?.stage == :past)
+  guide.order[..position].all(id => db.sightings.get((guide_id, tester, id))?.stage == :past)
 }
 
 pub fn testers_move_themselves(before: State, after: State, user: Str) -> Bool {

@@ -121,6 +121,11 @@ test "a step is only opened in its turn" {
   var held = fixture()
   held.steps.put(("g", "b"), Step { version: 1, is_held: true })
   expect broken_by("ann", before: held, db => db.sightings.put(("g", "ann", "b"), seen(1))) == rule
+
+  var moved = fixture()
+  moved.guides.put("g", Guide { ..guide_by("wren"), order: ["c", "a", "b"] })
+  expect broken_by("ann", before: moved, db => db.sightings.put(("g", "ann", "a"), anns_return))
+    == rule
 }
 
 test "testers move themselves, unless the writer waves them on" {
@@ -277,7 +282,7 @@ test "nobody opens a step while they have another open" {
   db.guides.put("g", Guide { ..guide_by("wren"), order: ["c"] })
   expect broken_by("bo", before: db, it => it.sightings.put(("g", "bo", "c"), seen(1))) == ""
   expect broken_by("ann", before: db, it => it.sightings.put(("g", "ann", "a"), anns_return))
-    == rule
+    == "a step is only opened in its turn"
 }
 
 test "the log is only added to" {

@@ -38,6 +38,26 @@ test "a tester's log has their own entries, and nobody else's" {
   })
 }
 
+test "a rewrite isn't offered or opened before a step that has been put in front of it" {
+  outcome: Outcome = each(:worked, :stopped)
+  play(() => {
+    guide = drafted()
+    ann = guide.tester("ann")
+    ann.attempt(outcome)
+    rewritten = guide.step(1).id
+    guide.wren.send(Server.steps.move(guide.id, guide.step(3).id, rewritten))
+    guide.rewrite(2, "Unzip what you launched")
+    expect ann.client.send(Server.walk.open(guide.id, rewritten)) fails e
+      and e.message == "First get past the steps that now come before it."
+    expect ann.client.send(Server.journal.own(guide.id)).map(own => own.offers_rewrite) == [false]
+
+    ann.pass(1)
+    expect ann.client.send(Server.journal.own(guide.id)).map(own => own.offers_rewrite)
+      == [false, true]
+    ann.client.send(Server.walk.open(guide.id, rewritten))
+  })
+}
+
 test "the writer, a stranger and a removed tester can't walk the guide" {
   play(() => {
     guide = drafted()
