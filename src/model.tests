@@ -1,132 +1,423 @@
-// Plays random sessions against the server, beside a plain model of the spec. The model knows only
-// which words each tester has been sent and what they logged, and none of the server's records.
-import calls { Seen }
+// Plays random sessions against the server, beside a plain model of SPEC.md and NOTES.md. The model
+// keeps a history of what happened, and none of the server's records. It decides for itself which
+// moves are allowed and what each person is shown.
+import calls { Edit, Seen }
 import random
-import server/scenarios
+import server/scenarios { TestClient, kill, start }
+import ./account { joined }
+import ./board
+import ./guides
 import ./journal
+import ./lamps { Lamp }
 import ./main { play }
+import ./progress { Place }
+import ./reading { Report }
 import ./records { Outcome }
-import ./scenes { Draft, Reader, drafted }
+import ./scenes { Draft, drafted, words }
 import ./steps
+import ./testers
 import ./traffic
-import ./walk
+import ./walk { Turn }
 
 type Who = ann | bo | cy
-type Which = a | b | c
 
+// A step is given by the order in which it was written, from 0, wherever it is now.
 type Move =
-  | open(Who, Which)
-  | attempt(Who, Outcome)
-  | rewrite(Which)
-  | move_to_end(Which)
-  | hold(Which, Bool)
-  | wave_on(Who, Which)
+  | join(Who)
+  | open(Who, Int)
+  | log(Who, Int, Outcome)
+  | add
+  | rewrite(Int)
+  | resave(Int)
+  | move(Int, before: Int?)
+  | take_out(Int)
+  | hold(Int, Bool)
+  | wave_on(Who, Int)
+  | remove(Who, Bool)
+  | close(Bool)
+  | restart
 
-// A wording's title is its step's letter and its version, as in "b2".
+// ## The model
+
+type Act = opened | logged(Outcome) | waved_on
+data Event { who: Who, step: Int, version: Int, act: Act }
+
 data Model {
   versions: List<Int> = [1, 1, 1],
-  shown: Set<(Text, Text)> = Set(),  // Each tester, with each title that they've been sent.
-  logged: List<(Text, Text, Outcome)> = [],
+  order: List<Int> = [0, 1, 2],
+  held: Set<Int> = Set(),
+  joined: Set<Who> = Set(),
+  removed: Set<Who> = Set(),
+  is_closed: Bool = false,
+  history: List<Event> = [],
 }
 
-fn Model.title(self, step: Which) -> Text { "{step.name}{@versions[Int(step)]}" }
+fn title(step: Int, version: Int) -> Text { "Step {step} v{version}" }
 
-fn Model.saw_earlier(self, who: Who, step: Which) -> Bool {
-  for version in 1..@versions[Int(step)] {
-    if @shown.has((Text(who.name), "{step.name}{version}")) { return true }
+fn Event.outcome(self) -> Outcome? {
+  if @act is :logged(outcome) { outcome } else { none }
+}
+
+fn Model.events(self, who: Who, step: Int) -> List<Event> {
+  @history.filter(it => it.who == who and it.step == step)
+}
+
+fn Model.version_read(self, who: Who, step: Int) -> Int? { @events(who, step).last()?.version }
+fn Model.is_reading(self, who: Who, step: Int) -> Bool { @events(who, step).last()?.act == :opened }
+fn Model.is_tester(self, who: Who) -> Bool { @joined.has(who) and not @removed.has(who) }
+
+fn Model.is_past(self, who: Who, step: Int) -> Bool {
+  not @is_reading(who, step)
+    and @events(who, step).any(it => it.act != :opened and it.act != :logged(:stopped))
+}
+
+fn Model.is_stopped(self, who: Who, step: Int) -> Bool {
+  @version_read(who, step) is not none and not @is_reading(who, step) and not @is_past(who, step)
+}
+
+fn Model.has_reached(self, who: Who, step: Int) -> Bool {
+  position = @order.find(step) else return false
+  @order[..position].all(earlier => @is_past(who, earlier))
+}
+
+fn Model.place(self, who: Who) -> Place {
+  if @order.find_where(step => @is_reading(who, step)) is some(position) {
+    return Place { position, status: :reading }
   }
 
-  false
+  for position, step in @order {
+    if @is_stopped(who, step) { return Place { position, status: :stopped } }
+    if @is_past(who, step) { continue }
+    return Place { position, status: if @held.has(step) { :held } else { :ready } }
+  }
+
+  Place { position: @order.size, status: :finished }
 }
 
-fn Model.first_try(self, who: Who, step: Which) -> Outcome? {
-  @logged.first_where(it => it.0 == who.name and it.1 == @title(step)).map(it => it.2)
+fn Model.may_open(self, who: Who, step: Int) -> Bool {
+  if @order.any(it => @is_reading(who, it)) { return @order.has(step) and @is_reading(who, step) }
+  @has_reached(who, step) and match @version_read(who, step) {
+    some(version) => version < @versions[step]
+    none => not @held.has(step)
+  }
 }
 
-// The names of those who never saw an earlier version, and whose first try at this one went so.
-fn Model.fresh(self, step: Which, first_try: Outcome?) -> List<Text> {
-  Who.all
-    .filter(who => not @saw_earlier(who, step) and @first_try(who, step) == first_try)
-    .map(who => Text(who.name))
-}
-
-data Session { guide: Draft, readers: List<Reader>, step_ids: List<Text>, model: Model = Model {} }
-
-fn Session.number(self, step: Which) -> Int {
-  (@guide.titles().find_where(title => title.starts_with(step.name)) else panic("it's there")) + 1
-}
-
-// Many moves are out of turn, and the server's refusal of those is part of what's being tested.
-fn Session.make(edit self, move: Move) {
-  (wren, id) = (copy @guide.wren, copy @guide.id)
+fn Model.allows(self, move: Move) -> Bool {
   match move {
-    :open(who, step) =>
-      _ = @readers[Int(who)].client.post_call(Server.walk.open(id, @step_ids[Int(step)]))
-    :attempt(who, outcome) => @attempt(who, outcome)
-    :rewrite(step) => {
-      @model.versions[Int(step)] += 1
-      @guide.rewrite(@number(step), @model.title(step))
+    :join(who) => not @is_closed and not @removed.has(who)
+    :open(who, step) => @is_tester(who) and not @is_closed and @may_open(who, step)
+    :log(who, step, _) =>
+      @is_tester(who) and not @is_closed and (@is_reading(who, step) or @is_stopped(who, step))
+    :rewrite(step) | :resave(step) | :take_out(step) => @order.has(step)
+    :move(step, before) =>
+      @order.has(step) and (before is not some(next) or (next != step and @order.has(next)))
+    :wave_on(who, step) => @is_stopped(who, step)
+    :remove(who, _) => @joined.has(who)
+    :add | :hold(_, _) | :close(_) | :restart => true
+  }
+}
+
+fn Model.apply(edit self, move: Move) {
+  match move {
+    :join(who) => _ = @joined.add(who)
+    :open(who, step) => if not @is_reading(who, step) {
+      @history.push(Event { who, step, version: @versions[step], act: :opened })
     }
-    :move_to_end(step) => wren.send(Server.steps.move(id, @step_ids[Int(step)], none))
-    :hold(step, is_held) => wren.send(Server.traffic.set_held(id, @step_ids[Int(step)], is_held))
-    :wave_on(who, step) => _ =
-      wren.post_call(Server.traffic.wave_on(id, @guide.tester_id(who.name), @step_ids[Int(step)]))
-  }
-
-  for who in Who.all {
-    if @readers[Int(who)].walk().open_step is some(step) {
-      @model.shown.add((Text(who.name), step.title))
+    :log(who, step, outcome) => @record(who, step, :logged(outcome))
+    :wave_on(who, step) => @record(who, step, :waved_on)
+    :add => {
+      @order.push(@versions.size)
+      @versions.push(1)
     }
+    :rewrite(step) => @versions[step] += 1
+    :move(step, before) => {
+      @order.retain(it => it != step)
+      position = @order.find_where(it => before == it) else @order.size
+      @order.insert(position, step)
+    }
+    :take_out(step) => @order.retain(it => it != step)
+    :hold(step, true) => _ = @held.add(step)
+    :hold(step, false) => _ = @held.swap_remove(step)
+    :remove(who, true) => _ = @removed.add(who)
+    :remove(who, false) => _ = @removed.swap_remove(who)
+    :close(is_closed) => @is_closed = is_closed
+    :resave(_) | :restart => {}
   }
 }
 
-fn Session.attempt(edit self, who: Who, outcome: Outcome) {
-  reader = copy @readers[Int(who)]
-  if reader.walk().place.status is :ready { reader.open() }
-  step = reader.walk().open_step else return
-  reader.log(outcome, "A note.")
-  @model.shown.add((Text(who.name), step.title))
-  @model.logged.push((Text(who.name), step.title, outcome))
+fn Model.record(edit self, who: Who, step: Int, act: Act) {
+  version = @version_read(who, step) else panic("they've opened it")
+  @history.push(Event { who, step, version, act })
 }
 
-fn Session.compare(self) {
-  for step in Which.all {
-    (signal, passed_by) = (@guide.signal(@number(step)), @model.fresh(step, :worked))
-    expect signal.passed_by.sorted() == passed_by
-    expect (signal.lamp is :green) == not passed_by.is_empty()
-    expect (signal.lamp is :dark) == @model.logged.all(it => it.1 != @model.title(step))
-    expect signal.unspoiled == @model.fresh(step, none)
-  }
-
-  lines = @guide.wren.send(Server.journal.latest(@guide.id, false, 1_000)).lines.reversed()
-  expect lines.map(line => (line.tester, line.title, line.outcome)) == @model.logged
+fn Model.tries(self, who: Who, step: Int) -> List<Outcome> {
+  @events(who, step).filter(it => it.version == @versions[step]).filter_map(it => it.outcome())
 }
 
-// Testers move more often than the writer does, or few would get past the first step.
-fn random_move(edit rng: random.Rng) -> Move {
-  (who, step) = (Who.all[rng.below(3)], Which.all[rng.below(3)])
-  match rng.below(16) {
-    0..=5 => :open(who, step)
-    6..=8 => :attempt(who, :worked)
-    9..=10 => :attempt(who, Outcome.all[rng.below(4)])
-    11..=12 => :rewrite(step)
-    13 => :move_to_end(step)
-    14 => :hold(step, rng.below(3) == 0)
-    else => :wave_on(who, step)
-  }
+// Whether they never saw an earlier version, and their first try at this one went so.
+fn Model.is_fresh(self, who: Who, step: Int, first_try: Outcome?) -> Bool {
+  @events(who, step).all(it => it.version == @versions[step])
+    and @tries(who, step).first() == first_try
 }
 
-test "lamps, unspoiled testers and the log agree with the model" with scenarios {
-  set_time_limit(5m)
-  seed = each(0..25)
-  play(() => {
-    guide = drafted(["a1", "b1", "c1"])
-    readers = Who.all.map(who => guide.tester(who.name))
-    step_ids = [1, 2, 3].map(number => guide.step(number).id)
-    var session = Session { guide, readers, step_ids }, rng = random.new(seed)
-    for _ in 0..60 {
-      session.make(random_move(edit rng))
-      session.compare()
+fn Model.lamp(self, step: Int) -> Lamp {
+  outcomes = Who.all.flat_map(who => @tries(who, step))
+  if Who.all.any(who => @is_fresh(who, step, :worked)) { return :green }
+  if outcomes.has(:stopped) { return :red }
+  if outcomes.has(:guessed) or outcomes.has(:helped) { return :amber }
+  if outcomes.is_empty() { :dark } else { :blue }
+}
+
+fn Model.trouble_score(self, step: Int) -> Int {
+  Who.all.sum(who => {
+    tries = @tries(who, step)
+    if tries.has(:stopped) {
+      5
+    } else if tries.has(:helped) {
+      3
+    } else {
+      min(tries.count(it => it is :guessed), 1)
     }
   })
+}
+
+// ## The server beside it
+
+data Session {
+  guide: Draft,
+  clients: List<TestClient>,
+  step_ids: List<Text>,
+  model: Model = Model {},
+}
+
+fn Session.tester_id(self, who: Who) -> Text {
+  if @model.joined.has(who) { @guide.tester_id(who.name) } else { "nobody" }
+}
+
+// The note says whose it is, so that one that's shown to the wrong person or entry stands out.
+fn note(who: Who, step: Int) -> Text { "{who.name} on {step}" }
+
+// Sends what a page that's up to date would, and fails if the server refuses it.
+fn Session.send(edit self, move: Move) {
+  (wren, id) = (copy @guide.wren, copy @guide.id)
+  match move {
+    :join(who) => _ = @clients[Int(who)].send(Server.testers.join(@guide.code()))
+    :open(who, step) => @clients[Int(who)].send(Server.walk.open(id, @step_ids[step]))
+    :log(who, step, outcome) => {
+      turn = Turn {
+        step_id: @step_ids[step],
+        version: @model.version_read(who, step) else @model.versions[step],
+        entry_count: @model.events(who, step).count(it => it.act is :logged(_)),
+      }
+
+      report = Report { outcome, note: note(who, step) }
+      @clients[Int(who)].send(Server.walk.log(id, Seen.of(turn), report))
+    }
+    :add => {
+      wren.send(Server.steps.add(id, words(title(@step_ids.size, 1))))
+      @step_ids.push(@guide.step(@model.order.size + 1).id)
+    }
+    :rewrite(step) | :resave(step) => {
+      version = @model.versions[step]
+      next = if move is :rewrite(_) { version + 1 } else { version }
+      change = Edit.of(words(title(step, version)), words(title(step, next)))
+      _ = wren.send(Server.steps.rewrite(id, @step_ids[step], change))
+    }
+    :move(step, before) =>
+      wren.send(Server.steps.move(id, @step_ids[step], before.map(next => copy @step_ids[next])))
+    :take_out(step) => {
+      version = @model.versions[step]
+      listed = steps.ListedStep { id: @step_ids[step], version, words: words(title(step, version)) }
+      wren.send(Server.steps.take_out(id, Seen.of(listed)))
+    }
+    :hold(step, is_held) => wren.send(Server.traffic.set_held(id, @step_ids[step], is_held))
+    :wave_on(who, step) => wren.send(Server.traffic.wave_on(id, @tester_id(who), @step_ids[step]))
+    :remove(who, is_removed) =>
+      wren.send(Server.testers.set_removed(id, @tester_id(who), is_removed))
+    :close(is_closed) => wren.send(Server.guides.set_closed(id, is_closed))
+    :restart => {
+      kill()
+      start([])
+    }
+  }
+}
+
+// A broken store rule or a panic isn't a refusal, so neither can pass for one.
+fn Session.is_accepted(edit self, move: Move) -> Bool {
+  @send(move) catch refusal {
+    expect refusal.kind is :invalid | :forbidden | :not_found
+    return false
+  }
+
+  true
+}
+
+fn Session.make(edit self, move: Move) {
+  is_allowed = @model.allows(move)
+  expect (move, @is_accepted(move)) == (move, is_allowed)
+  if is_allowed { @model.apply(move) }
+  @compare_board()
+  @compare_log()
+  for who in Who.all { @compare_screen(who) }
+}
+
+fn names(people: [Who]) -> List<Text> { people.map(who => Text(who.name)) }
+
+fn Session.compare_board(self) {
+  (shown, model) = (@guide.wren.send(Server.board.of(@guide.id)), copy @model)
+  active = Who.all.filter(who => model.is_tester(who))
+  expect shown.testers.map(it => (it.name, it.place))
+    == active.map(who => (Text(who.name), model.place(who)))
+  expect shown.signals.map(it => it.title)
+    == model.order.map(step => title(step, model.versions[step]))
+  for position, step in model.order {
+    signal = shown.signals[position]
+    expect (signal.lamp, signal.is_held) == (model.lamp(step), model.held.has(step))
+    expect signal.passed_by.sorted()
+      == names(Who.all.filter(who => model.is_fresh(who, step, :worked)))
+    expect signal.unspoiled == names(active.filter(who => model.is_fresh(who, step, none)))
+    expect signal.unseen_by == names(active.filter(who => model.events(who, step).is_empty()))
+    expect signal.trouble_score == model.trouble_score(step)
+
+    to_ask = shown.reserves.filter(it => it.steps.has(position + 1)).map(it => it.name)
+    expect to_ask.sorted() == if signal.lamp is :green { [] } else { signal.unspoiled }
+  }
+}
+
+fn Event.text(self) -> Text? {
+  "{@who.name}, {title(@step, @version)}, {(try @outcome()).name}, {note(@who, @step)}"
+}
+
+fn line_text(line: journal.Line) -> Text {
+  "{line.tester}, {line.title}, {line.outcome.name}, {line.note}"
+}
+
+fn Session.compare_log(self) {
+  lines = @guide.wren.send(Server.journal.latest(@guide.id, false, 1_000)).lines.reversed()
+  expect lines.map(line_text) == @model.history.filter_map(it => it.text())
+}
+
+fn Session.compare_screen(self, who: Who) {
+  (client, model) = (copy @clients[Int(who)], copy @model)
+  if not model.is_tester(who) {
+    expect client.send(Server.walk.current(@guide.id)) fails e and e.kind is :not_found
+    expect client.send(Server.journal.own(@guide.id)) fails e and e.kind is :not_found
+    return
+  }
+
+  (shown, place) = (client.send(Server.walk.current(@guide.id)), model.place(who))
+  at = model.order.get(place.position)
+  expect shown.place == place and shown.step_id == at.map(step => copy @step_ids[step])
+  expect shown.open_step.map(it => Text(it.title)) == model.title_read(who, at)
+
+  own = client.send(Server.journal.own(@guide.id)).reversed()
+  expect own.map(it => line_text(it.line))
+    == model.history.filter(it => it.who == who).filter_map(it => it.text())
+
+  // The page only offers a rewrite between steps.
+  if place.status is not :reading {
+    offered = own.filter(it => it.offers_rewrite).map(it => it.line.step_id)
+    rewrites = model.order.filter(
+      step => model.version_read(who, step) is not none and model.may_open(who, step)
+    )
+    expect offered.sorted() == rewrites.map(step => copy @step_ids[step]).sorted()
+  }
+}
+
+fn Model.title_read(self, who: Who, at: Int?) -> Text? {
+  step = try at
+  title(step, try @version_read(who, step))
+}
+
+// Testers often make the move that's next for them, or few would get past the first step. The rest
+// are often out of turn, and the server's refusal of those is part of what's being tested.
+fn random_move(edit rng: random.Rng, model: Model) -> Move {
+  (who, step) = (Who.all[rng.below(3)], rng.below(model.versions.size))
+  outcome: Outcome = if rng.below(3) == 0 { :worked } else { Outcome.all[rng.below(4)] }
+  at = model.order.get(model.place(who).position) else step
+  match rng.below(40) {
+    0..=15 if not model.joined.has(who) => :join(who)
+    0..=15 => if model.is_reading(who, at) { :log(who, at, outcome) } else { :open(who, at) }
+    16..=20 => :open(who, step)
+    21..=23 => :log(who, step, outcome)
+    24..=27 => :rewrite(step)
+    28..=29 =>
+      :move(step, if rng.below(3) == 0 { none } else { some(rng.below(model.versions.size)) })
+    30..=31 => :hold(step, not model.held.has(step))
+    32..=33 => :wave_on(who, if rng.below(2) == 0 { at } else { step })
+    34 => :add
+    35 => :take_out(step)
+    36 => :remove(who, true)
+    37 => :close(true)
+    38 => if rng.below(2) == 0 { :join(who) } else { :resave(step) }
+    else => if rng.below(4) == 0 { :restart } else { :add }
+  }
+}
+
+// Closing, removing and holding are soon undone, or the rest would only be refusals.
+fn next_move(edit rng: random.Rng, model: Model) -> Move {
+  if model.is_closed and rng.below(4) == 0 { return :close(false) }
+  for who in model.removed {
+    if rng.below(8) == 0 { return :remove(who, false) }
+  }
+
+  for step in model.held {
+    if rng.below(12) == 0 { return :hold(step, false) }
+  }
+
+  random_move(edit rng, model)
+}
+
+const session_count = 40
+const session_length = 100
+
+test "what the server accepts, and what it shows each person, agree with the model" with scenarios {
+  set_time_limit(5m)
+  seed = each(0..session_count)
+  play(() => {
+    guide = drafted([title(0, 1), title(1, 1), title(2, 1)])
+    clients = Who.all.map(who => joined(who.name))
+    step_ids = [1, 2, 3].map(number => guide.step(number).id)
+    var session = Session { guide, clients, step_ids }, rng = random.new(seed)
+    for _ in 0..session_length { session.make(next_move(edit rng, session.model)) }
+  })
+}
+
+// What's notable about a move, before it's made.
+fn Model.situation(self, move: Move) -> Str? {
+  match move {
+    :open(who, _) | :log(who, _, _) if @removed.has(who) => "removed"
+    :open(_, _) | :log(_, _, _) | :join(_) if @is_closed => "closed"
+    :open(who, step) if not @is_tester(who) or @is_reading(who, step) => none
+    :open(who, step) if not @has_reached(who, step) => if @version_read(who, step) is some(read)
+        and read < @versions[step] {
+      "early rewrite"
+    } else {
+      "early"
+    }
+    :open(who, step) if @may_open(who, step) and @is_past(who, step) => "rereading"
+    :open(who, step) if @held.has(step) and @version_read(who, step) is none => "held"
+    :log(_, step, _) if @allows(move) and not @order.has(step) => "logging one that's out"
+    :wave_on(_, _) if @allows(move) => "waved on"
+    :rewrite(step) if @allows(move) => @lamp(step).name
+    else => none
+  }
+}
+
+test "the sessions reach each situation that the rules are about" {
+  var counts = Map<Text, Int>()
+  for seed in 0..session_count {
+    var model = Model {}, rng = random.new(seed)
+    for _ in 0..session_length {
+      move = next_move(edit rng, model)
+      if model.situation(move) is some(name) { counts.get_or_insert(name, 0) += 1 }
+      if model.allows(move) { model.apply(move) }
+    }
+  }
+
+  expect counts.all((_, count) => count >= 5)
+  expect counts.keys().sorted() == [
+    "amber", "blue", "closed", "dark", "early", "early rewrite", "green", "held",
+    "logging one that's out", "red", "removed", "rereading", "waved on",
+  ]
 }
