@@ -1,0 +1,96 @@
+// Several people, or one person's tabs, act at the same time. Whichever order the server takes them
+// in, what each was told has to match what was saved.
+import calls { ExportCall }
+import tasks
+import server/scenarios { TestClient }
+import ./board
+import ./guides
+import ./journal
+import ./main { play }
+import ./scenes { drafted }
+import ./testers
+import ./traffic
+import ./walk
+
+with scenarios
+
+// Sends the calls at once, and returns whether each was accepted.
+fn race(racers: [(TestClient, ExportCall<()>)]) -> List<Bool> {
+  tasks.map_index(racers.size, i => {
+    racers[i].0.send(racers[i].1) catch refusal {
+      expect refusal.kind is :invalid | :forbidden | :not_found
+      return false
+    }
+
+    true
+  })
+}
+
+test "of two tabs that open the next step and a rewrite, just one does" {
+  play(() => {
+    guide = drafted()
+    ann = guide.tester("ann")
+    ann.pass(1)
+    guide.rewrite(1, "Unzip")
+    opening =
+      [1, 2].map(number => (copy ann.client, Server.walk.open(guide.id, guide.step(number).id)))
+    simulate(only: [], () => {
+      accepted = race(opening)
+      expect accepted[0] != accepted[1]
+      expect ann.walk().open_step?.title == if accepted[0] { "Unzip" } else { "Configure" }
+      expect guide.signal(2).unseen_by.has("ann") == accepted[0]
+    })
+  })
+}
+
+test "a tester who races a hold is either held or on record" {
+  play(() => {
+    guide = drafted()
+    (ann, step_id) = (guide.tester("ann"), guide.step(1).id)
+    simulate(only: [], () => {
+      accepted = race([
+        (ann.client, Server.walk.open(guide.id, step_id)),
+        (guide.wren, Server.traffic.set_held(guide.id, step_id, true)),
+      ])
+
+      expect accepted[1] and ann.walk().place.status == if accepted[0] { :reading } else { :held }
+      expect guide.signal(1).unseen_by.is_empty() == accepted[0]
+    })
+  })
+}
+
+test "a tester who opens a step as it's rewritten is unspoiled only if they got the new words" {
+  play(() => {
+    guide = drafted()
+    ann = guide.tester("ann")
+    simulate(only: [], () => {
+      _ = tasks.map_index(2, i => if i == 0 { ann.open() } else { guide.rewrite(1, "Unzip") })
+      has_new_words = ann.walk().open_step?.title == "Unzip"
+      expect guide.signal(1).unspoiled.has("ann") == has_new_words
+      ann.log(:worked)
+      expect guide.signal(1).lamp == if has_new_words { :green } else { :dark }
+    })
+  })
+}
+
+test "passes that race a removal and a closing count only if they were accepted" {
+  play(() => {
+    guide = drafted()
+    (ann, bo) = (guide.tester("ann"), guide.tester("bo"))
+    ann.open()
+    bo.open()
+    racers = [
+      (ann.client, ann.log_call(:worked)),
+      (bo.client, bo.log_call(:worked)),
+      (guide.wren, Server.testers.set_removed(guide.id, guide.tester_id("ann"), true)),
+      (guide.wren, Server.guides.set_closed(guide.id, true)),
+    ]
+
+    simulate(only: [], () => {
+      accepted = race(racers)
+      passed_by = guide.signal(1).passed_by
+      expect accepted[2] and accepted[3]
+      expect (passed_by.has("ann"), passed_by.has("bo")) == (accepted[0], accepted[1])
+    })
+  })
+}
