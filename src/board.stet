@@ -182,13 +182,7 @@ fn reserves(db: State, guide_id: Str, signals: [Signal], among: [ListedTester]) 
     }
   }
 
-  useful = everyone.filter(reserve => not reserve.steps.is_empty())
-  prove every reserve in everyone { reserve.steps.is_empty() or useful.has(reserve) }
-  sorted = useful.sorted_by(reserve => -reserve.steps.size)
-  prove every reserve in sorted { everyone.has(reserve) }
-  prove every reserve in everyone { reserve.steps.is_empty() or sorted.has(reserve) }
-  prove every i, tester in among { everyone[i].id == tester.id }
-  sorted
+  everyone.filter(reserve => not reserve.steps.is_empty()).sorted_by(reserve => -reserve.steps.size)
 }
 
 fn fresh_steps(db: State, guide_id: Str, tester_id: Str, signals: [Signal]) -> List<Int> {

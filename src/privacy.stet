@@ -60,10 +60,7 @@ pub fn unopened_words_change_no_reply(
   before = reply_to(db, user, query)
   db.wordings.put(key, Private(guide_id, other_words))
   after = reply_to(db, user, query)
-  prove if query is :walk(_) { identical(before, after) }
-  prove if query is :invitation(_) { identical(before, after) }
-  prove if query is :tested { identical(before, after) }
-  prove if query is :own_log(_) { identical(before, after) }
+  prove identical(before, after) by { cases query }
   proof_only(identical(before, after))
 }
 
@@ -82,10 +79,7 @@ pub fn others_notes_change_no_reply(
   before = reply_to(db, user, query)
   db.notes.put(key, Private(author, other_note))
   after = reply_to(db, user, query)
-  prove if query is :walk(_) { identical(before, after) }
-  prove if query is :invitation(_) { identical(before, after) }
-  prove if query is :tested { identical(before, after) }
-  prove if query is :own_log(_) { identical(before, after) }
+  prove identical(before, after) by { cases query }
   proof_only(identical(before, after))
 }
 

@@ -3,9 +3,7 @@
 import calls { ExportCall }
 import tasks
 import server/scenarios { TestClient }
-import ./board
 import ./guides
-import ./journal
 import ./main { play }
 import ./scenes { drafted }
 import ./testers
