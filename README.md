@@ -13,27 +13,46 @@ Create an account with the code that's printed, and press **Load a sample guide*
 - **Admins and staff** look after accounts, at /people, and can't see other people's guides. Staff invite and disable members. Admins give roles, and can demote or disable each other.
 
 ## What's proved
-These hold for every change that the server can save (src/rules.stet). The sample's made-up testers are exempt from the last three while the sample is being loaded.
+The proofs are about the server, and about calls that return. They take Stet's store and sign-in on trust, and say nothing of the page or of timing.
+
+**For every change that the server can save** (src/rules.stet), including any that's added later:
 - Only its writer changes a guide, its steps or its wordings.
-- No entry, note or wording is ever changed or removed, and a step never goes back to an earlier version.
+- No entry, note or wording is ever changed or removed. A step never goes back to an earlier version, and one that's taken out never comes back.
 - The record of which version someone first opened is never changed or removed.
-- People join as themselves, and never as testers of their own guide. Only the writer removes them or brings them back.
-- Someone first opens a step only if they're a tester who is past every step before it, and it isn't held.
+- People join as themselves, and never as testers of their own guide. Only the writer removes them or brings them back, and nobody renames them.
+- Someone opens a step or its rewrite only if they're past every step before it, and only in its current wording. They don't first open one that's held.
+- A tester gets past a step only by an entry that doesn't say that it stopped them, or by the writer's wave. Someone who was past it stays so once they've logged its rewrite.
+- A removed tester opens and logs nothing, and nothing is joined, opened or logged in a closed guide.
 - An entry is in its author's name, and is about the version that they last opened. It's marked as a first sight exactly when it's their first on that step, and they opened no earlier version.
 
-These are proved of the function that decides:
-- Given a step's entries, its lamp is green exactly when one is a first sight of the current wording that worked, and dark exactly when none is about that wording. Picking out a step's entries is only tested.
-- A rewrite gives its step the next version, and changes no other step and no entry.
-- A step's words are given only to the writer, or to someone who is on record as having opened that version, or ones on both sides of it. A note is given only to its author and the writer. The compiler checks that no other code can read either. That each query asks as the real caller is only tested.
+The sample's made-up testers are exempt from joining as themselves and from the last four, in the one change that loads the sample.
+
+**Of all the saved rows,** the sample's too (src/validity.stet): nobody has two of a guide's steps open at once, nobody has opened a version that isn't written, and each entry is about a version between the first and the last that its author opened. Rows that an earlier release saved are checked for this at the start, and the server doesn't start if they fail.
+
+**Of the queries and mutations that the page calls:**
+- Every lamp on the writer's board and first screen has the color that NOTES.md gives it, going by all of that step's saved entries. So on the board, a lamp is green only if someone who opened no earlier version got through the current wording unaided.
+- The board's unspoiled are exactly the testers who haven't been removed, and have neither opened an earlier wording nor logged this one. For a step that isn't green, it offers someone under "Who to ask next" exactly when their next unaided pass would turn it green, if nothing else happens first (src/promises.stet).
+- A rewrite changes no other lamp. If it's accepted, new words are saved as they were sent and leave that lamp dark, and the same words change nothing.
+- Opening a step, logging an entry and waving someone on are accepted exactly when NOTES.md allows them. The entry has the outcome and the note that were sent. Joining takes the guide's current link.
+- A tester's open step is shown in the version that their entry will be about. Each line of a log is a saved entry, with its author's name and note, and the words that they read. A tester's log has only their own. That a log leaves out no entry is only tested.
+- No reply to a tester's four queries, nor any refusal of one, depends on someone else's note, or on a wording from before the first that they opened or after the last (src/privacy.stet). The compiler checks that only src/access.stet can read either.
+- Each query that takes a guide's id refuses an outsider just as if there were no such guide.
+
+The last two cover the queries that src/privacy.stet lists, which today is all that are about guides, apart from a writer's list of their own.
+
+## What's checked at run time
+Only staff can set someone else's name. That's checked on every change.
 
 ## What's only tested
-Everything else, including all of the page, who is unspoiled, the ranking of trouble spots, when a tester counts as past a step, closing a guide, and that what should be allowed is.
-- src/model.tests plays random sessions beside a plain model of the spec, and compares the lamps, the unspoiled and the log.
-- src/access.tests tries the routes as strangers, and checks that a tester's replies don't depend on another's entry or on a later step's words.
-- Other scenes cover stale screens, races, lost replies, crashes and restarts, and read back the figures on each screen.
+Everything else. That includes all of the page, accounts, who is listed as having passed a step or as never having opened it, the ranking of trouble spots, where a tester is shown to be, which rewrites they're offered, and that the writer's other changes are accepted and do what was asked. It also includes that a mutation's reply gives nothing away, and that a tester can't tell how another got on.
+- src/model.tests plays random sessions beside a plain model of the spec. The model decides which moves are allowed, and what the board, the log and each tester's screen show after each.
+- src/access.tests tries the routes as strangers. It also checks that no reply, to a query or a mutation, depends on another's entry, a later step, an earlier wording, an unopened rewrite or a stranger's guide.
+- src/state.tests breaks each of the store's rules on purpose, since one that allowed too much would be proved too.
+- src/races.tests has several people act at once. Other scenes cover stale screens, lost replies, crashes and restarts, and read back the figures on each screen.
 
 ## The code
 - src/records.stet and src/state.stet are the saved data, and src/access.stet says who may see what. `drafting` and `reading` make the changes, and `progress`, `lamps` and `trouble` work out what they mean. The files that src/routes.stet lists export what the page calls.
+- `meaning`, `promises` and `privacy` are only for proofs, and the server never runs them.
 - site/src/ is the page, which starts in app.stet.
 - Of Stet's parts, it leaves out extra/panes, since the line wraps to fit whatever room the log leaves, and widgets/tabs, since each of a guide's screens has its own address. It has no MultiSelect for testers, since they join by a link and nobody is shown the list of accounts.
 

@@ -163,6 +163,7 @@ pub State is saved_state.Stored {
 
   // A start runs this with an empty `before`, if another release may have saved the rows.
   fn invariants(before: State, after: State, edit checks: saved_state.Checks) {
+    // After that it's proved, so the rows are only read while there are no sightings yet.
     rows_agree = before.sightings.size() > 0 or validity.test_all_rows(after)
     checks.guard_rule("the entries, the sightings and the steps agree", rows_agree)
     proved require if is_valid(before) and rows_agree and checks.have_passed() { is_valid(after) }

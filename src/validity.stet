@@ -1,5 +1,5 @@
-// How the saved rows agree with one another. It's proved that every change keeps this true, so the
-// proofs about the board can rest on it. A start tests it of rows that another release saved.
+// How the saved rows agree with one another. It's proved that every change keeps this true, so
+// other proofs can rest on it. A start tests it of rows that another release saved.
 import ./records { Entry, Sighting }
 import ./state { State }
 
