@@ -93,6 +93,18 @@ test "saving the same words, moving a step or adding one clears no lamp" {
   })
 }
 
+test "a space at either end isn't a rewrite, whichever keyboard or document it came from" {
+  space: Str = each("\u{a0}", "\u{3000}", "\u{202f}", "\u{feff}")
+  play(() => {
+    guide = drafted(["Unpack"])
+    guide.tester("ann").pass(1)
+    step = guide.step(1)
+    same = Words { title: "{space}Unpack{space}", instructions: "{space}How to Unpack.{space}" }
+    _ = guide.wren.send(Server.steps.rewrite(guide.id, step.id, Edit.of(step.words, same)))
+    expect (guide.signal(1).lamp, guide.signal(1).version) == (:green, 1)
+  })
+}
+
 test "a tester can't see the board, or rewrite a step" {
   play(() => {
     guide = drafted()
