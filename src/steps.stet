@@ -1,5 +1,6 @@
 // The writer's list of steps, and what they do to it.
 import calls { Edit, Seen }
+import unicode
 import server/backend { Tx, User }
 import server/private_rows { Private }
 import ./access
@@ -56,8 +57,8 @@ export mutation rewrite(
   claim if succeeds and is_valid(old db) {
     current_words(old db, id, step_id) is some(was)
       and change.over(Words { title: was.title, instructions: was.instructions }) returns sent
-      and if sent.title.trim() == was.title.trim()
-          and sent.instructions.trim() == was.instructions.trim() {
+      and if unicode.trim(sent.title) == unicode.trim(was.title)
+          and unicode.trim(sent.instructions) == unicode.trim(was.instructions) {
             identical(db, old db)
           } else {
             lamp_of(db, id, step_id) is :dark
@@ -70,8 +71,8 @@ export mutation rewrite(
   guide = access.written_guide(db, user, id)
   saved = listed(db, user, id, guide, step_id).words
   typed = change.over(saved)
-  if typed.title.trim() == saved.title.trim()
-      and typed.instructions.trim() == saved.instructions.trim() {
+  if unicode.trim(typed.title) == unicode.trim(saved.title)
+      and unicode.trim(typed.instructions) == unicode.trim(saved.instructions) {
     return saved
   }
 
