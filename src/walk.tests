@@ -6,7 +6,7 @@ import ./journal
 import ./main { play }
 import ./scenes { drafted }
 import ./testers
-import ./steps
+import ./steps { Words }
 
 with scenarios
 
@@ -130,6 +130,18 @@ test "a tester walks a guide from its briefing to its end" with test_tabs {
     expect tab.texts(css(".log .outcome")) == ["took a guess", "worked"]
     expect tab.texts(css(".log blockquote")) == ["A port number."]
     expect tab.attribute(css(".trail li:nth-child(2)"), "data-outcome") == "guessed"
+  })
+}
+
+test "a tester is shown a command that's on the same line as its backticks" with test_tabs {
+  instructions =
+    each("Run:\n```sudo sh k.run```\nThen wait.", "Run:\n```sudo sh k.run\nreboot\n```")
+  play(() => {
+    guide = drafted([])
+    guide.wren.send(Server.steps.add(guide.id, Words { title: "Install", instructions }))
+    tab = guide.tester("ann").client.open_tab("/walk/{guide.id}")
+    tab.click("Show step 1")
+    expect tab.has_text(css(".step .instructions"), "sudo sh k.run")
   })
 }
 
