@@ -8,3 +8,38 @@ expect blocks("```\nnever closed") == [:code("never closed")]
 
 expect pieces("Run `ls` now") == ["Run ", "ls", " now"]
 expect pieces("Press ` once") == ["Press ` once"]
+
+// What a writer might type next. Put together at random, these make every kind of broken markup.
+table Typed | text: Str {
+  word      | "sudo"
+  digit     | "7"
+  space     | " "
+  newline   | "\n"
+  backtick  | "`"
+  backticks | "```"
+  tildes    | "~~~"
+  fence     | "\n```"
+}
+
+fn drawn(text: Str) -> Text {
+  blocks(text)
+    .map(block => match block {
+      :prose(paragraph) => pieces(paragraph).join("")
+      :code(code) => code
+    })
+    .join("")
+}
+
+fn without_marks(text: Str) -> Text {
+  text.replace("`", "").replace("~", "").replace(" ", "").replace("\n", "")
+}
+
+test "every word that's typed is drawn, in order, whatever marks are around it" (typed: [Typed]) {
+  text = typed.map(it => Text(it.text)).join("")
+  expect without_marks(drawn(text)) == without_marks(text)
+}
+
+test "code in a line keeps the backticks that are part of it" {
+  (marks, code) = each(("`", "ls"), ("``", "ls"), ("```", "ls"), ("``", "cd `pwd`/bin"))
+  expect pieces("Run {marks}{code}{marks} now") == ["Run ", code, " now"]
+}
