@@ -1,43 +1,70 @@
 // Draws a step's instructions. They're plain text, except for code, which is marked as in Markdown.
 import extra/code_view
+import ../../share/fences { Scanner }
 
-pub type Block = prose(Text) | code(Text)
+// A writer may have begun a command on its fence's line, so the label is always shown.
+pub type Block = prose(Text) | code(label: Text, text: Text)
 
-// Code goes between two lines that begin with ```, and blank lines part the paragraphs.
+// Code goes between fences, and blank lines part the paragraphs.
 pub fn blocks(text: Str) -> List<Block> {
-  var found = List<Block>(), lines = List<Text>(), is_code = false
+  var found = List<Block>(), lines = List<Text>(), scanner = Scanner()
+  var code_label: Text? = none
   for line in text.lines() {
-    is_fence = line.trim().starts_with("```")
-    if is_fence or (line.is_blank() and not is_code) {
-      add_block(edit found, lines, is_code)
-      lines.clear()
-      if is_fence { is_code = not is_code }
-    } else {
+    part = scanner.part(line)
+    if part is :code or (part is :prose and not line.is_blank()) {
       lines.push(line)
+      continue
     }
+
+    add_block(edit found, lines, code_label)
+    lines.clear()
+    code_label = if part is :opening(label) { some(label) } else { none }
   }
 
-  add_block(edit found, lines, is_code)
+  add_block(edit found, lines, code_label)
   found
 }
 
-fn add_block(edit found: List<Block>, lines: [Text], is_code: Bool) {
-  if lines.is_empty() { return }
+fn add_block(edit found: List<Block>, lines: [Text], code_label: Text?) {
   text = lines.join("\n")
-  found.push(if is_code { :code(text) } else { :prose(text) })
+  if code_label is some(label) {
+    found.push(:code(label, text))
+  } else if not lines.is_empty() {
+    found.push(:prose(text))
+  }
 }
 
-// Every second piece is code. If a backtick has no partner, the paragraph is left as it was typed.
+const backtick = ascii_set("`")
+
+// Every second piece is code, which ends at as many backticks as it began with. If some have no
+// partner, the paragraph is left as it was typed.
 pub fn pieces(paragraph: Str) -> List<Text> {
-  parts = paragraph.split('`').list().map(part => Text(part))
-  if parts.size % 2 == 1 { parts } else { [paragraph] }
+  var found = List<Text>(), piece_start = 0, at = 0, open_count = 0
+  while paragraph[at..].find('`') is some(offset) {
+    marks_start = at + offset
+    at = paragraph.bytes.skip(marks_start, backtick)
+    count = at - marks_start
+    if open_count > 0 and count != open_count { continue }
+    found.push(paragraph[piece_start..marks_start])
+    piece_start = at
+    open_count = if open_count == 0 { count } else { 0 }
+  }
+
+  if open_count > 0 { return [paragraph] }
+  found.push(paragraph[piece_start..])
+  found
 }
 
 pub view Instructions(text: Text) {
   <div class="instructions">
     for i, block in blocks(text) key i {
       match block {
-        :code(code) => <code_view.Code text={code} line_numbers={false} wrap={true}/>
+        :code(label, code) => <code_view.Code
+          text={code}
+          title={label}
+          line_numbers={false}
+          wrap={true}
+        />
         :prose(paragraph) => <p>
           for at, piece in pieces(paragraph) key at {
             if at % 2 == 1 { <code>{piece}</code> } else { {piece} }

@@ -2,9 +2,11 @@ expect blocks("") == []
 expect blocks("One\ntwo\n\n\nThree") == [:prose("One\ntwo"), :prose("Three")]
 
 expect blocks("Run:\n```sh\na\n\n  b\n```\nDone")
-  == [:prose("Run:"), :code("a\n\n  b"), :prose("Done")]
+  == [:prose("Run:"), :code("sh", "a\n\n  b"), :prose("Done")]
 
-expect blocks("```\nnever closed") == [:code("never closed")]
+expect blocks("```\nnever closed") == [:code("", "never closed")]
+expect blocks("```ls```\nDone") == [:prose("```ls```\nDone")]
+expect blocks("~~~\n```\n~~~ x\n~~~~\nDone") == [:code("", "```\n~~~ x"), :prose("Done")]
 
 expect pieces("Run `ls` now") == ["Run ", "ls", " now"]
 expect pieces("Press ` once") == ["Press ` once"]
@@ -25,7 +27,7 @@ fn drawn(text: Str) -> Text {
   blocks(text)
     .map(block => match block {
       :prose(paragraph) => pieces(paragraph).join("")
-      :code(code) => code
+      :code(label, code) => label + code
     })
     .join("")
 }
