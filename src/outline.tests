@@ -6,6 +6,22 @@ test "each heading with text under it is a step, and a comment in code isn't one
   ]
 }
 
+fn titles(draft: Str) -> List<Text> { steps_in(draft).map(step => Text(step.title)) }
+
+test "code doesn't run two steps together, or cut one in two" {
+  code = each(
+    "```brew install k```",
+    "~~~\n# as root\n# online\nsh k\n~~~",
+    "````\n```\n# Hi\n```\n````",
+  )
+  expect titles("## Install\n{code}\n## Launch\nRun it.") == ["Install", "Launch"]
+}
+
+test "a block of code that's never closed is refused, since it would swallow the later steps" {
+  expect steps_in("## Install\n```\nsh k\n## Launch\nRun it.") fails e
+    and e.message.contains("“Install” has a block of code that's never closed")
+}
+
 test "text that would be lost or wouldn't fit is refused" {
   expect steps_in("Welcome.\n## Unpack\nDo it.") fails e
     and e.message.starts_with("Begin with a heading")
