@@ -31,3 +31,43 @@ test "text that would be lost or wouldn't fit is refused" {
   expect steps_in("# {"x".repeat(121)}\nDo it.") fails e
     and e.message.contains("1 to 120 characters")
 }
+
+// Ways to write a heading, as the text before and after its title.
+table Style | before: Str | after: Str {
+  plain     | "## "       | ""
+  deepest   | "###### "   | " "
+  numbered  | "### 12. "  | ""
+  closed    | "## "       | " ##"
+  indented  | "   # "     | ""
+  tabbed    | "##\t"      | ""
+  no_break  | "##\u{a0}"  | "\u{a0}"
+}
+
+// What can come under a heading, none of which is one.
+table Passage | text: Str {
+  prose       | "Run it."
+  rule        | "#1 rule."
+  hashes      | "####### Warning"
+  inline      | "```sh k.run```"
+  indented    | "    # as root\n    sh k.run"
+  backticks   | "```sh\n# as root\n\n## really\nsh k.run\n```"
+  tildes      | "~~~\n# as root\n```\n~~~"
+  nested      | "````md\n```\n# Title\n```\n````"
+  listed      | "1. Run:\n   ```\n   # as root\n   ```"
+  item        | "1. ```sh\n   # as root\n   ```"
+}
+
+data Written { style: Style, passages: List<Passage> } where 1 <= passages.size <= 4
+
+test "a draft's steps come out as they were written" (written: [Written], is_from_windows: Bool) {
+  if written.is_empty() { return }
+  var draft = "", expected = List<(Text, Text)>()
+  for i, step in written {
+    (title, instructions) = ("Part {i} in C#", step.passages.map(it => Text(it.text)).join("\n\n"))
+    draft.add("{step.style.before}{title}{step.style.after}\n\n{instructions}\n\n")
+    expected.push((title, instructions))
+  }
+
+  if is_from_windows { draft = draft.replace("\n", "\r\n") }
+  expect steps_in(draft).map(it => (Text(it.title), Text(it.instructions))) == expected
+}
