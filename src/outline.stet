@@ -1,12 +1,15 @@
 // Splits a Markdown draft into steps, one for each heading.
 import calls
+import unicode
+import ../share/fences { Scanner }
 import ./records { Instructions, Title, Wording }
 
+// `lines` begins at the first that isn't blank.
 data Section { heading: Text, lines: List<Text> = [] }
 
 // A heading with nothing under it, such as the document's own title, isn't a step.
 pub fn steps_in(draft: Str) -> List<Wording> {
-  found = sections(draft).filter(section => section.lines.any(line => not line.is_blank()))
+  found = sections(draft).filter(section => not section.lines.is_empty())
   if found.is_empty() {
     fail refusal("There are no steps in that. Give each a heading, and some text under it.")
   }
@@ -15,15 +18,14 @@ pub fn steps_in(draft: Str) -> List<Wording> {
 }
 
 fn sections(draft: Str) -> List<Section> {
-  var found = List<Section>(), is_code = false
+  var found = List<Section>(), scanner = Scanner()
   for line in draft.lines() {
-    if line.trim().starts_with("```") { is_code = not is_code }
-
     // In code, a # begins a comment.
-    if not is_code and heading_in(line) is some(heading) {
+    if scanner.part(line) is :prose and heading_in(line) is some(heading) {
       found.push(Section { heading })
     } else if not found.is_empty() {
-      found[found.size - 1].lines.push(line)
+      edit lines = found[found.size - 1].lines
+      if not (lines.is_empty() and line.is_blank()) { lines.push(line) }
     } else if not line.is_blank() {
       fail refusal(
         "Begin with a heading, such as “## Download it”. An introduction can go in the briefing."
@@ -31,25 +33,48 @@ fn sections(draft: Str) -> List<Section> {
     }
   }
 
+  // It would take in all the later steps, and testers would read those early.
+  if scanner.open_marks is some(marks) and found.last() is some(section) {
+    fail refusal(
+      "The step “{section.name()}” has a block of code that's never closed. End it with a line of {marks}."
+    )
+  }
+
   found
 }
 
-// A number in front is dropped, since the steps are numbered by their order.
+// A line that's indented by four spaces is code.
 fn heading_in(line: Str) -> Text? {
-  (marks, rest) = line.cut(' ')
-  if marks.is_empty() or marks != "#".repeat(marks.size) { return none }
-  heading = (try rest).trim()
-  (number, title) = heading.cut_text(". ")
-  Text(if number.parse_digits(10) is not none { title else heading } else { heading })
+  (indent, unindented) = unicode.split_prefix_where(line, it => it == ' ')
+  (marks, rest) = unicode.split_prefix_where(unindented, it => it == '#')
+  (gap, heading) = unicode.split_prefix_where(rest, it => it.is_space())
+  if indent.size > 3 or not (1 <= marks.size <= 6) or gap.is_empty() { return none }
+  Text(without_number(without_closing_marks(unicode.trim(heading))))
 }
 
+// The # of "C#" stays, since there's no space before it.
+fn without_closing_marks(heading: Str) -> Str {
+  (title, _) = unicode.split_suffix_where(heading, it => it == '#')
+  if title.ends_with(" ") { unicode.trim(title) } else { heading }
+}
+
+// The steps are numbered by their order.
+fn without_number(heading: Str) -> Str {
+  (number, title) = heading.cut_text(". ")
+  if number.parse_digits(10) is not none { title else heading } else { heading }
+}
+
+fn Section.name(self) -> Str { @heading.first_bytes(40) }
+
 fn wording(section: Section) -> Wording {
-  name = section.heading.first_bytes(40)
+  // The first line keeps its indent, which can be part of a command or a file.
+  text = section.lines.join("\n")
+  (instructions, _) = unicode.split_suffix_where(text, it => it.is_space())
   Wording {
     title: Title.of(section.heading)
-      else fail refusal("The heading “{name}” has to have 1 to 120 characters."),
-    instructions: Instructions.of(Text(section.lines.join("\n").trim()))
-      else fail refusal("The step “{name}” is over 5,000 characters. Split it in two."),
+      else fail refusal("The heading “{section.name()}” has to have 1 to 120 characters."),
+    instructions: Instructions.of(Text(instructions))
+      else fail refusal("The step “{section.name()}” is over 5,000 characters. Split it in two."),
   }
 }
 
