@@ -152,6 +152,24 @@ test "a pasted draft becomes steps, and the guide is copied out with its current
   })
 }
 
+// Returns the Markdown for a guide whose first step says this, and whose second is Launch.
+fn copied_with(instructions: Instructions) -> Text {
+  guide = drafted([])
+  guide.wren.send(Server.steps.add(guide.id, Words { title: "Install", instructions }))
+  guide.wren.send(Server.steps.add(guide.id, words("Launch")))
+  tab = guide.wren.open_tab("/guides/{guide.id}/steps")
+  tab.click("Copy as Markdown")
+  tab.copied() else panic("it was copied")
+}
+
+test "the guide that's copied out has the steps that were tested, and no others" {
+  instructions: Instructions = each("Run:\n```\nsh k.run", "As root:\n# sh k.run\nThen wait.")
+  play(() => {
+    copied = outline.steps_in(copied_with(instructions))
+    expect copied.map(step => Text(step.title)) == ["Install", "Launch"]
+  })
+}
+
 test "a draft with too many steps adds none" {
   play(() => {
     guide = drafted(["Unpack"])
