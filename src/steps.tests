@@ -152,22 +152,31 @@ test "a pasted draft becomes steps, and the guide is copied out with its current
   })
 }
 
-// Returns the Markdown for a guide whose first step says this, and whose second is Launch.
-fn copied_with(instructions: Instructions) -> Text {
+// Writes a step for each of these, copies the guide out, and expects to find the same steps in it.
+fn expect_same_steps_copied(all_instructions: [Text]) {
   guide = drafted([])
-  guide.wren.send(Server.steps.add(guide.id, Words { title: "Install", instructions }))
-  guide.wren.send(Server.steps.add(guide.id, words("Launch")))
+  for i, text in all_instructions {
+    (title, instructions) = ("Part {i}", Instructions.of(text) else panic("it's short"))
+    guide.wren.send(Server.steps.add(guide.id, Words { title, instructions }))
+  }
+
   tab = guide.wren.open_tab("/guides/{guide.id}/steps")
   tab.click("Copy as Markdown")
-  tab.copied() else panic("it was copied")
+  expect outline.steps_in(tab.copied() else "").map(step => Text(step.title)) == guide.titles()
 }
 
 test "the guide that's copied out has the steps that were tested, and no others" {
-  instructions: Instructions = each("Run:\n```\nsh k.run", "As root:\n# sh k.run\nThen wait.")
-  play(() => {
-    copied = outline.steps_in(copied_with(instructions))
-    expect copied.map(step => Text(step.title)) == ["Install", "Launch"]
-  })
+  instructions: Text = each("Run:\n```\nsh k.run", "As root:\n# sh k.run\nThen wait.")
+  play(() => expect_same_steps_copied([instructions, "Launch it."]))
+}
+
+const line_kinds: List<Text> = ["Do it.", "  # as root", "```", "````sh", "~~~", "1. ```"]
+
+test "no three lines of a step change which steps are copied out" {
+  set_time_limit(2m)
+  first = line_kinds[each(0..line_kinds.size)]
+  texts = line_kinds.flat_map(second => line_kinds.map(third => "{first}\n{second}\n{third}"))
+  play(() => expect_same_steps_copied(texts))
 }
 
 test "a draft with too many steps adds none" {
