@@ -1,7 +1,7 @@
 // Splits a Markdown draft into steps, one for each heading.
 import calls
 import unicode
-import ../share/fences { Scanner }
+import ../share/markup { Scanner }
 import ./records { Instructions, Title, Wording }
 
 // `lines` begins at the first that isn't blank.
@@ -21,8 +21,8 @@ fn sections(draft: Str) -> List<Section> {
   var found = List<Section>(), scanner = Scanner()
   for line in draft.lines() {
     // In code, a # begins a comment.
-    if scanner.part(line) is :prose and heading_in(line) is some(heading) {
-      found.push(Section { heading })
+    if scanner.part(line) is :prose and markup.heading_in(line) is some(heading) {
+      found.push(Section { heading: without_number(heading) })
     } else if not found.is_empty() {
       edit lines = found[found.size - 1].lines
       if not (lines.is_empty() and line.is_blank()) { lines.push(line) }
@@ -34,28 +34,11 @@ fn sections(draft: Str) -> List<Section> {
   }
 
   // It would take in all the later steps, and testers would read those early.
-  if scanner.open_marks is some(marks) and found.last() is some(section) {
-    fail refusal(
-      "The step “{section.name()}” has a block of code that's never closed. End it with a line of {marks}."
-    )
+  if scanner.is_in_code() and found.last() is some(section) {
+    fail refusal("The step “{section.name()}” has a block of code that's never closed.")
   }
 
   found
-}
-
-// A line that's indented by four spaces is code.
-fn heading_in(line: Str) -> Text? {
-  (indent, unindented) = unicode.split_prefix_where(line, it => it == ' ')
-  (marks, rest) = unicode.split_prefix_where(unindented, it => it == '#')
-  (gap, heading) = unicode.split_prefix_where(rest, it => it.is_space())
-  if indent.size > 3 or not (1 <= marks.size <= 6) or gap.is_empty() { return none }
-  Text(without_number(without_closing_marks(unicode.trim(heading))))
-}
-
-// The # of "C#" stays, since there's no space before it.
-fn without_closing_marks(heading: Str) -> Str {
-  (title, _) = unicode.split_suffix_where(heading, it => it == '#')
-  if title.ends_with(" ") { unicode.trim(title) } else { heading }
 }
 
 // The steps are numbered by their order.

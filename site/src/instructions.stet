@@ -1,6 +1,6 @@
 // Draws a step's instructions. They're plain text, except for code, which is marked as in Markdown.
 import extra/code_view
-import ../../share/fences { Scanner }
+import ../../share/markup { Scanner }
 
 // A writer may have begun a command on its fence's line, so the label is always shown.
 pub type Block = prose(Text) | code(label: Text, text: Text)

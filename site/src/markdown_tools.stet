@@ -1,6 +1,7 @@
 // Brings a draft in from Markdown, and takes the tested guide out again.
 import icons { Icon }
 import widgets/dialog
+import ../../share/markup
 import ../../src/guides { Details }
 import ../../src/steps { ListedStep }
 import ./copying
@@ -30,7 +31,8 @@ pub view MarkdownTools(guide_id: Text, details: Details, listed: List<ListedStep
 fn markdown(details: Details, listed: [ListedStep]) -> Text {
   var text = "# {details.title}\n"
   for i, step in listed {
-    text.add("\n## {i + 1}. {step.words.title}\n\n{step.words.instructions}\n")
+    instructions = markup.self_contained(step.words.instructions)
+    text.add("\n## {i + 1}. {step.words.title}\n\n{instructions}\n")
   }
 
   text
