@@ -1,0 +1,81 @@
+#!/usr/bin/env python3
+# Gives the built server the largest guide, and a tester who logs all that they can on it. Every
+# screen still has to load.
+import http.client, json, os, re, subprocess, time
+
+PORT = int(os.environ["PORT"])
+LONGEST_NOTE = "\x01" * 2_000  # JSON takes six bytes for each of these.
+ENOUGH_TRIES = 25_000  # This many of those notes are more than one reply can hold.
+
+
+class Person:
+    def __init__(self, name):
+        self.connection, self.cookie = http.client.HTTPConnection("127.0.0.1", PORT), ""
+        details = dict(name=name, email=f"{name}@example.com", password="a-password")
+        self.call("account/join", **details)
+        code = wait_for_log(rf'"{name}@example.com".*\n.*mail: +(\S+)')[1]
+        self.call("account/join", code=code, **details)
+
+    def post(self, route, **arguments):
+        headers = {"content-type": "application/json", "origin": f"http://127.0.0.1:{PORT}"}
+        if self.cookie:
+            headers["cookie"] = self.cookie
+        self.connection.request("POST", f"/_calls/{route}", json.dumps(arguments), headers)
+        reply = self.connection.getresponse()
+        self.cookie = reply.getheader("set-cookie", self.cookie).split(";")[0]
+        return reply.status, json.load(reply)
+
+    def call(self, route, **arguments):
+        status, body = self.post(route, **arguments)
+        assert status == 200, (route, status, body)
+        return body
+
+
+def wait_for_log(pattern):
+    for _ in range(600):
+        with open("server.log") as log:
+            if found := re.search(pattern, log.read()):
+                return found
+        time.sleep(0.05)
+    raise TimeoutError(pattern)
+
+
+# Logs that their next step stopped them until that's refused, and then that it worked.
+def flood_next_step(tester, guide):
+    step = tester.call("walk/current", id=guide)["step_id"]
+    tester.call("walk/open", id=guide, step_id=step)
+    turn = dict(step_id=step, version=1, entry_count=0)
+    while turn["entry_count"] < ENOUGH_TRIES:
+        report = dict(outcome="stopped", note=LONGEST_NOTE)
+        status, body = tester.post("walk/log", id=guide, seen=turn, report=report)
+        if status != 200:
+            assert status == 400 and turn["entry_count"] > 0, (status, body)
+            break
+        turn["entry_count"] += 1
+    tester.call("walk/log", id=guide, seen=turn, report=dict(outcome="worked", note=LONGEST_NOTE))
+    return step
+
+
+def check():
+    wren, ann = Person("wren"), Person("ann")
+    guide = wren.call("guides/create", details=dict(title="Install Kestrel", briefing=""))
+    wren.call("steps/add_draft", id=guide, draft=f"# {'T' * 120}\n{'x' * 5_000}\n" * 100)
+    ann.call("testers/join", code=wren.call("testers/roster", id=guide)["code"])
+    for _ in range(100):
+        step = flood_next_step(ann, guide)
+        assert wren.call("journal/history", id=guide, step_id=step)[0]["lines"]
+
+    assert wren.call("home/written")[0]["lamps"] == ["red"] * 100
+    assert len(wren.call("journal/latest", id=guide, only_trouble=False, count=40)["lines"]) == 40
+    assert len({own["line"]["step_id"] for own in ann.call("journal/own", id=guide)}) == 100
+
+
+with open("server.log", "w") as log:
+    settings = dict(os.environ, DATA="data", SMTP="log")
+    server = subprocess.Popen([os.environ["PROGRAM"]], env=settings, stdout=log, stderr=log)
+try:
+    wait_for_log(r"ready \d+")
+    check()
+finally:
+    server.terminate()
+    server.wait()
