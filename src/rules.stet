@@ -155,6 +155,16 @@ table follows(was: Stage, outcome: Outcome, now: Stage) -> Bool {
   _                    | _                              | _        => false
 }
 
+// Entries are never removed, so a tester mustn't be able to pile them up. After 20 on a step, each
+// has to move them, and they can only come back to it for a rewrite.
+pub fn tries_are_limited(before: State, after: State) -> Bool {
+  after.sightings.all_changes(before.sightings, (key, old_sighting, new_sighting) => {
+    was = old_sighting else return true
+    now = new_sighting else return true
+    now.entry_count <= 20 or now.stage != was.stage or is_made_up(before, after, key.0, key.1)
+  })
+}
+
 pub fn only_testers_test(before: State, after: State) -> Bool {
   after.sightings.all_changes(before.sightings, (key, old_sighting, new_sighting) => {
     not opens_or_logs(old_sighting, new_sighting)

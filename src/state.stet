@@ -140,6 +140,10 @@ pub State is saved_state.Stored {
       tx.keeps_rule("a tester only moves by an entry, a rewrite or a wave", earned_moves)
     proved require kept_earned_moves
 
+    few_tries = rules.tries_are_limited(before, after)
+    kept_few_tries = tx.keeps_rule("a tester can't pile up entries on a step", few_tries)
+    proved require kept_few_tries
+
     only_testers = rules.only_testers_test(before, after)
     kept_only_testers = tx.keeps_rule("a removed tester opens and logs nothing", only_testers)
     proved require kept_only_testers

@@ -201,6 +201,20 @@ test "an entry doesn't hold back its author unless it stopped them, or come once
   expect broken_by("ann", db => put_entry(edit db, again)) == unearned
 }
 
+test "a tester can't pile up entries on a step" {
+  stop = Entry { ..bos_entry, outcome: :stopped, is_first_sight: false }
+  var db = bo_stopped()
+  for number in 2..=20 {
+    expect broken_by("bo", before: db, it => put_entry(edit it, stop, id: "{number}")) == ""
+    put_entry(edit db, stop, id: "{number}")
+  }
+
+  expect broken_by("bo", before: db, it => put_entry(edit it, stop, id: "21"))
+    == "a tester can't pile up entries on a step"
+  pass = Entry { ..stop, outcome: :worked }
+  expect broken_by("bo", before: db, it => put_entry(edit it, pass, id: "21")) == ""
+}
+
 // Ann's sighting of a, once she has gone back for its rewrite.
 const anns_return = Sighting { first_version: 1, version: 2, stage: :rereading, entry_count: 1 }
 
