@@ -31,7 +31,7 @@ The guide and its log:
 - Opening a step spoils a tester for its rewrites, whether or not they log it. So the next step waits until they ask for it.
 - Any change to a step's title or instructions is a rewrite, even going back to earlier words. Spaces at either end don't count, and moving a step clears no lamp.
 - A rewrite doesn't change the words under someone who is reading them. They can read it once they've logged the step and are past all that come before it, and being stopped by it doesn't cost them their place if they were already past it.
-- Only a step that has been opened and not yet logged counts as open. A stopped tester can log another try at any time.
+- Only a step that has been opened and not yet logged counts as open. A stopped tester can log another try at any time. But once they have 20 entries on a step, they can't log that the same wording has stopped them again.
 - A tester is at the first step that they aren't past. So one that's put in behind them comes next, after the one that they have open.
 - Any outcome but "It worked" needs a note.
 - Trouble spots are ranked by the current wording alone. Each tester counts once, at their worst: 5 for a stop, 3 for help and 1 for a guess. A tie goes to the earlier step.

@@ -1,7 +1,7 @@
 import test_tabs { css }
 import server/scenarios { becomes_true }
 import ./main { play }
-import ./scenes { drafted, sampled }
+import ./scenes { Draft, drafted, sampled }
 
 with scenarios, test_tabs
 
@@ -30,12 +30,18 @@ test "the log runs newest first, and an old entry keeps the title that its autho
   })
 }
 
+// A guide whose first step has stopped three testers 41 times in all.
+fn much_tried() -> Draft {
+  guide = drafted()
+  readers = ["ann", "bo", "cy"].map(name => guide.tester(name))
+  for reader in readers { reader.open() }
+  for number in 1..=41 { readers[number % 3].log(:stopped, "Try {number}") }
+  guide
+}
+
 test "a long log shows its older entries when asked" {
   play(() => {
-    guide = drafted()
-    ann = guide.tester("ann")
-    ann.open()
-    for number in 1..=41 { ann.log(:stopped, "Try {number}") }
+    guide = much_tried()
     tab = guide.wren.open_tab("/guides/{guide.id}")
     expect tab.count(css(".log li")) == 40
       and tab.is_visible("Try 41")

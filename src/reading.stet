@@ -42,6 +42,9 @@ pub fn open(edit db: State, guide_id: Str, tester: Str, step_id: Str) {
 
 pub data Report { outcome: Outcome, note: Note }
 
+// Entries are never removed, so one tester could otherwise log more than any screen can show.
+const max_tries = 20
+
 // Adds an entry about the wording that the tester opened, even if it has been rewritten since.
 pub fn log(
   edit db: State,
@@ -57,6 +60,15 @@ pub fn log(
   sighting = db.sightings.get((guide_id, tester, step_id))
     else fail calls.invalid("You haven't opened that step.")
   if sighting.stage is :past { fail calls.invalid("You're already past that step.") }
+
+  // Another stop by the same words would change no lamp, so it's all that the limit refuses.
+  is_repeat = sighting.stage is :stopped and report.outcome is :stopped
+  if is_repeat and sighting.entry_count >= max_tries {
+    fail calls.invalid(
+      "You've logged this step {sighting.entry_count} times. Log it again once you're through it, or it's rewritten."
+    )
+  }
+
   if report.outcome is not :worked and report.note.is_blank() {
     fail calls.invalid("Say what you expected, so that the writer can mend it.", field: "note")
   }

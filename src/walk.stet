@@ -91,14 +91,16 @@ export mutation log(
   seen: Seen<Turn>,
   report: Report,
 ) {
-  // It's accepted exactly if it's about the try that they're on, and any trouble has a note.
+  // It's accepted exactly if it's about the try that they're on, any trouble has a note, and it
+  // doesn't just repeat a stop after 20 tries.
   claim succeeds
     == (may_test(old db, id, user.id)
       and (old db).sightings.row((id, user.id, seen.value.step_id)) is some(was)
       and was.stage is not :past
       and was.version == seen.value.version
       and was.entry_count == seen.value.entry_count
-      and (report.outcome is :worked or not report.note.is_blank()))
+      and (report.outcome is :worked or not report.note.is_blank())
+      and not (was.stage is :stopped and report.outcome is :stopped and was.entry_count >= 20))
 
   // What's saved is what they sent, about the version that their screen showed.
   claim if succeeds {

@@ -159,6 +159,27 @@ test "a stopped tester stays at the step, and can log another try" with test_tab
   })
 }
 
+test "after 20 tries a stop isn't repeated, but a rewrite or a success is still logged"
+    with test_tabs {
+  play(() => {
+    guide = drafted()
+    ann = guide.tester("ann")
+    ann.open()
+    for _ in 0..20 { ann.log(:stopped, "There's no archive.") }
+    tab = ann.client.open_tab("/walk/{guide.id}")
+    report(tab, "It stopped me", "Still none.")
+    expect tab.screen().contains("You've logged this step 20 times.")
+    expect tab.value("What did you expect?") == "Still none." and tab.count(css(".log li")) == 20
+
+    guide.rewrite(1, "Unzip")
+    ann.attempt(:stopped)
+    expect guide.signal(1).lamp is :red
+    expect ann.log(:stopped, "Still none.") fails e and e.message.contains("21 times")
+    ann.log(:helped, "Wren sent it to me.")
+    expect ann.walk().place.position == 1
+  })
+}
+
 test "a rewrite doesn't change the words under a reader, and is offered once they're stopped"
     with test_tabs {
   play(() => {
