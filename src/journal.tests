@@ -51,6 +51,20 @@ test "a long log shows its older entries when asked" {
   })
 }
 
+test "a step's screen has each wording's newest entries, and shows the older ones when asked" {
+  play(() => {
+    guide = much_tried()
+    guide.rewrite(1, "Unzip")
+    guide.tester("di").attempt(:guessed, "Which zip?")
+    tab = guide.wren.open_tab("/guides/{guide.id}/steps/{guide.step(1).id}")
+    tries = List.filled_by(41, i => "Try {i + 1}")
+    expect tab.texts(css(".log blockquote")) == ["Which zip?"] + tries[1..]
+    tab.click("Show older entries")
+    expect tab.texts(css(".log blockquote")) == ["Which zip?"] + tries
+    expect not tab.is_visible("Show older entries")
+  })
+}
+
 test "trouble spots are ranked worst first, and a rewrite takes a step off the list" {
   play(() => {
     guide = sampled()
