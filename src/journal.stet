@@ -64,6 +64,8 @@ export query latest(user: User, db: State, id: Text, only_trouble: Bool, count: 
     every it in result.lines { is_true(db, id, it) }
   }
 
+  claim if succeeds { result.lines.size <= max(count, 0) }
+
   guide = access.written_guide(db, user, id)
   var lines = List<Line>()
   for row in db.entries.all().under(id).reversed() {
@@ -87,9 +89,14 @@ pub spec fn is_true_version(db: State, guide_id: Text, step_id: Text, shown: Ver
 }
 
 // Every wording that a step has had, with the newest first, and the entries on each in order.
-export query history(user: User, db: State, id: Text, step_id: Text) -> List<Version> {
+export query history(user: User, db: State, id: Text, step_id: Text, count: Size) -> List<Version> {
   claim if succeeds {
     every version in result { is_true_version(db, id, step_id, version) }
+  }
+
+  // However much the testers log, it's the writer who decides how much is sent.
+  claim if succeeds {
+    every version in result { version.lines.size <= count }
   }
 
   guide = access.written_guide(db, user, id)

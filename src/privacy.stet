@@ -91,7 +91,7 @@ pub type Screen =
   | details
   | heading
   | latest(only_trouble: Bool, count: Int)
-  | history(step_id: Text)
+  | history(step_id: Text, count: Size)
   | walk
   | own_log
 
@@ -131,7 +131,7 @@ fn ask(db: State, user: User, id: Text, screen: Screen) {
     :details => _ = guides.details(user, db, id)
     :heading => _ = guides.heading(user, db, id)
     :latest(only_trouble, count) => _ = journal.latest(user, db, id, only_trouble, count)
-    :history(step_id) => _ = journal.history(user, db, id, step_id)
+    :history(step_id, count) => _ = journal.history(user, db, id, step_id, count)
     :walk => _ = walk.current(user, db, id)
     :own_log => _ = journal.own(user, db, id)
   }

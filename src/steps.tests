@@ -100,7 +100,7 @@ test "a writer is told what a rewrite costs, and old entries stay under the old 
     expect tab.texts(css(".version ins")).join(" ").contains("Unzip")
     expect tab.texts(css(".standing h2")) == ["Untried"]
       and tab.texts(css(".unspoiled .name")) == ["cy"]
-    expect ann.client.send(Server.journal.history(guide.id, guide.step(1).id)) fails e
+    expect ann.client.send(Server.journal.history(guide.id, guide.step(1).id, 9)) fails e
       and e.kind is :not_found
   })
 }

@@ -63,7 +63,7 @@ def check():
     ann.call("testers/join", code=wren.call("testers/roster", id=guide)["code"])
     for _ in range(100):
         step = flood_next_step(ann, guide)
-        assert wren.call("journal/history", id=guide, step_id=step)[0]["lines"]
+        assert wren.call("journal/history", id=guide, step_id=step, count=40)[0]["lines"]
 
     assert wren.call("home/written")[0]["lamps"] == ["red"] * 100
     assert len(wren.call("journal/latest", id=guide, only_trouble=False, count=40)["lines"]) == 40

@@ -13,8 +13,12 @@ import ./live_log { LogLine }
 import ./people_chips { Chips }
 import ./rewrite_form { RewriteForm }
 
-view StepScreen(id: Text, step_id: Text) at "/guides/{id}/steps/{step_id}" in Desk {
-  live versions = await Server.journal.history(id, step_id)
+view StepScreen(
+  id: Text,
+  step_id: Text,
+  edit entries: Size = live_log.lines_at_once,
+) at "/guides/{id}/steps/{step_id}" in Desk {
+  live versions = await Server.journal.history(id, step_id, @entries)
   live current = await Server.board.of(id)
   live signal = @current.signals.first_where(it => it.id == step_id)
   var is_rewriting = false
