@@ -78,7 +78,7 @@ export query latest(user: User, db: State, id: Text, only_trouble: Bool, count: 
   Latest { lines, has_more: false }
 }
 
-pub data Version { key number: Int, words: Words, lines: List<Line> }
+pub data Version { key number: Int, words: Words, lines: List<Line>, has_more: Bool }
 
 pub spec fn is_true_version(db: State, guide_id: Text, step_id: Text, shown: Version) -> Bool {
   words_at(db, guide_id, step_id, shown.number) is some(words)
@@ -88,7 +88,8 @@ pub spec fn is_true_version(db: State, guide_id: Text, step_id: Text, shown: Ver
     }
 }
 
-// Every wording that a step has had, with the newest first, and the entries on each in order.
+// Every wording that a step has had, with the newest first, and the last `count` entries on each
+// in order.
 export query history(user: User, db: State, id: Text, step_id: Text, count: Size) -> List<Version> {
   claim if succeeds {
     every version in result { is_true_version(db, id, step_id, version) }
@@ -102,17 +103,28 @@ export query history(user: User, db: State, id: Text, step_id: Text, count: Size
   guide = access.written_guide(db, user, id)
   step = db.steps.get((id, step_id)) else fail calls.not_found("This guide has no such step.")
   rows = db.entries.all().under(id).to_list().filter(((_, entry)) => entry.step == step_id)
-  lines = rows.map(((key, entry)) => line(db, user, id, guide, key.1, entry))
-  prove every it in lines { is_true(db, id, it) and it.step_id == step_id }
   var versions = List<Version>()
   for number in reverse 1..=step.version {
     invariant every version in versions { is_true_version(db, id, step_id, version) }
+    invariant every version in versions { version.lines.size <= count }
+
+    logged = rows.filter(((_, entry)) => entry.version == number)
+    newest = logged[max(logged.size - count, 0)..]
+    prove every (key, entry) in newest {
+      db.entries.row((id, key.1)) == entry and (entry.step, entry.version) == (step_id, number)
+    }
+
+    lines = newest.map(((key, entry)) => line(db, user, id, guide, key.1, entry))
+    prove every it in lines {
+      is_true(db, id, it) and (it.step_id, it.version) == (step_id, number)
+    }
 
     Wording { title, instructions } = access.wording(db, user, id, step_id, number)
     versions.push(Version {
       number,
       words: Words { title, instructions },
-      lines: lines.filter(it => it.version == number),
+      lines,
+      has_more: logged.size > count,
     })
   }
 

@@ -50,7 +50,7 @@ view StepScreen(
             <Instructions text={version.words.instructions}/>
           }
           if @versions.get(i + 1) is some(earlier) { <Changes earlier={earlier} later={version}/> }
-          <Entries version={version}/>
+          <Entries version={version} count={edit @entries}/>
         </article>
       }
     </div>
@@ -78,8 +78,13 @@ fn paragraphs(words: Words) -> List<Paragraph> {
   [heading] + prose_diff.from_text(words.instructions)
 }
 
-view Entries(version: Version) {
-  if version.lines.is_empty() {
+view Entries(version: Version, edit count: Size) {
+  if version.has_more {
+    <div>
+      <button class="ghost" on.click={@count += live_log.lines_at_once}>"Show older entries"</button>
+    </div>
+  }
+  if version.lines.is_empty() and not version.has_more {
     <p class="muted entries">"Nobody has logged this wording."</p>
   } else {
     <ol class="log entries">
