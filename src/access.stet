@@ -55,8 +55,8 @@ pub fn invited_guide(db: State, user: User, code: Str) -> (Text, Guide) {
   (id, guide)
 }
 
-// This is the only way to a step's words. A tester gets those that they're on record as having
-// opened, and so none that's earlier than the first version that they saw.
+// This is the only way to a step's words. A tester can get any version from the first that they
+// opened to the last, even one that they skipped. Callers check that they haven't been removed.
 pub fn wording(db: State, user: User, guide_id: Str, step_id: Str, version: Int) -> Wording {
   claim if succeeds {
     db.guides.row(guide_id)?.writer == user.id

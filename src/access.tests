@@ -86,6 +86,20 @@ test "a fresh reader can't tell what a step said before they opened it" with sce
   })
 }
 
+// The claims allow every version between a tester's first and last, so only this covers it.
+test "a tester can't tell what a step said between two wordings that they read" with scenarios {
+  set_time_limit(5m)
+  two_worlds.run(play, worlds => {
+    guide = drafted()
+    ann = guide.tester("ann")
+    ann.attempt(:stopped)
+    rewrite_secretly(edit worlds, guide, 1, [ann.client])
+    guide.rewrite(1, "Unzip")
+    ann.attempt(:stopped)
+    pry([ann.client], guide, "ann")
+  })
+}
+
 // Opening the rewrite is meant to tell, so the scene makes its own calls of `walk.open`.
 test "a tester can't tell what a rewrite says until they open it" with scenarios {
   set_time_limit(5m)

@@ -1,5 +1,6 @@
-// Proves that what a tester is sent doesn't depend on words that they haven't opened, or on anyone
-// else's note, and that the writer's screens are only the writer's. Nothing runs this code.
+// Proves that what a tester is sent doesn't depend on anyone else's note, or on a wording from
+// before the first that they opened or after the last. It also proves that the writer's screens are
+// only the writer's. Nothing runs this code.
 import calls { CallError }
 import error
 import server/backend { User }
