@@ -13,7 +13,7 @@ Create an account with the code that's printed, and press **Load a sample guide*
 - **Admins and staff** look after accounts, at /people, and can't see other people's guides. Staff invite and disable members. Admins give roles, and can demote or disable each other.
 
 ## What's proved
-The proofs are about the server, and about calls that return. They take Stet's store and sign-in on trust, and say nothing of the page or of timing.
+The proofs are about the server, and about calls that return. A step that's taken out and added again is a different step to them (see NOTES.md). They take Stet's store and sign-in on trust, and say nothing of the page or of timing.
 
 **For every change that the server can save** (src/rules.stet), including any that's added later:
 - Only its writer changes a guide, its steps or its wordings.
@@ -24,8 +24,9 @@ The proofs are about the server, and about calls that return. They take Stet's s
 - A tester gets past a step only by an entry that doesn't say that it stopped them, or by the writer's wave. Someone who was past it stays so once they've logged its rewrite.
 - A removed tester opens and logs nothing, and nothing is joined, opened or logged in a closed guide.
 - An entry is in its author's name, and is about the version that they last opened. It's marked as a first sight exactly when it's their first on that step, and they opened no earlier version.
+- Once a tester has 20 entries on a step, each further one has to move them, so they can't repeat a stop.
 
-The sample's made-up testers are exempt from joining as themselves and from the last four, in the one change that loads the sample.
+The sample's made-up testers are exempt from joining as themselves and from the last five, in the one change that loads the sample.
 
 **Of all the saved rows,** the sample's too (src/validity.stet): nobody has two of a guide's steps open at once, nobody has opened a version that isn't written, and each entry is about a version between the first and the last that its author opened. Rows that an earlier release saved are checked for this at the start, and the server doesn't start if they fail.
 
@@ -34,7 +35,7 @@ The sample's made-up testers are exempt from joining as themselves and from the 
 - The board's unspoiled are exactly the testers who haven't been removed, and have neither opened an earlier wording nor logged this one. For a step that isn't green, it offers someone under "Who to ask next" exactly when their next unaided pass would turn it green, if nothing else happens first (src/promises.stet).
 - A rewrite changes no other lamp. If it's accepted, new words are saved as they were sent and leave that lamp dark, and the same words change nothing.
 - Opening a step, logging an entry and waving someone on are accepted exactly when NOTES.md allows them. The entry has the outcome and the note that were sent. Joining takes the guide's current link.
-- A tester's open step is shown in the version that their entry will be about. Each line of a log is a saved entry, with its author's name and note, and the words that they read. A tester's log has only their own. That a log leaves out no entry is only tested.
+- A tester's open step is shown in the version that their entry will be about. Each line of a log is a saved entry, with its author's name and note, and the words that they read. A tester's log has only their own. The writer is sent no more entries than they asked for, in the log or on any one wording. That a log leaves out no others is only tested.
 - No reply to a tester's four queries, nor any refusal of one, depends on someone else's note, or on a wording from before the first that they opened or after the last (src/privacy.stet). The compiler checks that only src/access.stet can read either.
 - Each query that takes a guide's id refuses an outsider just as if there were no such guide.
 
@@ -44,20 +45,22 @@ The last two cover the queries that src/privacy.stet lists, which today is all t
 Only staff can set someone else's name. That's checked on every change.
 
 ## What's only tested
-Everything else. That includes all of the page, accounts, who is listed as having passed a step or as never having opened it, the ranking of trouble spots, where a tester is shown to be, which rewrites they're offered, and that the writer's other changes are accepted and do what was asked. It also includes that a mutation's reply gives nothing away, and that a tester can't tell how another got on.
+Everything else. That includes all of the page, accounts, how a draft is split into steps, who is listed as having passed a step or as never having opened it, the ranking of trouble spots, where a tester is shown to be, which rewrites they're offered, and that the writer's other changes are accepted and do what was asked. It also includes that a mutation's reply gives nothing away, and that a tester can't tell how another got on.
 - src/model.tests plays random sessions beside a plain model of the spec. The model decides which moves are allowed, and what the board, the log and each tester's screen show after each.
-- src/access.tests tries the routes as strangers. It also checks that no reply, to a query or a mutation, depends on another's entry, a later step, an earlier wording, an unopened rewrite or a stranger's guide.
+- src/access.tests tries the routes as strangers. It also checks that no reply, to a query or a mutation, depends on another's entry, a later step, an earlier or a skipped wording, an unopened rewrite or a stranger's guide.
 - src/state.tests breaks each of the store's rules on purpose, since one that allowed too much would be proved too.
+- Random markup has to show every word that was typed, and a draft that's pasted in or copied out has to keep its steps.
+- test/largest.py gives the built server the largest guide, and a tester who logs all that they can. It needs Python 3.
 - src/races.tests has several people act at once. Other scenes cover stale screens, lost replies, crashes and restarts, and read back the figures on each screen.
 
 ## The code
 - src/records.stet and src/state.stet are the saved data, and src/access.stet says who may see what. `drafting` and `reading` make the changes, and `progress`, `lamps` and `trouble` work out what they mean. The files that src/routes.stet lists export what the page calls.
 - `meaning`, `promises` and `privacy` are only for proofs, and the server never runs them.
-- site/src/ is the page, which starts in app.stet.
+- site/src/ is the page, which starts in app.stet. share/markup.stet finds headings and code in a text, for both the page and the server.
 - Of Stet's parts, it leaves out extra/panes, since the line wraps to fit whatever room the log leaves, and widgets/tabs, since each of a guide's screens has its own address. It has no MultiSelect for testers, since they join by a link and nobody is shown the list of accounts.
 
 ## Putting it online
-Stet's pages are experimental. The server starts with no settings, but nobody can create an account until it can send mail. To try it on your own machine, SMTP=log prints the mail instead. Anyone can join, unless share/joining.stet says otherwise.
+Stet's pages are experimental. The server starts with no settings, but nobody can create an account until it can send mail. To try it on your own machine, SMTP=log prints the mail instead. Anyone can join, unless share/joining.stet says otherwise. There's no quota, and one account filled a 512 MB server in under a minute, after which nobody could save. So turn joining off if strangers can reach it.
 
 For a hosting service, run `stet release --verify --target x86_64-linux-gnu` and then `stet deploy docker`, which adds a Dockerfile and out/backup. Ship everything in out/, and give it these settings. `stet doc DEPLOY BACKUPS` has the rest.
 - HOST=0.0.0.0 serves other machines, and PORT is 8080 by default. HOSTS lists the names that people call it by, separated by commas, such as notes.example.com or a router's nas.lan or nas.fritz.box. The server refuses any other, apart from an address or a local name such as localhost.
