@@ -4,6 +4,7 @@ import server/scenarios { TestClient, anonymous, checkpoint }
 import server/two_worlds { Worlds }
 import ./account { joined, mailed_code, signed_in }
 import ./guides { Details }
+import ./journal
 import ./main { play }
 import ./people { invited }
 import ./scenes { Draft, Reader, drafted, words }
@@ -153,13 +154,14 @@ fn rewrite_secretly(edit worlds: Worlds, guide: Draft, number: Int, outsiders: [
   )
 }
 
-// Has each outsider send the writes whose arguments two_worlds can't make up. They also guess at
+// Has each outsider send the calls whose arguments two_worlds can't make up. They also guess at
 // the secret words, since a refusal of a stale screen could say whether the guess was right.
 fn pry(outsiders: [TestClient], guide: Draft, tester: Str) {
   (tester_id, listed) = (guide.tester_id(tester), guide.wren.send(Server.steps.list(guide.id)))
   for outsider in outsiders {
     for step in listed {
       _ = outsider.post_call(Server.traffic.wave_on(guide.id, tester_id, step.id))
+      _ = outsider.post_call(Server.journal.history(guide.id, step.id, 40))
       guess = words("Reboot")
       _ = outsider.post_call(Server.steps.rewrite(guide.id, step.id, Edit.of(guess, guess)))
       _ = outsider.post_call(Server.steps.take_out(guide.id, Seen.of(ListedStep {
