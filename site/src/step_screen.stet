@@ -81,7 +81,9 @@ fn paragraphs(words: Words) -> List<Paragraph> {
 view Entries(version: Version, edit count: Size) {
   if version.has_more {
     <div>
-      <button class="small" on.click={@count += live_log.lines_at_once}>"Show older entries"</button>
+      <button class="small" on.click={@count += live_log.lines_at_once}>
+        "Show older entries"
+      </button>
     </div>
   }
   if version.lines.is_empty() and not version.has_more {
