@@ -3,17 +3,7 @@
 ## Open questions about the spec
 - **Is a step that's taken out and added again a new step?** Here it is, even with the same words. So someone who was stopped by it counts as unspoiled, and can turn it green. The same goes for a revised draft that's pasted in. The writer is warned when they take a step out. The alternative is to ask which step a new one replaces, and carry over who has seen it. **Settle this before relying on a green lamp in such a guide.**
 - **May anyone make an account, and save as much as they like?** Here they may, and nothing is ever deleted. So one stranger can fill the server's memory, after which nobody can save. The alternatives are to have staff invite everyone, or to set a quota. **Settle this before putting it on the internet.**
-- **Is a guess "unaided"?** Here it isn't. A tester who had to guess got through in spite of the words, so only "It worked" turns a lamp green.
-- **Does a second try count?** Here it doesn't. Someone who was stopped and then gets the same wording to work has already struggled with it, so only their first entry on a step can turn it green.
-- **What if one fresh reader passes a wording and another is stopped by it?** The lamp is green, as the spec's rule says, and stays so until a rewrite. The step still ranks as a trouble spot.
-- **May a stopped tester go on?** Not by themselves, since that would show them later steps. They can try again or read a rewrite, and the writer can wave them on.
-- **Is a rewrite a "later step" if another has been put in front of it?** Here it is, since its new words may give that one away. The tester reads it once they're past the steps that now come before it.
-- **Who has "seen" a step?** Any account that has opened it here. The app can't know that someone read a draft elsewhere or made a second account.
-- **Is the briefing part of each step's wording?** Here it isn't. It has no versions, changing it clears no lamp, and it's left out when the guide is copied. So a lamp can be green thanks to a hint that won't ship. The alternative is to clear every lamp when it changes.
-- **Is someone whose account is disabled still unspoiled?** Here they are, until the writer removes them, so the Summary can offer someone who has left. Leaving them out would tell writers whose account is disabled.
-- **How does a writer tell testers apart?** Only by the names that they chose, which can be the same. The alternative is to show writers their email addresses.
 - **Is a pasted heading with nothing under it a step?** Here it's skipped, as a document's title should be, but so is a bare "## Reboot". The alternative is to refuse such a draft.
-- **Who is a writer?** Anyone with an account, for the guides that they start. Colleagues take turns at writing and testing, so it isn't a role that an admin gives.
 
 ## Rules that must always hold
 Who may see and do what:
@@ -33,10 +23,16 @@ The guide and its log:
 9. Nobody opens a step for the first time while the writer holds it.
 
 ## Other rules that a user would notice
+- Anyone with an account is a writer, for the guides that they start. It isn't a role that an admin gives.
+- Only "It worked" is unaided, so a guess turns no lamp green. Nor does any entry after a tester's first on a step.
+- A lamp that a fresh reader has turned green stays so until a rewrite, even if the same wording stops someone else. The step still ranks as a trouble spot.
 - A lamp that isn't green is red if its current wording has stopped someone, amber if it took a guess or help, blue if it has only worked for people who knew the step, and otherwise dark.
+- Someone has seen a step once their account has opened it here. The app can't know of a draft that they read elsewhere, or of a second account.
 - Opening a step spoils a tester for its rewrites, whether or not they log it. So the next step waits until they ask for it.
 - Any change to a step's title or instructions is a rewrite, even going back to earlier words. Spaces of any kind at either end don't count, and moving a step clears no lamp.
-- A rewrite doesn't change the words under someone who is reading them. They can read it once they've logged the step and are past all that come before it, and being stopped by it doesn't cost them their place if they were already past it.
+- The briefing isn't part of any step's wording. It has no versions, changing it clears no lamp, and it's left out when the guide is copied.
+- A rewrite doesn't change the words under someone who is reading them. They can read it once they've logged the step and are past all that come before it, even one that has since been put in front, and being stopped by it doesn't cost them their place if they were already past it.
+- A stopped tester can't go on by themselves. They can try again or read a rewrite, and the writer can wave them on.
 - Only a step that has been opened and not yet logged counts as open. A stopped tester can log another try at any time. But once they have 20 entries on a step, they can't log that the same wording has stopped them again.
 - A tester is at the first step that they aren't past. So one that's put in behind them comes next, after the one that they have open.
 - Any outcome but "It worked" needs a note.
@@ -44,6 +40,8 @@ The guide and its log:
 - A hold stays until the writer lifts it, even after a rewrite.
 - A step that's taken out can't be put back, and its entries stay in the log. It no longer counts as open for someone who was reading it, but an entry that they still send on it is kept.
 - A removed tester loses all access, and can't rejoin by the link. Their entries still light the lamps, but they aren't counted as unspoiled.
+- Someone whose account is disabled counts as unspoiled until the writer removes them.
+- A writer knows testers only by the names that they chose, which can be the same, and isn't shown their email addresses.
 - While a guide's testing is closed, nobody can join it, open a step or log one, and it leaves its testers' lists. A guide is never deleted.
 - A guide has up to 100 steps. A title has up to 120 characters, instructions 5,000, and a briefing or a note 2,000.
 - Instructions are plain text, apart from code, which is marked with backticks or tildes as in Markdown. Whatever else is on an opening fence's line is shown above its block, so no word is ever hidden.
