@@ -40,6 +40,12 @@ pub fn Draft.titles(self) -> List<Text> {
   @wren.send(Server.steps.list(@id)).map(step => step.words.title)
 }
 
+pub fn Draft.add(self, title: Str) { @wren.send(Server.steps.add(@id, words(title))) }
+
+pub fn Draft.take_out(self, number: Int) {
+  @wren.send(Server.steps.take_out(@id, Seen.of(@step(number))))
+}
+
 pub fn Draft.rewrite(self, number: Int, title: Str) {
   step = @step(number)
   _ = @wren.send(Server.steps.rewrite(@id, step.id, Edit.of(step.words, words(title))))
@@ -68,6 +74,10 @@ pub fn Draft.tester(self, name: Str) -> Reader {
 pub fn Draft.tester_id(self, name: Str) -> Text {
   testers = @wren.send(Server.testers.roster(@id)).testers
   copy (testers.first_where(tester => tester.name == name) else panic("not listed")).id
+}
+
+pub fn Draft.set_removed(self, name: Str, is_removed: Bool) {
+  @wren.send(Server.testers.set_removed(@id, @tester_id(name), is_removed))
 }
 
 pub fn Reader.walk(self) -> Walk { @client.send(Server.walk.current(@id)) }

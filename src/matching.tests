@@ -1,0 +1,168 @@
+// Steps that are added under a title that an older step has had.
+import test_tabs { css }
+import server/scenarios
+import ./guides { Details }
+import ./journal
+import ./main { play }
+import ./scenes { Draft, Reader, drafted }
+import ./steps { Words }
+import ./testers
+import ./traffic
+import ./walk
+
+with scenarios, test_tabs
+
+fn with_ann_and_bo(titles: [Str]) -> (Draft, Reader, Reader) {
+  guide = drafted(titles)
+  (copy guide, guide.tester("ann"), guide.tester("bo"))
+}
+
+test "a step that's added again is blue for the tester it stopped, and green for a fresh one" {
+  play(() => {
+    (guide, ann, bo) = with_ann_and_bo(["Set the port"])
+    ann.attempt(:stopped, "Which port?")
+    old_step = guide.step(1)
+    guide.take_out(1)
+    again = Words { title: " set the PORT ", instructions: "Use 8080." }
+    guide.wren.send(Server.steps.add(guide.id, again))
+    expect guide.lamps() == [:dark] and guide.signal(1).unspoiled == ["bo"]
+
+    tab = guide.wren.open_tab("/guides/{guide.id}/summary")
+    expect tab.texts(css(".reserves b")) == ["bo"]
+    tab.visit("/guides/{guide.id}/steps/{guide.step(1).id}")
+    expect tab.texts(css(".unspoiled .name")) == ["bo"]
+    tab.click("Rewrite")
+    expect tab.is_visible("bo could still turn it green.")
+
+    ann.pass(1)
+    expect guide.lamps() == [:blue]
+    bo.pass(1)
+    expect guide.lamps() == [:green] and guide.signal(1).passed_by == ["bo"]
+
+    lines = guide.wren.send(Server.journal.latest(guide.id, false, 9)).lines.reversed()
+    expect lines.map(it => "{it.tester}|{it.title}|{it.outcome.name}|{it.is_first_sight}") == [
+      "ann|Set the port|stopped|true",
+      "ann| set the PORT |worked|false",
+      "bo| set the PORT |worked|true",
+    ]
+
+    [version] = guide.wren.send(Server.journal.history(guide.id, old_step.id, 9))
+      else panic("it had one wording")
+    expect version.words == old_step.words and version.lines.map(it => it.note) == ["Which port?"]
+  })
+}
+
+test "a title is refused while a step that someone has seen under it is still in the guide" {
+  play(() => {
+    (guide, ann, _) = with_ann_and_bo(["Download", "Set the port"])
+    ann.open()
+    tab = guide.wren.open_tab("/guides/{guide.id}/steps")
+    tab.click("Paste a draft")
+    tab.type("Markdown", "## Check\nLook at it.\n## Download\nGet it.")
+    tab.click("Add these steps")
+    expect tab.is_visible(
+      "Someone has already seen step 1, “Download”. Rewrite that step, or choose another title."
+    )
+    expect guide.titles() == ["Download", "Set the port"]
+
+    guide.add("Set the port")
+    expect guide.signal(3).unspoiled == ["ann", "bo"]
+  })
+}
+
+test "the refusal names the step as it's called now, if its title has changed" {
+  play(() => {
+    (guide, ann, _) = with_ann_and_bo(["Download", "Unzip"])
+    ann.pass(2)
+    guide.rewrite(2, "Unpack")
+    tab = guide.wren.open_tab("/guides/{guide.id}/steps")
+    tab.type("Step title", "Unzip")
+    tab.type("Instructions", "Unzip it.")
+    tab.click("Add step")
+    expect tab.is_visible(
+      "Someone has already seen step 2, “Unpack”, which was once “Unzip”. Rewrite that step, or choose another title."
+    )
+    expect guide.titles() == ["Download", "Unpack"]
+  })
+}
+
+test "a removed tester stays spoiled, by any title that the step has had, and for later matches" {
+  play(() => {
+    (guide, ann, _) = with_ann_and_bo(["Unzip"])
+    ann.open()
+    guide.rewrite(1, "Unpack")
+    guide.set_removed("ann", true)
+    guide.take_out(1)
+    guide.add("Unzip")
+    guide.set_removed("ann", false)
+    expect guide.signal(1).unspoiled == ["bo"]
+    expect guide.add("Unzip") fails e and e.message.contains("step 1, “Unzip”")
+
+    guide.rewrite(1, "Extract")
+    guide.take_out(1)
+    guide.add("Extract")
+    expect guide.signal(1).unspoiled == ["bo"]
+  })
+}
+
+test "a step is new to everyone under a new title, or in another guide" {
+  play(() => {
+    (guide, ann, _) = with_ann_and_bo(["Unzip"])
+    ann.pass(1)
+    instructions = guide.step(1).words.instructions
+    guide.take_out(1)
+    guide.wren.send(Server.steps.add(guide.id, Words { title: "Unpack", instructions }))
+    expect guide.signal(1).unspoiled == ["ann", "bo"]
+
+    id = guide.wren.send(Server.guides.create(Details { title: "Install Osprey", briefing: "" }))
+    second = Draft { wren: guide.wren, id }
+    _ = ann.client.send(Server.testers.join(second.code()))
+    second.add("Unzip")
+    expect second.signal(1).unspoiled == ["ann"]
+  })
+}
+
+test "a draft's steps don't match each other, the first time that it's pasted or the second" {
+  play(() => {
+    (guide, ann, _) = with_ann_and_bo([])
+    draft = "# Kestrel\n## Install\n### On Linux\nGet it.\n## Run\n### On Linux\nRun it."
+    guide.wren.send(Server.steps.add_draft(guide.id, draft))
+    expect guide.titles() == ["On Linux", "On Linux"]
+    ann.pass(2)
+    expect guide.lamps() == [:green, :green]
+
+    for _ in 0..2 { guide.take_out(1) }
+    guide.wren.send(Server.steps.add_draft(guide.id, draft))
+    ann.pass(2)
+    expect guide.lamps() == [:blue, :blue]
+  })
+}
+
+test "someone who knows a step that's added again still opens it in turn, and waits at a hold" {
+  play(() => {
+    (guide, ann, _) = with_ann_and_bo(["Unzip", "Launch"])
+    ann.pass(1)
+    guide.take_out(1)
+    guide.add("Unzip")
+    step_id = guide.step(2).id
+    expect ann.client.send(Server.walk.open(guide.id, step_id)) fails e
+      and e.message == "That isn't your next step."
+
+    guide.wren.send(Server.traffic.set_held(guide.id, step_id, true))
+    ann.pass(1)
+    expect ann.walk().place.status is :held and ann.walk().open_step is none
+    expect ann.open() fails e and e.message == "The writer is holding this step for now."
+  })
+}
+
+test "titles match whatever their case, and whatever spaces are at their ends" {
+  title: Text = each("\u{a0}ÜBER DIE STRASSE\u{3000}", "\tu\u{308}ber die straße\n")
+  play(() => {
+    (guide, ann, _) = with_ann_and_bo(["Über die Straße"])
+    ann.open()
+    guide.take_out(1)
+    guide.add(title)
+    guide.add("Uber die Straße")
+    expect guide.signal(1).unspoiled == ["bo"] and guide.signal(2).unspoiled == ["ann", "bo"]
+  })
+}
