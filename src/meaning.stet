@@ -1,5 +1,6 @@
 // What the spec's words mean, in terms of the saved rows. Claims use these, and they call none of
 // the code that they judge, so that a slip there can't change both.
+import unicode
 import server/private_rows
 import ./lamps { Lamp }
 import ./records { Entry, Note, Outcome, Wording }
@@ -55,6 +56,34 @@ pub spec fn was_read_cold(db: State, guide_id: Text, step_id: Text) -> Bool {
 pub spec fn is_fresh(db: State, guide_id: Text, tester: Text, step_id: Text) -> Bool {
   seen = db.sightings.row((guide_id, tester, step_id)) else return true
   db.steps.row((guide_id, step_id))?.version == seen.first_version and seen.entry_count == 0
+}
+
+pub spec fn has_seen(db: State, guide_id: Text, tester: Text, step_id: Text) -> Bool {
+  db.sightings.row((guide_id, tester, step_id)) is not none
+}
+
+// Case, and spaces at either end, don't count.
+pub spec fn has_had_title(db: State, guide_id: Text, step_id: Text, title: Text) -> Bool {
+  any version: Int {
+    words_at(db, guide_id, step_id, version) is some(words)
+      and unicode.name_key(words.title) == unicode.name_key(title)
+  }
+}
+
+// Whether a change adds no step that's fresh to someone who had seen a step that has had its title.
+pub spec fn makes_nobody_fresh_again(before: State, after: State) -> Bool {
+  every added: (Text, Text) {
+    every seen: (Text, Text) {
+      ((guide_id, step_id), (tester, older_id)) = (added, seen)
+      if before.steps.row(added) is none
+          and after.steps.row(added) is not none
+          and words_at(after, guide_id, step_id, 1) is some(words)
+          and has_had_title(before, guide_id, older_id, words.title)
+          and has_seen(before, guide_id, tester, older_id) {
+        not is_fresh(after, guide_id, tester, step_id)
+      }
+    }
+  }
 }
 
 pub spec fn is_tester(db: State, guide_id: Text, user: Text) -> Bool {

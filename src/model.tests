@@ -27,6 +27,7 @@ type Move =
   | open(Who, Int)
   | log(Who, Int, Outcome)
   | add
+  | add_again(Int, version: Int)  // Adds a step under the title that this one had then.
   | rewrite(Int)
   | resave(Int)
   | move(Int, before: Int?)
@@ -44,15 +45,28 @@ data Event { who: Who, step: Int, version: Int, act: Act }
 
 data Model {
   versions: List<Int> = [1, 1, 1],
+  first_titles: List<Text> = [new_title(0, 1), new_title(1, 1), new_title(2, 1)],
   order: List<Int> = [0, 1, 2],
   held: Set<Int> = Set(),
   joined: Set<Who> = Set(),
   removed: Set<Who> = Set(),
   is_closed: Bool = false,
   history: List<Event> = [],
+  knew: Set<(Who, Int)> = Set(),  // Who had seen a step that matched, as each was added.
 }
 
-fn title(step: Int, version: Int) -> Text { "Step {step} v{version}" }
+fn new_title(step: Int, version: Int) -> Text { "Step {step} v{version}" }
+
+fn Model.title(self, step: Int, version: Int) -> Text {
+  if version == 1 { copy @first_titles[step] } else { new_title(step, version) }
+}
+
+// The title of the step that a move adds. One that's used again differs in its case and spaces, so
+// the two steps' words can still be told apart.
+fn Model.added_title(self, move: Move) -> Text {
+  :add_again(step, version) = move else return new_title(@versions.size, 1)
+  " {@title(step, version).trim().upper_ascii()}{" ".repeat(@versions.size)}"
+}
 
 fn Event.outcome(self) -> Outcome? {
   if @act is :logged(outcome) { outcome } else { none }
@@ -73,6 +87,23 @@ fn Model.is_past(self, who: Who, step: Int) -> Bool {
 
 fn Model.is_stopped(self, who: Who, step: Int) -> Bool {
   @version_read(who, step) is not none and not @is_reading(who, step) and not @is_past(who, step)
+}
+
+fn Model.has_seen(self, who: Who, step: Int) -> Bool {
+  not @events(who, step).is_empty() or @knew.has((who, step))
+}
+
+fn Model.matching(self, move: Move) -> List<Int> {
+  wanted = @added_title(move).trim().lower_ascii()
+  var found = List<Int>()
+  for step, latest in @versions {
+    for version in 1..=latest {
+      has_had_it = @title(step, version).trim().lower_ascii() == wanted
+      if has_had_it and Who.all.any(who => @has_seen(who, step)) { found.push(step) }
+    }
+  }
+
+  found
 }
 
 fn Model.has_reached(self, who: Who, step: Int) -> Bool {
@@ -113,7 +144,8 @@ fn Model.allows(self, move: Move) -> Bool {
       @order.has(step) and (before is not some(next) or (next != step and @order.has(next)))
     :wave_on(who, step) => @is_stopped(who, step)
     :remove(who, _) => @joined.has(who)
-    :add | :hold(_, _) | :close(_) | :restart => true
+    :add | :add_again(_, _) => not @matching(move).any(step => @order.has(step))
+    :hold(_, _) | :close(_) | :restart => true
   }
 }
 
@@ -125,7 +157,14 @@ fn Model.apply(edit self, move: Move) {
     }
     :log(who, step, outcome) => @record(who, step, :logged(outcome))
     :wave_on(who, step) => @record(who, step, :waved_on)
-    :add => {
+    :add | :add_again(_, _) => {
+      for who in Who.all {
+        if @matching(move).any(step => @has_seen(who, step)) {
+          _ = @knew.add((who, @versions.size))
+        }
+      }
+
+      @first_titles.push(@added_title(move))
       @order.push(@versions.size)
       @versions.push(1)
     }
@@ -156,7 +195,8 @@ fn Model.tries(self, who: Who, step: Int) -> List<Outcome> {
 
 // Whether they never saw an earlier version, and their first try at this one went so.
 fn Model.is_fresh(self, who: Who, step: Int, first_try: Outcome?) -> Bool {
-  @events(who, step).all(it => it.version == @versions[step])
+  not @knew.has((who, step))
+    and @events(who, step).all(it => it.version == @versions[step])
     and @tries(who, step).first() == first_try
 }
 
@@ -213,21 +253,26 @@ fn Session.send(edit self, move: Move) {
       report = Report { outcome, note: note(who, step) }
       @clients[Int(who)].send(Server.walk.log(id, Seen.of(turn), report))
     }
-    :add => {
-      wren.send(Server.steps.add(id, words(title(@step_ids.size, 1))))
+    :add | :add_again(_, _) => {
+      @guide.add(@model.added_title(move))
       @step_ids.push(@guide.step(@model.order.size + 1).id)
     }
     :rewrite(step) | :resave(step) => {
       version = @model.versions[step]
       next = if move is :rewrite(_) { version + 1 } else { version }
-      change = Edit.of(words(title(step, version)), words(title(step, next)))
+      change = Edit.of(words(@model.title(step, version)), words(@model.title(step, next)))
       _ = wren.send(Server.steps.rewrite(id, @step_ids[step], change))
     }
     :move(step, before) =>
       wren.send(Server.steps.move(id, @step_ids[step], before.map(next => copy @step_ids[next])))
     :take_out(step) => {
       version = @model.versions[step]
-      listed = steps.ListedStep { id: @step_ids[step], version, words: words(title(step, version)) }
+      listed = steps.ListedStep {
+        id: @step_ids[step],
+        version,
+        words: words(@model.title(step, version)),
+      }
+
       wren.send(Server.steps.take_out(id, Seen.of(listed)))
     }
     :hold(step, is_held) => wren.send(Server.traffic.set_held(id, @step_ids[step], is_held))
@@ -269,14 +314,14 @@ fn Session.compare_board(self) {
   expect shown.testers.map(it => (it.name, it.place))
     == active.map(who => (Text(who.name), model.place(who)))
   expect shown.signals.map(it => it.title)
-    == model.order.map(step => title(step, model.versions[step]))
+    == model.order.map(step => model.title(step, model.versions[step]))
   for position, step in model.order {
     signal = shown.signals[position]
     expect (signal.lamp, signal.is_held) == (model.lamp(step), model.held.has(step))
     expect signal.passed_by.sorted()
       == names(Who.all.filter(who => model.is_fresh(who, step, :worked)))
     expect signal.unspoiled == names(active.filter(who => model.is_fresh(who, step, none)))
-    expect signal.unseen_by == names(active.filter(who => model.events(who, step).is_empty()))
+    expect signal.unseen_by == names(active.filter(who => not model.has_seen(who, step)))
     expect signal.trouble_score == model.trouble_score(step)
 
     to_ask = shown.reserves.filter(it => it.steps.has(position + 1)).map(it => it.name)
@@ -284,8 +329,9 @@ fn Session.compare_board(self) {
   }
 }
 
-fn Event.text(self) -> Text? {
-  "{@who.name}, {title(@step, @version)}, {(try @outcome()).name}, {note(@who, @step)}"
+fn Model.text(self, event: Event) -> Text? {
+  Event { who, step, version, act: _ } = event
+  "{who.name}, {@title(step, version)}, {(try event.outcome()).name}, {note(who, step)}"
 }
 
 fn line_text(line: journal.Line) -> Text {
@@ -294,7 +340,7 @@ fn line_text(line: journal.Line) -> Text {
 
 fn Session.compare_log(self) {
   lines = @guide.wren.send(Server.journal.latest(@guide.id, false, 1_000)).lines.reversed()
-  expect lines.map(line_text) == @model.history.filter_map(it => it.text())
+  expect lines.map(line_text) == @model.history.filter_map(it => @model.text(it))
 }
 
 fn Session.compare_screen(self, who: Who) {
@@ -312,7 +358,7 @@ fn Session.compare_screen(self, who: Who) {
 
   own = client.send(Server.journal.own(@guide.id)).reversed()
   expect own.map(it => line_text(it.line))
-    == model.history.filter(it => it.who == who).filter_map(it => it.text())
+    == model.history.filter(it => it.who == who).filter_map(it => model.text(it))
 
   // The page only offers a rewrite between steps.
   if place.status is not :reading {
@@ -326,7 +372,7 @@ fn Session.compare_screen(self, who: Who) {
 
 fn Model.title_read(self, who: Who, at: Int?) -> Text? {
   step = try at
-  title(step, try @version_read(who, step))
+  @title(step, try @version_read(who, step))
 }
 
 // Testers often make the move that's next for them, or few would get past the first step. The rest
@@ -354,8 +400,20 @@ fn random_move(edit rng: random.Rng, model: Model) -> Move {
   }
 }
 
+// Takes out or rewrites the first step, which testers are likeliest to have seen, or uses a title
+// again.
+fn redrafting_move(edit rng: random.Rng, model: Model) -> Move {
+  step = rng.below(model.versions.size)
+  match rng.below(5) {
+    0..=1 => :take_out(model.order.first() else step)
+    2 => :rewrite(model.order.first() else step)
+    else => :add_again(step, 1 + rng.below(model.versions[step]))
+  }
+}
+
 // Closing, removing and holding are soon undone, or the rest would only be refusals.
-fn next_move(edit rng: random.Rng, model: Model) -> Move {
+fn next_move(edit rng: random.Rng, model: Model, seed: Int) -> Move {
+  if seed >= first_redrafting_seed and rng.below(6) == 0 { return redrafting_move(edit rng, model) }
   if model.is_closed and rng.below(4) == 0 { return :close(false) }
   for who in model.removed {
     if rng.below(8) == 0 { return :remove(who, false) }
@@ -368,18 +426,19 @@ fn next_move(edit rng: random.Rng, model: Model) -> Move {
   random_move(edit rng, model)
 }
 
-const session_count = 40
+const session_count = 60
+const first_redrafting_seed = 40
 const session_length = 100
 
 test "what the server accepts, and what it shows each person, agree with the model" with scenarios {
   set_time_limit(5m)
   seed = each(0..session_count)
   play(() => {
-    guide = drafted([title(0, 1), title(1, 1), title(2, 1)])
+    guide = drafted(Model {}.first_titles.map(it => it[..]))
     clients = Who.all.map(who => joined(who.name))
     step_ids = [1, 2, 3].map(number => guide.step(number).id)
     var session = Session { guide, clients, step_ids }, rng = random.new(seed)
-    for _ in 0..session_length { session.make(next_move(edit rng, session.model)) }
+    for _ in 0..session_length { session.make(next_move(edit rng, session.model, seed)) }
   })
 }
 
@@ -398,6 +457,11 @@ fn Model.situation(self, move: Move) -> Str? {
     :open(who, step) if @may_open(who, step) and @is_past(who, step) => "rereading"
     :open(who, step) if @held.has(step) and @version_read(who, step) is none => "held"
     :log(_, step, _) if @allows(move) and not @order.has(step) => "logging one that's out"
+    :log(who, step, :worked) if @allows(move) and @knew.has((who, step)) => "passing a known one"
+    :add_again(_, _) if not @allows(move) => "matching one that's in"
+    :add_again(_, _) if @matching(move).is_empty() => "repeating an unseen title"
+    :add_again(_, version) if version > 1 => "matching by a rewrite's title"
+    :add_again(_, _) if @matching(move).size > 1 => "matching several"
     :wave_on(_, _) if @allows(move) => "waved on"
     :rewrite(step) if @allows(move) => @lamp(step).name
     else => none
@@ -409,7 +473,7 @@ test "the sessions reach each situation that the rules are about" {
   for seed in 0..session_count {
     var model = Model {}, rng = random.new(seed)
     for _ in 0..session_length {
-      move = next_move(edit rng, model)
+      move = next_move(edit rng, model, seed)
       if model.situation(move) is some(name) { counts.get_or_insert(name, 0) += 1 }
       if model.allows(move) { model.apply(move) }
     }
@@ -418,6 +482,8 @@ test "the sessions reach each situation that the rules are about" {
   expect counts.all((_, count) => count >= 5)
   expect counts.keys().sorted() == [
     "amber", "blue", "closed", "dark", "early", "early rewrite", "green", "held",
-    "logging one that's out", "red", "removed", "rereading", "waved on",
+    "logging one that's out", "matching by a rewrite's title", "matching one that's in",
+    "matching several", "passing a known one", "red", "removed", "repeating an unseen title",
+    "rereading", "waved on",
   ]
 }

@@ -4,6 +4,7 @@ import server/members
 import server/private_rows { Private }
 import server/saved_state
 import server/store
+import ./meaning { makes_nobody_fresh_again }
 import ./records { Entry, Guide, Note, Sighting, Step, Tester, Wording }
 import ./roles { Role }
 import ./rules
@@ -162,6 +163,9 @@ pub State is saved_state.Stored {
 
     if not tx.skips_proof {
       proved require if is_valid(before) { is_valid(after) }
+
+      // This is only proved, since testing it would take a look inside every wording.
+      proved require if is_valid(before) { makes_nobody_fresh_again(before, after) }
     }
   }
 
