@@ -1,7 +1,6 @@
 # Notes
 
 ## Open questions about the spec
-- **Is a step that's taken out and added again a new step?** Here it is, even with the same words. So someone who was stopped by it counts as unspoiled, and can turn it green. The same goes for a revised draft that's pasted in. The writer is warned when they take a step out. The alternative is to ask which step a new one replaces, and carry over who has seen it. **Settle this before relying on a green lamp in such a guide.**
 - **May anyone make an account, and save as much as they like?** Here they may, and nothing is ever deleted. So one stranger can fill the server's memory, after which nobody can save. The alternatives are to have staff invite everyone, or to set a quota. **Settle this before putting it on the internet.**
 - **Is a pasted heading with nothing under it a step?** Here it's skipped, as a document's title should be, but so is a bare "## Reboot". The alternative is to refuse such a draft.
 
@@ -16,7 +15,7 @@ The guide and its log:
 2. Rewriting a step clears that lamp, and no other.
 3. An entry stays attached to the words that its author read. No entry and no wording is ever changed or removed.
 4. Nobody is shown a step before they're past every step that comes before it, and nobody has two steps open at once.
-5. Nobody is shown a step without that being recorded, and the record is never forgotten. Nobody becomes a fresh reader again.
+5. Nobody is shown a step without that being recorded, and the record is never forgotten. Nobody becomes a fresh reader again, even if the step is added again under a title that it has had.
 6. A tester never sees anyone else's notes.
 7. Nobody logs an entry in someone else's name, or on a step that they haven't opened. The one exception is the sample's made-up testers, whose history arrives with it.
 8. A writer can't test their own guide.
@@ -39,6 +38,10 @@ The guide and its log:
 - Trouble spots are ranked by the current wording alone. Each tester counts once, at their worst: 5 for a stop, 3 for help and 1 for a guess. A tie goes to the earlier step.
 - A hold stays until the writer lifts it, even after a rewrite.
 - A step that's taken out can't be put back, and its entries stay in the log. It no longer counts as open for someone who was reading it, but an entry that they still send on it is kept.
+- A new step, typed or pasted, **matches** each older step of its guide that somebody has seen and that has ever had its title. Case, spaces at either end, and how an accented letter was typed don't count. A draft's steps don't match each other.
+- If a matching step is still in the guide, the new one is refused, and a draft then adds nothing. The refusal gives that step's number and current title.
+- Otherwise everyone who had seen a matching step, even a removed tester, counts as having seen an earlier version of the new one, and that goes for later matches too. No entry of theirs on it is a first sight. They still open it in turn and wait at a hold, and old entries stay with the old step.
+- Steps are matched only as they're added. So a rewrite to an old title matches nothing, and steps that an earlier release saved stay as they are.
 - A removed tester loses all access, and can't rejoin by the link. Their entries still light the lamps, but they aren't counted as unspoiled.
 - Someone whose account is disabled counts as unspoiled until the writer removes them.
 - A writer knows testers only by the names that they chose, which can be the same, and isn't shown their email addresses.

@@ -9,21 +9,22 @@ A walkthrough log for draft installation guides. Testers follow a guide one step
 Create an account with the code that's printed, and press **Load a sample guide**. To try the other side, open the link on its Testers screen in a private window, and create a second account.
 
 - **A writer** adds steps or pastes a Markdown draft, sends out the link, and rewrites what trips people up. They can hold fresh readers before a step until it's mended, and wave on someone who is stopped. The Summary says what has passed, and who to ask next.
+- **A step that's added again** under a title that it has had is still known to those who saw it, so they can't turn it green. That goes by the title alone: **a step that's added under a new title is new to everyone,** whatever its instructions, and stays so if it's later given the old title.
 - **A tester** opens each step when they're ready for it, and sees only their own log.
 - **Admins and staff** look after accounts, at /people, and can't see other people's guides. Staff invite and disable members. Admins give roles, and can demote or disable each other.
 
 ## What's proved
-The proofs are about the server, and about calls that return. A step that's taken out and added again is a different step to them (see NOTES.md). They take Stet's store and sign-in on trust, and say nothing of the page or of timing.
+The proofs are about the server, and about calls that return. They take Stet's store and sign-in on trust, and say nothing of the page or of timing.
 
 **For every change that the server can save** (src/rules.stet), including any that's added later:
 - Only its writer changes a guide, its steps or its wordings.
 - No entry, note or wording is ever changed or removed. A step never goes back to an earlier version, and one that's taken out never comes back.
-- The record of which version someone first opened is never changed or removed.
+- The record of which version someone first opened is never changed or removed. The record of who already knew a step is made as it's added, and never changes either.
 - People join as themselves, and never as testers of their own guide. Only the writer removes them or brings them back, and nobody renames them.
 - Someone opens a step or its rewrite only if they're past every step before it, and only in its current wording. They don't first open one that's held.
 - A tester gets past a step only by an entry that doesn't say that it stopped them, or by the writer's wave. Someone who was past it stays so once they've logged its rewrite.
 - A removed tester opens and logs nothing, and nothing is joined, opened or logged in a closed guide.
-- An entry is in its author's name, and is about the version that they last opened. It's marked as a first sight exactly when it's their first on that step, and they opened no earlier version.
+- An entry is in its author's name, and is about the version that they last opened. It's marked as a first sight exactly when it's their first on that step, they opened no earlier version, and they didn't already know the step.
 - Once a tester has 20 entries on a step, each further one has to move them, so they can't repeat a stop.
 
 The sample's made-up testers are exempt from joining as themselves and from the last five, in the one change that loads the sample.
@@ -31,8 +32,9 @@ The sample's made-up testers are exempt from joining as themselves and from the 
 **Of all the saved rows,** the sample's too (src/validity.stet): nobody has two of a guide's steps open at once, nobody has opened a version that isn't written, and each entry is about a version between the first and the last that its author opened. Rows that an earlier release saved are checked for this at the start, and the server doesn't start if they fail.
 
 **Of the queries and mutations that the page calls:**
-- Every lamp on the writer's board and first screen has the color that NOTES.md gives it, going by all of that step's saved entries. So on the board, a lamp is green only if someone who opened no earlier version got through the current wording unaided.
-- The board's unspoiled are exactly the testers who haven't been removed, and have neither opened an earlier wording nor logged this one. For a step that isn't green, it offers someone under "Who to ask next" exactly when their next unaided pass would turn it green, if nothing else happens first (src/promises.stet).
+- Every lamp on the writer's board and first screen has the color that NOTES.md gives it, going by all of that step's saved entries. So on the board, a lamp is green only if someone who opened no earlier version, and didn't already know the step, got through the current wording unaided.
+- The board's unspoiled are exactly the testers who haven't been removed, didn't already know the step, and have neither opened an earlier wording nor logged this one. For a step that isn't green, it offers someone under "Who to ask next" exactly when their next unaided pass would turn it green, if nothing else happens first (src/promises.stet).
+- Adding steps, typed, pasted or the sample's, leaves none of them fresh to anyone who had seen a step that has had its title. That's proved of `drafting.add_steps`, which all three call, and not of other code that might write to the table of steps.
 - A rewrite changes no other lamp. If it's accepted, new words are saved as they were sent and leave that lamp dark, and the same words change nothing.
 - Opening a step, logging an entry and waving someone on are accepted exactly when NOTES.md allows them. The entry has the outcome and the note that were sent. Joining takes the guide's current link.
 - A tester's open step is shown in the version that their entry will be about. Each line of a log is a saved entry, with its author's name and note, and the words that they read. A tester's log has only their own. The writer is sent no more entries than they asked for, in the log or on any one wording. That a log leaves out no others is only tested.
@@ -45,7 +47,7 @@ The last two cover the queries that src/privacy.stet lists, which today is all t
 Only staff can set someone else's name. That's checked on every change.
 
 ## What's only tested
-Everything else. That includes all of the page, accounts, how a draft is split into steps, who is listed as having passed a step or as never having opened it, the ranking of trouble spots, where a tester is shown to be, which rewrites they're offered, and that the writer's other changes are accepted and do what was asked. It also includes that a mutation's reply gives nothing away, and that a tester can't tell how another got on.
+Everything else. That includes all of the page, accounts, how a draft is split into steps, when a new step's title is refused, that adding a step spoils nobody else, who is listed as having passed a step or as never having opened it, the ranking of trouble spots, where a tester is shown to be, which rewrites they're offered, and that the writer's other changes are accepted and do what was asked. It also includes that a mutation's reply gives nothing away, and that a tester can't tell how another got on.
 - src/model.tests plays random sessions beside a plain model of the spec. The model decides which moves are allowed, and what the board, the log and each tester's screen show after each.
 - src/access.tests tries the routes as strangers. It also checks that no reply, to a query or a mutation, depends on another's entry, a later step, an earlier or a skipped wording, an unopened rewrite or a stranger's guide.
 - src/state.tests breaks each of the store's rules on purpose, since one that allowed too much would be proved too.
@@ -54,7 +56,7 @@ Everything else. That includes all of the page, accounts, how a draft is split i
 - src/races.tests has several people act at once. Other scenes cover stale screens, lost replies, crashes and restarts, and read back the figures on each screen.
 
 ## The code
-- src/records.stet and src/state.stet are the saved data, and src/access.stet says who may see what. `drafting` and `reading` make the changes, and `progress`, `lamps` and `trouble` work out what they mean. The files that src/routes.stet lists export what the page calls.
+- src/records.stet and src/state.stet are the saved data, and src/access.stet says who may see what. `drafting` and `reading` make the changes, `matching` finds who already knows a new step, and `progress`, `lamps` and `trouble` work out what they mean. The files that src/routes.stet lists export what the page calls.
 - `meaning`, `promises` and `privacy` are only for proofs, and the server never runs them.
 - site/src/ is the page, which starts in app.stet. share/markup.stet finds headings and code in a text, for both the page and the server.
 - Of Stet's parts, it leaves out extra/panes, since the line wraps to fit whatever room the log leaves, and widgets/tabs, since each of a guide's screens has its own address. It has no MultiSelect for testers, since they join by a link and nobody is shown the list of accounts.

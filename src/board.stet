@@ -18,7 +18,7 @@ pub data Signal {
   is_held: Bool,
   passed_by: List<Text>,  // Those who passed the current wording at first sight.
   unspoiled: List<Text>,  // Those who still could.
-  unseen_by: List<Text>,  // Those who still could after a rewrite, as they've never opened it.
+  unseen_by: List<Text>,  // Those who still could after a rewrite, as they've never seen it.
   trouble: Trouble,
   trouble_score: Int,
 }
@@ -189,17 +189,13 @@ fn fresh_steps(db: State, guide_id: Str, tester_id: Str, signals: [Signal]) -> L
   claim every number: Int {
     result.has(number) == any signal in signals {
       signal.number == number
+        and db.old_readers.row((guide_id, signal.id, tester_id)) is none
         and lamps.is_unspoiled(db.sightings.row((guide_id, tester_id, signal.id)), signal.version)
     }
   }
 
   signals
-    .filter(
-      signal => lamps.is_unspoiled(
-        db.sightings.get((guide_id, tester_id, signal.id)),
-        signal.version,
-      )
-    )
+    .filter(signal => is_unspoiled(db, guide_id, tester_id, signal.id, signal.version))
     .map(signal => signal.number)
 }
 
@@ -215,6 +211,11 @@ fn unspoiled(
   among: [ListedTester],
 ) -> List<Text> {
   among
-    .filter(tester => lamps.is_unspoiled(db.sightings.get((guide_id, tester.id, step_id)), version))
+    .filter(tester => is_unspoiled(db, guide_id, tester.id, step_id, version))
     .map(tester => tester.name)
+}
+
+fn is_unspoiled(db: State, guide_id: Str, tester_id: Str, step_id: Str, version: Int) -> Bool {
+  lamps.is_unspoiled(db.sightings.get((guide_id, tester_id, step_id)), version)
+    and not db.old_readers.has((guide_id, step_id, tester_id))
 }

@@ -1,17 +1,66 @@
 // The changes that a writer makes to a guide's steps. Callers have checked who is asking.
 import calls
-import server/backend { Tx }
+import unicode
+import server/backend { Tx, User }
 import server/private_rows { Private }
-import ./records { Step, Wording }
+import ./matching
+import ./meaning { has_had_title, has_seen, makes_nobody_fresh_again, words_at }
+import ./records { Guide, OldReader, Step, Wording }
 import ./state { State }
 import ./validity { is_valid }
 
 // The control room shows every step at once, and stops being readable at about this many.
 pub const max_steps = 100
 
-// Adds a step at the end of the guide, and returns its id.
-pub fn add_step(edit db: State, edit tx: Tx, guide_id: Str, wording: Wording) -> Text {
+// Adds steps at the end of the guide, and returns their ids. They're matched against the steps that
+// were there before, and not against each other.
+pub fn add_steps(
+  edit db: State,
+  edit tx: Tx,
+  user: User,
+  guide_id: Text,
+  wordings: [Wording],
+) -> List<Text> {
   claim if is_valid(old db) { is_valid(db) }
+  claim if succeeds { makes_nobody_fresh_again(old db, db) }
+  claim if succeeds { only_adds_steps(old db, db, guide_id) }
+
+  past = matching.past_titles(db, user, guide_id)
+  var step_ids = List<Text>()
+  for wording in wordings {
+    invariant if is_valid(old db) { is_valid(db) }
+    invariant makes_nobody_fresh_again(old db, db)
+    invariant only_adds_steps(old db, db, guide_id)
+
+    old_readers = matching.old_readers(db, guide_id, past, wording.title)
+    prove every seen: (Text, Text) {
+      if has_had_title(old db, guide_id, seen.1, unicode.name_key(wording.title))
+          and has_seen(old db, guide_id, seen.0, seen.1) {
+        old_readers.has(seen.0)
+      }
+    }
+
+    step_ids.push(add_step(edit db, edit tx, guide_id, wording, old_readers))
+  }
+
+  step_ids
+}
+
+pub fn add_step(
+  edit db: State,
+  edit tx: Tx,
+  guide_id: Str,
+  wording: Wording,
+  old_readers: Set<Text>,
+) -> Text {
+  claim if is_valid(old db) { is_valid(db) }
+  claim if succeeds { only_adds_steps(old db, db, guide_id) }
+  claim if succeeds {
+    db.steps.differs_only_at(old db.steps, (guide_id, result))
+      and is_added(old db, db, guide_id, result)
+      and words_at(db, guide_id, result, 1) == wording
+      and every tester in old_readers { db.old_readers.row((guide_id, result, tester)) is not none }
+  }
 
   var guide = db.guides.get(guide_id) else fail calls.not_found()
   if guide.order.size >= max_steps {
@@ -21,9 +70,49 @@ pub fn add_step(edit db: State, edit tx: Tx, guide_id: Str, wording: Wording) ->
   step_id = tx.new_id()
   db.wordings.insert((guide_id, step_id, 1), Private(guide_id, wording))
   db.steps.insert((guide_id, step_id), Step { version: 1 })
+  for tester in old_readers {
+    db.old_readers.put((guide_id, step_id, tester), OldReader {})
+  }
+
   guide.order.push(step_id)
   db.guides.put(guide_id, guide)
   step_id
+}
+
+// Whether all that has changed is that this guide has new steps, with their words and old readers.
+spec fn only_adds_steps(was: State, now: State, guide_id: Text) -> Bool {
+  identical(now, State {
+    ..was,
+    guides: now.guides,
+    steps: now.steps,
+    wordings: now.wordings,
+    old_readers: now.old_readers,
+  })
+    and now.guides.differs_only_at(was.guides, guide_id)
+    and (match (was.guides.row(guide_id), now.guides.row(guide_id)) {
+      (some(before), some(after)) => identical(after, Guide { ..before, order: after.order })
+        and every id in after.order { before.order.has(id) or is_added(was, now, guide_id, id) }
+      (none, none) => true
+      else => false
+    })
+    and (every key: (Text, Text) {
+      now.steps.row(key) == was.steps.row(key)
+        or (key.0 == guide_id and is_added(was, now, key.0, key.1))
+    })
+    and (every key: (Text, Text, Int) {
+      now.wordings.row(key) == was.wordings.row(key)
+        or (key.0 == guide_id and was.wordings.row(key) is none)
+    })
+    and every key: (Text, Text, Text) {
+      now.old_readers.row(key) == was.old_readers.row(key)
+        or (now.old_readers.row(key) is not none and is_added(was, now, key.0, key.1))
+    }
+}
+
+spec fn is_added(was: State, now: State, guide_id: Text, step_id: Text) -> Bool {
+  was.steps.row((guide_id, step_id)) is none
+    and now.steps.row((guide_id, step_id))?.version == 1
+    and now.wordings.row((guide_id, step_id, 1)) is not none
 }
 
 // Gives a step its next version. The earlier ones stay, since entries are attached to them.

@@ -42,7 +42,7 @@ pub fn proves(entry: Entry, version: Int) -> Bool {
   entry.version == version and entry.is_first_sight and entry.outcome is :worked
 }
 
-// Whether a tester's next entry on a step would be a first sight of its current `version`. Just
+// Whether a tester's sighting of a step leaves them a first sight of its current `version`. Just
 // opening an earlier one spoils them, whether or not they logged it.
 pub fn is_unspoiled(sighting: Sighting?, version: Int) -> Bool {
   seen = sighting else return true

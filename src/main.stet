@@ -13,6 +13,7 @@ import server/http
 import server/private_rows
 import server/saved_state
 import ./access
+import ./drafting
 import ./people
 import ./privacy
 import ./promises
@@ -21,6 +22,9 @@ import ./state { database }
 
 // Only these can look inside a saved wording or note, and each claims whom it does that for.
 claim never uses private_rows.read_as except [access.wording, access.note]
+
+// So that no new step skips the search for those who already know it.
+claim never uses drafting.add_step except [drafting.add_steps]
 
 fn main() {
   system.private_file_modes()  // so that this machine's other users can't read what it saves

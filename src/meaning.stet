@@ -40,8 +40,8 @@ spec fn is_on_current_wording(db: State, guide_id: Text, step_id: Text, entry: E
   entry.step == step_id and db.steps.row((guide_id, step_id))?.version == entry.version
 }
 
-// Whether someone got through the current wording unaided, and never opened an earlier one. This
-// goes by their sighting, and not by how their entry is marked.
+// Whether someone got through the current wording unaided, and never saw an earlier one. This
+// goes by the records of what they've seen, and not by how their entry is marked.
 pub spec fn was_read_cold(db: State, guide_id: Text, step_id: Text) -> Bool {
   any key: (Text, Text) {
     key.0 == guide_id
@@ -49,36 +49,44 @@ pub spec fn was_read_cold(db: State, guide_id: Text, step_id: Text) -> Bool {
       and is_on_current_wording(db, guide_id, step_id, entry)
       and entry.outcome is :worked
       and db.sightings.row((guide_id, entry.tester, step_id))?.first_version == entry.version
+      and db.old_readers.row((guide_id, step_id, entry.tester)) is none
   }
 }
 
-// Whether they've opened no earlier wording of the step, and haven't logged this one.
+// Whether they've seen no earlier wording, nor a step that it matched, and haven't logged this one.
 pub spec fn is_fresh(db: State, guide_id: Text, tester: Text, step_id: Text) -> Bool {
+  if db.old_readers.row((guide_id, step_id, tester)) is not none { return false }
   seen = db.sightings.row((guide_id, tester, step_id)) else return true
   db.steps.row((guide_id, step_id))?.version == seen.first_version and seen.entry_count == 0
 }
 
 pub spec fn has_seen(db: State, guide_id: Text, tester: Text, step_id: Text) -> Bool {
   db.sightings.row((guide_id, tester, step_id)) is not none
+    or db.old_readers.row((guide_id, step_id, tester)) is not none
 }
 
-// Case, and spaces at either end, don't count.
-pub spec fn has_had_title(db: State, guide_id: Text, step_id: Text, title: Text) -> Bool {
-  any version: Int {
-    words_at(db, guide_id, step_id, version) is some(words)
-      and unicode.name_key(words.title) == unicode.name_key(title)
+// The title is given by its `name_key`, so that case and spaces at either end don't count.
+pub spec fn has_had_title(db: State, guide_id: Text, step_id: Text, title_key: Text) -> Bool {
+  any key: (Text, Text, Int) {
+    key.0 == guide_id
+      and key.1 == step_id
+      and db.wordings.row(key) is some(stored)
+      and stored.read(private_rows.read_as(key.0)) is some(words)
+      and unicode.name_key(words.title) == title_key
   }
 }
 
 // Whether a change adds no step that's fresh to someone who had seen a step that has had its title.
 pub spec fn makes_nobody_fresh_again(before: State, after: State) -> Bool {
   every added: (Text, Text) {
+    (guide_id, step_id) = added
     every seen: (Text, Text) {
-      ((guide_id, step_id), (tester, older_id)) = (added, seen)
+      (tester, older_id) = seen
       if before.steps.row(added) is none
           and after.steps.row(added) is not none
-          and words_at(after, guide_id, step_id, 1) is some(words)
-          and has_had_title(before, guide_id, older_id, words.title)
+          and after.wordings.row((guide_id, step_id, 1)) is some(stored)
+          and stored.read(private_rows.read_as(guide_id)) is some(words)
+          and has_had_title(before, guide_id, older_id, unicode.name_key(words.title))
           and has_seen(before, guide_id, tester, older_id) {
         not is_fresh(after, guide_id, tester, step_id)
       }

@@ -1,6 +1,6 @@
 // Several people, or one person's tabs, act at the same time. Whichever order the server takes them
 // in, what each was told has to match what was saved.
-import calls { ExportCall }
+import calls { ExportCall, Seen }
 import tasks
 import server/scenarios { TestClient }
 import ./guides
@@ -9,6 +9,7 @@ import ./scenes { drafted }
 import ./testers
 import ./traffic
 import ./walk
+import ./steps
 
 with scenarios
 
@@ -89,6 +90,22 @@ test "passes that race a removal and a closing count only if they were accepted"
       passed_by = guide.signal(1).passed_by
       expect accepted[2] and accepted[3]
       expect (passed_by.has("ann"), passed_by.has("bo")) == (accepted[0], accepted[1])
+    })
+  })
+}
+
+test "a tester who opens a step as it's taken out is fresh for its return only if she was too late" {
+  play(() => {
+    guide = drafted(["Unpack"])
+    (ann, step) = (guide.tester("ann"), guide.step(1))
+    simulate(only: [], () => {
+      accepted = race([
+        (ann.client, Server.walk.open(guide.id, step.id)),
+        (guide.wren, Server.steps.take_out(guide.id, Seen.of(step))),
+      ])
+
+      guide.add("Unpack")
+      expect accepted[1] and guide.signal(1).unspoiled.is_empty() == accepted[0]
     })
   })
 }

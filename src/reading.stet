@@ -80,7 +80,9 @@ pub fn log(
     step: step_id,
     version: sighting.version,
     outcome: report.outcome,
-    is_first_sight: sighting.entry_count == 0 and sighting.version == sighting.first_version,
+    is_first_sight: sighting.entry_count == 0
+      and sighting.version == sighting.first_version
+      and not db.old_readers.has((guide_id, step_id, tester)),
     at,
   })
 

@@ -16,8 +16,8 @@ fn bench() -> Bench {
     invitation: "code",
   })
 
-  first = drafting.add_step(edit db, edit tx, "g", words)
-  second = drafting.add_step(edit db, edit tx, "g", words)
+  first = drafting.add_step(edit db, edit tx, "g", words, Set())
+  second = drafting.add_step(edit db, edit tx, "g", words, Set())
   Bench { db, tx, first, second }
 }
 

@@ -24,7 +24,7 @@ pub data Guide {
 
 pub data Step {
   version: Int,           // The number of the current wording. The first is 1.
-  is_held: Bool = false,  // Whether those who haven't seen it have to wait before it.
+  is_held: Bool = false,  // Whether those who haven't opened it have to wait before it.
 }
 
 // All that a step says. Its title can give as much away as its instructions, so it's here too.
@@ -44,6 +44,10 @@ pub data Sighting {
   entry_count: Size = 0,
 } where stage is :reading or entry_count > 0  // Nobody gets past a step without logging it.
 
+// The record that a tester had seen a step that this one matched as it was added. They count as
+// having seen an earlier version, though they still have to open this one.
+pub data OldReader {}
+
 pub type Outcome = worked | guessed | helped | stopped
 
 pub data Entry {
@@ -51,7 +55,8 @@ pub data Entry {
   step: Text,
   version: Int,
   outcome: Outcome,
-  is_first_sight: Bool,  // Whether this is their first try at the first wording that they saw.
+  // Whether this is their first try at the first wording that they saw, here or in a matched step.
+  is_first_sight: Bool,
   at: Moment,
 }
 

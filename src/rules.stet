@@ -60,6 +60,13 @@ pub fn sightings_are_kept(before: State, after: State) -> Bool {
   })
 }
 
+// Dropping one would make them fresh again, and adding one later would undo their first sight.
+pub fn old_readers_are_fixed(before: State, after: State) -> Bool {
+  after.old_readers.all_changes(before.old_readers, (key, _, _) => {
+    not before.steps.has((key.0, key.1)) and after.steps.has((key.0, key.1))
+  })
+}
+
 // A rewrite waits its turn too, since it can give away a step that has been put in front of it.
 pub fn steps_open_in_turn(before: State, after: State, user: Str) -> Bool {
   after.sightings.all_changes(before.sightings, (key, old_sighting, new_sighting) => {
@@ -219,7 +226,10 @@ pub fn entries_are_true(before: State, after: State, user: Str) -> Bool {
     now = after.sightings.get((key.0, user, entry.step)) else return false
     entry.tester == user
       and entry.version == was.version
-      and entry.is_first_sight == (was.entry_count == 0 and was.first_version == entry.version)
+      and entry.is_first_sight
+        == (was.entry_count == 0
+          and was.first_version == entry.version
+          and not before.old_readers.has((key.0, entry.step, user)))
       and now.entry_count > was.entry_count
       // Two entries in one change could both pass for the first.
       and after.entries.count_under(key.0) - 1 == before.entries.count_under(key.0)

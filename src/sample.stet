@@ -25,14 +25,7 @@ export mutation load(user: User, edit db: State, edit tx: Tx) -> Text {
     is_sample: true,
   })
 
-  var step_ids = List<Text>()
-  for wording in sample_story.steps {
-    // Adding a step saves the guide again, and the rules need it still to be this user's sample.
-    invariant db.guides.row(id) is some(guide) and guide.writer == user.id and guide.is_sample
-
-    step_ids.push(drafting.add_step(edit db, edit tx, id, wording))
-  }
-
+  step_ids = drafting.add_steps(edit db, edit tx, user, id, sample_story.steps)
   for i, name in sample_story.testers { db.testers.insert((id, tester_id(i)), Tester { name }) }
   for i, event in sample_story.events {
     invariant if is_valid(old db) { is_valid(db) }

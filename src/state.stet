@@ -4,8 +4,7 @@ import server/members
 import server/private_rows { Private }
 import server/saved_state
 import server/store
-import ./meaning { makes_nobody_fresh_again }
-import ./records { Entry, Guide, Note, Sighting, Step, Tester, Wording }
+import ./records { Entry, Guide, Note, OldReader, Sighting, Step, Tester, Wording }
 import ./roles { Role }
 import ./rules
 import ./validity { is_valid }
@@ -27,7 +26,11 @@ pub type State {
   pub testers: store.Table<(Text, Text), Tester, store.InMemory, TesterIndexes> = store.Table(),
 
   // By guide, tester and step.
-  pub sightings: store.Table<(Text, Text, Text), Sighting> = store.Table(),
+  pub sightings: store.Table<(Text, Text, Text), Sighting, store.InMemory, SightingIndexes> =
+    store.Table(),
+
+  // By guide, step and tester.
+  pub old_readers: store.Table<(Text, Text, Text), OldReader> = store.Table(),
 
   // By guide and id, which puts them in the order that they were logged.
   pub entries: store.Table<(Text, Text), Entry> = store.Table(),
@@ -49,6 +52,12 @@ pub data TesterIndexes { user: store.Index<Text> }
 
 pub TesterIndexes is store.Indexes<(Text, Text), Tester> {
   fn add_keys(edit self, key: (Text, Text), _tester: Tester) { @user.add(key.1) }
+}
+
+pub data SightingIndexes { step: store.Index<(Text, Text)> }  // by guide and step
+
+pub SightingIndexes is store.Indexes<(Text, Text, Text), Sighting> {
+  fn add_keys(edit self, key: (Text, Text, Text), _sighting: Sighting) { @step.add((key.0, key.2)) }
 }
 
 pub State is store.Tables
@@ -82,6 +91,7 @@ pub State is saved_state.Stored {
       wordings: _,
       testers: _,
       sightings: _,
+      old_readers: _,
       entries: _,
       notes: _,
     } = after
@@ -117,6 +127,11 @@ pub State is saved_state.Stored {
     same_sightings = rules.sightings_are_kept(before, after)
     kept_same_sightings = tx.keeps_rule("what someone has seen is never forgotten", same_sightings)
     proved require kept_same_sightings
+
+    fixed_readers = rules.old_readers_are_fixed(before, after)
+    kept_fixed_readers =
+      tx.keeps_rule("who already knew a step is settled as it's added", fixed_readers)
+    proved require kept_fixed_readers
 
     in_turn = rules.steps_open_in_turn(before, after, user)
     kept_in_turn = tx.keeps_rule("a step is only opened in its turn", in_turn)
@@ -163,9 +178,6 @@ pub State is saved_state.Stored {
 
     if not tx.skips_proof {
       proved require if is_valid(before) { is_valid(after) }
-
-      // This is only proved, since testing it would take a look inside every wording.
-      proved require if is_valid(before) { makes_nobody_fresh_again(before, after) }
     }
   }
 

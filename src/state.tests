@@ -106,6 +106,20 @@ test "what someone has seen is never forgotten" {
   expect broken_by(user, db => db.sightings.put(key, seen(1))) == rule
 }
 
+test "who already knew a step is settled as it's added" {
+  rule = "who already knew a step is settled as it's added"
+  key: (Text, Text, Text) = ("g", "d", "ann")
+  var added = fixture()
+  put_version(edit added, "d", 1)
+  added.old_readers.put(key, OldReader {})
+  expect broken_by("wren", db => db = copy added) == ""
+
+  user = each("ann", "wren")
+  expect broken_by(user, before: added, db => db.old_readers.remove(key)) == rule
+  expect broken_by(user, db => db.old_readers.put(("g", each("b", "d"), "ann"), OldReader {}))
+    == rule
+}
+
 test "a step is only opened in its turn" {
   rule = "a step is only opened in its turn"
   expect broken_by("ann", db => db.sightings.put(("g", "ann", "b"), seen(1))) == ""
@@ -329,6 +343,12 @@ test "an entry says who read which words, and whether at first sight" {
   var spoiled = fixture()
   spoiled.sightings.put(("g", "bo", "a"), Sighting { first_version: 1, version: 2 })
   expect broken_by("bo", before: spoiled, db => put_entry(edit db, bos_entry)) == rule
+
+  var known = fixture()
+  known.old_readers.put(("g", "a", "bo"), OldReader {})
+  expect broken_by("bo", before: known, db => put_entry(edit db, bos_entry)) == rule
+  second_sight = Entry { ..bos_entry, is_first_sight: false }
+  expect broken_by("bo", before: known, db => put_entry(edit db, second_sight)) == ""
 }
 
 test "a note belongs to whoever wrote it" {
@@ -363,7 +383,7 @@ test "a start accepts rows that agree, and refuses those that don't" {
   db.sightings.put(("g", "ann", "b"), seen(1))
   expect validity.test_all_rows(db)
 
-  match each(0..8) {
+  match each(0..9) {
     0 => db.sightings.put(("g", "cy", "a"), seen(3))
     1 => db.sightings.put(("g", "cy", "a"), Sighting { first_version: 2, version: 1 })
     2 => db.sightings.put(("g", "cy", "no such step"), seen(1))
@@ -371,6 +391,7 @@ test "a start accepts rows that agree, and refuses those that don't" {
     4 => db.entries.put(("g", "2"), Entry { ..bos_entry, tester: "cy" })
     5 => db.entries.put(("g", "2"), Entry { ..bos_entry, tester: "ann", step: "b", version: 1 })
     6 => db.entries.put(("g", "2"), Entry { ..bos_entry, version: 1, is_first_sight: false })
+    7 => db.old_readers.put(("g", "a", "bo"), OldReader {})  // His entry is a first sight.
     else => db.sightings.put(("g", "bo", "a"), Sighting { ..anns_return, stage: :stopped })
   }
 

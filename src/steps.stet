@@ -31,13 +31,13 @@ fn listed(db: State, user: User, guide_id: Str, guide: Guide, step_id: Str) -> L
 export mutation add(user: User, edit db: State, edit tx: Tx, id: Text, words: Words) {
   _ = access.written_guide(db, user, id)
   wording = Wording { title: words.title, instructions: words.instructions }
-  _ = drafting.add_step(edit db, edit tx, id, wording)
+  _ = drafting.add_steps(edit db, edit tx, user, id, [wording])
 }
 
 // Adds all of a Markdown draft's steps, or none of them.
 export mutation add_draft(user: User, edit db: State, edit tx: Tx, id: Text, draft: Text) {
   _ = access.written_guide(db, user, id)
-  for wording in outline.steps_in(draft) { _ = drafting.add_step(edit db, edit tx, id, wording) }
+  _ = drafting.add_steps(edit db, edit tx, user, id, outline.steps_in(draft))
 }
 
 // Saving the same words again makes no new version, since that would clear the lamp for nothing.

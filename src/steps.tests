@@ -20,7 +20,8 @@ test "a writer adds steps, but not a blank one, and takes one out" {
     expect tab.texts(css(".step-row h3")) == ["Unpack", "Launch"] and tab.value("Step title") == ""
 
     tab.click("Take out Unpack")
-    expect tab.screen().contains("If you add it again, those who have read it will count as fresh")
+    expect tab.screen()
+      .contains("under a title that it has had, those who have seen it won't count as fresh")
     tab.click("Take it out")
     expect tab.texts(css(".step-row h3")) == ["Launch"]
   })

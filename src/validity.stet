@@ -19,7 +19,8 @@ spec fn sightings_are_valid(db: State) -> Bool {
   }
 }
 
-// Each entry is about a version that its author opened, and a first sight is about their first.
+// Each entry is about a version that its author opened, and a first sight is about their first,
+// on a step that they didn't already know.
 spec fn entries_are_valid(db: State) -> Bool {
   every key: (Text, Text) {
     if db.entries.row(key) is some(entry) {
@@ -27,6 +28,8 @@ spec fn entries_are_valid(db: State) -> Bool {
         and seen.entry_count > 0
         and seen.first_version <= entry.version <= seen.version
         and (not entry.is_first_sight or entry.version == seen.first_version)
+        and (not entry.is_first_sight
+          or db.old_readers.row((key.0, entry.step, entry.tester)) is none)
     }
   }
 }
@@ -78,6 +81,7 @@ fn entry_fits(db: State, guide_id: Str, entry: Entry) -> Bool {
   seen.entry_count > 0
     and seen.first_version <= entry.version <= seen.version
     and (not entry.is_first_sight or entry.version == seen.first_version)
+    and not (entry.is_first_sight and db.old_readers.has((guide_id, entry.step, entry.tester)))
 }
 
 fn is_open(sighting: Sighting?) -> Bool { sighting?.stage is some(:reading | :rereading) }

@@ -128,7 +128,7 @@ view Standing(guide_id: Text, signal: Signal, step_count: Int) {
         "Hold fresh readers here"
       </label>
       <small class="muted">
-        "Anyone who hasn't seen this step waits before it, so you can rewrite it without spending them."
+        "Anyone who hasn't opened this step waits before it, so you can rewrite it without spending them."
       </small>
     </div>
   </aside>

@@ -60,7 +60,7 @@ view StepRow(guide_id: Text, step: ListedStep) {
       on.click={
         if await dialog.confirm(
           "Take out “{step.words.title}”?",
-          detail: "Testers will skip it, and its entries stay in the log. This can't be undone. To change its words, rewrite it instead. If you add it again, those who have read it will count as fresh readers.",
+          detail: "Testers will skip it, and its entries stay in the log. This can't be undone. To change its words, rewrite it instead. If you add it again under a title that it has had, those who have seen it won't count as fresh readers. Under a new title, they will.",
           accept: "Take it out",
           is_destructive: true,
         ) {
