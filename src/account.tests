@@ -147,3 +147,39 @@ test "anyone may join while JOIN_DOMAINS is blank" with scenarios {
     expect joined("ann").send(Server.account.my_name()) == "ann"
   })
 }
+
+// Each of these is refused under every setting below.
+const strangers: List<Text> = [
+  "mal@work.kestrel.test", "mal@notkestrel.test", "mal@kestrel.test.evil.test", "mal@kestrel.tes",
+  "mal@kestrel.test.", "mal@\u{212a}estrel.test", "kestrel.test@evil.test", "kestrel.test", "mal@",
+  "mal@kestrel.test@evil.test", "mal@evil.test@kestrel.test", "mal%evil.test@kestrel.test",
+  "evil.test!mal@kestrel.test", "\"mal@evil.test\"@kestrel.test", "mal@evil.test,a@kestrel.test",
+  "mal@kestrel.test,osprey.test", "mal@evil.test\n@kestrel.test", "",
+]
+
+test "however JOIN_DOMAINS is written, only addresses at its domains are sent a code"
+    with scenarios {
+  (setting, listed): (Str, List<Text>) = each(
+    ("kestrel.test", ["kestrel.test"]),
+    (" KESTREL.test ,osprey.test", ["kestrel.test", "osprey.test"]),
+    (",\u{a0}Osprey.Test\t,, ", ["osprey.test"]),
+    (" , ", []),
+  )
+
+  play(() => {
+    start(["JOIN_DOMAINS={setting}"])
+    since = checkpoint()
+    for email in strangers {
+      expect anonymous().send(join_call(email)) fails e and e.message == needs_invitation
+    }
+
+    expect not is_mailed(since)
+    for domain in ["kestrel.test", "osprey.test"] {
+      for email in ["ann@{domain}", "Bo.B+tag@{domain.upper_ascii()}"] {
+        before = checkpoint()
+        _ = anonymous().post_call(join_call(email))
+        expect (email, is_mailed(before)) == (email, listed.has(domain))
+      }
+    }
+  })
+}
