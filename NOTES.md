@@ -1,13 +1,13 @@
 # Notes
 
 ## Open questions about the spec
-- **May anyone make an account, and save as much as they like?** Here they may, and nothing is ever deleted. So one stranger can fill the server's memory, after which nobody can save. The alternatives are to have staff invite everyone, or to set a quota. **Settle this before putting it on the internet.**
 - **Is a pasted heading with nothing under it a step?** Here it's skipped, as a document's title should be, but so is a bare "## Reboot". The alternative is to refuse such a draft.
 
 ## Rules that must always hold
 Who may see and do what:
 - A guide's **writer** sees all of it and its whole log. Nobody else can change the guide, its steps or who tests it.
 - A **tester** joins by the writer's link. They see the guide's title and briefing, how many steps it has, the steps that they've opened, and their own entries.
+- With JOIN_DOMAINS set, nobody at another domain can create their own account. Staff can still invite any address.
 - A **stranger** can't tell that a guide exists, unless they have its link. Admins and staff look after accounts, and are strangers to other people's guides.
 
 The guide and its log:
@@ -23,6 +23,8 @@ The guide and its log:
 
 ## Other rules that a user would notice
 - Anyone with an account is a writer, for the guides that they start. It isn't a role that an admin gives.
+- There's no quota on what an account saves.
+- JOIN_DOMAINS is tested again when a code is entered, so it also stops one that was mailed before it was set. Text that isn't an address gets the same refusal, and a setting of only commas lets nobody join.
 - Only "It worked" is unaided, so a guess turns no lamp green. Nor does any entry after a tester's first on a step.
 - A lamp that a fresh reader has turned green stays so until a rewrite, even if the same wording stops someone else. The step still ranks as a trouble spot.
 - A lamp that isn't green is red if its current wording has stopped someone, amber if it took a guess or help, blue if it has only worked for people who knew the step, and otherwise dark.

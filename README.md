@@ -43,6 +43,8 @@ The sample's made-up testers are exempt from joining as themselves and from the 
 
 The last two cover the queries that src/privacy.stet lists, which today is all that are about guides, apart from a writer's list of their own.
 
+**Of creating an account:** no code is mailed and no account is made by `join` unless the test of JOIN_DOMAINS has passed for that address. Which addresses pass is only tested.
+
 ## What's checked at run time
 Only staff can set someone else's name. That's checked on every change.
 
@@ -62,11 +64,12 @@ Everything else. That includes all of the page, accounts, how a draft is split i
 - Of Stet's parts, it leaves out extra/panes, since the line wraps to fit whatever room the log leaves, and widgets/tabs, since each of a guide's screens has its own address. It has no MultiSelect for testers, since they join by a link and nobody is shown the list of accounts.
 
 ## Putting it online
-Stet's pages are experimental. The server starts with no settings, but nobody can create an account until it can send mail. To try it on your own machine, SMTP=log prints the mail instead. Anyone can join, unless share/joining.stet says otherwise. There's no quota, and one account filled a 512 MB server in under a minute, after which nobody could save. So turn joining off if strangers can reach it.
+Stet's pages are experimental. The server starts with no settings, but nobody can create an account until it can send mail. To try it on your own machine, SMTP=log prints the mail instead. **Set JOIN_DOMAINS,** or anyone with a mailbox can join. There's no quota, and one account filled a 512 MB server in under a minute, after which nobody could save. To have staff invite everyone instead, turn joining off in share/joining.stet.
 
 For a hosting service, run `stet release --verify --target x86_64-linux-gnu` and then `stet deploy docker`, which adds a Dockerfile and out/backup. Ship everything in out/, and give it these settings. `stet doc DEPLOY BACKUPS` has the rest.
 - HOST=0.0.0.0 serves other machines, and PORT is 8080 by default. HOSTS lists the names that people call it by, separated by commas, such as notes.example.com or a router's nas.lan or nas.fritz.box. The server refuses any other, apart from an address or a local name such as localhost.
 - STET_BEHIND_PROXY=https says that a proxy in front of it handles TLS. With no proxy, as on a local network, set it to `none`. Passwords and cookies then travel unencrypted.
 - DATA is the folder that it saves in, which has to be on a disk that lasts. After the first start, set DATA_THERE=1, so that it won't start empty if that disk is missing. Back it up with `out/backup --from FOLDER --to NEW_FOLDER`, and never with cp.
 - ADMIN_EMAIL and ADMIN_PASSWORD add an admin. Use an address that's yours, since its mail can reset the password. If no admin can sign in, a new address adds another.
+- JOIN_DOMAINS lists the email domains whose people can create their own accounts, separated by commas, such as `example.com, example.org`. Case and the spaces around each don't count, and a subdomain has to be listed itself. Staff can still invite any address. Accounts that already exist work as before, so have staff disable any stranger's.
 - SMTP is the mail relay's HOST:PORT, and SMTP_LOGIN is user:password@HOST if it needs a login. MAIL_FROM is the sender's address, and SITE_URL is where a mail's links lead.

@@ -1,5 +1,5 @@
 // Starts the server, which embeds the built page. Its settings are HOST, PORT, HOSTS, DATA,
-// STET_BEHIND_PROXY, ADMIN_EMAIL, ADMIN_PASSWORD and those in mail_settings.stet.
+// STET_BEHIND_PROXY, ADMIN_EMAIL, ADMIN_PASSWORD, JOIN_DOMAINS and those in mail_settings.stet.
 
 import cores
 import settings
@@ -13,6 +13,7 @@ import server/http
 import server/private_rows
 import server/saved_state
 import ./access
+import ./account
 import ./drafting
 import ./people
 import ./privacy
@@ -25,6 +26,10 @@ claim never uses private_rows.read_as except [access.wording, access.note]
 
 // So that no new step skips the search for those who already know it.
 claim never uses drafting.add_step except [drafting.add_steps]
+
+// So that no other way of joining skips JOIN_DOMAINS.
+claim never uses backend.sign_up
+claim never uses backend.sign_up_with_code except [account.join]
 
 fn main() {
   system.private_file_modes()  // so that this machine's other users can't read what it saves
