@@ -189,3 +189,16 @@ test "a draft with too many steps adds none" {
     expect guide.titles() == ["Unpack"]
   })
 }
+
+test "a draft with a bare heading where a step should be is refused, and adds nothing" {
+  rest = each("## Check\nLook at it.", "")
+  play(() => {
+    guide = drafted([])
+    tab = guide.wren.open_tab("/guides/{guide.id}/steps")
+    tab.click("Paste a draft")
+    tab.type("Markdown", "## Install\nRun it.\n## Reboot\n{rest}")
+    tab.click("Add these steps")
+    expect tab.is_visible("The heading “Reboot” has no text. Put some under it.")
+    expect guide.titles().is_empty()
+  })
+}
