@@ -71,3 +71,34 @@ test "a draft's steps come out as they were written" (written: [Written], is_fro
   if is_from_windows { draft = draft.replace("\n", "\r\n") }
   expect steps_in(draft).map(it => (Text(it.title), Text(it.instructions))) == expected
 }
+
+// What comes between one heading and the next.
+table Body | text: Str {
+  nothing  | ""
+  blank    | "\n \t\n"
+  spaces   | "\u{a0}\n\u{3000}\n"
+  words    | "Do it.\n"
+}
+
+data Heading { depth: u8, body: Body } where 1 <= depth <= 6
+
+test "each heading becomes a step, or is over a deeper one, or is named in a refusal" (
+  headings: [Heading],
+) {
+  if headings.is_empty() { return }
+  var draft = "", steps = List<Text>(), lost = List<Text>()
+  for i, heading in headings {
+    draft.add("{"#".repeat(heading.depth)} Part {i}\n{heading.body.text}")
+    if heading.body is :words {
+      steps.push("Part {i}")
+    } else if i + 1 == headings.size or headings[i + 1].depth <= heading.depth {
+      lost.push("Part {i}")
+    }
+  }
+
+  if lost.first() is some(name) {
+    expect steps_in(draft) fails e and e.message.contains("“{name}” has no text")
+  } else {
+    expect titles(draft) == steps
+  }
+}
