@@ -1,7 +1,7 @@
 # Notes
 
 ## Open questions about the spec
-- **Is a pasted heading with nothing under it a step?** Here it's skipped, as a document's title should be, but so is a bare "## Reboot". The alternative is to refuse such a draft.
+None.
 
 ## Rules that must always hold
 Who may see and do what:
@@ -51,6 +51,7 @@ The guide and its log:
 - A guide has up to 100 steps. A title has up to 120 characters, instructions 5,000, and a briefing or a note 2,000.
 - Instructions are plain text, apart from code, which is marked with backticks or tildes as in Markdown. Whatever else is on an opening fence's line is shown above its block, so no word is ever hidden.
 - In a pasted draft, a heading is a line that begins with one to six #s and a space, and not one that's underlined. Text before the first heading is refused, and so is a block of code that's never closed.
+- A pasted heading with no text is skipped only if the next heading has more #s. Otherwise the draft is refused, and the refusal names the first such heading.
 - When a guide is copied out, a block of code ends with its step, and a line of a step that would pass for a heading has its # escaped.
 - The writer's log shows its newest 40 entries, and a step's screen the newest 40 on each wording, until they ask for older ones.
 - Anyone can load the sample, unless they already have one open. Its made-up testers don't move.

@@ -53,7 +53,7 @@ Everything else. That includes all of the page, accounts, how a draft is split i
 - src/model.tests plays random sessions beside a plain model of the spec. The model decides which moves are allowed, and what the board, the log and each tester's screen show after each.
 - src/access.tests tries the routes as strangers. It also checks that no reply, to a query or a mutation, depends on another's entry, a later step, an earlier or a skipped wording, an unopened rewrite or a stranger's guide.
 - src/state.tests breaks each of the store's rules on purpose, since one that allowed too much would be proved too.
-- Random markup has to show every word that was typed, and a draft that's pasted in or copied out has to keep its steps.
+- Random markup has to show every word that was typed, and a draft that's pasted in or copied out has to keep its steps. Random outlines have to lose no heading but a title.
 - test/largest.py gives the built server the largest guide, and a tester who logs all that they can. It needs Python 3.
 - src/races.tests has several people act at once. Other scenes cover stale screens, lost replies, crashes and restarts, and read back the figures on each screen.
 

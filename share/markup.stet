@@ -40,13 +40,16 @@ fn split_marks(line: Str) -> (Str, Str) {
   unicode.split_prefix_where(line, it => it == mark)
 }
 
+// `depth` is its number of #s.
+pub data Heading { depth: Size, title: Text }
+
 // A line that's indented by four spaces is code.
-pub fn heading_in(line: Str) -> Text? {
+pub fn heading_in(line: Str) -> Heading? {
   (indent, unindented) = unicode.split_prefix_where(line, it => it == ' ')
   (marks, rest) = unicode.split_prefix_where(unindented, it => it == '#')
   (gap, heading) = unicode.split_prefix_where(rest, it => it.is_space())
   if indent.size > 3 or not (1 <= marks.size <= 6) or gap.is_empty() { return none }
-  Text(without_closing_marks(unicode.trim(heading)))
+  Heading { depth: marks.size, title: without_closing_marks(unicode.trim(heading)) }
 }
 
 // The # of "C#" stays, since there's no space before it.

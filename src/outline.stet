@@ -5,16 +5,25 @@ import ../share/markup { Scanner }
 import ./records { Instructions, Title, Wording }
 
 // `lines` begins at the first that isn't blank.
-data Section { heading: Text, lines: List<Text> = [] }
+data Section { heading: Text, depth: Size, lines: List<Text> = [] }
 
-// A heading with nothing under it, such as the document's own title, isn't a step.
+// A heading with no text is only skipped if the next is deeper, as after a document's title.
 pub fn steps_in(draft: Str) -> List<Wording> {
-  found = sections(draft).filter(section => not section.lines.is_empty())
+  found = sections(draft)
   if found.is_empty() {
     fail refusal("There are no steps in that. Give each a heading, and some text under it.")
   }
 
-  found.map(section => wording(section))
+  var steps = List<Wording>()
+  for i, section in found {
+    if not section.lines.is_empty() {
+      steps.push(wording(section))
+    } else if not (found.get(i + 1) is some(next) and next.depth > section.depth) {
+      fail refusal("The heading “{section.name()}” has no text. Put some under it.")
+    }
+  }
+
+  steps
 }
 
 fn sections(draft: Str) -> List<Section> {
@@ -22,7 +31,7 @@ fn sections(draft: Str) -> List<Section> {
   for line in draft.lines() {
     // In code, a # begins a comment.
     if scanner.part(line) is :prose and markup.heading_in(line) is some(heading) {
-      found.push(Section { heading: without_number(heading) })
+      found.push(Section { heading: without_number(heading.title), depth: heading.depth })
     } else if not found.is_empty() {
       edit lines = found[found.size - 1].lines
       if not (lines.is_empty() and line.is_blank()) { lines.push(line) }

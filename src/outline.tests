@@ -25,7 +25,8 @@ test "a block of code that's never closed is refused, since it would swallow the
 test "text that would be lost or wouldn't fit is refused" {
   expect steps_in("Welcome.\n## Unpack\nDo it.") fails e
     and e.message.starts_with("Begin with a heading")
-  expect steps_in(each("", "# Kestrel\n")) fails e and e.message.starts_with("There are no steps")
+  expect steps_in("") fails e and e.message.starts_with("There are no steps")
+  expect steps_in("# Kestrel\n") fails e and e.message.contains("“Kestrel” has no text")
   expect steps_in("# Unpack\n{"x".repeat(5_001)}") fails e
     and e.message.contains("“Unpack” is over 5,000")
   expect steps_in("# {"x".repeat(121)}\nDo it.") fails e

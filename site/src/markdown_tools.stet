@@ -52,7 +52,7 @@ view PasteDialog(guide_id: Text, on.close) {
         name="draft"
         style.height="16rem"
         placeholder="## Download it\nRun this command…"
-        hint="Each heading that has text under it becomes a step, at the end of the guide."
+        hint="Each heading becomes a step at the end of the guide, and needs text under it, unless a deeper heading comes next."
         required
         autofocus
       />
