@@ -122,6 +122,24 @@ test "a tester can't tell what a rewrite says until they open it" with scenarios
   })
 }
 
+test "a removed tester is sent no note, not even their own" with scenarios {
+  set_time_limit(5m)
+  two_worlds.run(play, worlds => {
+    guide = drafted()
+    ann = guide.tester("ann")
+    ann.open()
+    _ = worlds.secretly_either(
+      owner: guide.wren,
+      outsiders: [ann.client],
+      () => ann.client.post_call(ann.log_call(:guessed, "I used sudo.")),
+      () => ann.client.post_call(ann.log_call(:guessed, "I used doas.")),
+    )
+
+    guide.set_removed("ann", true)
+    pry([ann.client], guide, "ann")
+  })
+}
+
 test "a stranger can't tell that a guide exists" with scenarios {
   set_time_limit(5m)
   two_worlds.run(play, worlds => {

@@ -3,6 +3,12 @@ import server/scenarios { becomes_true }
 import ./account { join_by_form, joined }
 import ./main { play }
 import ./scenes { drafted }
+import ./walk
+import ./journal
+import ./board
+import ./steps
+import ./guides
+import ./home
 
 with scenarios, test_tabs
 
@@ -64,5 +70,40 @@ test "someone who is removed can't come back by the link, or by themselves" {
 
     desk.click("Bring back ann")
     expect ann.client.send(Server.testers.join(guide.code())) == guide.id
+  })
+}
+
+test "a removed tester is sent none of their words or notes, until they're brought back" {
+  play(() => {
+    guide = drafted()
+    (ann, id, step_id) = (guide.tester("ann"), copy guide.id, guide.step(1).id)
+    ann.attempt(:guessed, "Which file?")
+    guide.set_removed("ann", true)
+    replies = [
+      ann.client.post_call(Server.walk.current(id)),
+      ann.client.post_call(Server.journal.own(id)),
+      ann.client.post_call(Server.journal.latest(id, false, 9)),
+      ann.client.post_call(Server.journal.history(id, step_id, 9)),
+      ann.client.post_call(Server.board.of(id)),
+      ann.client.post_call(Server.steps.list(id)),
+      ann.client.post_call(Server.guides.details(id)),
+      ann.client.post_call(Server.guides.heading(id)),
+      ann.client.post_call(Server.testers.roster(id)),
+      ann.client.post_call(Server.testers.invitation(guide.code())),
+      ann.client.post_call(Server.home.tested()),
+      ann.client.post_call(Server.home.written()),
+    ]
+
+    for reply in replies {
+      expect not reply.contains("Unpack") and not reply.contains("Which file?")
+    }
+
+    expect guide.wren.send(Server.journal.latest(id, false, 9)).lines.map(it => it.note)
+      == ["Which file?"]
+
+    guide.set_removed("ann", false)
+    own = ann.client.send(Server.journal.own(id))
+    expect own.map(it => "{it.line.title}|{it.instructions}|{it.line.note}")
+      == ["Unpack|How to Unpack.|Which file?"]
   })
 }
