@@ -7,6 +7,7 @@ None.
 Who may see and do what:
 - A guide's **writer** sees all of it and its whole log. Nobody else can change the guide, its steps or who tests it.
 - A **tester** joins by the writer's link. They see the guide's title and briefing, how many steps it has, the steps that they've opened, and their own entries.
+- A **removed tester** loses all access, and is sent no wording and no note of that guide, not even their own.
 - With JOIN_DOMAINS set, nobody at another domain can create their own account. Staff can still invite any address.
 - A **stranger** can't tell that a guide exists, unless they have its link. Admins and staff look after accounts, and are strangers to other people's guides.
 
@@ -44,7 +45,7 @@ The guide and its log:
 - If a matching step is still in the guide, the new one is refused, and a draft then adds nothing. The refusal gives that step's number and current title.
 - Otherwise everyone who had seen a matching step, even a removed tester, counts as having seen an earlier version of the new one, and that goes for later matches too. No entry of theirs on it is a first sight. They still open it in turn and wait at a hold, and old entries stay with the old step.
 - Steps are matched only as they're added. So a rewrite to an old title matches nothing, and steps that an earlier release saved stay as they are.
-- A removed tester loses all access, and can't rejoin by the link. Their entries still light the lamps, but they aren't counted as unspoiled.
+- A removed tester can't rejoin by the link. Their entries still light the lamps, but they aren't counted as unspoiled.
 - Someone whose account is disabled counts as unspoiled until the writer removes them.
 - A writer knows testers only by the names that they chose, which can be the same, and isn't shown their email addresses.
 - While a guide's testing is closed, nobody can join it, open a step or log one, and it leaves its testers' lists. A guide is never deleted.

@@ -43,6 +43,8 @@ The sample's made-up testers are exempt from joining as themselves and from the 
 
 The last two cover the queries that src/privacy.stet lists, which today is all that are about guides, apart from a writer's list of their own.
 
+**Of every query and mutation,** including any that's added later: a wording or a note is only read for its guide's writer, or for a tester who hasn't been removed. Code that asks for one without making that check doesn't pass `stet prove`.
+
 **Of creating an account:** no code is mailed and no account is made by `join` unless the test of JOIN_DOMAINS has passed for that address. Which addresses pass is only tested.
 
 ## What's checked at run time
@@ -51,7 +53,7 @@ Only staff can set someone else's name. That's checked on every change.
 ## What's only tested
 Everything else. That includes all of the page, accounts, how a draft is split into steps, when a new step's title is refused, that adding a step spoils nobody else, who is listed as having passed a step or as never having opened it, the ranking of trouble spots, where a tester is shown to be, which rewrites they're offered, and that the writer's other changes are accepted and do what was asked. It also includes that a mutation's reply gives nothing away, and that a tester can't tell how another got on.
 - src/model.tests plays random sessions beside a plain model of the spec. The model decides which moves are allowed, and what the board, the log and each tester's screen show after each.
-- src/access.tests tries the routes as strangers. It also checks that no reply, to a query or a mutation, depends on another's entry, a later step, an earlier or a skipped wording, an unopened rewrite or a stranger's guide.
+- src/access.tests tries the routes as strangers. It also checks that no reply, to a query or a mutation, depends on another's entry, a later step, an earlier or a skipped wording, an unopened rewrite or a stranger's guide, nor a removed tester's on their own note.
 - src/state.tests breaks each of the store's rules on purpose, since one that allowed too much would be proved too.
 - Random markup has to show every word that was typed, and a draft that's pasted in or copied out has to keep its steps. Random outlines have to lose no heading but a title.
 - test/largest.py gives the built server the largest guide, and a tester who logs all that they can. It needs Python 3.

@@ -3,7 +3,7 @@
 import calls
 import server/backend { User }
 import server/private_rows
-import ./meaning { note_of, words_at }
+import ./meaning { is_let_in, note_of, words_at }
 import ./records { Guide, Wording }
 import ./state { State }
 
@@ -56,8 +56,10 @@ pub fn invited_guide(db: State, user: User, code: Str) -> (Text, Guide) {
 }
 
 // This is the only way to a step's words. A tester can get any version from the first that they
-// opened to the last, even one that they skipped. Callers check that they haven't been removed.
+// opened to the last, even one that they skipped.
 pub fn wording(db: State, user: User, guide_id: Str, step_id: Str, version: Int) -> Wording {
+  // A removed tester still has their sightings, so call `written_guide` or `tested_guide` first.
+  proved require is_let_in(db, guide_id, user.id)
   claim if succeeds {
     db.guides.row(guide_id)?.writer == user.id
       or (db.sightings.row((guide_id, user.id, step_id)) is some(seen)
@@ -77,6 +79,8 @@ pub fn wording(db: State, user: User, guide_id: Str, step_id: Str, version: Int)
 
 // This is the only way to a note, which is for its author and the guide's writer.
 pub fn note(db: State, user: User, guide_id: Str, entry_id: Str) -> Text {
+  // A removed tester still owns their notes, so call `written_guide` or `tested_guide` first.
+  proved require is_let_in(db, guide_id, user.id)
   claim if succeeds {
     db.guides.row(guide_id)?.writer == user.id
       or db.notes.row((guide_id, entry_id))?.owner == user.id

@@ -2,7 +2,7 @@
 import server/backend { User }
 import ./access
 import ./lamps { Lamp }
-import ./meaning { is_fresh, is_tester, lamp_of, was_read_cold }
+import ./meaning { is_fresh, is_let_in, is_tester, lamp_of, was_read_cold }
 import ./records { Entry, Tester }
 import ./state { State }
 import ./testers { ListedTester }
@@ -107,6 +107,7 @@ fn signal_of(
   entries: [Entry],
   active: [ListedTester],
 ) -> Signal {
+  proved require is_let_in(db, guide_id, user.id)
   proved require are_all_entries(db, guide_id, entries)
   claim if succeeds { result.id == step_id and result.number == number }
   claim if succeeds { result.lamp == lamp_of(db, guide_id, step_id) }

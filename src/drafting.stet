@@ -4,7 +4,7 @@ import unicode
 import server/backend { Tx, User }
 import server/private_rows { Private }
 import ./matching
-import ./meaning { has_had_title, has_seen, makes_nobody_fresh_again, words_at }
+import ./meaning { has_had_title, has_seen, is_let_in, makes_nobody_fresh_again, words_at }
 import ./records { Guide, OldReader, Step, Wording }
 import ./state { State }
 import ./validity { is_valid }
@@ -21,6 +21,7 @@ pub fn add_steps(
   guide_id: Text,
   wordings: [Wording],
 ) -> List<Text> {
+  proved require is_let_in(db, guide_id, user.id)
   claim if is_valid(old db) { is_valid(db) }
   claim if succeeds { makes_nobody_fresh_again(old db, db) }
   claim if succeeds { only_adds_steps(old db, db, guide_id) }

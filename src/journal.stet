@@ -3,7 +3,7 @@ import calls
 import server/backend { User }
 import server/store
 import ./access
-import ./meaning { note_of, words_at }
+import ./meaning { is_let_in, note_of, words_at }
 import ./progress
 import ./records { Entry, Guide, Outcome, Wording }
 import ./state { State }
@@ -37,6 +37,7 @@ pub spec fn is_true(db: State, guide_id: Text, shown: Line) -> Bool {
 }
 
 fn line(db: State, user: User, guide_id: Str, guide: Guide, id: Str, entry: Entry) -> Line {
+  proved require is_let_in(db, guide_id, user.id)
   claim if succeeds and db.entries.row((guide_id, id)) == entry {
     result.id == id and is_true(db, guide_id, result)
   }
@@ -147,11 +148,9 @@ export query own(user: User, db: State, id: Text) -> List<OwnLine> {
     every it in result { is_own_line(db, id, user.id, it) }
   }
 
-  guide = access.tested_guide(db, user, id)
+  _ = access.tested_guide(db, user, id)
   rows = entries_by(db.entries, id, user.id)
-  rows.map(
-    ((key, entry)) => own_line(db, user, id, guide, key.1, entry, is_newest(rows, key, entry.step))
-  )
+  rows.map(((key, entry)) => own_line(db, user, id, key.1, entry, is_newest(rows, key, entry.step)))
 }
 
 // It's given only this table, so a proof can tell that no wording or note affects which it finds.
@@ -175,7 +174,6 @@ fn own_line(
   db: State,
   user: User,
   guide_id: Str,
-  guide: Guide,
   id: Str,
   entry: Entry,
   is_newest_on_step: Bool,
@@ -184,6 +182,7 @@ fn own_line(
     is_own_line(db, guide_id, entry.tester, result)
   }
 
+  guide = access.tested_guide(db, user, guide_id)
   OwnLine {
     line: line(db, user, guide_id, guide, id, entry),
     instructions: access.wording(db, user, guide_id, entry.step, entry.version).instructions,

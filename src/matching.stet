@@ -4,7 +4,7 @@ import calls
 import unicode
 import server/backend { User }
 import ./access
-import ./meaning { has_had_title, has_seen }
+import ./meaning { has_had_title, has_seen, is_let_in }
 import ./state { State }
 
 // A title that a step has had. Those with the same `key` differ only in case or outer spaces.
@@ -12,6 +12,7 @@ pub data PastTitle { step_id: Text, title: Text, key: Text }
 
 // One for each wording in the guide, even of a step that's out. Each step's newest comes last.
 pub fn past_titles(db: State, user: User, guide_id: Text) -> List<PastTitle> {
+  proved require is_let_in(db, guide_id, user.id)
   claim if succeeds {
     every step_id: Text {
       every key: Text {

@@ -98,6 +98,11 @@ pub spec fn is_tester(db: State, guide_id: Text, user: Text) -> Bool {
   db.testers.row((guide_id, user))?.is_removed == false
 }
 
+// Whether they're the guide's writer, or a tester who hasn't been removed.
+pub spec fn is_let_in(db: State, guide_id: Text, user: Text) -> Bool {
+  db.guides.row(guide_id)?.writer == user or is_tester(db, guide_id, user)
+}
+
 pub spec fn may_test(db: State, guide_id: Text, user: Text) -> Bool {
   is_tester(db, guide_id, user) and db.guides.row(guide_id)?.is_closed == false
 }

@@ -5,7 +5,7 @@ import server/backend { Tx, User }
 import server/private_rows { Private }
 import ./access
 import ./drafting
-import ./meaning { current_words, lamp_of }
+import ./meaning { current_words, is_let_in, lamp_of }
 import ./outline
 import ./records { Guide, Instructions, Title, Wording }
 import ./state { State }
@@ -22,6 +22,8 @@ export query list(user: User, db: State, id: Text) -> List<ListedStep> {
 }
 
 fn listed(db: State, user: User, guide_id: Str, guide: Guide, step_id: Str) -> ListedStep {
+  proved require is_let_in(db, guide_id, user.id)
+
   if not guide.order.has(step_id) { fail calls.not_found("That step has been taken out.") }
   step = db.steps.get((guide_id, step_id)) else panic("each step in a guide's order is saved")
   Wording { title, instructions } = access.wording(db, user, guide_id, step_id, step.version)

@@ -5,7 +5,9 @@ import server/backend { Tx, User }
 import server/private_rows { Private }
 import ./access
 import ./account
-import ./meaning { has_fresh_pass, is_fresh, is_tester, lamp_of, may_open, may_test, words_at }
+import ./meaning {
+  has_fresh_pass, is_fresh, is_let_in, is_tester, lamp_of, may_open, may_test, words_at,
+}
 import ./progress { Place }
 import ./reading { Report }
 import ./records { Guide, Outcome, Sighting }
@@ -55,6 +57,8 @@ export query current(user: User, db: State, id: Text) -> Walk {
 }
 
 fn open_step(db: State, user: User, guide_id: Str, step_id: Str) -> OpenStep? {
+  proved require is_let_in(db, guide_id, user.id)
+
   sighting = try db.sightings.get((guide_id, user.id, step_id))
   wording = access.wording(db, user, guide_id, step_id, sighting.version)
   OpenStep {
