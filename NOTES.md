@@ -44,7 +44,7 @@ The guide and its log:
 - A new step, typed or pasted, **matches** each older step of its guide that somebody has seen and that has ever had its title. Case, spaces at either end, and how an accented letter was typed don't count. A draft's steps don't match each other.
 - If a matching step is still in the guide, the new one is refused, and a draft then adds nothing. The refusal gives that step's number and current title.
 - Otherwise everyone who had seen a matching step, even a removed tester, counts as having seen an earlier version of the new one, and that goes for later matches too. No entry of theirs on it is a first sight. They still open it in turn and wait at a hold, and old entries stay with the old step.
-- Steps are matched only as they're added. So a rewrite to an old title matches nothing, and steps that an earlier release saved stay as they are.
+- Steps are matched only as they're added. So a rewrite to an old title matches nothing. Two steps that came to share a title before either was seen stay separate, and steps that an earlier release saved stay as they are.
 - A removed tester can't rejoin by the link. Their entries still light the lamps, but they aren't counted as unspoiled.
 - Someone whose account is disabled counts as unspoiled until the writer removes them.
 - A writer knows testers only by the names that they chose, which can be the same, and isn't shown their email addresses.

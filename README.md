@@ -45,7 +45,7 @@ The last two cover the queries that src/privacy.stet lists, which today is all t
 
 **Of every query and mutation,** including any that's added later: a wording or a note is only read for its guide's writer, or for a tester who hasn't been removed. Code that asks for one without making that check doesn't pass `stet prove`.
 
-**Of creating an account:** no code is mailed and no account is made by `join` unless the test of JOIN_DOMAINS has passed for that address. Which addresses pass is only tested.
+**Of creating an account:** `join` only starts or finishes a sign-up once the test of JOIN_DOMAINS has passed for that address. Which addresses pass, and that the rest are sent no mail, is only tested.
 
 ## What's checked at run time
 Only staff can set someone else's name. That's checked on every change.

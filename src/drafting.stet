@@ -47,6 +47,7 @@ pub fn add_steps(
   step_ids
 }
 
+// Saves one step whose old readers have been found. Only `add_steps` and tests may call this.
 pub fn add_step(
   edit db: State,
   edit tx: Tx,

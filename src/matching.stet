@@ -7,7 +7,7 @@ import ./access
 import ./meaning { has_had_title, has_seen, is_let_in }
 import ./state { State }
 
-// A title that a step has had. Those with the same `key` differ only in case or outer spaces.
+// A title that a step has had. `key` is its `name_key`, which is what's compared.
 pub data PastTitle { step_id: Text, title: Text, key: Text }
 
 // One for each wording in the guide, even of a step that's out. Each step's newest comes last.
