@@ -5,7 +5,7 @@ None.
 
 ## Rules that must always hold
 Who may see and do what:
-- A guide's **writer** sees all of it and its whole log. Nobody else can change the guide, its steps or who tests it.
+- A guide's **writer** sees all of it and its whole log. Nobody else can change the guide, its steps or who tests it, or preview an update.
 - A **tester** joins by the writer's link. They see the guide's title and briefing, how many steps it has, the steps that they've opened, and their own entries.
 - A **removed tester** loses all access, and is sent no wording and no note of that guide, not even their own.
 - With JOIN_DOMAINS set, nobody at another domain can create their own account. Staff can still invite any address.
@@ -22,12 +22,16 @@ The guide and its log:
 8. A writer can't test their own guide.
 9. Nobody opens a step for the first time while the writer holds it.
 
+An update from a draft:
+1. Applying it does exactly what its preview showed, or nothing. A preview changes nothing.
+2. A step that it leaves unchanged keeps its version, lamp and fresh readers, wherever it moves.
+
 ## Other rules that a user would notice
 - Anyone with an account is a writer, for the guides that they start. It isn't a role that an admin gives.
 - There's no quota on what an account saves.
 - JOIN_DOMAINS is tested again when a code is entered, so it also stops one that was mailed before it was set. Text that isn't an address gets the same refusal, and a setting of only commas lets nobody join.
 - Only "It worked" is unaided, so a guess turns no lamp green. Nor does any entry after a tester's first on a step.
-- A lamp that a fresh reader has turned green stays so until a rewrite, even if the same wording stops someone else. The step still ranks as a trouble spot.
+- A lamp that a fresh reader has turned green stays so until a rewrite, even if the same wording stops someone else. The step still ranks as a trouble spot, and once every lamp is green, the Summary names it in place of "ready to ship".
 - A lamp that isn't green is red if its current wording has stopped someone, amber if it took a guess or help, blue if it has only worked for people who knew the step, and otherwise dark.
 - Someone has seen a step once their account has opened it here. The app can't know of a draft that they read elsewhere, or of a second account.
 - Opening a step spoils a tester for its rewrites, whether or not they log it. So the next step waits until they ask for it.
@@ -37,7 +41,7 @@ The guide and its log:
 - A stopped tester can't go on by themselves. They can try again or read a rewrite, and the writer can wave them on.
 - Only a step that has been opened and not yet logged counts as open. A stopped tester can log another try at any time. But once they have 20 entries on a step, they can't log that the same wording has stopped them again.
 - A tester is at the first step that they aren't past. So one that's put in behind them comes next, after the one that they have open.
-- Any outcome but "It worked" needs a note.
+- Any outcome but "It worked" needs a note. The four outcomes are shown in even rows, at every width.
 - Trouble spots are ranked by the current wording alone. Each tester counts once, at their worst: 5 for a stop, 3 for help and 1 for a guess. A tie goes to the earlier step.
 - A hold stays until the writer lifts it, even after a rewrite.
 - A step that's taken out can't be put back, and its entries stay in the log. It no longer counts as open for someone who was reading it, but an entry that they still send on it is kept.
@@ -53,6 +57,15 @@ The guide and its log:
 - Instructions are plain text, apart from code, which is marked with backticks or tildes as in Markdown. Whatever else is on an opening fence's line is shown above its block, so no word is ever hidden.
 - In a pasted draft, a heading is a line that begins with one to six #s and a space, and not one that's underlined. Text before the first heading is refused, and so is a block of code that's never closed.
 - A pasted heading with no text is skipped only if the next heading has more #s. Otherwise the draft is refused, and the refusal names the first such heading.
-- When a guide is copied out, a block of code ends with its step, and a line of a step that would pass for a heading has its # escaped.
+- Both ways of pasting skip front matter, from a very first line of `---` to the next such line. If any line of it looks like a heading, as a YAML comment does, it's text before the first heading.
+- When a guide is copied out, a block of code ends with its step, and a line of a step that would pass for a heading has its # escaped. A title is put on one line, and one that ends in a lone # gets a closing # after it.
+- Updating from that copy changes nothing, whatever was typed into the steps. So instructions that are just as they were copied count as the step's own, even if the copy is over 5,000 characters. Once they're edited they're taken as written, with any backslash or fence that the copy added.
+- An update pairs the draft's sections with the steps, one to one, in the three rounds that README.md gives. The writer can then pair a section with any step, make it new or leave it out.
+- Such a choice breaks only the pairs that it has to. The rounds then run again for any section that has no step and no choice. Editing the draft clears the choices.
+- An update rewrites each paired step whose words differ, and paired steps keep their holds. It takes out the steps that have no section, and only then adds the new ones, so a title that it gives to a paired step can match too. The guide ends in the draft's order, and the limit of 100 is on that result. Its title and briefing stay.
+- The preview lists every section and step, with its old and new numbers, and counts each kind and the green lamps lost. It shows the lamp that a rewritten or taken-out step loses, and who could turn a rewritten or new one green. It warns about renaming if a step is added while one that somebody has seen is taken out.
+- There's no Apply if the update would be refused, or would change nothing. A new order alone is a change.
+- A preview stands still until the writer changes a pairing. Apply saves nothing if the steps' words or order have changed since, or anything shown for a rewritten, new or taken-out step has, as when a tester joins. It says why, and shows a new preview with each choice whose step is still there.
+- Testers' progress on unchanged steps doesn't block Apply, unless someone is the first to open a step whose title a new one matches. The update is then refused, as adding that step would be.
 - The writer's log shows its newest 40 entries, and a step's screen the newest 40 on each wording, until they ask for older ones.
 - Anyone can load the sample, unless they already have one open. Its made-up testers don't move.
