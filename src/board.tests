@@ -197,6 +197,33 @@ test "the summary says who passed each green step, and who is unspoiled for the 
   })
 }
 
+test "a guide isn't called ready to ship while a green step's wording has stopped someone"
+    with test_tabs {
+  play(() => {
+    guide = drafted(["Download", "Set the port", "Start"])
+    (ann, bo) = (guide.tester("ann"), guide.tester("bo"))
+    ann.pass(3)
+    bo.pass(1)
+    bo.attempt(:stopped)
+    expect guide.lamps() == [:green, :green, :green]
+    tab = guide.wren.open_tab("/guides/{guide.id}/summary")
+    expect tab.texts(css(".verdict p")) == ["Every lamp is green, but step 2 stopped someone."]
+
+    // Getting through at a second try doesn't undo the stop.
+    bo.log(:worked)
+    bo.attempt(:stopped)
+    tab.reload()
+    expect tab.texts(css(".verdict p"))
+      == ["Every lamp is green, but steps 2 and 3 stopped someone."]
+
+    guide.rewrite(2, "Choose a port")
+    guide.rewrite(3, "Launch")
+    guide.tester("cy").pass(3)
+    tab.reload()
+    expect tab.texts(css(".verdict p")) == ["Every lamp is green, so the guide is ready to ship."]
+  })
+}
+
 test "a guide with no steps isn't called ready to ship" with test_tabs {
   play(() => {
     guide = drafted([])

@@ -43,6 +43,7 @@ view Verdict(signals: List<Signal>) {
   live unproved = signals.filter(signal => signal.lamp is not :green)
   live stranded =
     @unproved.filter(signal => signal.unspoiled.is_empty()).map(signal => signal.number)
+  live stoppers = signals.filter(signal => signal.trouble.stopped > 0).map(signal => signal.number)
 
   <hgroup class="verdict">
     <h2>
@@ -50,6 +51,8 @@ view Verdict(signals: List<Signal>) {
     </h2>
     if signals.is_empty() {
       <p>"There's nothing to test yet."</p>
+    } else if @unproved.is_empty() and not @stoppers.is_empty() {
+      <p class="danger">"Every lamp is green, but {steps_named(@stoppers)} stopped someone."</p>
     } else if @unproved.is_empty() {
       <p>"Every lamp is green, so the guide is ready to ship."</p>
     } else if @stranded.is_empty() {
