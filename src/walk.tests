@@ -256,3 +256,17 @@ test "a tester whose step is taken out moves on, and keeps their entry on it" wi
     expect tab.texts(css(".log b")) == ["Unpack (taken out)"]
   })
 }
+
+test "the four outcomes are in even rows at every width" with test_tabs {
+  play(() => {
+    ann = drafted().tester("ann")
+    ann.open()
+    tab = ann.client.open_tab("/walk/{ann.id}")
+    for width in [320, 390, 560, 700, 800, 900, 1024, 1280, 1920] {
+      tab.resize(width, 900)
+      boxes = tab.bounding_boxes(css(".outcomes label"))
+      row_sizes = boxes.map(box => boxes.count(other => other.y == box.y))
+      expect (width, row_sizes) == (width, List.filled(4, if width < 560 { 1 } else { 2 }))
+    }
+  })
+}
