@@ -28,7 +28,7 @@ pub fn steps_in(draft: Str) -> List<Wording> {
 
 fn sections(draft: Str) -> List<Section> {
   var found = List<Section>(), scanner = Scanner()
-  for line in draft.lines() {
+  for line in without_front_matter(draft.lines()) {
     // In code, a # begins a comment.
     if scanner.part(line) is :prose and markup.heading_in(line) is some(heading) {
       found.push(Section { heading: without_number(heading.title), depth: heading.depth })
@@ -49,6 +49,16 @@ fn sections(draft: Str) -> List<Section> {
 
   found
 }
+
+// If there's a heading between the two rules, they may be around a step, which mustn't be lost.
+fn without_front_matter(lines: [Str]) -> [Str] {
+  if not (lines.first() is some(first) and is_rule(first)) { return lines }
+  size = lines[1..].find_where(is_rule) else return lines
+  if lines[1..size + 1].any(line => markup.heading_in(line) is not none) { return lines }
+  lines[size + 2..]
+}
+
+fn is_rule(line: Str) -> Bool { line.starts_with("---") and line[3..].is_blank() }
 
 // The steps are numbered by their order.
 fn without_number(heading: Str) -> Str {

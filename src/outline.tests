@@ -33,6 +33,29 @@ test "text that would be lost or wouldn't fit is refused" {
     and e.message.contains("1 to 120 characters")
 }
 
+test "front matter is skipped, and a later rule stays in its step" {
+  front: Str = each(
+    "---\ntitle: Kestrel\n---\n",
+    "---\n---\n\n",
+    "\u{feff}--- \r\nnote: |\r\n  ---\r\n  ```\r\n---\r\n",
+  )
+  expect steps_in("{front}## Unpack\nDo it.\n---\nDone.")
+    == [Wording { title: "Unpack", instructions: "Do it.\n---\nDone." }]
+}
+
+test "front matter isn't skipped if it has a heading, never ends or doesn't come first" {
+  front: Str = each(
+    "---\n## Download\nGet it.\n---\n",
+    "---\ntitle: Kestrel\n",
+    "----\ntitle: Kestrel\n----\n",
+    "Hello.\n---\ntitle: Kestrel\n---\n",
+  )
+  expect steps_in("{front}## Unpack\nDo it.") fails e
+    and e.message.starts_with("Begin with a heading")
+}
+
+expect steps_in("---\ntitle: Kestrel\n---") fails e and e.message.starts_with("There are no steps")
+
 // Ways to write a heading, as the text before and after its title.
 table Style | before: Str | after: Str {
   plain     | "## "       | ""
