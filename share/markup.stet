@@ -58,11 +58,30 @@ fn without_closing_marks(heading: Str) -> Str {
   if title.ends_with(" ") { unicode.trim(title) } else { heading }
 }
 
+// Writes a guide as Markdown. Each step is its title and its instructions.
+pub fn document(guide_title: Str, steps: [(Text, Text)]) -> Text {
+  var text = "# {one_line(guide_title)}\n"
+  for i, (title, instructions) in steps {
+    heading = "{i + 1}. {one_line(title)}"
+
+    // The # of "Use C #" would pass for a closing mark, unless a real one follows it.
+    closing = if without_closing_marks(heading) == heading { "" } else { " #" }
+    text.add("\n## {heading}{closing}\n\n{self_contained(instructions)}\n")
+  }
+
+  text
+}
+
+// A title as it's written in a heading.
+pub fn one_line(title: Str) -> Text { unicode.trim(title).replace("\r", " ").replace("\n", " ") }
+
 // Returns Markdown that reads as a step's instructions do on the page, where a # is only a # and
 // code ends with its step.
 pub fn self_contained(instructions: Str) -> Text {
   var lines = List<Text>(), scanner = Scanner()
-  for line in instructions.lines() {
+
+  // A text box ends a line at a lone CR too, once this is pasted into it.
+  for line in instructions.replace("\r\n", "\n").replace("\r", "\n").lines() {
     if scanner.part(line) is :prose and heading_in(line) is not none {
       lines.push("\\{line.trim()}")
     } else {

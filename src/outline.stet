@@ -8,22 +8,29 @@ import ./records { Instructions, Title, Wording }
 data Section { heading: Text, depth: Size, lines: List<Text> = [] }
 
 // A heading with no text is only skipped if the next is deeper, as after a document's title.
-pub fn steps_in(draft: Str) -> List<Wording> {
+// Text that's just what one of the `saved` instructions is copied out as stands for those.
+pub fn steps_in(draft: Str, saved: [Instructions] = []) -> List<Wording> {
   found = sections(draft)
   if found.is_empty() {
     fail refusal("There are no steps in that. Give each a heading, and some text under it.")
   }
 
+  originals = Map.of(saved, it => (as_pasted(it), it))
   var steps = List<Wording>()
   for i, section in found {
     if not section.lines.is_empty() {
-      steps.push(wording(section))
+      steps.push(wording(section, originals))
     } else if not (found.get(i + 1) is some(next) and next.depth > section.depth) {
       fail refusal("The heading “{section.name()}” has no text. Put some under it.")
     }
   }
 
   steps
+}
+
+// What instructions become when they're copied out and pasted back.
+pub fn as_pasted(instructions: Str) -> Text {
+  sections("# Step\n{markup.self_contained(instructions)}")[0].text()
 }
 
 fn sections(draft: Str) -> List<Section> {
@@ -68,14 +75,18 @@ fn without_number(heading: Str) -> Str {
 
 fn Section.name(self) -> Str { @heading.first_bytes(40) }
 
-fn wording(section: Section) -> Wording {
-  // The first line keeps its indent, which can be part of a command or a file.
-  text = section.lines.join("\n")
-  (instructions, _) = unicode.split_suffix_where(text, it => it.is_space())
+// The first line keeps its indent, which can be part of a command or a file.
+fn Section.text(self) -> Text {
+  Text(unicode.split_suffix_where(@lines.join("\n"), it => it.is_space()).0)
+}
+
+// A copy can be longer than its original, so it's the original that has to fit.
+fn wording(section: Section, originals: Map<Text, Instructions>) -> Wording {
+  text = section.text()
   Wording {
     title: Title.of(section.heading)
       else fail refusal("The heading “{section.name()}” has to have 1 to 120 characters."),
-    instructions: Instructions.of(Text(instructions))
+    instructions: Instructions.of(originals.get(text) else text)
       else fail refusal("The step “{section.name()}” is over 5,000 characters. Split it in two."),
   }
 }

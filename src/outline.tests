@@ -126,3 +126,49 @@ test "each heading becomes a step, or is over a deeper one, or is named in a ref
     expect titles(draft) == steps
   }
 }
+
+// What a writer might type next, in a title or in instructions.
+table Typed  | text: Str {
+  word       | "sudo"
+  number     | "1. "
+  hash       | "#"
+  heading    | "\n# "
+  backslash  | "\\"
+  space      | " "
+  indent     | "    "
+  no_break   | "\u{a0}"
+  zero_width | "\u{200b}"
+  order_mark | "\u{feff}"
+  newline    | "\n"
+  cr         | "\r"
+  backticks  | "```"
+  tildes     | "\n~~~"
+  rule       | "\n---\n"
+}
+
+pub data TypedStep { title: List<Typed>, instructions: List<Typed> }
+
+// None if the app would refuse it.
+pub fn TypedStep.wording(self) -> Wording? {
+  Wording {
+    title: try Title.of(@title.map(it => Text(it.text)).join("")),
+    instructions: try Instructions.of(@instructions.map(it => Text(it.text)).join("")),
+  }
+}
+
+pub fn copied(steps: [Wording]) -> Text {
+  markup.document("Kestrel", steps.map(it => (Text(it.title), Text(it.instructions))))
+}
+
+test "a step's copy is read as the words that were typed" (typed: TypedStep) {
+  step = typed.wording() else return
+  expect steps_in(copied([step]), saved: [step.instructions])
+      .map(it => (markup.one_line(it.title), it.instructions))
+    == [(markup.one_line(step.title), step.instructions)]
+}
+
+test "a copy that's over the limit is only let in as the step that it came from" {
+  step = Wording { title: "Unpack", instructions: "```\n{"x".repeat(4_996)}" }
+  expect steps_in(copied([step]), saved: [step.instructions]) == [step]
+  expect steps_in(copied([step])) fails e and e.message.contains("over 5,000")
+}

@@ -29,13 +29,7 @@ pub view MarkdownTools(guide_id: Text, details: Details, listed: List<ListedStep
 
 // The briefing is only for testers, so it's left out.
 fn markdown(details: Details, listed: [ListedStep]) -> Text {
-  var text = "# {details.title}\n"
-  for i, step in listed {
-    instructions = markup.self_contained(step.words.instructions)
-    text.add("\n## {i + 1}. {step.words.title}\n\n{instructions}\n")
-  }
-
-  text
+  markup.document(details.title, listed.map(it => (it.words.title, it.words.instructions)))
 }
 
 view PasteDialog(guide_id: Text, on.close) {
