@@ -7,6 +7,7 @@ import ./guides { Details }
 import ./journal
 import ./main { play }
 import ./people { invited }
+import ./preview
 import ./scenes { Draft, Reader, drafted, words }
 import ./reset
 import ./steps { ListedStep }
@@ -190,6 +191,7 @@ fn pry(outsiders: [TestClient], guide: Draft, tester: Str) {
     }
 
     _ = outsider.post_call(Server.steps.add_draft(guide.id, "# Reboot\nHow to Reboot."))
+    _ = outsider.post_call(Server.preview.of(guide.id, "# Reboot\nHow to Reboot.", []))
   }
 
   // It only learns a route's arguments from a call that works.
@@ -224,6 +226,7 @@ fn writer_and_tester(name: Str) -> List<TestClient> {
   guide = drafted(["Unpack {name}", "Configure {name}", "Launch {name}"], writer: name)
   guide.wren.send(Server.steps.move(guide.id, guide.step(3).id, guide.step(2).id))
   guide.wren.send(Server.steps.add_draft(guide.id, "# Check {name}\nLook at it."))
+  _ = guide.wren.send(Server.preview.of(guide.id, "# Check {name}\nLook at it.", []))
 
   tester = guide.tester("tester-{name}")
   tester_id = guide.tester_id("tester-{name}")

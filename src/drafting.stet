@@ -65,9 +65,7 @@ pub fn add_step(
   }
 
   var guide = db.guides.get(guide_id) else fail calls.not_found()
-  if guide.order.size >= max_steps {
-    fail calls.invalid("A guide can have up to {max_steps} steps. Split this one in two.")
-  }
+  check_room(guide.order.size)
 
   step_id = tx.new_id()
   db.wordings.insert((guide_id, step_id, 1), Private(guide_id, wording))
@@ -79,6 +77,13 @@ pub fn add_step(
   guide.order.push(step_id)
   db.guides.put(guide_id, guide)
   step_id
+}
+
+// Refuses another step for a guide that has this many.
+pub fn check_room(step_count: Int) {
+  if step_count >= max_steps {
+    fail calls.invalid("A guide can have up to {max_steps} steps. Split this one in two.")
+  }
 }
 
 // Whether all that has changed is that this guide has new steps, with their words and old readers.

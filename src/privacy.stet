@@ -9,6 +9,8 @@ import ./board
 import ./guides
 import ./home { TestedGuide }
 import ./journal { OwnLine }
+import ./pairing { Choice }
+import ./preview
 import ./records { Note, Wording }
 import ./state { State }
 import ./steps
@@ -93,6 +95,7 @@ pub type Screen =
   | heading
   | latest(only_trouble: Bool, count: Int)
   | history(step_id: Text, count: Size)
+  | preview(draft: Text, choices: List<Choice>)
   | walk
   | own_log
 
@@ -133,6 +136,7 @@ fn ask(db: State, user: User, id: Text, screen: Screen) {
     :heading => _ = guides.heading(user, db, id)
     :latest(only_trouble, count) => _ = journal.latest(user, db, id, only_trouble, count)
     :history(step_id, count) => _ = journal.history(user, db, id, step_id, count)
+    :preview(draft, choices) => _ = preview.of(user, db, id, draft, choices)
     :walk => _ = walk.current(user, db, id)
     :own_log => _ = journal.own(user, db, id)
   }

@@ -8,6 +8,7 @@ import ./guides
 import ./home
 import ./journal
 import ./people
+import ./preview
 import ./reset
 import ./sample
 import ./state { database }
@@ -31,6 +32,7 @@ pub fn add(edit router: backend.Router) {
   home.add_routes(edit router)
   journal.add_routes(edit router)
   people.add_routes(edit router)
+  preview.add_routes(edit router)
   reset.add_routes(edit router)
   sample.add_routes(edit router)
   steps.add_routes(edit router)

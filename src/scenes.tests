@@ -104,3 +104,18 @@ pub fn Reader.attempt(self, outcome: Outcome, note: Note = "It wasn't clear.") {
 pub fn Reader.pass(self, step_count: Int) {
   for _ in 0..step_count { @attempt(:worked, "") }
 }
+
+// A guide in which Ann has passed every step at her first try, and Bo has opened none.
+pub fn tested_by_ann(
+  titles: [Str] = ["Download", "Set the port", "Start"],
+) -> (Draft, Reader, Reader) {
+  guide = drafted(titles)
+  (ann, bo) = (guide.tester("ann"), guide.tester("bo"))
+  ann.pass(titles.size)
+  (guide, ann, bo)
+}
+
+// A draft whose sections have the words that `drafted` gives these titles.
+pub fn markdown(titles: [Str]) -> Text {
+  titles.map(title => "## {title}\n{words(title).instructions}\n").join("")
+}

@@ -1,0 +1,112 @@
+// What updating a guide from its revised draft would do.
+import calls { CallError }
+import unicode
+import server/backend { User }
+import ./access
+import ./board { Board }
+import ./drafting
+import ./lamps { Lamp }
+import ./matching { PastTitle }
+import ./meaning { is_let_in }
+import ./outline
+import ./pairing { Choice }
+import ./records { Wording }
+import ./state { State }
+import ./steps { ListedStep, Words }
+
+// What becomes of a section. `lamp` is the one that's lost, and `fresh` names those who could then
+// turn it green. That's none for a step that can't be added.
+pub type Fate =
+  | unchanged(step_id: Text)
+  | rewritten(step_id: Text, lamp: Lamp, fresh: List<Text>)
+  | new(fresh: List<Text>?)
+  | left_out
+
+pub data Section { words: Words, fate: Fate }
+pub data TakenOut { step_id: Text, lamp: Lamp }
+
+// It says nothing of testers' progress on a step that's unchanged.
+pub data Preview {
+  steps: List<ListedStep>,  // The guide as it stands.
+  sections: List<Section>,
+  taken_out: List<TakenOut>,
+  choices: List<Choice>,  // Those that still fit.
+  may_hide_renaming: Bool,
+  refusal: Text?,
+}
+
+export query of(user: User, db: State, id: Text, draft: Text, choices: List<Choice>) -> Preview {
+  _ = access.written_guide(db, user, id)
+  listed = steps.list(user, db, id)
+  current = board.of(user, db, id)
+  wordings = outline.steps_in(draft, saved: listed.map(step => step.words.instructions))
+  kept = pairing.fitting(choices, wordings.size, listed.map(step => step.id))
+  pairs = pairing.pair(wordings, listed.map(step => (step.id, wording_of(step.words))), kept)
+
+  left_out = Set.of(kept.filter(it => it.target is :left_out).map(it => it.section))
+  var sections = List.filled_by(wordings.size, i => Section {
+    words: Words { title: wordings[i].title, instructions: wordings[i].instructions },
+    fate: if left_out.has(i) { :left_out } else { :new(none) },
+  })
+
+  var taken_out = List<TakenOut>()
+  for position, step in listed {
+    signal = current.signals[position]
+    if pairs.get(step.id) is some(i) {
+      sections[i].fate = if pairing.are_same(wordings[i], wording_of(step.words)) {
+        :unchanged(step.id)
+      } else {
+        :rewritten(step.id, signal.lamp, signal.unseen_by)
+      }
+    } else {
+      taken_out.push(TakenOut { step_id: step.id, lamp: signal.lamp })
+    }
+  }
+
+  refusal = try_adding(db, user, id, current, edit sections, taken_out)
+  may_hide_renaming = sections.any(section => section.fate is :new(_))
+    and taken_out.any(it => not matching.readers_of(db, id, it.step_id).is_empty())
+  Preview { steps: listed, sections, taken_out, choices: kept, may_hide_renaming, refusal }
+}
+
+// Names the fresh readers of each new section that could be added once the rest of the update is
+// made. It returns why the first of any others couldn't.
+fn try_adding(
+  db: State,
+  user: User,
+  guide_id: Text,
+  current: Board,
+  edit sections: List<Section>,
+  taken_out: [TakenOut],
+) -> Text? {
+  proved require is_let_in(db, guide_id, user.id)
+
+  leaving = taken_out.map(it => it.step_id)
+  past = matching.past_titles(db, user, guide_id) + sections.filter_map(given_title)
+  var step_count = current.signals.size - leaving.size, refusal: Text? = none
+  for edit section in sections {
+    if section.fate is not :new(_) { continue }
+    old_readers = {
+      drafting.check_room(step_count)
+      step_count += 1
+      matching.old_readers(db, guide_id, past, section.words.title, leaving: leaving)
+    } catch CallError(reason) {
+      if refusal is none { refusal = reason.message }
+      continue
+    }
+
+    fresh = current.testers.filter(tester => not old_readers.has(tester.id))
+    section.fate = :new(fresh.map(tester => tester.name))
+  }
+
+  refusal
+}
+
+fn given_title(section: Section) -> PastTitle? {
+  :rewritten(step_id, _, _) = section.fate else return none
+  PastTitle { step_id, title: section.words.title, key: unicode.name_key(section.words.title) }
+}
+
+pub fn wording_of(words: Words) -> Wording {
+  Wording { title: words.title, instructions: words.instructions }
+}
