@@ -8,11 +8,12 @@ import ./journal
 import ./main { play }
 import ./people { invited }
 import ./preview
-import ./scenes { Draft, Reader, drafted, words }
+import ./scenes { Draft, Reader, drafted, markdown, words }
 import ./reset
 import ./steps { ListedStep }
 import ./testers
 import ./traffic
+import ./update { applying }
 import ./walk
 
 // This fails if a user can see or change what's another's, or use what's only for staff. It finds
@@ -192,6 +193,7 @@ fn pry(outsiders: [TestClient], guide: Draft, tester: Str) {
 
     _ = outsider.post_call(Server.steps.add_draft(guide.id, "# Reboot\nHow to Reboot."))
     _ = outsider.post_call(Server.preview.of(guide.id, "# Reboot\nHow to Reboot.", []))
+    _ = outsider.post_call(applying(guide, "# Reboot\nHow to Reboot."))
   }
 
   // It only learns a route's arguments from a call that works.
@@ -226,7 +228,8 @@ fn writer_and_tester(name: Str) -> List<TestClient> {
   guide = drafted(["Unpack {name}", "Configure {name}", "Launch {name}"], writer: name)
   guide.wren.send(Server.steps.move(guide.id, guide.step(3).id, guide.step(2).id))
   guide.wren.send(Server.steps.add_draft(guide.id, "# Check {name}\nLook at it."))
-  _ = guide.wren.send(Server.preview.of(guide.id, "# Check {name}\nLook at it.", []))
+  titles = guide.titles()
+  guide.wren.send(applying(guide, markdown(titles.map(it => it[..])) + "# Stop {name}\nStop it."))
 
   tester = guide.tester("tester-{name}")
   tester_id = guide.tester_id("tester-{name}")

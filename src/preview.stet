@@ -1,5 +1,8 @@
 // What updating a guide from its revised draft would do.
 import calls { CallError }
+import codec
+import json { Json }
+import sha256
 import unicode
 import server/backend { User }
 import ./access
@@ -25,6 +28,14 @@ pub type Fate =
 pub data Section { words: Words, fate: Fate }
 pub data TakenOut { step_id: Text, lamp: Lamp }
 
+Fate is Json
+Section is Json
+TakenOut is Json
+
+// Hashes of what a preview shows, which Apply sends back. With the draft, the preview itself could
+// be too large for a request.
+pub data Stamp { steps: Text, effects: Text }
+
 // It says nothing of testers' progress on a step that's unchanged.
 pub data Preview {
   steps: List<ListedStep>,  // The guide as it stands.
@@ -33,6 +44,8 @@ pub data Preview {
   choices: List<Choice>,  // Those that still fit.
   may_hide_renaming: Bool,
   refusal: Text?,
+  has_changes: Bool,
+  stamp: Stamp,
 }
 
 export query of(user: User, db: State, id: Text, draft: Text, choices: List<Choice>) -> Preview {
@@ -66,7 +79,29 @@ export query of(user: User, db: State, id: Text, draft: Text, choices: List<Choi
   refusal = try_adding(db, user, id, current, edit sections, taken_out)
   may_hide_renaming = sections.any(section => section.fate is :new(_))
     and taken_out.any(it => not matching.readers_of(db, id, it.step_id).is_empty())
-  Preview { steps: listed, sections, taken_out, choices: kept, may_hide_renaming, refusal }
+  outcome = sections.map(section => section.fate).filter(fate => fate is not :left_out)
+  Preview {
+    has_changes: outcome != listed.map(step => Fate.unchanged(step.id)),
+    stamp: Stamp {
+      steps: hash(listed.map(step => (step.id, step.version))),
+      effects: hash((sections, taken_out, may_hide_renaming)),
+    },
+    steps: listed,
+    sections,
+    taken_out,
+    choices: kept,
+    may_hide_renaming,
+    refusal,
+  }
+}
+
+fn hash<T: Json>(value: T) -> Text { codec.hex(sha256.sha256(json.encode(value))) }
+
+pub fn Section.step_id(self) -> Text? {
+  match @fate {
+    :unchanged(step_id) | :rewritten(step_id, _, _) => step_id
+    :new(_) | :left_out => none
+  }
 }
 
 // Names the fresh readers of each new section that could be added once the rest of the update is

@@ -15,6 +15,7 @@ import ./state { database }
 import ./steps
 import ./testers
 import ./traffic
+import ./update
 import ./walk
 
 // To keep one user from filling the server, add `calls_per_tenant` (`stet doc OVERLOAD`).
@@ -38,6 +39,7 @@ pub fn add(edit router: backend.Router) {
   steps.add_routes(edit router)
   testers.add_routes(edit router)
   traffic.add_routes(edit router)
+  update.add_routes(edit router)
   walk.add_routes(edit router)
   backend.add_sign_out(edit router, database)
   router.background(() => account_mail.send_codes(database))
