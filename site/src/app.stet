@@ -13,6 +13,7 @@ import ./step_screen
 import ./steps_screen
 import ./summary_screen
 import ./testers_screen
+import ./update_screen
 import ./walk_screen
 import ./welcome { Welcome }
 

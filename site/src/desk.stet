@@ -24,7 +24,7 @@ pub view Desk(id: Text, children: view()) at "/guides/{id}" in Shell {
         <Icon name={icons.clipboard_check}/>
         "Summary"
       </a>
-      <a href="/guides/{id}/steps" aria-current={if @section == "steps" { "page" }}>
+      <a href="/guides/{id}/steps" aria-current={if @section is "steps" | "update" { "page" }}>
         <Icon name={icons.list_ordered}/>
         "Steps"
       </a>

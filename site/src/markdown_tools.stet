@@ -13,6 +13,9 @@ pub view MarkdownTools(guide_id: Text, details: Details, listed: List<ListedStep
   <button class="ghost" on.click={@is_pasting = true}>
     <Icon name={icons.clipboard_paste}/>"Paste a draft"
   </button>
+  <a class="button ghost" href="/guides/{guide_id}/update">
+    <Icon name={icons.file_diff}/>"Update from a draft"
+  </a>
   if not listed.is_empty() {
     <button
       class="ghost"

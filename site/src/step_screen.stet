@@ -1,11 +1,9 @@
 // One step, for its writer: every wording that it has had, each with the entries made on it.
 import icons { Icon }
-import extra/diff_view
-import extra/prose_diff { Paragraph, Span }
 import ../../src/board { Signal }
 import ../../src/journal { Version }
-import ../../src/steps { Words }
 import ../../src/traffic
+import ./changed_words { ChangedWords }
 import ./desk { Desk }
 import ./instructions { Instructions }
 import ./lamp { LampLight }
@@ -65,17 +63,8 @@ view StepScreen(
 view Changes(earlier: Version, later: Version) {
   <details>
     <summary>"What changed from version {earlier.number}"</summary>
-    <diff_view.Prose
-      before={paragraphs(earlier.words)}
-      after={paragraphs(later.words)}
-      whole_text={true}
-    />
+    <ChangedWords before={earlier.words} after={later.words}/>
   </details>
-}
-
-fn paragraphs(words: Words) -> List<Paragraph> {
-  heading = Paragraph { kind: :heading(3), spans: [Span { text: words.title }] }
-  [heading] + prose_diff.from_text(words.instructions)
 }
 
 view Entries(version: Version, edit count: Size) {

@@ -1,0 +1,140 @@
+// Updating a guide through the page. Ann has passed every step, and Bo has opened none.
+import test_tabs { BrowserTab, css }
+import server/scenarios { wait }
+import ./main { play }
+import ./scenes { Draft, markdown, tested_by_ann }
+import ./steps { Words }
+import ./update { new_start }
+import ./preview
+
+with scenarios, test_tabs
+
+fn previewing(guide: Draft, draft: Str) -> BrowserTab {
+  tab = guide.wren.open_tab("/guides/{guide.id}/steps")
+  tab.click("Update from a draft")
+  tab.type("Markdown", draft)
+  tab.click("Preview")
+  tab
+}
+
+// Unchanged, rewritten, new, left out, taken out, and green lamps lost.
+fn totals(tab: BrowserTab) -> Text { tab.texts(css(".totals dd")).join(" ") }
+
+fn rows(tab: BrowserTab) -> List<Text> {
+  [kinds, titles, numbers] = ["header .badge", "header h3", ".numbers"].map(
+    it => tab.texts(css(".update-rows {it}"))
+  ) else panic("there are three")
+  List.filled_by(kinds.size, i => "{kinds[i]}: {titles[i]}, {numbers[i]}")
+}
+
+fn costs(tab: BrowserTab) -> List<Text> { tab.texts(css(".update-rows footer p")) }
+fn alerts(tab: BrowserTab) -> List<Text> { tab.texts(css(".update .alert")) }
+
+test "the writer sees what an update costs, and applies it" {
+  play(() => {
+    (guide, _, _) = tested_by_ann()
+    draft = markdown(["Download", "Check the sum", "Start"]) + "## Set the port\nHow to use 8080."
+    tab = previewing(guide, draft)
+    expect tab.texts(css(".totals dt"))
+      == ["Unchanged", "Rewritten", "New", "Left out", "Taken out", "Green lamps lost"]
+    expect totals(tab) == "2 1 1 0 0 1" and alerts(tab).is_empty()
+    expect rows(tab) == [
+      "Unchanged: Download, Step 1 → 1",
+      "New: Check the sum, Will be step 2",
+      "Unchanged: Start, Step 3 → 3",
+      "Rewritten: Set the port, Step 2 → 4",
+    ]
+    expect costs(tab)
+      == ["ann and bo could turn it green.", "Loses its green lamp.", "bo could turn it green."]
+    expect tab.texts(css(".update-rows del")).join(" ").contains("Set the port")
+    expect tab.texts(css(".update-rows ins")).join(" ").contains("8080")
+    expect guide.lamps() == [:green, :green, :green]
+
+    tab.click("Apply")
+    expect tab.texts(css(".step-row h3")) == ["Download", "Check the sum", "Start", "Set the port"]
+    expect guide.lamps() == [:green, :dark, :green, :dark]
+  })
+}
+
+test "only green lamps count as lost, whether they're rewritten or taken out" {
+  play(() => {
+    (guide, ann, _) = tested_by_ann()
+    guide.add("Check")
+    guide.add("Stop")
+    ann.attempt(:guessed)
+    ann.attempt(:stopped)
+    tab = previewing(guide, "## Check\nLook.\n" + markdown(["Start"]))
+    expect totals(tab) == "1 1 0 0 3 2" and alerts(tab).is_empty()
+    expect rows(tab)[2..] == [
+      "Taken out: Download, Was step 1",
+      "Taken out: Set the port, Was step 2",
+      "Taken out: Stop, Was step 5",
+    ]
+    expect tab.texts(css(".lost"))
+      == ["amber", "green", "green", "red"].map(color => "Loses its {color} lamp.")
+  })
+}
+
+test "pasting the guide's own copy changes nothing, even with other line ends or numbers" {
+  (from, to): (Str, Str) = each(("\n", "\n"), ("\n", "\r\n"), ("## ", "## 1"))
+  play(() => {
+    (guide, _, _) = tested_by_ann()
+    odd = Words { title: "Use C #", instructions: "Type:\n# not a heading\n```\ncsc k.cs" }
+    guide.wren.send(Server.steps.add(guide.id, odd))
+    steps_tab = guide.wren.open_tab("/guides/{guide.id}/steps")
+    steps_tab.click("Copy as Markdown")
+    draft = (steps_tab.copied() else "").replace(from, to)
+    expect not guide.wren.send(Server.preview.of(guide.id, draft, [])).has_changes
+    tab = previewing(guide, draft)
+    expect totals(tab) == "4 0 0 0 0 0" and alerts(tab) == ["There's nothing to change."]
+    expect not tab.is_visible("Apply")
+  })
+}
+
+test "a draft that can't be split is refused at its field, and one that can't be applied says so" {
+  play(() => {
+    (guide, _, _) = tested_by_ann()
+    tab = previewing(guide, "## Download")
+    expect tab.is_visible("The heading “Download” has no text. Put some under it.")
+    draft = markdown(["Download", "Download", "Set the port", "Start"])
+    tab.type("Markdown", draft)
+    tab.click("Preview")
+    expect alerts(tab) == [
+      "This update can't be applied. Someone has already seen step 1, “Download”. Rewrite that step, or choose another title.",
+    ]
+    expect costs(tab) == ["This can't be added."] and not tab.is_visible("Apply")
+    tab.click("Edit the draft")
+    expect tab.value("Markdown") == draft
+  })
+}
+
+test "if a tester spoils a rewrite first, Apply says so and shows a new preview" {
+  play(() => {
+    (guide, _, bo) = tested_by_ann()
+    tab = previewing(guide, new_start)
+    bo.pass(2)
+    bo.open()
+    wait(2s)
+    tab.click("Apply")
+    expect alerts(tab) == [
+      "Nothing was saved. The lamps or fresh readers that this affects have changed since your preview.",
+    ]
+    expect costs(tab) == ["Loses its green lamp.", "It needs a new tester."]
+    expect guide.step(3).version == 1
+
+    wait(2s)
+    tab.click("Apply")
+    expect guide.step(3).version == 2
+  })
+}
+
+test "an update is applied once, whatever the network does" {
+  play(() => {
+    (guide, _, _) = tested_by_ann()
+    tab = previewing(guide, new_start + "\n## Check\nLook.")
+    tab.set_network(each(:lost_request(1), :lost_reply(1)))
+    tab.click("Apply")
+    wait(45s)
+    expect tab.texts(css(".step-row .badge")) == ["v1", "v1", "v2", "v1"]
+  })
+}
