@@ -30,6 +30,9 @@ fn rows(tab: BrowserTab) -> List<Text> {
 fn costs(tab: BrowserTab) -> List<Text> { tab.texts(css(".update-rows footer p")) }
 fn alerts(tab: BrowserTab) -> List<Text> { tab.texts(css(".update .alert")) }
 
+// Sections are numbered from 1.
+fn picker(number: Int) -> Text { css(".update-rows > li:nth-child({number}) select") }
+
 test "the writer sees what an update costs, and applies it" {
   play(() => {
     (guide, _, _) = tested_by_ann()
@@ -61,17 +64,20 @@ test "only green lamps count as lost, whether they're rewritten or taken out" {
     (guide, ann, _) = tested_by_ann()
     guide.add("Check")
     guide.add("Stop")
+    guide.add("Clean up")
     ann.attempt(:guessed)
     ann.attempt(:stopped)
     tab = previewing(guide, "## Check\nLook.\n" + markdown(["Start"]))
-    expect totals(tab) == "1 1 0 0 3 2" and alerts(tab).is_empty()
+    expect totals(tab) == "1 1 0 0 4 2" and alerts(tab).is_empty()
     expect rows(tab)[2..] == [
       "Taken out: Download, Was step 1",
       "Taken out: Set the port, Was step 2",
       "Taken out: Stop, Was step 5",
+      "Taken out: Clean up, Was step 6",
     ]
     expect tab.texts(css(".lost"))
       == ["amber", "green", "green", "red"].map(color => "Loses its {color} lamp.")
+        + ["Its lamp is already dark."]
   })
 }
 
@@ -117,7 +123,7 @@ test "if a tester spoils a rewrite first, Apply says so and shows a new preview"
     wait(2s)
     tab.click("Apply")
     expect alerts(tab) == [
-      "Nothing was saved. The lamps or fresh readers that this affects have changed since your preview.",
+      "Nothing was saved. The lamps or fresh readers that this affects have changed since your preview. Check this new preview.",
     ]
     expect costs(tab) == ["Loses its green lamp.", "It needs a new tester."]
     expect guide.step(3).version == 1
@@ -136,5 +142,98 @@ test "an update is applied once, whatever the network does" {
     tab.click("Apply")
     wait(45s)
     expect tab.texts(css(".step-row .badge")) == ["v1", "v1", "v2", "v1"]
+  })
+}
+
+test "the warning goes once the writer pairs a renamed step" {
+  play(() => {
+    (guide, _, _) = tested_by_ann()
+    tab = previewing(guide, markdown(["Download", "Choose a port", "Start"]))
+    expect totals(tab) == "2 0 1 0 1 1" and alerts(tab).size == 1
+    expect alerts(tab)[0]
+      .contains("pair it with its new section, or its readers will count as fresh")
+    tab.type(picker(2), "Pair with 2. Set the port")
+    expect totals(tab) == "2 1 0 0 0 1" and alerts(tab).is_empty()
+    expect rows(tab)[1] == "Rewritten: Choose a port, Step 2 → 2"
+    tab.click("Apply")
+    expect guide.signal(2).version == 2 and guide.signal(2).unspoiled == ["bo"]
+  })
+}
+
+test "a section whose step is given to another becomes new, which is refused" {
+  play(() => {
+    (guide, _, _) = tested_by_ann()
+    tab = previewing(guide, markdown(["Download", "Set the port", "Start", "Choose a port"]))
+    tab.type(picker(4), "Pair with 2. Set the port")
+    expect tab.value(picker(2)) == "new" and not tab.is_visible("Apply")
+    expect alerts(tab)[0].contains("seen step 2, “Choose a port”, which was once “Set the port”")
+
+    tab.type(picker(4), "Leave it out")
+    tab.type(picker(2), "Make it a new step")
+    expect totals(tab) == "2 0 1 1 1 1"
+    expect costs(tab) == ["bo could turn it green.", "Loses its green lamp."]
+  })
+}
+
+test "an introduction that's left out changes nothing, and stays out until the draft is edited" {
+  play(() => {
+    (guide, _, _) = tested_by_ann()
+    draft = "---\ntitle: Kestrel\n---\n# Kestrel\nWelcome.\n"
+      + markdown(["Download", "Set the port", "Start"])
+    tab = previewing(guide, draft)
+    expect rows(tab)[..2] == ["New: Kestrel, Will be step 1", "Unchanged: Download, Step 1 → 2"]
+    tab.type(picker(1), "Leave it out")
+    expect rows(tab)[..2] == ["Left out: Kestrel, Not a step", "Unchanged: Download, Step 1 → 1"]
+    expect alerts(tab) == ["There's nothing to change."] and not tab.is_visible("Apply")
+
+    tab.click("Edit the draft")
+    tab.click("Preview")
+    expect totals(tab) == "3 0 0 1 0 0"
+    tab.click("Edit the draft")
+    tab.type("Markdown", markdown(["Download", "Set the port", "Start"]))
+    tab.click("Preview")
+    expect totals(tab) == "3 0 0 0 0 0"
+  })
+}
+
+test "after a change in another tab, the new preview keeps each choice that still fits" {
+  play(() => {
+    (guide, _, _) = tested_by_ann()
+    tab = previewing(guide, markdown(["Welcome", "Download", "Choose a port", "Launch"]))
+    tab.type(picker(1), "Leave it out")
+    tab.type(picker(3), "Pair with 2. Set the port")
+    tab.type(picker(4), "Pair with 3. Start")
+    guide.rewrite(1, "Fetch")
+    guide.take_out(3)
+    tab.click("Apply")
+    expect guide.titles() == ["Fetch", "Set the port"]
+    expect alerts(tab)[0]
+      == "Nothing was saved. The steps' words or order have changed since your preview. Check this new preview."
+    expect rows(tab) == [
+      "Left out: Welcome, Not a step",
+      "New: Download, Will be step 1",
+      "Rewritten: Choose a port, Step 2 → 2",
+      "New: Launch, Will be step 3",
+      "Taken out: Fetch, Was step 1",
+    ]
+  })
+}
+
+test "on a bad network, the pickers end up agreeing with the preview that Apply would send" {
+  play(() => {
+    (guide, _, _) = tested_by_ann()
+    tab = previewing(guide, markdown(["Download", "Set the port", "Start", "One", "Two", "Three"]))
+    tab.set_network(:late_request(1s), only: "/_calls/preview/")
+    tab.type(picker(4), "Leave it out")
+    tab.type(picker(5), "Leave it out")
+    expect tab.is_disabled("Apply")
+    wait(10s)
+    expect totals(tab) == "3 0 1 2 0 0"
+
+    tab.set_network(:offline)
+    tab.type(picker(6), "Leave it out")
+    wait(1m)
+    expect totals(tab) == "3 0 1 2 0 0"
+    expect [4, 5, 6].map(number => tab.value(picker(number))) == ["left_out", "left_out", "new"]
   })
 }

@@ -1,6 +1,7 @@
 // A row of an update's preview for each section of the draft, and each step that it takes out.
 import locale
 import ../../src/lamps { Lamp }
+import ../../src/pairing { Choice, Target }
 import ../../src/preview { Fate, Preview }
 import ../../src/steps { ListedStep, Words }
 import ./changed_words { ChangedWords }
@@ -43,7 +44,7 @@ fn new_numbers(shown: Preview) -> List<Int?> {
   numbers
 }
 
-pub view UpdateRows(shown: Preview) {
+pub view UpdateRows(shown: Preview, on.choose: Choice) {
   live numbers = new_numbers(shown)
 
   <ul class="update-rows">
@@ -59,7 +60,14 @@ pub view UpdateRows(shown: Preview) {
           title={section.words.title}
           was={paired?.0}
           now={@numbers[i]}
-        />
+        >
+          <TargetPicker
+            fate={section.fate}
+            steps={shown.steps}
+            aria-label="Pairing of section {i + 1}, {section.words.title}"
+            on.pick={on.choose(Choice { section: i, target: value })}
+          />
+        </RowHeader>
         match section.fate {
           :rewritten(step_id, lost, fresh) => {
             <ChangedWords before={find_step(shown, step_id).1.words} after={section.words}/>
@@ -82,7 +90,7 @@ pub view UpdateRows(shown: Preview) {
     for gone in shown.taken_out key gone.step_id {
       (number, step) = find_step(shown, gone.step_id)
       <li class="panel">
-        <RowHeader kind={:taken_out} title={step.words.title} was={number} now={none}/>
+        <RowHeader kind={:taken_out} title={step.words.title} was={number} now={none}></RowHeader>
         <Folded words={step.words}/>
         <footer><LostLamp lost={gone.lamp}/></footer>
       </li>
@@ -90,12 +98,38 @@ pub view UpdateRows(shown: Preview) {
   </ul>
 }
 
-view RowHeader(kind: Kind, title: Text, was: Int?, now: Int?) {
+view RowHeader(kind: Kind, title: Text, was: Int?, now: Int?, children: view()) {
   <header>
     <span class="badge {kind.tone}">{kind.label}</span>
     <h3>{title}</h3>
     <span class="numbers muted">{renumbering(was, now)}</span>
+    children()
   </header>
+}
+
+// A step's option has its id for a value.
+view TargetPicker(fate: Fate, steps: List<ListedStep>, on.pick: Target, ...select) {
+  live picked: Text = match fate {
+    :unchanged(step_id) | :rewritten(step_id, _, _) => step_id
+    :new(_) => "new"
+    :left_out => "left_out"
+  }
+
+  <select value={@picked} on.change={on.pick(target_named(value))} ...>
+    <option value="new">"Make it a new step"</option>
+    <option value="left_out">"Leave it out"</option>
+    for position, step in steps {
+      <option value={step.id}>"Pair with {position + 1}. {step.words.title}"</option>
+    }
+  </select>
+}
+
+fn target_named(option: Text) -> Target {
+  match option {
+    "new" => :new
+    "left_out" => :left_out
+    else => :step(option)
+  }
 }
 
 fn renumbering(was: Int?, now: Int?) -> Text {
@@ -112,7 +146,10 @@ view Folded(words: Words) {
 }
 
 view LostLamp(lost: Lamp) {
-  <p class="lost"><LampLight lamp={lost}/>"Loses its {lost.name} lamp."</p>
+  <p class="lost">
+    <LampLight lamp={lost}/>
+    if lost is :dark { "Its lamp is already dark." } else { "Loses its {lost.name} lamp." }
+  </p>
 }
 
 view FreshReaders(names: List<Text>) {

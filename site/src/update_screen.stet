@@ -22,9 +22,19 @@ view UpdateScreen(id: Text) at "/guides/{id}/update" in Desk {
   }
 
   fn show_typed() {
-    await show(@typed, [])
+    // A choice names its section by position, so it only fits the same draft.
+    kept = if @previewed is some((draft, shown)) and draft == @typed { shown.choices } else { [] }
+    await show(@typed, kept)
     @setback = none
     @is_editing = false
+  }
+
+  action choose(choice: Choice) {
+    queue if running
+
+    (draft, shown) = @previewed else return
+    await show(draft, shown.choices + [choice])
+    @setback = none
   }
 
   fn apply(draft: Text, shown: Preview) {
@@ -46,12 +56,12 @@ view UpdateScreen(id: Text) at "/guides/{id}/update" in Desk {
       <Alerts shown={shown} setback={@setback}/>
       <div class="row buttons">
         <button on.click={router.push("/guides/{id}/steps")}>"Cancel"</button>
-        <button on.click={@is_editing = true}>"Edit the draft"</button>
+        <button disabled={choose.running} on.click={@is_editing = true}>"Edit the draft"</button>
         if shown.has_changes and shown.refusal is none {
-          <button class="primary" on.click={await apply(draft, shown)}>"Apply"</button>
+          <button class="primary" disabled={choose.running} on.click={await apply(draft, shown)}>"Apply"</button>
         }
       </div>
-      <UpdateRows shown={shown}/>
+      <UpdateRows shown={shown} on.choose={choose(value)}/>
     } else {
       <form key={id} on.submit={await show_typed()}>
         <TextBox
@@ -89,7 +99,9 @@ view Totals(shown: Preview) {
 
 view Alerts(shown: Preview, setback: Text?) {
   if setback is some(reason) {
-    <p class="alert warning" role="alert">"Nothing was saved. {reason}"</p>
+    <p class="alert warning" role="alert">
+      "Nothing was saved." if shown.refusal != reason { " {reason}" } " Check this new preview."
+    </p>
   }
   if shown.refusal is some(reason) {
     <p class="alert danger" role="alert">"This update can't be applied. {reason}"</p>
