@@ -10,13 +10,16 @@ import ./guides
 import ./journal
 import ./lamps { Lamp }
 import ./main { play }
+import ./pairing { Choice, Target }
+import ./preview { Fate, Preview, TakenOut }
 import ./progress { Place }
 import ./reading { Report }
 import ./records { Outcome }
-import ./scenes { Draft, drafted, words }
+import ./scenes { Draft, drafted, markdown, words }
 import ./steps
 import ./testers
 import ./traffic
+import ./update
 import ./walk { Turn }
 
 type Who = ann | bo | cy
@@ -36,7 +39,11 @@ type Move =
   | wave_on(Who, Int)
   | remove(Who, Bool)
   | close(Bool)
+  | update(List<Part>)
   | restart
+
+// A section of a revised draft. The writer says what each one is.
+type Part = keep(Int) | rewrite(Int) | add(title: Text) | introduction
 
 // ## The model
 
@@ -93,8 +100,10 @@ fn Model.has_seen(self, who: Who, step: Int) -> Bool {
   not @events(who, step).is_empty() or @knew.has((who, step))
 }
 
-fn Model.matching(self, move: Move) -> List<Int> {
-  wanted = @added_title(move).trim().lower_ascii()
+fn Model.matching(self, move: Move) -> List<Int> { @matching_title(@added_title(move)) }
+
+fn Model.matching_title(self, title: Str) -> List<Int> {
+  wanted = title.trim().lower_ascii()
   var found = List<Int>()
   for step, latest in @versions {
     for version in 1..=latest {
@@ -104,6 +113,47 @@ fn Model.matching(self, move: Move) -> List<Int> {
   }
 
   found
+}
+
+// The guide once an update has rewritten and taken out its steps, but not yet added any.
+fn Model.before_adding(self, parts: [Part]) -> Model {
+  var model = copy self
+  model.order.retain(step => parts.has(:keep(step)) or parts.has(:rewrite(step)))
+  for step in @order {
+    if parts.has(:rewrite(step)) { model.versions[step] += 1 }
+  }
+
+  model
+}
+
+fn Model.matched_by(self, parts: [Part]) -> List<Int> {
+  rest = @before_adding(parts)
+  parts.flat_map(part => if part is :add(title) { rest.matching_title(title) } else { [] })
+}
+
+fn Model.updated(self, parts: [Part]) -> Model {
+  rest = @before_adding(parts)
+  var model = Model { ..rest, order: [] }
+  for part in parts {
+    match part {
+      :keep(step) | :rewrite(step) => model.order.push(step)
+      :add(title) => model.add_step(title, rest.readers_of(title))
+      :introduction => {}
+    }
+  }
+
+  model
+}
+
+fn Model.readers_of(self, title: Str) -> List<Who> {
+  Who.all.filter(who => @matching_title(title).any(step => @has_seen(who, step)))
+}
+
+fn Model.add_step(edit self, title: Text, old_readers: [Who]) {
+  for who in old_readers { _ = @knew.add((who, @versions.size)) }
+  @first_titles.push(title)
+  @order.push(@versions.size)
+  @versions.push(1)
 }
 
 fn Model.has_reached(self, who: Who, step: Int) -> Bool {
@@ -145,6 +195,7 @@ fn Model.allows(self, move: Move) -> Bool {
     :wave_on(who, step) => @is_stopped(who, step)
     :remove(who, _) => @joined.has(who)
     :add | :add_again(_, _) => not @matching(move).any(step => @order.has(step))
+    :update(parts) => not @matched_by(parts).any(step => @before_adding(parts).order.has(step))
     :hold(_, _) | :close(_) | :restart => true
   }
 }
@@ -158,16 +209,11 @@ fn Model.apply(edit self, move: Move) {
     :log(who, step, outcome) => @record(who, step, :logged(outcome))
     :wave_on(who, step) => @record(who, step, :waved_on)
     :add | :add_again(_, _) => {
-      for who in Who.all {
-        if @matching(move).any(step => @has_seen(who, step)) {
-          _ = @knew.add((who, @versions.size))
-        }
-      }
-
-      @first_titles.push(@added_title(move))
-      @order.push(@versions.size)
-      @versions.push(1)
+      title = @added_title(move)
+      old_readers = @readers_of(title)
+      @add_step(title, old_readers)
     }
+    :update(parts) => self = @updated(parts)
     :rewrite(step) => @versions[step] += 1
     :move(step, before) => {
       @order.retain(it => it != step)
@@ -280,11 +326,65 @@ fn Session.send(edit self, move: Move) {
     :remove(who, is_removed) =>
       wren.send(Server.testers.set_removed(id, @tester_id(who), is_removed))
     :close(is_closed) => wren.send(Server.guides.set_closed(id, is_closed))
+    :update(parts) => @send_update(parts)
     :restart => {
       kill()
       start([])
     }
   }
+}
+
+fn Session.send_update(edit self, parts: [Part]) {
+  titles = parts.map(part => match part {
+    :keep(step) => @model.title(step, @model.versions[step])
+    :rewrite(step) => @model.title(step, @model.versions[step] + 1)
+    :add(title) => copy title
+    :introduction => "Welcome"
+  })
+
+  choices = List.filled_by(parts.size, section => Choice {
+    section,
+    target: match parts[section] {
+      :keep(step) | :rewrite(step) => Target.step(@step_ids[step])
+      :add(_) => :new
+      :introduction => :left_out
+    },
+  })
+
+  draft = markdown(titles.map(it => it[..]))
+  shown = @guide.wren.send(Server.preview.of(@guide.id, draft, choices))
+  expect (shown.refusal is none) == @model.allows(:update(parts))
+  if shown.refusal is none { @compare_preview(shown, parts) }
+  @guide.wren.send(Server.update.apply(@guide.id, draft, choices, shown.stamp))
+  for step in @guide.wren.send(Server.steps.list(@guide.id)) {
+    if not @step_ids.has(step.id) { @step_ids.push(step.id) }
+  }
+}
+
+// The preview has to foretell the model's next state, which the board is then compared with.
+fn Session.compare_preview(self, shown: Preview, parts: [Part]) {
+  (was, now) = (copy @model, @model.updated(parts))
+  var fates = List<Fate>()
+  for part in parts {
+    position = fates.count(it => it is not :left_out)
+    fates.push(match part {
+      :keep(step) => :unchanged(@step_ids[step])
+      :rewrite(step) => :rewritten(@step_ids[step], was.lamp(step), now.unspoiled(step))
+      :add(_) => :new(now.unspoiled(now.order[position]))
+      :introduction => :left_out
+    })
+  }
+
+  gone = was.order.filter(step => not now.order.has(step))
+  is_any_seen = gone.any(step => Who.all.any(who => was.has_seen(who, step)))
+  expect shown.sections.map(it => it.fate) == fates
+  expect shown.taken_out == gone.map(it => TakenOut { step_id: @step_ids[it], lamp: was.lamp(it) })
+  expect shown.may_hide_renaming == (is_any_seen and parts.any(it => it is :add(_)))
+  expect shown.has_changes == (now.order != was.order or now.versions != was.versions)
+}
+
+fn Model.unspoiled(self, step: Int) -> List<Text> {
+  names(Who.all.filter(who => @is_tester(who) and @is_fresh(who, step, none)))
 }
 
 // A broken store rule or a panic isn't a refusal, so neither can pass for one.
@@ -411,8 +511,32 @@ fn redrafting_move(edit rng: random.Rng, model: Model) -> Move {
   }
 }
 
+// Most steps stay. A new one often has a title that a step has had, or is about to be given.
+fn updating_move(edit rng: random.Rng, model: Model) -> Move {
+  var parts = List<Part>()
+  for step in model.order {
+    match rng.below(8) {
+      0 => {}
+      1..=2 => parts.push(:rewrite(step))
+      else => parts.push(:keep(step))
+    }
+  }
+
+  for i in 0..rng.below(3) {
+    step = rng.below(model.versions.size)
+    used = model.title(step, 1 + rng.below(model.versions[step] + 1)).trim().upper_ascii()
+    title = if rng.below(2) == 0 { used } else { new_title(model.versions.size + i, 1) }
+    parts.insert(rng.below(parts.size + 1), :add(title))
+  }
+
+  if parts.is_empty() or rng.below(4) == 0 { parts.insert(0, :introduction) }
+  if rng.below(4) == 0 { rng.shuffle(edit parts) }
+  :update(parts)
+}
+
 // Closing, removing and holding are soon undone, or the rest would only be refusals.
 fn next_move(edit rng: random.Rng, model: Model, seed: Int) -> Move {
+  if seed >= first_updating_seed and rng.below(8) == 0 { return updating_move(edit rng, model) }
   if seed >= first_redrafting_seed and rng.below(6) == 0 { return redrafting_move(edit rng, model) }
   if model.is_closed and rng.below(4) == 0 { return :close(false) }
   for who in model.removed {
@@ -426,8 +550,9 @@ fn next_move(edit rng: random.Rng, model: Model, seed: Int) -> Move {
   random_move(edit rng, model)
 }
 
-const session_count = 60
+const session_count = 80
 const first_redrafting_seed = 40
+const first_updating_seed = 60
 const session_length = 100
 
 test "what the server accepts, and what it shows each person, agree with the model" with scenarios {
@@ -462,6 +587,10 @@ fn Model.situation(self, move: Move) -> Str? {
     :add_again(_, _) if @matching(move).is_empty() => "repeating an unseen title"
     :add_again(_, version) if version > 1 => "matching by a rewrite's title"
     :add_again(_, _) if @matching(move).size > 1 => "matching several"
+    :update(_) if not @allows(move) => "update that's refused"
+    :update(parts) if not @matched_by(parts).is_empty() => "update that passes readers on"
+    :update(parts) if @order.any(step => parts.has(:keep(step)) and @lamp(step) is :green) =>
+      "update that keeps a green lamp"
     :wave_on(_, _) if @allows(move) => "waved on"
     :rewrite(step) if @allows(move) => @lamp(step).name
     else => none
@@ -484,6 +613,7 @@ test "the sessions reach each situation that the rules are about" {
     "amber", "blue", "closed", "dark", "early", "early rewrite", "green", "held",
     "logging one that's out", "matching by a rewrite's title", "matching one that's in",
     "matching several", "passing a known one", "red", "removed", "repeating an unseen title",
-    "rereading", "waved on",
+    "rereading", "update that keeps a green lamp", "update that passes readers on",
+    "update that's refused", "waved on",
   ]
 }

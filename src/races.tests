@@ -5,9 +5,10 @@ import tasks
 import server/scenarios { TestClient }
 import ./guides
 import ./main { play }
-import ./scenes { drafted }
+import ./scenes { drafted, markdown }
 import ./testers
 import ./traffic
+import ./update { applying }
 import ./walk
 import ./steps
 
@@ -106,6 +107,40 @@ test "a tester who opens a step as it's taken out is fresh for its return only i
 
       guide.add("Unpack")
       expect accepted[1] and guide.signal(1).unspoiled.is_empty() == accepted[0]
+    })
+  })
+}
+
+test "an update that races a tester is saved only if she's still fresh, as its preview said" {
+  play(() => {
+    guide = drafted(["Unpack"])
+    ann = guide.tester("ann")
+    racers = [
+      (ann.client, Server.walk.open(guide.id, guide.step(1).id)),
+      (guide.wren, applying(guide, "## Unpack\nUnzip it.")),
+    ]
+
+    simulate(only: [], () => {
+      accepted = race(racers)
+      expect accepted[0] and guide.signal(1).unspoiled == ["ann"]
+      expect guide.step(1).version == if accepted[1] { 2 } else { 1 }
+    })
+  })
+}
+
+test "of two tabs that apply different drafts, just one does, and in full" {
+  play(() => {
+    guide = drafted(["Unpack", "Launch"])
+    racers = [
+      (guide.wren, applying(guide, markdown(["Launch", "Unpack", "Check"]))),
+      (guide.wren, applying(guide, markdown(["Fetch", "Unpack"]))),
+    ]
+
+    simulate(only: [], () => {
+      accepted = race(racers)
+      expect accepted[0] != accepted[1]
+      expect guide.titles().join(" ")
+        == if accepted[0] { "Launch Unpack Check" } else { "Fetch Unpack" }
     })
   })
 }
