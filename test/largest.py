@@ -1,6 +1,6 @@
 #!/usr/bin/env python3
 # Gives the built server the largest guide, and a tester who logs all that they can on it. Every
-# screen still has to load.
+# screen still has to load, and the guide has to take the largest updates.
 import http.client, json, os, re, subprocess, time
 
 PORT = int(os.environ["PORT"])
@@ -56,6 +56,31 @@ def flood_next_step(tester, guide):
     return step
 
 
+# Returns the preview, once it has been applied or refused as it said.
+def update(writer, guide, draft, choices=()):
+    shown = writer.call("preview/of", id=guide, draft=draft, choices=choices)
+    status, body = writer.post(
+        "update/apply", id=guide, draft=draft, choices=choices, seen=shown["stamp"]
+    )
+    assert status == (400 if shown.get("refusal") else 200), (status, body)
+    return shown
+
+
+def check_updates(wren, guide):
+    draft = f"# {'T' * 120}\n{'y' * 5_000}\n" * 100
+    assert update(wren, guide, draft)["has_changes"]
+    assert not update(wren, guide, draft)["has_changes"]
+    assert [step["version"] for step in wren.call("steps/list", id=guide)] == [2] * 100
+
+    # Nearly as many sections as a request can hold.
+    assert "up to 100 steps" in update(wren, guide, "# a\nb\n" * 240_000)["refusal"]
+
+    all_new = [dict(section=i, target="new") for i in range(100)]
+    assert len(update(wren, guide, draft, all_new)["taken_out"]) == 100
+    signals = wren.call("board/of", id=guide)["signals"]
+    assert [(signal["version"], signal["unspoiled"]) for signal in signals] == [(1, [])] * 100
+
+
 def check():
     wren, ann = Person("wren"), Person("ann")
     guide = wren.call("guides/create", details=dict(title="Install Kestrel", briefing=""))
@@ -68,6 +93,7 @@ def check():
     assert wren.call("home/written")[0]["lamps"] == ["red"] * 100
     assert len(wren.call("journal/latest", id=guide, only_trouble=False, count=40)["lines"]) == 40
     assert len({own["line"]["step_id"] for own in ann.call("journal/own", id=guide)}) == 100
+    check_updates(wren, guide)
 
 
 with open("server.log", "w") as log:
