@@ -25,13 +25,17 @@ pub fn add_steps(
   claim if is_valid(old db) { is_valid(db) }
   claim if succeeds { makes_nobody_fresh_again(old db, db) }
   claim if succeeds { only_adds_steps(old db, db, guide_id) }
+  claim if succeeds {
+    result.size == wordings.size and are_added(old db, db, guide_id, result, wordings)
+  }
 
   past = matching.past_titles(db, user, guide_id)
   var step_ids = List<Text>()
-  for wording in wordings {
+  for done, wording in wordings {
     invariant if is_valid(old db) { is_valid(db) }
     invariant makes_nobody_fresh_again(old db, db)
     invariant only_adds_steps(old db, db, guide_id)
+    invariant step_ids.size == done and are_added(old db, db, guide_id, step_ids, wordings)
 
     old_readers = matching.old_readers(db, guide_id, past, wording.title)
     prove every seen: (Text, Text) {
@@ -87,7 +91,7 @@ pub fn check_room(step_count: Int) {
 }
 
 // Whether all that has changed is that this guide has new steps, with their words and old readers.
-spec fn only_adds_steps(was: State, now: State, guide_id: Text) -> Bool {
+pub spec fn only_adds_steps(was: State, now: State, guide_id: Text) -> Bool {
   identical(now, State {
     ..was,
     guides: now.guides,
@@ -114,6 +118,18 @@ spec fn only_adds_steps(was: State, now: State, guide_id: Text) -> Bool {
       now.old_readers.row(key) == was.old_readers.row(key)
         or (now.old_readers.row(key) is not none and is_added(was, now, key.0, key.1))
     }
+}
+
+spec fn are_added(
+  was: State,
+  now: State,
+  guide_id: Text,
+  ids: [Text],
+  wordings: [Wording],
+) -> Bool {
+  every i, step_id in ids {
+    is_added(was, now, guide_id, step_id) and words_at(now, guide_id, step_id, 1) == wordings[i]
+  }
 }
 
 spec fn is_added(was: State, now: State, guide_id: Text, step_id: Text) -> Bool {

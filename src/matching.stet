@@ -33,7 +33,13 @@ spec fn is_among(past: [PastTitle], step_id: Text, key: Text) -> Bool {
 
 // Returns everyone who has seen a step that this title matches. It refuses the title if such a step
 // is still in the guide, unless it's `leaving`.
-pub fn old_readers(db: State, guide_id: Text, past: [PastTitle], title: Text, leaving: [Text] = []) -> Set<Text> {
+pub fn old_readers(
+  db: State,
+  guide_id: Text,
+  past: [PastTitle],
+  title: Text,
+  leaving: [Text] = [],
+) -> Set<Text> {
   claim if succeeds {
     every tester: Text {
       result.has(tester) == any step_id: Text {
@@ -54,7 +60,9 @@ pub fn old_readers(db: State, guide_id: Text, past: [PastTitle], title: Text, le
     }
 
     readers = readers_of(db, guide_id, step_id)
-    if not readers.is_empty() and not leaving.has(step_id) and guide.order.find(step_id) is some(position) {
+    if not readers.is_empty()
+        and not leaving.has(step_id)
+        and guide.order.find(step_id) is some(position) {
       fail refusal(position + 1, past.filter(it => it.step_id == step_id), title)
     }
 

@@ -134,6 +134,12 @@ pub spec fn current_words(db: State, guide_id: Text, step_id: Text) -> Wording? 
   words_at(db, guide_id, step_id, (try db.steps.row((guide_id, step_id))).version)
 }
 
+pub spec fn is_in_guide(db: State, guide_id: Text, step_id: Text) -> Bool {
+  db.guides.row(guide_id) is some(guide)
+    and guide.order.has(step_id)
+    and current_words(db, guide_id, step_id) is not none
+}
+
 pub spec fn note_of(db: State, guide_id: Text, entry_id: Text) -> Note? {
   stored = try db.notes.row((guide_id, entry_id))
   stored.read(private_rows.read_as(stored.owner))

@@ -83,9 +83,12 @@ fn keys_of(wording: Wording) -> Keys {
 
 fn fits(round: Round, section: Keys, step: Keys) -> Bool {
   match round {
-    :words => section.title == step.title and fits(:instructions, section, step)
+    :words => section.title == step.title and have_same_instructions(section, step)
     :title => section.title_key == step.title_key
-    :instructions =>
-      section.instructions == step.instructions or section.as_pasted == step.as_pasted
+    :instructions => have_same_instructions(section, step)
   }
+}
+
+fn have_same_instructions(section: Keys, step: Keys) -> Bool {
+  section.instructions == step.instructions or section.as_pasted == step.as_pasted
 }

@@ -10,7 +10,7 @@ import ./board { Board }
 import ./drafting
 import ./lamps { Lamp }
 import ./matching { PastTitle }
-import ./meaning { is_let_in }
+import ./meaning { is_in_guide, is_let_in, lamp_of }
 import ./outline
 import ./pairing { Choice }
 import ./records { Wording }
@@ -49,6 +49,21 @@ pub data Preview {
 }
 
 export query of(user: User, db: State, id: Text, draft: Text, choices: List<Choice>) -> Preview {
+  claim if succeeds { db.guides.row(id)?.writer == user.id }
+  claim if succeeds { are_paired_in(db, id, result.sections) }
+
+  // No step is lost without the writer being told, along with its lamp.
+  claim if succeeds {
+    db.guides.row(id) is some(guide) and every step_id in guide.order {
+      result.sections.any(section => section.step_id() == step_id)
+        != result.taken_out.any(it => it.step_id == step_id)
+    }
+  }
+
+  claim if succeeds {
+    every it in result.taken_out { it.lamp == lamp_of(db, id, it.step_id) }
+  }
+
   _ = access.written_guide(db, user, id)
   listed = steps.list(user, db, id)
   current = board.of(user, db, id)
@@ -62,8 +77,14 @@ export query of(user: User, db: State, id: Text, draft: Text, choices: List<Choi
     fate: if left_out.has(i) { :left_out } else { :new(none) },
   })
 
-  var taken_out = List<TakenOut>()
   for position, step in listed {
+    invariant sections.size == wordings.size
+    invariant every i, section in sections {
+      if section.step_id() is some(step_id) {
+        pairs.get(step_id) == i and is_in_guide(db, id, step_id)
+      }
+    }
+
     signal = current.signals[position]
     if pairs.get(step.id) is some(i) {
       sections[i].fate = if pairing.are_same(wordings[i], wording_of(step.words)) {
@@ -71,10 +92,13 @@ export query of(user: User, db: State, id: Text, draft: Text, choices: List<Choi
       } else {
         :rewritten(step.id, signal.lamp, signal.unseen_by)
       }
-    } else {
-      taken_out.push(TakenOut { step_id: step.id, lamp: signal.lamp })
     }
   }
+
+  staying = Set.of(sections.filter_map(section => section.step_id()))
+  taken_out = current.signals
+    .filter(signal => not staying.has(signal.id))
+    .map(signal => TakenOut { step_id: signal.id, lamp: signal.lamp })
 
   refusal = try_adding(db, user, id, current, edit sections, taken_out)
   may_hide_renaming = sections.any(section => section.fate is :new(_))
@@ -92,6 +116,21 @@ export query of(user: User, db: State, id: Text, draft: Text, choices: List<Choi
     choices: kept,
     may_hide_renaming,
     refusal,
+  }
+}
+
+// Whether each paired section has a step of the guide to itself.
+pub spec fn are_paired_in(db: State, guide_id: Text, sections: [Section]) -> Bool {
+  are_one_to_one(sections) and every section in sections {
+    if section.step_id() is some(step_id) { is_in_guide(db, guide_id, step_id) }
+  }
+}
+
+pub spec fn are_one_to_one(sections: [Section]) -> Bool {
+  every i, one in sections {
+    every j, other in sections {
+      i == j or one.step_id() is none or one.step_id() != other.step_id()
+    }
   }
 }
 
@@ -115,6 +154,8 @@ fn try_adding(
   taken_out: [TakenOut],
 ) -> Text? {
   proved require is_let_in(db, guide_id, user.id)
+  claim sections.size == old sections.size
+  claim every i, section in sections { section.step_id() == (old sections)[i].step_id() }
 
   leaving = taken_out.map(it => it.step_id)
   past = matching.past_titles(db, user, guide_id) + sections.filter_map(given_title)

@@ -5,7 +5,7 @@ import server/backend { Tx, User }
 import server/private_rows { Private }
 import ./access
 import ./drafting
-import ./meaning { current_words, is_let_in, lamp_of }
+import ./meaning { current_words, is_in_guide, is_let_in, lamp_of }
 import ./outline
 import ./records { Guide, Instructions, Title, Wording }
 import ./state { State }
@@ -17,6 +17,10 @@ pub data Words { title: Title, instructions: Instructions }
 pub data ListedStep { key id: Text, version: Int, words: Words }
 
 export query list(user: User, db: State, id: Text) -> List<ListedStep> {
+  claim if succeeds {
+    every step in result { is_in_guide(db, id, step.id) }
+  }
+
   guide = access.written_guide(db, user, id)
   guide.order.map(step_id => listed(db, user, id, guide, step_id))
 }

@@ -8,12 +8,12 @@ import ./changed_words { ChangedWords }
 import ./instructions { Instructions }
 import ./lamp { LampLight }
 
-pub table Kind | label: Str   | tone: Literal {
-  unchanged    | "Unchanged"  | ""
-  rewritten    | "Rewritten"  | "warning"
-  new          | "New"        | "primary"
-  left_out     | "Left out"   | ""
-  taken_out    | "Taken out"  | "danger"
+pub table Kind | label: Str  | tone: Literal {
+  unchanged    | "Unchanged" | ""
+  rewritten    | "Rewritten" | "warning"
+  new          | "New"       | "primary"
+  left_out     | "Left out"  | ""
+  taken_out    | "Taken out" | "danger"
 }
 
 pub table kind_of(fate: Fate) -> Kind {

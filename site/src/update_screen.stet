@@ -58,7 +58,9 @@ view UpdateScreen(id: Text) at "/guides/{id}/update" in Desk {
         <button on.click={router.push("/guides/{id}/steps")}>"Cancel"</button>
         <button disabled={choose.running} on.click={@is_editing = true}>"Edit the draft"</button>
         if shown.has_changes and shown.refusal is none {
-          <button class="primary" disabled={choose.running} on.click={await apply(draft, shown)}>"Apply"</button>
+          <button class="primary" disabled={choose.running} on.click={await apply(draft, shown)}>
+            "Apply"
+          </button>
         }
       </div>
       <UpdateRows shown={shown} on.choose={choose(value)}/>
@@ -84,8 +86,8 @@ view UpdateScreen(id: Text) at "/guides/{id}/update" in Desk {
 }
 
 view Totals(shown: Preview) {
-  live kinds = shown.sections.map(section => kind_of(section.fate))
-    + shown.taken_out.map(_ => Kind.taken_out)
+  live kinds =
+    shown.sections.map(section => kind_of(section.fate)) + shown.taken_out.map(_ => Kind.taken_out)
   live greens_lost = shown.sections.count(section => section.fate is :rewritten(_, :green, _))
     + shown.taken_out.count(step => step.lamp is :green)
 
