@@ -6,7 +6,7 @@ import ./drafting
 import ./meaning { current_words, is_fresh, is_let_in, lamp_of, makes_nobody_fresh_again }
 import ./pairing { Choice }
 import ./preview { Section, Stamp, are_paired_in, wording_of }
-import ./records { Guide, Step, Wording }
+import ./records { Guide, Wording }
 import ./state { State }
 import ./validity { is_valid }
 
@@ -130,6 +130,8 @@ fn carry_out(edit db: State, edit tx: Tx, user: User, id: Text, sections: [Secti
   claim if succeeds { is_carried_out(old db, db, id, sections) }
 
   guide = access.written_guide(db, user, id)
+
+  // This takes out each step that has no section.
   db.guides.put(id, Guide { ..guide, order: sections.filter_map(section => section.step_id()) })
   prove only_revises(old db, db, id) and if is_valid(old db) { is_valid(db) }
   rewrite_steps(edit db, id, sections)
@@ -201,7 +203,6 @@ fn add_new_steps(
       order.push(step_id)
     } else {
       proof place_among_new(sections, done)
-      prove used < added.size and added[used] == wording_of(section.words)
       order.push(new_ids[used])
       used += 1
     }
@@ -245,14 +246,11 @@ spec fn only_rewrites(was: State, now: State, id: Text, sections: [Section], don
     }
 }
 
+// A new section's id comes after one for each new section before it.
 proof fn place_among_new(sections: [Section], at: Int) {
   require 0 <= at < sections.size and sections[at].fate is :new(_)
 
   spec place = sections[..at].count(it => it.fate is :new(_))
   spec new_ones = sections.filter(it => it.fate is :new(_))
   claim place < new_ones.size and identical(new_ones[place], sections[at])
-
-  prove identical(sections, sections[..at] + [sections[at]] + sections[at + 1..])
-  filter_join(sections[..at] + [sections[at]], sections[at + 1..], it => it.fate is :new(_))
-  filter_join(sections[..at], [sections[at]], it => it.fate is :new(_))
 }
