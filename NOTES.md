@@ -57,6 +57,7 @@ An update from a draft:
 - Instructions are plain text, apart from code, which is marked with backticks or tildes as in Markdown. Whatever else is on an opening fence's line is shown above its block, so no word is ever hidden.
 - In a pasted draft, a heading is a line that begins with one to six #s and a space, and not one that's underlined. Text before the first heading is refused, and so is a block of code that's never closed.
 - A pasted heading with no text is skipped only if the next heading has more #s. Otherwise the draft is refused, and the refusal names the first such heading.
+- A draft has to fit in one request, of 2 MB.
 - Both ways of pasting skip front matter, from a very first line of `---` to the next such line. If any line of it looks like a heading, as a YAML comment does, it's text before the first heading.
 - When a guide is copied out, a block of code ends with its step, and a line of a step that would pass for a heading has its # escaped. A title is put on one line, and one that ends in a lone # gets a closing # after it.
 - Updating from that copy changes nothing, whatever was typed into the steps. So instructions that are just as they were copied count as the step's own, even if the copy is over 5,000 characters. Once they're edited they're taken as written, with any backslash or fence that the copy added.
