@@ -16,7 +16,7 @@ The guide and its log:
 2. Rewriting a step clears that lamp, and no other.
 3. An entry stays attached to the words that its author read. No entry and no wording is ever changed or removed.
 4. Nobody is shown a step before they're past every step that comes before it, and nobody has two steps open at once.
-5. Nobody is shown a step without that being recorded, and the record is never forgotten. Nobody becomes a fresh reader again, even if the step is added again under a title that it has had.
+5. Nobody is shown a step without that being recorded, and the record is never forgotten. Nobody becomes a fresh reader again, even if the step is split, or added again under a title that it has had.
 6. A tester never sees anyone else's notes.
 7. Nobody logs an entry in someone else's name, or on a step that they haven't opened. The one exception is the sample's made-up testers, whose history arrives with it.
 8. A writer can't test their own guide.
@@ -25,6 +25,11 @@ The guide and its log:
 An update from a draft:
 1. Applying it does exactly what its preview showed, or nothing. A preview changes nothing.
 2. A step that it leaves unchanged keeps its version, lamp and fresh readers, wherever it moves.
+
+A split:
+1. It loses no word, and saves both parts or nothing.
+2. It changes no other step's words, version or lamp.
+3. Only the guide's writer can make one.
 
 ## Other rules that a user would notice
 - Anyone with an account is a writer, for the guides that they start. It isn't a role that an admin gives.
@@ -68,5 +73,9 @@ An update from a draft:
 - There's no Apply if the update would be refused, or would change nothing. A new order alone is a change.
 - A preview stands still until the writer changes a pairing. Apply saves nothing if the steps' words or order have changed since, or anything shown for a rewritten, new or taken-out step has, as when a tester joins. It says why, and shows a new preview with each choice whose step is still there.
 - Testers' progress on unchanged steps doesn't block Apply, unless someone is the first to open a step whose title a new one matches. The update is then refused, as adding that step would be.
+- A split's second part can begin at any line that isn't blank, apart from the first such line. It can begin at a block of code's opening fence, but not inside the block or at its closing fence. A block that's never closed runs to the end of its step. If a step has no such line, its screen says that it can't be split.
+- Blank lines at the cut are dropped, and every other line stays as it is, with its indent. The first part is the step's next version, with its title and place. The second is a new step straight after it, whose title is limited and matched as any new step's is. If the step was held, both parts are, and each hold is lifted separately.
+- Everyone who had seen any version of a step, even a removed tester, counts as having seen an earlier version of both its parts, whatever the second is called. They still open the second in turn, and wait at its hold.
+- Before a split is saved, the writer sees both parts, and is told if a green lamp will go out. It's refused if the guide has 100 steps, or if the step has been taken out or rewritten since they pressed Split, even back to the same words. The form keeps the words that it opened with, until they ask to start again from the rewrite.
 - The writer's log shows its newest 40 entries, and a step's screen the newest 40 on each wording, until they ask for older ones.
 - Anyone can load the sample, unless they already have one open. Its made-up testers don't move.
