@@ -10,7 +10,8 @@ import ./people { invited }
 import ./preview
 import ./scenes { Draft, Reader, drafted, markdown, words }
 import ./reset
-import ./steps { ListedStep }
+import ./split { splitting }
+import ./steps { ListedStep, Words }
 import ./testers
 import ./traffic
 import ./update { applying }
@@ -184,11 +185,9 @@ fn pry(outsiders: [TestClient], guide: Draft, tester: Str) {
       _ = outsider.post_call(Server.journal.history(guide.id, step.id, 40))
       guess = words("Reboot")
       _ = outsider.post_call(Server.steps.rewrite(guide.id, step.id, Edit.of(guess, guess)))
-      _ = outsider.post_call(Server.steps.take_out(guide.id, Seen.of(ListedStep {
-        id: step.id,
-        version: 2,
-        words: guess,
-      })))
+      guessed = Seen.of(ListedStep { id: step.id, version: 2, words: guess })
+      _ = outsider.post_call(Server.steps.take_out(guide.id, guessed))
+      _ = outsider.post_call(Server.split.save(guide.id, guessed, 1, "Reboot"))
     }
 
     _ = outsider.post_call(Server.steps.add_draft(guide.id, "# Reboot\nHow to Reboot."))
@@ -228,6 +227,8 @@ fn writer_and_tester(name: Str) -> List<TestClient> {
   guide = drafted(["Unpack {name}", "Configure {name}", "Launch {name}"], writer: name)
   guide.wren.send(Server.steps.move(guide.id, guide.step(3).id, guide.step(2).id))
   guide.wren.send(Server.steps.add_draft(guide.id, "# Check {name}\nLook at it."))
+  guide.wren.send(Server.steps.add(guide.id, Words { title: "Fetch {name}", instructions: "A\nB" }))
+  guide.wren.send(splitting(guide, number: 5, line: 1, title: "Verify {name}"))
   titles = guide.titles()
   guide.wren.send(applying(guide, markdown(titles.map(it => it[..])) + "# Stop {name}\nStop it."))
 

@@ -13,13 +13,15 @@ import ./validity { is_valid }
 pub const max_steps = 100
 
 // Adds steps at the end of the guide, and returns their ids. They're matched against the steps that
-// were there before, and not against each other.
+// were there before, and not against each other. Those in `known_to` have already read their words,
+// whatever their titles match.
 pub fn add_steps(
   edit db: State,
   edit tx: Tx,
   user: User,
   guide_id: Text,
   wordings: [Wording],
+  known_to: [Text] = [],
 ) -> List<Text> {
   proved require is_let_in(db, guide_id, user.id)
   claim if is_valid(old db) { is_valid(db) }
@@ -37,7 +39,8 @@ pub fn add_steps(
     invariant only_adds_steps(old db, db, guide_id)
     invariant step_ids.size == done and are_added(old db, db, guide_id, step_ids, wordings)
 
-    old_readers = matching.old_readers(db, guide_id, past, wording.title)
+    var old_readers = matching.old_readers(db, guide_id, past, wording.title)
+    old_readers.extend(known_to)
     prove every seen: (Text, Text) {
       if has_had_title(old db, guide_id, seen.1, unicode.name_key(wording.title))
           and has_seen(old db, guide_id, seen.0, seen.1) {

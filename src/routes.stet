@@ -11,6 +11,7 @@ import ./people
 import ./preview
 import ./reset
 import ./sample
+import ./split
 import ./state { database }
 import ./steps
 import ./testers
@@ -36,6 +37,7 @@ pub fn add(edit router: backend.Router) {
   preview.add_routes(edit router)
   reset.add_routes(edit router)
   sample.add_routes(edit router)
+  split.add_routes(edit router)
   steps.add_routes(edit router)
   testers.add_routes(edit router)
   traffic.add_routes(edit router)

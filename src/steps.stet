@@ -25,7 +25,7 @@ export query list(user: User, db: State, id: Text) -> List<ListedStep> {
   guide.order.map(step_id => listed(db, user, id, guide, step_id))
 }
 
-fn listed(db: State, user: User, guide_id: Str, guide: Guide, step_id: Str) -> ListedStep {
+pub fn listed(db: State, user: User, guide_id: Str, guide: Guide, step_id: Str) -> ListedStep {
   proved require is_let_in(db, guide_id, user.id)
 
   if not guide.order.has(step_id) { fail calls.not_found("That step has been taken out.") }
