@@ -1,5 +1,6 @@
 // The words that several screens use for the same thing.
 import ../../src/journal { Line }
+import ../../src/lamps { Lamp }
 import ../../src/progress { Place }
 import ../../src/records { Outcome }
 
@@ -19,6 +20,13 @@ pub table outcome(logged: Outcome) -> Str {
   :guessed => "took a guess"
   :helped  => "needed help"
   :stopped => "stopped"
+}
+
+// Begins the notice of what a step's next version will cost.
+pub table lamp_cleared(lamp: Lamp) -> Str {
+  :green => "This will put out a green lamp. "
+  :dark  => ""
+  else   => "This will clear the step's lamp. "
 }
 
 pub fn step_name(line: Line) -> Text {

@@ -34,12 +34,7 @@ pub view RewriteForm(guide_id: Text, signal: Signal, words: Words, on.close) {
 }
 
 fn cost(signal: Signal) -> Text {
-  cleared = match signal.lamp {
-    :green => "This will put out a green lamp. "
-    :dark => ""
-    else => "This will clear the step's lamp. "
-  }
-
+  cleared = phrases.lamp_cleared(signal.lamp)
   if signal.unseen_by.is_empty() {
     "{cleared}You'll need a new tester to turn it green."
   } else {

@@ -1,5 +1,5 @@
 .version { padding: 1.25rem }
-.version > header { display: flex; align-items: center; justify-content: space-between }
+.version > header { display: flex; flex-wrap: wrap; align-items: center; justify-content: space-between; gap: .5rem .75rem }
 .version > h2 { font-size: 1.2rem; overflow-wrap: anywhere }
 .earlier { border-style: dashed; background: none }
 .version > details { padding: 0; border: 0 }

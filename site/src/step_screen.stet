@@ -1,7 +1,9 @@
 // One step, for its writer: every wording that it has had, each with the entries made on it.
 import icons { Icon }
+import ../../share/cuts
 import ../../src/board { Signal }
 import ../../src/journal { Version }
+import ../../src/steps { ListedStep }
 import ../../src/traffic
 import ./changed_words { ChangedWords }
 import ./desk { Desk }
@@ -10,6 +12,9 @@ import ./lamp { LampLight }
 import ./live_log { LogLine }
 import ./people_chips { Chips }
 import ./rewrite_form { RewriteForm }
+import ./split_form { SplitForm }
+
+type Mode = reading | rewriting | splitting
 
 view StepScreen(
   id: Text,
@@ -19,7 +24,7 @@ view StepScreen(
   live versions = await Server.journal.history(id, step_id, @entries)
   live current = await Server.board.of(id)
   live signal = @current.signals.first_where(it => it.id == step_id)
-  var is_rewriting = false
+  var mode = Mode.reading
 
   <main class="workbench">
     <div class="stack">
@@ -30,18 +35,23 @@ view StepScreen(
             <p class="eyebrow">
               "Version {version.number}" if i == 0 and @signal is not none { " · current" }
             </p>
-            if i == 0 and @signal is not none and not @is_rewriting {
-              <button class="primary" on.click={@is_rewriting = true}>
-                <Icon name={icons.pencil}/>"Rewrite"
-              </button>
+            if i == 0 and @signal is not none and @mode is :reading {
+              <Buttons instructions={version.words.instructions} on.choose={@mode = value}/>
             }
           </header>
-          if i == 0 and @is_rewriting and @signal is some(signal) {
+          if i == 0 and @mode is :rewriting and @signal is some(signal) {
             <RewriteForm
               guide_id={id}
               signal={signal}
               words={version.words}
-              on.close={@is_rewriting = false}
+              on.close={@mode = :reading}
+            />
+          } else if i == 0 and @mode is :splitting {
+            <SplitForm
+              guide_id={id}
+              step={ListedStep { id: step_id, version: version.number, words: version.words }}
+              signal={@signal}
+              on.close={@mode = :reading}
             />
           } else {
             <h2>{version.words.title}</h2>
@@ -58,6 +68,19 @@ view StepScreen(
       <p class="notice">"This step has been taken out of the guide."</p>
     }
   </main>
+}
+
+view Buttons(instructions: Text, on.choose: Mode) {
+  <div class="row">
+    if cuts.earliest(instructions) is none {
+      <small class="muted">"This step can't be split."</small>
+    } else {
+      <button on.click={on.choose(:splitting)}><Icon name={icons.scissors}/>"Split"</button>
+    }
+    <button class="primary" on.click={on.choose(:rewriting)}>
+      <Icon name={icons.pencil}/>"Rewrite"
+    </button>
+  </div>
 }
 
 view Changes(earlier: Version, later: Version) {
