@@ -15,8 +15,9 @@ import ./preview { Fate, Preview, TakenOut }
 import ./progress { Place }
 import ./reading { Report }
 import ./records { Outcome }
-import ./scenes { Draft, drafted, markdown, words }
-import ./steps
+import ./scenes { Draft, drafted }
+import ./split
+import ./steps { ListedStep, Words }
 import ./testers
 import ./traffic
 import ./update
@@ -33,6 +34,7 @@ type Move =
   | add_again(Int, version: Int)  // Adds a step under the title that this one had then.
   | rewrite(Int)
   | resave(Int)
+  | split(Int, line: Int, title: Text)
   | move(Int, before: Int?)
   | take_out(Int)
   | hold(Int, Bool)
@@ -59,14 +61,23 @@ data Model {
   removed: Set<Who> = Set(),
   is_closed: Bool = false,
   history: List<Event> = [],
-  knew: Set<(Who, Int)> = Set(),  // Who had seen a step that matched, as each was added.
+  knew: Set<(Who, Int)> = Set(),  // Who had seen a step that matched, or that it was cut from.
+  cut_words: Map<(Int, Int), Words> = Map(),  // By step and version, for those that a split made.
 }
 
 fn new_title(step: Int, version: Int) -> Text { "Step {step} v{version}" }
 
-fn Model.title(self, step: Int, version: Int) -> Text {
-  if version == 1 { copy @first_titles[step] } else { new_title(step, version) }
+fn words(title: Str) -> Words {
+  Words { title, instructions: "How to {title}.\n\nPrepare.\n  Do it.\nCheck it." }
 }
+
+fn Model.words(self, step: Int, version: Int) -> Words {
+  if @cut_words.get((step, version)) is some(part) { return part }
+  words(if version == 1 { copy @first_titles[step] } else { new_title(step, version) })
+}
+
+fn Model.current_words(self, step: Int) -> Words { @words(step, @versions[step]) }
+fn Model.title(self, step: Int, version: Int) -> Text { @words(step, version).title }
 
 // The title of the step that a move adds. One that's used again differs in its case and spaces, so
 // the two steps' words can still be told apart.
@@ -156,6 +167,28 @@ fn Model.add_step(edit self, title: Text, old_readers: [Who]) {
   @versions.push(1)
 }
 
+// These steps have no code, and begin with a line that isn't blank.
+fn Model.can_cut(self, step: Int, line: Int) -> Bool {
+  line > 0 and @current_words(step).instructions.lines().get(line) is some(it) and not it.is_blank()
+}
+
+fn Model.split(edit self, step: Int, line: Int, title: Text) {
+  (was, second) = (@current_words(step), @versions.size)
+  lines = was.instructions.lines()
+  readers = @readers_of(title) + Who.all.filter(who => @has_seen(who, step))
+  @add_step(title, readers)
+  @order =
+    @order.filter(it => it != second).flat_map(it => if it == step { [it, second] } else { [it] })
+  @versions[step] += 1
+  @cut_words[(step, @versions[step])] = Words {
+    ..was,
+    instructions: lines[..line].join("\n").trim_end(),
+  }
+
+  @cut_words[(second, 1)] = Words { title, instructions: lines[line..].join("\n") }
+  if @held.has(step) { _ = @held.add(second) }
+}
+
 fn Model.has_reached(self, who: Who, step: Int) -> Bool {
   position = @order.find(step) else return false
   @order[..position].all(earlier => @is_past(who, earlier))
@@ -195,6 +228,9 @@ fn Model.allows(self, move: Move) -> Bool {
     :wave_on(who, step) => @is_stopped(who, step)
     :remove(who, _) => @joined.has(who)
     :add | :add_again(_, _) => not @matching(move).any(step => @order.has(step))
+    :split(step, line, title) => @order.has(step)
+      and @can_cut(step, line)
+      and not @matching_title(title).any(it => @order.has(it))
     :update(parts) => not @matched_by(parts).any(step => @before_adding(parts).order.has(step))
     :hold(_, _) | :close(_) | :restart => true
   }
@@ -215,6 +251,7 @@ fn Model.apply(edit self, move: Move) {
     }
     :update(parts) => self = @updated(parts)
     :rewrite(step) => @versions[step] += 1
+    :split(step, line, title) => @split(step, line, title)
     :move(step, before) => {
       @order.retain(it => it != step)
       position = @order.find_where(it => before == it) else @order.size
@@ -280,6 +317,14 @@ fn Session.tester_id(self, who: Who) -> Text {
   if @model.joined.has(who) { @guide.tester_id(who.name) } else { "nobody" }
 }
 
+fn Session.listed(self, step: Int) -> ListedStep {
+  ListedStep {
+    id: @step_ids[step],
+    version: @model.versions[step],
+    words: @model.current_words(step),
+  }
+}
+
 // The note says whose it is, so that one that's shown to the wrong person or entry stands out.
 fn note(who: Who, step: Int) -> Text { "{who.name} on {step}" }
 
@@ -300,27 +345,22 @@ fn Session.send(edit self, move: Move) {
       @clients[Int(who)].send(Server.walk.log(id, Seen.of(turn), report))
     }
     :add | :add_again(_, _) => {
-      @guide.add(@model.added_title(move))
+      wren.send(Server.steps.add(id, words(@model.added_title(move))))
       @step_ids.push(@guide.step(@model.order.size + 1).id)
+    }
+    :split(step, line, title) => {
+      wren.send(Server.split.save(id, Seen.of(@listed(step)), line, title))
+      @note_new_ids()
     }
     :rewrite(step) | :resave(step) => {
       version = @model.versions[step]
       next = if move is :rewrite(_) { version + 1 } else { version }
-      change = Edit.of(words(@model.title(step, version)), words(@model.title(step, next)))
+      change = Edit.of(@model.words(step, version), @model.words(step, next))
       _ = wren.send(Server.steps.rewrite(id, @step_ids[step], change))
     }
     :move(step, before) =>
       wren.send(Server.steps.move(id, @step_ids[step], before.map(next => copy @step_ids[next])))
-    :take_out(step) => {
-      version = @model.versions[step]
-      listed = steps.ListedStep {
-        id: @step_ids[step],
-        version,
-        words: words(@model.title(step, version)),
-      }
-
-      wren.send(Server.steps.take_out(id, Seen.of(listed)))
-    }
+    :take_out(step) => wren.send(Server.steps.take_out(id, Seen.of(@listed(step))))
     :hold(step, is_held) => wren.send(Server.traffic.set_held(id, @step_ids[step], is_held))
     :wave_on(who, step) => wren.send(Server.traffic.wave_on(id, @tester_id(who), @step_ids[step]))
     :remove(who, is_removed) =>
@@ -335,11 +375,11 @@ fn Session.send(edit self, move: Move) {
 }
 
 fn Session.send_update(edit self, parts: [Part]) {
-  titles = parts.map(part => match part {
-    :keep(step) => @model.title(step, @model.versions[step])
-    :rewrite(step) => @model.title(step, @model.versions[step] + 1)
-    :add(title) => copy title
-    :introduction => "Welcome"
+  sections = parts.map(part => match part {
+    :keep(step) => @model.current_words(step)
+    :rewrite(step) => @model.words(step, @model.versions[step] + 1)
+    :add(title) => words(title)
+    :introduction => words("Welcome")
   })
 
   choices = List.filled_by(parts.size, section => Choice {
@@ -351,11 +391,15 @@ fn Session.send_update(edit self, parts: [Part]) {
     },
   })
 
-  draft = markdown(titles.map(it => it[..]))
+  draft = sections.map(it => "## {it.title}\n{it.instructions}\n").join("")
   shown = @guide.wren.send(Server.preview.of(@guide.id, draft, choices))
   expect (shown.refusal is none) == @model.allows(:update(parts))
   if shown.refusal is none { @compare_preview(shown, parts) }
   @guide.wren.send(Server.update.apply(@guide.id, draft, choices, shown.stamp))
+  @note_new_ids()
+}
+
+fn Session.note_new_ids(edit self) {
   for step in @guide.wren.send(Server.steps.list(@guide.id)) {
     if not @step_ids.has(step.id) { @step_ids.push(step.id) }
   }
@@ -401,6 +445,7 @@ fn Session.make(edit self, move: Move) {
   is_allowed = @model.allows(move)
   expect (move, @is_accepted(move)) == (move, is_allowed)
   if is_allowed { @model.apply(move) }
+  expect @guide.wren.send(Server.steps.list(@guide.id)) == @model.order.map(step => @listed(step))
   @compare_board()
   @compare_log()
   for who in Who.all { @compare_screen(who) }
@@ -454,7 +499,8 @@ fn Session.compare_screen(self, who: Who) {
   (shown, place) = (client.send(Server.walk.current(@guide.id)), model.place(who))
   at = model.order.get(place.position)
   expect shown.place == place and shown.step_id == at.map(step => copy @step_ids[step])
-  expect shown.open_step.map(it => Text(it.title)) == model.title_read(who, at)
+  expect shown.open_step.map(it => Words { title: it.title, instructions: it.instructions })
+    == model.words_read(who, at)
 
   own = client.send(Server.journal.own(@guide.id)).reversed()
   expect own.map(it => line_text(it.line))
@@ -470,9 +516,9 @@ fn Session.compare_screen(self, who: Who) {
   }
 }
 
-fn Model.title_read(self, who: Who, at: Int?) -> Text? {
+fn Model.words_read(self, who: Who, at: Int?) -> Words? {
   step = try at
-  @title(step, try @version_read(who, step))
+  @words(step, try @version_read(who, step))
 }
 
 // Testers often make the move that's next for them, or few would get past the first step. The rest
@@ -534,8 +580,25 @@ fn updating_move(edit rng: random.Rng, model: Model) -> Move {
   :update(parts)
 }
 
+// It's often a step that's green, held or being read, and the title may be one that a step has had.
+fn splitting_move(edit rng: random.Rng, model: Model) -> Move {
+  (any_step, titled) = (rng.below(model.versions.size), rng.below(model.versions.size))
+  wanted = match rng.below(4) {
+    0 => model.order.get(model.place(Who.all[rng.below(3)]).position)
+    1 => model.order.first_where(step => model.lamp(step) is :green)
+    2 => model.order.first_where(step => model.held.has(step))
+    else => none
+  }
+
+  title = model.added_title(if rng.below(4) == 0 { :add_again(titled, 1) } else { :add })
+  step = wanted else any_step
+  line_count = model.current_words(step).instructions.lines().size
+  :split(step, if rng.below(2) == 0 { line_count - 1 } else { rng.below(6) }, title)
+}
+
 // Closing, removing and holding are soon undone, or the rest would only be refusals.
 fn next_move(edit rng: random.Rng, model: Model, seed: Int) -> Move {
+  if seed >= first_splitting_seed and rng.below(6) == 0 { return splitting_move(edit rng, model) }
   if seed >= first_updating_seed and rng.below(8) == 0 { return updating_move(edit rng, model) }
   if seed >= first_redrafting_seed and rng.below(6) == 0 { return redrafting_move(edit rng, model) }
   if model.is_closed and rng.below(4) == 0 { return :close(false) }
@@ -550,16 +613,18 @@ fn next_move(edit rng: random.Rng, model: Model, seed: Int) -> Move {
   random_move(edit rng, model)
 }
 
-const session_count = 80
+const session_count = 110
 const first_redrafting_seed = 40
 const first_updating_seed = 60
+const first_splitting_seed = 80
 const session_length = 100
 
 test "what the server accepts, and what it shows each person, agree with the model" with scenarios {
   set_time_limit(5m)
   seed = each(0..session_count)
   play(() => {
-    guide = drafted(Model {}.first_titles.map(it => it[..]))
+    guide = drafted([])
+    for title in Model {}.first_titles { guide.wren.send(Server.steps.add(guide.id, words(title))) }
     clients = Who.all.map(who => joined(who.name))
     step_ids = [1, 2, 3].map(number => guide.step(number).id)
     var session = Session { guide, clients, step_ids }, rng = random.new(seed)
@@ -591,6 +656,11 @@ fn Model.situation(self, move: Move) -> Str? {
     :update(parts) if not @matched_by(parts).is_empty() => "update that passes readers on"
     :update(parts) if @order.any(step => parts.has(:keep(step)) and @lamp(step) is :green) =>
       "update that keeps a green lamp"
+    :split(_, _, _) if not @allows(move) => "split that's refused"
+    :split(step, _, _) if @held.has(step) => "split of a held step"
+    :split(step, _, _) if @lamp(step) is :green => "split of a green step"
+    :split(step, _, _) if Who.all.any(who => @is_reading(who, step)) => "split of an open step"
+    :split(step, _, _) if Who.all.any(who => @knew.has((who, step))) => "split of a known step"
     :wave_on(_, _) if @allows(move) => "waved on"
     :rewrite(step) if @allows(move) => @lamp(step).name
     else => none
@@ -610,10 +680,31 @@ test "the sessions reach each situation that the rules are about" {
 
   expect counts.all((_, count) => count >= 5)
   expect counts.keys().sorted() == [
-    "amber", "blue", "closed", "dark", "early", "early rewrite", "green", "held",
-    "logging one that's out", "matching by a rewrite's title", "matching one that's in",
-    "matching several", "passing a known one", "red", "removed", "repeating an unseen title",
-    "rereading", "update that keeps a green lamp", "update that passes readers on",
-    "update that's refused", "waved on",
+    "amber",
+    "blue",
+    "closed",
+    "dark",
+    "early",
+    "early rewrite",
+    "green",
+    "held",
+    "logging one that's out",
+    "matching by a rewrite's title",
+    "matching one that's in",
+    "matching several",
+    "passing a known one",
+    "red",
+    "removed",
+    "repeating an unseen title",
+    "rereading",
+    "split of a green step",
+    "split of a held step",
+    "split of a known step",
+    "split of an open step",
+    "split that's refused",
+    "update that keeps a green lamp",
+    "update that passes readers on",
+    "update that's refused",
+    "waved on",
   ]
 }

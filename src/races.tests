@@ -4,8 +4,10 @@ import calls { ExportCall, Seen }
 import tasks
 import server/scenarios { TestClient }
 import ./guides
+import ./lamps { Lamp }
 import ./main { play }
 import ./scenes { drafted, markdown }
+import ./split { configuring, splitting }
 import ./testers
 import ./traffic
 import ./update { applying }
@@ -141,6 +143,37 @@ test "of two tabs that apply different drafts, just one does, and in full" {
       expect accepted[0] != accepted[1]
       expect guide.titles().join(" ")
         == if accepted[0] { "Launch Unpack Check" } else { "Fetch Unpack" }
+    })
+  })
+}
+
+test "a tester who opens a step as it's split is fresh for its parts only if she got the first alone" {
+  play(() => {
+    (guide, ann, _) = configuring()
+    racers = [
+      (ann.client, Server.walk.open(guide.id, guide.step(2).id)),
+      (guide.wren, splitting(guide)),
+    ]
+
+    simulate(only: [], () => {
+      expect race(racers) == [true, true]
+      is_fresh = ann.walk().open_step?.instructions == "Open the config."
+      ann.log(:worked)
+      ann.pass(1)
+      expect guide.lamps()[1..3] == if is_fresh { [Lamp.green, :green] } else { [Lamp.dark, :blue] }
+    })
+  })
+}
+
+test "of two tabs that split one step, just one does, and in full" {
+  play(() => {
+    (guide, _, _) = configuring("One.\nTwo.\nThree.")
+    racers = [1, 2].map(line => (copy guide.wren, splitting(guide, line: line)))
+    simulate(only: [], () => {
+      accepted = race(racers)
+      expect accepted[0] != accepted[1] and guide.titles().size == 4
+      expect [2, 3].map(number => guide.step(number).words.instructions).join("|")
+        == if accepted[0] { "One.|Two.\nThree." } else { "One.\nTwo.|Three." }
     })
   })
 }
