@@ -1,6 +1,6 @@
 #!/usr/bin/env python3
 # Gives the built server the largest guide, and a tester who logs all that they can on it. Every
-# screen still has to load, and the guide has to take the largest updates.
+# screen still has to load, and the guide has to take the largest updates and splits.
 import http.client, json, os, re, subprocess, time
 
 PORT = int(os.environ["PORT"])
@@ -81,6 +81,24 @@ def check_updates(wren, guide):
     assert [(signal["version"], signal["unspoiled"]) for signal in signals] == [(1, [])] * 100
 
 
+# Splits a step with the most lines at its last one, until the guide is full.
+def check_splits(wren, guide):
+    def split_first_step(title):
+        seen = wren.call("steps/list", id=guide)[0]
+        last_line = seen["words"]["instructions"].count("\n")
+        return wren.post("split/save", id=guide, seen=seen, line=last_line, title=title)
+
+    update(wren, guide, f"# {'T' * 120}\n" + "z\n" * 2_500)
+    for number in range(99):
+        assert split_first_step(f"{number:120}")[0] == 200
+    status, body = split_first_step("One too many")
+    assert status == 400 and "up to 100 steps" in json.dumps(body), (status, body)
+
+    parts = [step["words"]["instructions"] for step in wren.call("steps/list", id=guide)]
+    assert parts == ["z\n" * 2_400 + "z"] + ["z"] * 99
+    assert not any(signal["unspoiled"] for signal in wren.call("board/of", id=guide)["signals"])
+
+
 def check():
     wren, ann = Person("wren"), Person("ann")
     guide = wren.call("guides/create", details=dict(title="Install Kestrel", briefing=""))
@@ -94,6 +112,7 @@ def check():
     assert len(wren.call("journal/latest", id=guide, only_trouble=False, count=40)["lines"]) == 40
     assert len({own["line"]["step_id"] for own in ann.call("journal/own", id=guide)}) == 100
     check_updates(wren, guide)
+    check_splits(wren, guide)
 
 
 with open("server.log", "w") as log:
