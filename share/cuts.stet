@@ -24,14 +24,47 @@ pub data Parts { first: Text, second: Text }
 
 // Returns none unless a second part can begin at that line.
 pub fn parts(instructions: Str, position: Int) -> Parts? {
+  claim if result is some(found) { loses_no_word(instructions, found.first, found.second) }
+
   line = try lines(instructions).get(position)
   if not line.is_cut { return none }
-  Parts { first: without_blank_end(instructions[..line.start]), second: instructions[line.start..] }
+  (before, second) = (instructions[..line.start], instructions[line.start..])
+  proof utf8_chars_cut(instructions, line.start)
+  Parts { first: without_blank_end(before), second }
 }
 
 // Drops the blank lines at the end, and the line break before them, which may be a CR and an LF.
 fn without_blank_end(text: Str) -> Str {
+  claim text.starts_with(result) and visible(result) == visible(text)
+
   var kept = text
-  while kept.cut_last('\n') is (before, some(last)) and last.is_blank() { kept = before }
-  kept.strip_suffix("\r") else kept
+  while kept.cut_last('\n') is (before, some(last)) and last.is_blank() {
+    invariant text.starts_with(kept) and visible(kept) == visible(text)
+
+    proof blank_line_adds_nothing(kept, before, last)
+    kept = before
+  }
+
+  rest = kept.strip_suffix("\r") else return kept
+  proof utf8_chars_join(rest, "\r")
+  rest
 }
+
+// Whether the parts are just how the whole begins and ends, and only white space is between them.
+pub spec fn loses_no_word(whole: Str, first: Str, second: Str) -> Bool {
+  whole.starts_with(first)
+    and whole.ends_with(second)
+    and first.size + second.size <= whole.size
+    and visible(first) + visible(second) == visible(whole)
+}
+
+proof fn blank_line_adds_nothing(whole: Str, before: Str, last: Str) {
+  require whole == before.bytes + "\n" + last and last.is_blank()
+  claim visible(whole) == visible(before)
+
+  utf8_chars_join("\n", last)
+  utf8_chars_join(before, "\n".bytes + last)
+  prove visible(last).is_empty() and visible("\n").is_empty()
+}
+
+spec fn visible(text: [u8]) -> List<Int> { utf8_chars(text).filter(it => not is_blank_char(it)) }

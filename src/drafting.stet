@@ -31,6 +31,9 @@ pub fn add_steps(
     result.size == wordings.size and are_added(old db, db, guide_id, result, wordings)
   }
 
+  claim if succeeds { are_known_to(db, guide_id, result, known_to) }
+  claim if succeeds { adds_no_others(old db, db, guide_id, result) }
+
   past = matching.past_titles(db, user, guide_id)
   var step_ids = List<Text>()
   for done, wording in wordings {
@@ -38,6 +41,8 @@ pub fn add_steps(
     invariant makes_nobody_fresh_again(old db, db)
     invariant only_adds_steps(old db, db, guide_id)
     invariant step_ids.size == done and are_added(old db, db, guide_id, step_ids, wordings)
+    invariant are_known_to(db, guide_id, step_ids, known_to)
+    invariant adds_no_others(old db, db, guide_id, step_ids)
 
     var old_readers = matching.old_readers(db, guide_id, past, wording.title)
     old_readers.extend(known_to)
@@ -123,6 +128,39 @@ pub spec fn only_adds_steps(was: State, now: State, guide_id: Text) -> Bool {
     }
 }
 
+// Whether all that has changed is this guide's order, and that it has new steps and wordings.
+pub spec fn only_revises(was: State, now: State, id: Text) -> Bool {
+  identical(now, State {
+    ..was,
+    guides: now.guides,
+    steps: now.steps,
+    wordings: now.wordings,
+    old_readers: now.old_readers,
+  })
+    and now.guides.differs_only_at(was.guides, id)
+    and was.guides.row(id) is some(before)
+    and now.guides.row(id) is some(after)
+    and identical(after, Guide { ..before, order: after.order })
+    and (every step_id in after.order {
+      before.order.has(step_id) or was.steps.row((id, step_id)) is none
+    })
+    and (every key: (Text, Text) {
+      now.steps.row(key) == was.steps.row(key)
+        or (key.0 == id
+          and now.steps.row(key) is some(step)
+          and step.version == (was.steps.row(key)?.version else 0) + 1
+          and now.wordings.row((id, key.1, step.version)) is not none)
+    })
+    and (every key: (Text, Text, Int) {
+      now.wordings.row(key) == was.wordings.row(key)
+        or (key.0 == id and was.wordings.row(key) is none)
+    })
+    and every key: (Text, Text, Text) {
+      now.old_readers.row(key) == was.old_readers.row(key)
+        or (was.steps.row((key.0, key.1)) is none and now.steps.row((key.0, key.1)) is not none)
+    }
+}
+
 spec fn are_added(
   was: State,
   now: State,
@@ -132,6 +170,18 @@ spec fn are_added(
 ) -> Bool {
   every i, step_id in ids {
     is_added(was, now, guide_id, step_id) and words_at(now, guide_id, step_id, 1) == wordings[i]
+  }
+}
+
+spec fn adds_no_others(was: State, now: State, guide_id: Text, ids: [Text]) -> Bool {
+  every key: (Text, Text) {
+    now.steps.row(key) == was.steps.row(key) or (key.0 == guide_id and ids.has(key.1))
+  }
+}
+
+spec fn are_known_to(db: State, guide_id: Text, ids: [Text], testers: [Text]) -> Bool {
+  every step_id in ids {
+    every tester in testers { db.old_readers.row((guide_id, step_id, tester)) is not none }
   }
 }
 
@@ -147,11 +197,15 @@ pub fn rewrite(edit db: State, guide_id: Str, step_id: Str, wording: Wording) {
 
   // A lamp comes from its step's version and entries, so no other lamp can change.
   claim db.steps.differs_only_at(old db.steps, (guide_id, step_id))
-  claim identical(db.entries, old db.entries) and identical(db.sightings, old db.sightings)
+  claim identical(db, State { ..old db, steps: db.steps, wordings: db.wordings })
   claim if succeeds {
     (old db.steps).row((guide_id, step_id)) is some(was)
       and db.steps.row((guide_id, step_id)) is some(now)
       and now.version == was.version + 1
+      and now.is_held == was.is_held
+      and (old db.wordings).row((guide_id, step_id, now.version)) is none
+      and db.wordings.differs_only_at(old db.wordings, (guide_id, step_id, now.version))
+      and words_at(db, guide_id, step_id, now.version) == wording
   }
 
   var step = db.steps.get((guide_id, step_id)) else fail calls.not_found()

@@ -134,6 +134,16 @@ pub spec fn current_words(db: State, guide_id: Text, step_id: Text) -> Wording? 
   words_at(db, guide_id, step_id, (try db.steps.row((guide_id, step_id))).version)
 }
 
+// Whether a step has the same version, hold, words, lamp and fresh readers.
+pub spec fn is_untouched(was: State, now: State, id: Text, step_id: Text) -> Bool {
+  now.steps.row((id, step_id)) == was.steps.row((id, step_id))
+    and current_words(now, id, step_id) == current_words(was, id, step_id)
+    and lamp_of(now, id, step_id) == lamp_of(was, id, step_id)
+    and every tester: Text {
+      is_fresh(now, id, tester, step_id) == is_fresh(was, id, tester, step_id)
+    }
+}
+
 pub spec fn is_in_guide(db: State, guide_id: Text, step_id: Text) -> Bool {
   db.guides.row(guide_id) is some(guide)
     and guide.order.has(step_id)

@@ -4,7 +4,6 @@ import server/scenarios { wait }
 import ./main { play }
 import ./scenes { Draft }
 import ./split { configuring, two_things, with_code }
-import ./traffic
 
 with scenarios, test_tabs
 

@@ -2,8 +2,8 @@
 import calls
 import server/backend { Tx, User }
 import ./access
-import ./drafting
-import ./meaning { current_words, is_fresh, is_let_in, lamp_of, makes_nobody_fresh_again }
+import ./drafting { only_revises }
+import ./meaning { current_words, is_let_in, is_untouched, makes_nobody_fresh_again }
 import ./pairing { Choice }
 import ./preview { Section, Stamp, are_paired_in, wording_of }
 import ./records { Guide, Wording }
@@ -73,49 +73,6 @@ spec fn has_become(was: State, now: State, id: Text, section: Section, step_id: 
       and current_words(now, id, step_id) == words
     :left_out => false
   }
-}
-
-// Whether a step has the same version, hold, words, lamp and fresh readers.
-spec fn is_untouched(was: State, now: State, id: Text, step_id: Text) -> Bool {
-  now.steps.row((id, step_id)) == was.steps.row((id, step_id))
-    and current_words(now, id, step_id) == current_words(was, id, step_id)
-    and lamp_of(now, id, step_id) == lamp_of(was, id, step_id)
-    and every tester: Text {
-      is_fresh(now, id, tester, step_id) == is_fresh(was, id, tester, step_id)
-    }
-}
-
-// Whether all that has changed is this guide's order, and that it has new steps and wordings.
-spec fn only_revises(was: State, now: State, id: Text) -> Bool {
-  identical(now, State {
-    ..was,
-    guides: now.guides,
-    steps: now.steps,
-    wordings: now.wordings,
-    old_readers: now.old_readers,
-  })
-    and now.guides.differs_only_at(was.guides, id)
-    and was.guides.row(id) is some(before)
-    and now.guides.row(id) is some(after)
-    and identical(after, Guide { ..before, order: after.order })
-    and (every step_id in after.order {
-      before.order.has(step_id) or was.steps.row((id, step_id)) is none
-    })
-    and (every key: (Text, Text) {
-      now.steps.row(key) == was.steps.row(key)
-        or (key.0 == id
-          and now.steps.row(key) is some(step)
-          and step.version == (was.steps.row(key)?.version else 0) + 1
-          and now.wordings.row((id, key.1, step.version)) is not none)
-    })
-    and (every key: (Text, Text, Int) {
-      now.wordings.row(key) == was.wordings.row(key)
-        or (key.0 == id and was.wordings.row(key) is none)
-    })
-    and every key: (Text, Text, Text) {
-      now.old_readers.row(key) == was.old_readers.row(key)
-        or (was.steps.row((key.0, key.1)) is none and now.steps.row((key.0, key.1)) is not none)
-    }
 }
 
 // New steps come last, so that they're matched and counted against what the rest has left.

@@ -22,6 +22,8 @@ pub view SplitForm(guide_id: Text, step: ListedStep, signal: Signal?, on.close) 
   }
 
   position = @line else return
+
+  // allow(unchecked-edit): No refresh changes `shown`, so the server refuses it after a rewrite.
   <form
     key={@shown.version}
     on.submit={
@@ -36,12 +38,7 @@ pub view SplitForm(guide_id: Text, step: ListedStep, signal: Signal?, on.close) 
         <Part label="Second part" title={@title} text={parts.second}/>
       </div>
     }
-    <Field
-      label="Title of the second part"
-      name="title"
-      value={edit @title}
-      autocomplete="off"
-    />
+    <Field label="Title of the second part" name="title" value={edit @title} autocomplete="off"/>
     if step.version != @shown.version {
       <div class="notice outdated" role="status">
         <p>"This step has been rewritten since you pressed Split."</p>
