@@ -10,7 +10,8 @@ Create an account with the code that's printed, and press **Load a sample guide*
 
 - **A writer** adds steps or pastes a Markdown draft, sends out the link, and rewrites what trips people up. They can hold fresh readers before a step until it's mended, and wave on someone who is stopped. The Summary says what has passed, and who to ask next.
 - **Update from a draft,** on the Steps screen, takes the whole revised draft, and previews what it would cost in lamps and fresh readers before it's applied. Sections are paired with steps in three rounds: by the same title and instructions, then by the same title in any case, and then by the same instructions. In each round the unpaired sections go in order, and each takes the earliest unpaired step that fits. **It guesses no further.** So if you've changed both a step's title and its instructions, pair it yourself in the preview, or it's taken out and its readers count as fresh for the new one.
-- **A step that's added again** under a title that it has had is still known to those who saw it, so they can't turn it green. That goes by the title alone: **a step that's added under a new title is new to everyone,** whatever its instructions, and stays so if it's later given the old title.
+- **Split,** beside Rewrite on a step's screen, cuts a step in two at a line that the writer picks. The first part is the step's next version, and the second is a new step straight after it. **Nobody who had seen the step is a fresh reader of either part,** whatever the second is called.
+- **A step that's added again** under a title that it has had is still known to those who saw it, so they can't turn it green. That goes by the title alone: **a step that's added under a new title is new to everyone,** whatever its instructions, and stays so if it's later given the old title. So use Split to divide a step, and not a rewrite and a new step, by hand or in a draft.
 - **A tester** opens each step when they're ready for it, and sees only their own log.
 - **Admins and staff** look after accounts, at /people, and can't see other people's guides. Staff invite and disable members. Admins give roles, and can demote or disable each other.
 
@@ -35,10 +36,11 @@ The sample's made-up testers are exempt from joining as themselves and from the 
 **Of the queries and mutations that the page calls:**
 - Every lamp on the writer's board and first screen has the color that NOTES.md gives it, going by all of that step's saved entries. So on the board, a lamp is green only if someone who opened no earlier version, and didn't already know the step, got through the current wording unaided.
 - The board's unspoiled are exactly the testers who haven't been removed, didn't already know the step, and have neither opened an earlier wording nor logged this one. For a step that isn't green, it offers someone under "Who to ask next" exactly when their next unaided pass would turn it green, if nothing else happens first (src/promises.stet).
-- Adding steps, typed, pasted, by an update or the sample's, leaves none of them fresh to anyone who had seen a step that has had its title. That's proved of `drafting.add_steps`, which all four call, and not of other code that might write to the table of steps.
+- Adding steps, typed, pasted, by an update, by a split or the sample's, leaves none of them fresh to anyone who had seen a step that has had its title. That's proved of `drafting.add_steps`, which all five call, and not of other code that might write to the table of steps.
 - A rewrite changes no other lamp. If it's accepted, new words are saved as they were sent and leave that lamp dark, and the same words change nothing.
 - Only a guide's writer can preview an update or apply one. The preview lists each of the guide's steps as paired with one section or as taken out, never both, and gives the true lamp of one that's taken out.
 - Apply works out the preview again, and is only accepted if that has no refusal and has the hashes that the page sent. The guide then has a step for each section that isn't left out, in order, and no others. A rewritten step has its next version, its hold and the section's words, and a new one has those words at version 1. **A step that's shown as unchanged keeps its version, hold, words, lamp and fresh readers.** The title, the briefing and the log don't change. That the hashes cover all that was shown is only tested, as are the pairing, whether words count as changed, and the rest of what a preview says.
+- Only a guide's writer can split a step, and only if it's in the guide, it's at the version that the page sent, and the guide has under 100 steps. **A split that's accepted loses no word:** the first part is just how the instructions began, the second is just how they ended, and only white space was between them. The first keeps the step's title and place, at its next version. The second comes straight after it, at version 1 and with the title that was sent. Both have the step's hold and a dark lamp, and nobody who had seen the step is fresh for either. Every other step keeps its version, hold, words, lamp and fresh readers, and the log doesn't change. Which lines a cut can be at, that it's made at the one that was picked, which white space it drops, and that a good split is accepted are only tested. That a refused one saves nothing is the store's doing.
 - Opening a step, logging an entry and waving someone on are accepted exactly when NOTES.md allows them. The entry has the outcome and the note that were sent. Joining takes the guide's current link.
 - A tester's open step is shown in the version that their entry will be about. Each line of a log is a saved entry, with its author's name and note, and the words that they read. A tester's log has only their own. The writer is sent no more entries than they asked for, in the log or on any one wording. That a log leaves out no others is only tested.
 - No reply to a tester's four queries, nor any refusal of one, depends on someone else's note, or on a wording from before the first that they opened or after the last (src/privacy.stet). The compiler checks that only src/access.stet can read either.
@@ -54,19 +56,19 @@ The last two cover the queries that src/privacy.stet lists, which today is all t
 Only staff can set someone else's name. That's checked on every change.
 
 ## What's only tested
-Everything else. That includes all of the page, accounts, how a draft is split into steps, when an update is refused, when a new step's title is refused, that adding a step spoils nobody else, who is listed as having passed a step or as never having opened it, the ranking of trouble spots, where a tester is shown to be, which rewrites they're offered, and that the writer's other changes are accepted and do what was asked. It also includes that a mutation's reply gives nothing away, and that a tester can't tell how another got on.
+Everything else. That includes all of the page, accounts, how a draft is split into steps, when an update is refused, when a new step's title is refused, that adding or splitting a step spoils nobody else, who is listed as having passed a step or as never having opened it, the ranking of trouble spots, where a tester is shown to be, which rewrites they're offered, and that the writer's other changes are accepted and do what was asked. It also includes that a mutation's reply gives nothing away, and that a tester can't tell how another got on.
 - src/model.tests plays random sessions beside a plain model of the spec. The model decides which moves are allowed, and what the board, the log and each tester's screen show after each. It also decides what an update's preview has to say.
 - src/access.tests tries the routes as strangers. It also checks that no reply, to a query or a mutation, depends on another's entry, a later step, an earlier or a skipped wording, an unopened rewrite or a stranger's guide, nor a removed tester's on their own note.
 - src/state.tests breaks each of the store's rules on purpose, since one that allowed too much would be proved too.
-- Random markup has to show every word that was typed, and a draft that's pasted in or copied out has to keep its steps. Updating from a copy of random markup has to change nothing, and random drafts are paired beside a plain version of the three rounds. Random outlines have to lose no heading but a title.
-- test/largest.py gives the built server the largest guide, a tester who logs all that they can, and the largest updates. It needs Python 3.
+- Random markup has to show every word that was typed, and a draft that's pasted in or copied out has to keep its steps. Updating from a copy of random markup has to change nothing, and random drafts are paired beside a plain version of the three rounds. Random outlines have to lose no heading but a title. Random prose and blocks of code can be cut between any two of them, and nowhere else.
+- test/largest.py gives the built server the largest guide, a tester who logs all that they can, and the largest updates and splits. It needs Python 3.
 - src/races.tests has several people act at once. Other scenes cover stale screens, lost replies, crashes and restarts, and read back the figures on each screen.
 
 ## The code
-- src/records.stet and src/state.stet are the saved data, and src/access.stet says who may see what. `drafting` and `reading` make the changes, `matching` finds who already knows a new step, and `progress`, `lamps` and `trouble` work out what they mean. `outline` splits a draft, `pairing` pairs it with the steps, `preview` says what that would do, and `update` does it. The files that src/routes.stet lists export what the page calls.
+- src/records.stet and src/state.stet are the saved data, and src/access.stet says who may see what. `drafting` and `reading` make the changes, `matching` finds who already knows a new step, and `progress`, `lamps` and `trouble` work out what they mean. `outline` splits a draft, `pairing` pairs it with the steps, `preview` says what that would do, and `update` does it. `split` cuts a step in two. The files that src/routes.stet lists export what the page calls.
 - `meaning`, `promises` and `privacy` are only for proofs, and the server never runs them.
-- site/src/ is the page, which starts in app.stet. share/markup.stet finds headings and code in a text, for both the page and the server, and writes a guide out as Markdown.
-- Of Stet's parts, it leaves out extra/panes, since the line wraps to fit whatever room the log leaves, and widgets/tabs, since each of a guide's screens has its own address. It has no MultiSelect for testers, since they join by a link and nobody is shown the list of accounts. An update's preview is a list and not extra/data_table, since its rows hold whole diffs and have to stay in the draft's order. Its pickers are plain selects and not widgets/combobox, since each chooses among the guide's numbered steps, with nothing to type.
+- site/src/ is the page, which starts in app.stet. share/markup.stet finds headings and code in a text, for both the page and the server, and writes a guide out as Markdown. share/cuts.stet says where a step can be cut, and what its parts are.
+- Of Stet's parts, it leaves out extra/panes, since the line wraps to fit whatever room the log leaves, and widgets/tabs, since each of a guide's screens has its own address. It has no MultiSelect for testers, since they join by a link and nobody is shown the list of accounts. An update's preview is a list and not extra/data_table, since its rows hold whole diffs and have to stay in the draft's order. Its pickers are plain selects and not widgets/combobox, since each chooses among the guide's numbered steps, with nothing to type. Split's lines are plain radio buttons and not extra/code_view, which can mark a line but has no way to pick one.
 
 ## Putting it online
 Stet's pages are experimental. The server starts with no settings, but nobody can create an account until it can send mail. To try it on your own machine, SMTP=log prints the mail instead. **Set JOIN_DOMAINS,** or anyone with a mailbox can join. There's no quota, and one account filled a 512 MB server in under a minute, after which nobody could save. To have staff invite everyone instead, turn joining off in share/joining.stet.
