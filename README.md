@@ -16,7 +16,9 @@ Create an account with the code that's printed, and press **Load a sample guide*
 - **Admins and staff** look after accounts, at /people, and can't see other people's guides. Staff invite and disable members. Admins give roles, and can demote or disable each other.
 
 ## What's proved
-The proofs are about the server, and about calls that return. They take Stet's store and sign-in on trust, and say nothing of the page or of timing.
+The proofs are about the server, and about calls that return. They take Stet's store and sign-in on trust, and say nothing of the page or of timing. Two limits apply to all that follows:
+- **Reading Markdown is only tested.** That's where a draft's steps begin and end, what title a heading gives, and which lines are code. The proofs start from the steps and titles that were found, and REVIEWS.md has cases in which those are wrong.
+- **Who "already knew" a step goes by titles and splits, and never by its instructions.** It's those who, by the time it was added, had seen a step that has had its title, or the step that it was split from.
 
 **For every change that the server can save** (src/rules.stet), including any that's added later:
 - Only its writer changes a guide, its steps or its wordings.
@@ -29,28 +31,46 @@ The proofs are about the server, and about calls that return. They take Stet's s
 - An entry is in its author's name, and is about the version that they last opened. It's marked as a first sight exactly when it's their first on that step, they opened no earlier version, and they didn't already know the step.
 - Once a tester has 20 entries on a step, each further one has to move them, so they can't repeat a stop.
 
-The sample's made-up testers are exempt from joining as themselves and from the last five, in the one change that loads the sample.
+Loading the sample is the one exception. Its made-up testers don't join by themselves, and their history isn't held to the last five rules.
 
 **Of all the saved rows,** the sample's too (src/validity.stet): nobody has two of a guide's steps open at once, nobody has opened a version that isn't written, and each entry is about a version between the first and the last that its author opened. Rows that an earlier release saved are checked for this at the start, and the server doesn't start if they fail.
 
-**Of the queries and mutations that the page calls:**
-- Every lamp on the writer's board and first screen has the color that NOTES.md gives it, going by all of that step's saved entries. So on the board, a lamp is green only if someone who opened no earlier version, and didn't already know the step, got through the current wording unaided.
-- The board's unspoiled are exactly the testers who haven't been removed, didn't already know the step, and have neither opened an earlier wording nor logged this one. For a step that isn't green, it offers someone under "Who to ask next" exactly when their next unaided pass would turn it green, if nothing else happens first (src/promises.stet).
-- Adding steps, typed, pasted, by an update, by a split or the sample's, leaves none of them fresh to anyone who had seen a step that has had its title. That's proved of `drafting.add_steps`, which all five call, and not of other code that might write to the table of steps.
-- A rewrite changes no other lamp. If it's accepted, new words are saved as they were sent and leave that lamp dark, and the same words change nothing.
-- Only a guide's writer can preview an update or apply one. The preview lists each of the guide's steps as paired with one section or as taken out, never both, and gives the true lamp of one that's taken out.
-- Apply works out the preview again, and is only accepted if that has no refusal and has the hashes that the page sent. The guide then has a step for each section that isn't left out, in order, and no others. A rewritten step has its next version, its hold and the section's words, and a new one has those words at version 1. **A step that's shown as unchanged keeps its version, hold, words, lamp and fresh readers.** The title, the briefing and the log don't change. That the hashes cover all that was shown is only tested, as are the pairing, whether words count as changed, and the rest of what a preview says.
-- Only a guide's writer can split a step, and only if it's in the guide, it's at the version that the page sent, and the guide has under 100 steps. **A split that's accepted loses no word:** the first part is just how the instructions began, the second is just how they ended, and only white space was between them. The first keeps the step's title and place, at its next version. The second comes straight after it, at version 1 and with the title that was sent. Both have the step's hold and a dark lamp, and nobody who had seen the step is fresh for either. Every other step keeps its version, hold, words, lamp and fresh readers, and the log doesn't change. Which lines a cut can be at, that it's made at the one that was picked, which white space it drops, and that a good split is accepted are only tested. That a refused one saves nothing is the store's doing.
-- Opening a step, logging an entry and waving someone on are accepted exactly when NOTES.md allows them. The entry has the outcome and the note that were sent. Joining takes the guide's current link.
-- A tester's open step is shown in the version that their entry will be about. Each line of a log is a saved entry, with its author's name and note, and the words that they read. A tester's log has only their own. The writer is sent no more entries than they asked for, in the log or on any one wording. That a log leaves out no others is only tested.
-- No reply to a tester's four queries, nor any refusal of one, depends on someone else's note, or on a wording from before the first that they opened or after the last (src/privacy.stet). The compiler checks that only src/access.stet can read either.
-- Each query that takes a guide's id refuses an outsider just as if there were no such guide.
+**Of lamps and fresh readers:**
+- Every lamp on the writer's board and first screen has the color that NOTES.md gives it, going by all of that step's entries. So on the board, it's green only if someone got through the current wording unaided, and had neither opened an earlier version nor already known the step.
+- A step's unspoiled are exactly the testers who haven't been removed, didn't already know it, and have neither opened an earlier wording nor logged this one.
+- For a step that isn't green, "Who to ask next" offers someone exactly when their next unaided pass would turn it green, if nothing else happens first (src/promises.stet).
+- A new step isn't fresh to anyone who had seen a step that has had its title. That goes by the title as it's saved, and **a pasted "1. Download" is saved as "Download",** so it doesn't match a typed "1. Download". It's proved of `drafting.add_steps`, through which every step is added today.
+- A rewrite changes no other lamp. New words are saved as they were sent, and leave that lamp dark. The same words change nothing, even with other spaces at either end, such as the first line's indent.
 
-The last two cover the queries that src/privacy.stet lists, which today is all that are about guides, apart from a writer's list of their own.
+**Of an update from a draft:**
+- Only the guide's writer can preview or apply one.
+- The preview lists each step as paired with one section or as taken out, never both. It gives the true lamp of one that's taken out.
+- Apply works out the preview again, and is only accepted if that has no refusal and has the same hashes as the one on the writer's screen.
+- The guide then has a step for each section that isn't left out, in order, and no others. A rewritten step has the section's words at its next version, and keeps its hold. A new one has them at version 1. The guide's title, briefing and log don't change.
+- **A step that's shown as unchanged keeps its version, hold, words, lamp and fresh readers.**
+- Only tested: that the hashes cover all that was shown, the pairing, whether words count as changed, and the rest of what a preview says.
 
-**Of every query and mutation,** including any that's added later: a wording or a note is only read for its guide's writer, or for a tester who hasn't been removed. Code that asks for one without making that check doesn't pass `stet prove`.
+**Of a split:**
+- Only the guide's writer can make one. The step has to be in the guide, at the version that their screen showed, and the guide has to have under 100 steps.
+- **It loses no word.** The first part is just how the instructions began, the second is just how they ended, and only white space was between them.
+- The first part keeps the step's title and place, at its next version. The second comes straight after it, at version 1 and with the title that was sent. Both have the step's hold and a dark lamp, and nobody who had seen the step is fresh for either.
+- Every other step keeps its version, hold, words, lamp and fresh readers, and the log doesn't change.
+- Only tested: which lines a cut can be at, that it's made at the one that was picked, which white space it drops, and that a good split is accepted. That a refused one saves nothing is the store's doing.
 
-**Of creating an account:** `join` only starts or finishes a sign-up once the test of JOIN_DOMAINS has passed for that address. Which addresses pass, and that the rest are sent no mail, is only tested.
+**Of testing and the log:**
+- Joining takes the guide's current link. Opening a step, logging an entry and waving someone on are accepted exactly when NOTES.md allows them. An entry has the outcome and the note that were sent.
+- A tester is sent their open step in the version that their entry will be about.
+- Each line of a log is a saved entry, with its author's name and note, and the words that they read. A tester's log has only their own.
+- The writer is sent no more entries than they asked for, in the log or on any one wording. That a log leaves out no others is only tested.
+
+**Of what each person is told** (src/privacy.stet):
+- A tester's screens are told nothing of anyone else's note, or of the words of a step that they haven't opened, even by a refusal. Nor are they told of a wording from before the first that they opened, or after the last.
+- A stranger who asks for any of a guide's screens, or a tester for the writer's, is refused just as if there were no such guide.
+- Both cover the queries that the file lists. Today that's all that are about guides, apart from a writer's list of their own.
+
+**Of every query and mutation,** including any that's added later: a wording or a note is only read for its guide's writer, or for a tester who hasn't been removed. Only src/access.stet can read either, and code that asks it for one without making that check doesn't pass `stet prove`.
+
+**Of creating an account:** a sign-up only starts or finishes once its address has passed the test of JOIN_DOMAINS. Which addresses pass, and that the rest are sent no mail, is only tested.
 
 ## What's checked at run time
 Only staff can set someone else's name. That's checked on every change.
@@ -60,7 +80,7 @@ Everything else. That includes all of the page, accounts, how a draft is split i
 - src/model.tests plays random sessions beside a plain model of the spec. The model decides which moves are allowed, and what the board, the log and each tester's screen show after each. It also decides what an update's preview has to say.
 - src/access.tests tries the routes as strangers. It also checks that no reply, to a query or a mutation, depends on another's entry, a later step, an earlier or a skipped wording, an unopened rewrite or a stranger's guide, nor a removed tester's on their own note.
 - src/state.tests breaks each of the store's rules on purpose, since one that allowed too much would be proved too.
-- Random markup has to show every word that was typed, and a draft that's pasted in or copied out has to keep its steps. Updating from a copy of random markup has to change nothing, and random drafts are paired beside a plain version of the three rounds. Random outlines have to lose no heading but a title. Random prose and blocks of code can be cut between any two of them, and nowhere else.
+- Random markup has to show every word that was typed, and a draft that's pasted in or copied out has to keep its steps. Updating from a copy of random markup has to change nothing, and random drafts are paired beside a plain version of the three rounds. Random outlines have to lose no heading, apart from one with no text that's over a deeper one. Random prose and blocks of code can be cut between any two of them, and nowhere else.
 - test/largest.py gives the built server the largest guide, a tester who logs all that they can, and the largest updates and splits. It needs Python 3.
 - src/races.tests has several people act at once. Other scenes cover stale screens, lost replies, crashes and restarts, and read back the figures on each screen.
 
