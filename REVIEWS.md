@@ -84,3 +84,41 @@ Each of these follows README.md or NOTES.md, but could hurt someone. All were tr
 - **Only fences make a block of code.** In a command that's indented by four spaces, ``export PATH=`pwd`/bin:$PATH`` is shown without its backticks. Split cuts inside a fenced block that's quoted with ">".
 - **Pasting can change a draft's outline without saying so.** "## On Linux" and "## On macOS", each straight over "### Install", give two steps called "Install" that name no system. An underlined heading and its text join the step before. A section inside `<!-- -->` becomes a step. "## 404. Page not found" loses its number.
 - **Already ruled on, and still so:** a lamp stays green when the briefing that its tester read is erased, and "Who to ask next" offers someone whose account is disabled. That there's no quota wasn't tried again.
+
+## 2027-01-09, a second review, of 63b9686
+The code is the same as above, so those four bugs are still open. This review left Markdown alone, and drove the built server from Chromium.
+
+**Tried on the page:** 100 steps and 30 testers, on a desktop and a phone; scrolling and printing the Summary; two testers sharing a browser; a reload, a closing and an ended session in mid-note; a stale "Wave on"; clashing rewrites; a drag while a step is added; 60 versions of a long step; HTML in names, titles, steps and notes; and copying over plain http. **Tried on the server:** the HTML that it draws for testers and strangers; staff inviting or withdrawing existing accounts and admins; data saved by 1f0d2a1; a data file cut short; and two servers on one folder. All of that held, apart from what follows. `stet deploy docker` wouldn't run here, so out/backup wasn't tried.
+
+### Bugs, worst first
+All three are on the page, and are smaller than those above.
+
+**1. Pairing a section with the arrow keys undoes a pairing that the writer has already made.** The steps are "Download", "Configure" and "Start", each with the instructions "How to TITLE.", and "Download" has stopped Ann. Preview this update:
+
+```
+## Get it
+Fetch it.
+## Set up
+Edit it.
+## Start
+How to Start.
+```
+
+With the first section's picker focused and closed, press Down twice, to "Pair with 1. Download". On the second's, press Down three times, to "Pair with 2. Configure".
+- Right: both are Rewritten, as they are if those two options are picked directly. NOTES.md says that a choice breaks only the pairs that it has to, and these two don't clash.
+- Seen, in Chromium on Linux: "Get it" goes back to New, and "Download" to Taken out. The preview shows that, and its general warning about renaming comes back, but nothing says that a choice was dropped. After Apply, "Download" is out for good, and Ann turns "Get it" green.
+
+**2. A previewed draft is lost without a word, with its edits and pairings.** Preview that draft, press "Edit the draft", add "Then wait.", and preview it again. Pair its first two sections. Then follow the link to the Control room, as if to check a lamp, and press Back.
+- Right: the draft comes back, or is quoted in a notice. A draft that hasn't been previewed yet does come back, and a half-typed rewrite is quoted.
+- Seen: an empty box and no notice. The pairings and "Then wait." are gone. Reloading a preview also empties the box.
+
+**3. "Who to ask next" cuts off each tester's steps.** Ann joins a guide of eight steps. Open the Summary in a window that's 1,366 pixels wide.
+- Right: all eight steps are named, since that list is what the panel is for.
+- Seen: "Unspoiled for steps 1, 2, 3, 4, 5…", with no tooltip and no way to open it. It's cut just as short at 1,920 and 2,560 pixels, and is whole at 900. The table beside it does have the answer, a step at a time.
+
+### For the owner to decide
+All were tried.
+- **Merging two steps makes a spoiled reader fresh, with no warning.** "Set the port" stops Ann, who hasn't opened "Start". A revised draft drops that heading, and moves its words into "Start". The preview says that Ann could turn it green, and she does, with the very words that stopped her. The warning about renaming isn't shown, since no step is added.
+- **A space can spend a fresh reader.** If Ann is waved on while she's typing a note, the focus jumps to "Show step 2". Steady typing does nothing, but if she pauses for three seconds and carries on without looking, her first space opens the step. The same happens if a step is moved in front of the one that stopped her.
+- **A stopped tester can't always log another try,** though NOTES.md says "at any time". If a held step is put in front of the one that stopped them, their screen has no form until the hold is lifted and they're past that step.
+- **A disabled writer's guide stays open.** Its link still lets people join, and testers still open and log steps that nobody can watch. Nobody else can close it or replace the link.
