@@ -1,3 +1,5 @@
+import ./markup { Row }
+
 fn cuts_in(instructions: Str) -> List<Int> {
   List.filled_by(20, i => i - 1).filter(position => parts(instructions, position) is not none)
 }
@@ -87,5 +89,12 @@ test "any text is cut into two parts that have all of its words" (typed: List<Te
     expect not first.is_blank() and not second.is_blank()
     expect instructions.starts_with(first) and instructions.ends_with(second)
     expect instructions[first.size..instructions.size - second.size].is_blank()
+  }
+}
+
+test "a cut is never inside a block of code, at any indent" (rows: [Row]) {
+  found = lines("Do this:\n{markup.typed_out(rows)}")
+  for i, row in rows {
+    expect found[i + 1].is_cut == (row.content is not :nothing and not markup.is_inside(rows, i))
   }
 }

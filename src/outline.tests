@@ -1,3 +1,5 @@
+import ../share/markup { Row }
+
 test "each heading with text under it is a step, and a comment in code isn't one" {
   draft = "# Kestrel\n\n## 1. Unpack\nRun:\n```\n# as root\ntar xf k\n```\n\n### Use v2. It's new\r\n#1 rule.\r\n"
   expect steps_in(draft) == [
@@ -94,6 +96,23 @@ test "a draft's steps come out as they were written" (written: [Written], is_fro
 
   if is_from_windows { draft = draft.replace("\n", "\r\n") }
   expect steps_in(draft).map(it => (Text(it.title), Text(it.instructions))) == expected
+}
+
+test "a draft has a step for just the headings that aren't in code, at any indent" (drawn: [Row]) {
+  // Each heading is given some text.
+  rows = drawn.flat_map(row => if row.content is :comment {
+    [row, Row { ..row, content: :words }]
+  } else {
+    [row]
+  })
+
+  draft = "# First\nDo this:\n{markup.typed_out(rows)}"
+  if markup.ends_in_code(rows) {
+    expect steps_in(draft) fails e and e.message.contains("never closed")
+  } else {
+    headings = List.filled_by(rows.size, i => i).filter(i => markup.is_heading(rows, i))
+    expect titles(draft) == [Text("First")] + headings.map(_ => Text("root"))
+  }
 }
 
 // What comes between one heading and the next.

@@ -1,3 +1,5 @@
+import ../../share/markup { Row }
+
 expect blocks("") == []
 expect blocks("One\ntwo\n\n\nThree") == [:prose("One\ntwo"), :prose("Three")]
 
@@ -44,4 +46,11 @@ test "every word that's typed is drawn, in order, whatever marks are around it" 
 test "code in a line keeps the backticks that are part of it" {
   (marks, code) = each(("`", "ls"), ("``", "ls"), ("```", "ls"), ("``", "cd `pwd`/bin"))
   expect pieces("Run {marks}{code}{marks} now") == ["Run ", code, " now"]
+}
+
+test "a block has just the lines between its fences, at any indent" (rows: [Row]) {
+  shown = blocks(markup.typed_out(rows))
+    .filter_map(it => if it is :code(_, code) { some(Text(code)) } else { none })
+  expect shown == markup.fenced(rows)
+    .map(block => rows[block.opening + 1..block.closing].map(row => row.text()).join("\n"))
 }
