@@ -59,7 +59,7 @@ A split:
 - A writer knows testers only by the names that they chose, which can be the same, and isn't shown their email addresses.
 - While a guide's testing is closed, nobody can join it, open a step or log one, and it leaves its testers' lists. A guide is never deleted.
 - A guide has up to 100 steps. A title has up to 120 characters, instructions 5,000, and a briefing or a note 2,000.
-- Instructions are plain text, apart from code, which is marked with backticks or tildes as in Markdown. Whatever else is on an opening fence's line is shown above its block, so no word is ever hidden.
+- Instructions are plain text, apart from code, which is marked with backticks or tildes. README.md says how indents count. Any other kind of space in an indent counts as one, and a fence that follows a list's bullet is as deep as its marks are. Whatever else is on an opening fence's line is shown above its block, so no word is ever hidden.
 - In a pasted draft, a heading is a line that begins with one to six #s and a space, and not one that's underlined. Text before the first heading is refused, and so is a block of code that's never closed.
 - A pasted heading with no text is skipped only if the next heading has more #s. Otherwise the draft is refused, and the refusal names the first such heading.
 - A draft has to fit in one request, of 2 MB.

@@ -15,9 +15,17 @@ Create an account with the code that's printed, and press **Load a sample guide*
 - **A tester** opens each step when they're ready for it, and sees only their own log.
 - **Admins and staff** look after accounts, at /people, and can't see other people's guides. Staff invite and disable members. Admins give roles, and can demote or disable each other.
 
+## How code is read
+Code is marked with backticks or tildes. Pasting, updating, splitting, showing and copying all find it in the same way, which doesn't follow lists or quotes. So it differs from Markdown:
+- **A fence that's four or more spaces deeper than the one that opened its block is part of the code.** Markdown measures from the margin, or from the list item's text.
+- **A line that's indented by four or more spaces opens a block only if that block is closed before any other text that's indented by less than four.** Otherwise it's ordinary text. In Markdown such a fence always opens a block if it lines up with a list item's text, and never does outside a list.
+- **A tab always counts as four spaces.** In Markdown it goes to the next multiple of four.
+- Only fences make a block. Text that's just indented isn't code, and nor is a block that's quoted with ">".
+- A block ends only at its closing fence, and not with its list item. A draft that leaves one open is refused.
+
 ## What's proved
 The proofs are about the server, and about calls that return. They take Stet's store and sign-in on trust, and say nothing of the page or of timing. Two limits apply to all that follows:
-- **Reading Markdown is only tested.** That's where a draft's steps begin and end, what title a heading gives, and which lines are code. The proofs start from the steps and titles that were found, and REVIEWS.md has cases in which those are wrong.
+- **Reading Markdown is only tested.** That's where a draft's steps begin and end, what title a heading gives, and which lines are code. The proofs start from the steps and titles that were found.
 - **Who "already knew" a step goes by titles and splits, and never by its instructions.** It's those who, by the time it was added, had seen a step that has had its title, or the step that it was split from.
 
 **For every change that the server can save** (src/rules.stet), including any that's added later:
@@ -80,7 +88,7 @@ Everything else. That includes all of the page, accounts, how a draft is split i
 - src/model.tests plays random sessions beside a plain model of the spec. The model decides which moves are allowed, and what the board, the log and each tester's screen show after each. It also decides what an update's preview has to say.
 - src/access.tests tries the routes as strangers. It also checks that no reply, to a query or a mutation, depends on another's entry, a later step, an earlier or a skipped wording, an unopened rewrite or a stranger's guide, nor a removed tester's on their own note.
 - src/state.tests breaks each of the store's rules on purpose, since one that allowed too much would be proved too.
-- Random markup has to show every word that was typed, and a draft that's pasted in or copied out has to keep its steps. Updating from a copy of random markup has to change nothing, and random drafts are paired beside a plain version of the three rounds. Random outlines have to lose no heading, apart from one with no text that's over a deeper one. Random prose and blocks of code can be cut between any two of them, and nowhere else.
+- Random markup has to show every word that was typed, and a draft that's pasted in or copied out has to keep its steps. Updating from a copy of random markup has to change nothing, and random drafts are paired beside a plain version of the three rounds. Random outlines have to lose no heading, apart from one with no text that's over a deeper one. Random prose and blocks of code can be cut between any two of them, and nowhere else. Random fences at every indent are pasted, split, shown and copied beside a plain model of the rules above.
 - test/largest.py gives the built server the largest guide, a tester who logs all that they can, and the largest updates and splits. It needs Python 3.
 - src/races.tests has several people act at once. Other scenes cover stale screens, lost replies, crashes and restarts, and read back the figures on each screen.
 

@@ -1,14 +1,16 @@
 // Where a step's instructions can be cut in two, and what the parts then say. The page's preview
 // and the server's split both go by this.
-import ./markup { Scanner }
+import ./markup
 
 // `start` is its offset in the instructions. `is_cut` says whether a second part can begin there.
 pub data Line { start: Size, text: Text, is_cut: Bool }
 
 pub fn lines(instructions: Str) -> List<Line> {
-  var found = List<Line>(), scanner = Scanner(), start = 0, has_begun = false
-  for text in instructions.split('\n') {
-    is_outside_code = scanner.part(text) is :prose | :opening(_)
+  texts = instructions.split('\n').list()
+  kinds = markup.parts(texts)
+  var found = List<Line>(), start = 0, has_begun = false
+  for i, text in texts {
+    is_outside_code = kinds[i] is :prose | :opening
     found.push(Line { start, text, is_cut: has_begun and is_outside_code and not text.is_blank() })
     if not text.is_blank() { has_begun = true }
     start += text.size + 1

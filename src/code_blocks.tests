@@ -49,7 +49,7 @@ test "a fence that's inside a block of code doesn't show a tester the next step"
 
     expect guide.step(1).words.instructions == "```yaml\n{motd}\n```"
     tab = reading(guide)
-    expect copies(tab) == [motd] and not tab.received_text().contains("## Start")
+    expect copies(tab) == [motd] and not tab.received_text().contains("Start")
   })
 }
 

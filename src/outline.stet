@@ -1,7 +1,7 @@
 // Splits a Markdown draft into steps, one for each heading.
 import calls
 import unicode
-import ../share/markup { Scanner }
+import ../share/markup
 import ./records { Instructions, Title, Wording }
 
 // `lines` begins at the first that isn't blank.
@@ -34,10 +34,13 @@ pub fn as_pasted(instructions: Str) -> Text {
 }
 
 fn sections(draft: Str) -> List<Section> {
-  var found = List<Section>(), scanner = Scanner()
-  for line in without_front_matter(draft.lines()) {
+  all_lines = draft.lines()
+  body = without_front_matter(all_lines)
+  parts = markup.parts(body)
+  var found = List<Section>()
+  for i, line in body {
     // In code, a # begins a comment.
-    if scanner.part(line) is :prose and markup.heading_in(line) is some(heading) {
+    if parts[i] is :prose and markup.heading_in(line) is some(heading) {
       found.push(Section { heading: without_number(heading.title), depth: heading.depth })
     } else if not found.is_empty() {
       edit lines = found[found.size - 1].lines
@@ -50,7 +53,7 @@ fn sections(draft: Str) -> List<Section> {
   }
 
   // It would take in all the later steps, and testers would read those early.
-  if scanner.is_in_code() and found.last() is some(section) {
+  if markup.is_left_open(parts) and found.last() is some(section) {
     fail refusal("The step “{section.name()}” has a block of code that's never closed.")
   }
 

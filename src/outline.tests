@@ -98,7 +98,10 @@ test "a draft's steps come out as they were written" (written: [Written], is_fro
   expect steps_in(draft).map(it => (Text(it.title), Text(it.instructions))) == expected
 }
 
-test "a draft has a step for just the headings that aren't in code, at any indent" (drawn: [Row]) {
+// So few that they always fit in a step's 5,000 characters.
+type Rows = List<Row> where it.size <= 150
+
+test "a draft has a step for just the headings that aren't in code, at any indent" (drawn: Rows) {
   // Each heading is given some text.
   rows = drawn.flat_map(row => if row.content is :comment {
     [row, Row { ..row, content: :words }]
@@ -162,6 +165,7 @@ table Typed  | text: Str {
   cr         | "\r"
   backticks  | "```"
   tildes     | "\n~~~"
+  deep_fence | "\n\t```"
   rule       | "\n---\n"
 }
 

@@ -1,34 +1,34 @@
 // Draws a step's instructions. They're plain text, except for code, which is marked as in Markdown.
 import extra/code_view
-import ../../share/markup { Scanner }
+import ../../share/markup { Fence }
 
 // A writer may have begun a command on its fence's line, so the label is always shown.
 pub type Block = prose(Text) | code(label: Text, text: Text)
 
 // Code goes between fences, and blank lines part the paragraphs.
 pub fn blocks(text: Str) -> List<Block> {
-  var found = List<Block>(), lines = List<Text>(), scanner = Scanner()
-  var code_label: Text? = none
-  for line in text.lines() {
-    part = scanner.part(line)
+  typed = text.lines()
+  var found = List<Block>(), lines = List<Text>(), opening: Fence? = none
+  for i, part in markup.parts(typed) {
+    line = typed[i]
     if part is :code or (part is :prose and not line.is_blank()) {
       lines.push(line)
       continue
     }
 
-    add_block(edit found, lines, code_label)
+    add_block(edit found, lines, opening)
     lines.clear()
-    code_label = if part is :opening(label) { some(label) } else { none }
+    opening = if part is :opening { markup.fence_in(line) } else { none }
   }
 
-  add_block(edit found, lines, code_label)
+  add_block(edit found, lines, opening)
   found
 }
 
-fn add_block(edit found: List<Block>, lines: [Text], code_label: Text?) {
+fn add_block(edit found: List<Block>, lines: [Text], opening: Fence?) {
   text = lines.join("\n")
-  if code_label is some(label) {
-    found.push(:code(label, text))
+  if opening is some(fence) {
+    found.push(:code(fence.label, text))
   } else if not lines.is_empty() {
     found.push(:prose(text))
   }
