@@ -4,6 +4,7 @@ import server/scenarios
 import ./guides { Details }
 import ./journal
 import ./main { play }
+import ./preview
 import ./scenes { Draft, Reader, drafted }
 import ./steps { Words }
 import ./testers
@@ -164,5 +165,69 @@ test "titles match whatever their case, and whatever spaces are at their ends" {
     guide.add(title)
     guide.add("Uber die Straße")
     expect guide.signal(1).unspoiled == ["bo"] and guide.signal(2).unspoiled == ["ann", "bo"]
+  })
+}
+
+const numbered = Words { title: "1. Set the port", instructions: "Set it." }
+const numbered_draft = "## 1. Set the port\nSet it."
+
+// A guide whose one step has stopped Ann.
+fn stopped_by_numbered(is_pasted: Bool = false) -> (Draft, Reader, Reader) {
+  (guide, ann, bo) = with_ann_and_bo([])
+  add_numbered(guide, is_pasted)
+  ann.attempt(:stopped)
+  (guide, ann, bo)
+}
+
+fn add_numbered(guide: Draft, is_pasted: Bool) {
+  if is_pasted {
+    guide.wren.send(Server.steps.add_draft(guide.id, numbered_draft))
+  } else {
+    guide.wren.send(Server.steps.add(guide.id, numbered))
+  }
+}
+
+test "a title is refused under any number or none, while its step is in the guide" {
+  play(() => {
+    (guide, _, _) = stopped_by_numbered()
+    reason = "Someone has already seen step 1, “1. Set the port”. Rewrite that step, or choose another title."
+    expect add_numbered(guide, true) fails e and e.message == reason
+    for title in ["Set the port", "2. Set the port", "3. 12. Set the port"] {
+      expect guide.add(title) fails e and e.message == reason
+    }
+
+    others: List<Text> = [
+      "1) Set the port", "1.Set the port", "1.2. Set the port", "v1. Set the port",
+    ]
+    for title in others { guide.add(title) }
+    expect guide.titles()[1..] == others
+  })
+}
+
+test "a numbered step isn't fresh again if it's typed and then pasted, or pasted and then typed" {
+  is_pasted_first = each(false, true)
+  play(() => {
+    (guide, ann, _) = stopped_by_numbered(is_pasted: is_pasted_first)
+    guide.take_out(1)
+    add_numbered(guide, not is_pasted_first)
+    expect guide.titles() == [if is_pasted_first { "1. Set the port" } else { "Set the port" }]
+    expect guide.signal(1).unspoiled == ["bo"]
+    ann.pass(1)
+    expect guide.lamps() == [:blue]
+  })
+}
+
+test "an update leaves a step unchanged if its title is the heading, number and all" {
+  play(() => {
+    (guide, _, bo) = stopped_by_numbered()
+    bo.pass(1)
+    same = guide.wren.send(Server.preview.of(guide.id, numbered_draft, []))
+    expect not same.has_changes and same.sections[0].words == numbered
+
+    for draft in ["## 1. Set the port\nSet it to 80.", "## 2. Set the port\nSet it."] {
+      shown = guide.wren.send(Server.preview.of(guide.id, draft, []))
+      expect shown.sections.map(it => it.fate) == [:rewritten(guide.step(1).id, :green, [])]
+      expect shown.taken_out.is_empty() and shown.sections[0].words.title == "Set the port"
+    }
   })
 }
