@@ -169,21 +169,20 @@ test "titles match whatever their case, and whatever spaces are at their ends" {
 }
 
 const numbered = Words { title: "1. Set the port", instructions: "Set it." }
-const numbered_draft = "## 1. Set the port\nSet it."
 
 // A guide whose one step has stopped Ann.
 fn stopped_by_numbered(is_pasted: Bool = false) -> (Draft, Reader, Reader) {
   (guide, ann, bo) = with_ann_and_bo([])
-  add_numbered(guide, is_pasted)
+  add_titled(guide, numbered.title, is_pasted)
   ann.attempt(:stopped)
   (guide, ann, bo)
 }
 
-fn add_numbered(guide: Draft, is_pasted: Bool) {
+fn add_titled(guide: Draft, title: Str, is_pasted: Bool) {
   if is_pasted {
-    guide.wren.send(Server.steps.add_draft(guide.id, numbered_draft))
+    guide.wren.send(Server.steps.add_draft(guide.id, "## {title}\nSet it."))
   } else {
-    guide.wren.send(Server.steps.add(guide.id, numbered))
+    guide.wren.send(Server.steps.add(guide.id, Words { title, instructions: "Set it." }))
   }
 }
 
@@ -191,7 +190,7 @@ test "a title is refused under any number or none, while its step is in the guid
   play(() => {
     (guide, _, _) = stopped_by_numbered()
     reason = "Someone has already seen step 1, “1. Set the port”. Rewrite that step, or choose another title."
-    expect add_numbered(guide, true) fails e and e.message == reason
+    expect add_titled(guide, numbered.title, true) fails e and e.message == reason
     for title in ["Set the port", "2. Set the port", "3. 12. Set the port"] {
       expect guide.add(title) fails e and e.message == reason
     }
@@ -209,7 +208,7 @@ test "a numbered step isn't fresh again if it's typed and then pasted, or pasted
   play(() => {
     (guide, ann, _) = stopped_by_numbered(is_pasted: is_pasted_first)
     guide.take_out(1)
-    add_numbered(guide, not is_pasted_first)
+    add_titled(guide, numbered.title, not is_pasted_first)
     expect guide.titles() == [if is_pasted_first { "1. Set the port" } else { "Set the port" }]
     expect guide.signal(1).unspoiled == ["bo"]
     ann.pass(1)
@@ -221,7 +220,7 @@ test "an update leaves a step unchanged if its title is the heading, number and 
   play(() => {
     (guide, _, bo) = stopped_by_numbered()
     bo.pass(1)
-    same = guide.wren.send(Server.preview.of(guide.id, numbered_draft, []))
+    same = guide.wren.send(Server.preview.of(guide.id, "## 1. Set the port\nSet it.", []))
     expect not same.has_changes and same.sections[0].words == numbered
 
     for draft in ["## 1. Set the port\nSet it to 80.", "## 2. Set the port\nSet it."] {
@@ -229,5 +228,39 @@ test "an update leaves a step unchanged if its title is the heading, number and 
       expect shown.sections.map(it => it.fate) == [:rewritten(guide.step(1).id, :green, [])]
       expect shown.taken_out.is_empty() and shown.sections[0].words.title == "Set the port"
     }
+  })
+}
+
+// What a writer might type next in a title.
+table Piece   | text: Str {
+  word        | "Port"
+  number      | "1. "
+  long_number | "99999999999999999999. "
+  digit       | "2"
+  stop        | "."
+  space       | " "
+  no_break    | "\u{a0}"
+  hash        | "#"
+  spaced_hash | " #"
+}
+
+// So few that they always fit in a title.
+type Pieces = List<Piece> where 1 <= it.size <= 5
+
+test "whether a title is typed or pasted makes no difference to who is fresh" (
+  pieces: Pieces,
+  is_pasted_first: Bool,
+) {
+  title = pieces.map(it => Text(it.text)).join("")
+  if title.is_blank() { return }
+  play(() => {
+    (guide, ann, _) = with_ann_and_bo([])
+    add_titled(guide, title, is_pasted_first)
+    ann.open()
+    expect add_titled(guide, title, not is_pasted_first) fails e
+      and e.message.starts_with("Someone has already seen step 1")
+    guide.take_out(1)
+    add_titled(guide, title, not is_pasted_first)
+    expect guide.signal(1).unspoiled == ["bo"]
   })
 }

@@ -80,11 +80,15 @@ fn Model.current_words(self, step: Int) -> Words { @words(step, @versions[step])
 fn Model.title(self, step: Int, version: Int) -> Text { @words(step, version).title }
 
 // The title of the step that a move adds. One that's used again differs in its case and spaces, so
-// the two steps' words can still be told apart.
+// the two steps' words can still be told apart. Half of those are given a number too.
 fn Model.added_title(self, move: Move) -> Text {
   :add_again(step, version) = move else return new_title(@versions.size, 1)
-  " {@title(step, version).trim().upper_ascii()}{" ".repeat(@versions.size)}"
+  number = if @versions.size % 2 == 0 { "{@versions.size}. " } else { "" }
+  " {number}{@title(step, version).trim().upper_ascii()}{" ".repeat(@versions.size)}"
 }
+
+// These titles have full stops only after the numbers at their start.
+fn compared(title: Str) -> Text { (title.cut_last('.').1 else title).trim().lower_ascii() }
 
 fn Event.outcome(self) -> Outcome? {
   if @act is :logged(outcome) { outcome } else { none }
@@ -114,11 +118,11 @@ fn Model.has_seen(self, who: Who, step: Int) -> Bool {
 fn Model.matching(self, move: Move) -> List<Int> { @matching_title(@added_title(move)) }
 
 fn Model.matching_title(self, title: Str) -> List<Int> {
-  wanted = title.trim().lower_ascii()
+  wanted = compared(title)
   var found = List<Int>()
   for step, latest in @versions {
     for version in 1..=latest {
-      has_had_it = @title(step, version).trim().lower_ascii() == wanted
+      has_had_it = compared(@title(step, version)) == wanted
       if has_had_it and Who.all.any(who => @has_seen(who, step)) { found.push(step) }
     }
   }
@@ -391,7 +395,13 @@ fn Session.send_update(edit self, parts: [Part]) {
     },
   })
 
-  draft = sections.map(it => "## {it.title}\n{it.instructions}\n").join("")
+  // A kept step's heading is just its title. The others have a number in front, which they lose.
+  var draft = ""
+  for i, section in sections {
+    number = if parts[i] is :keep(_) { "" } else { "{i + 1}. " }
+    draft.add("## {number}{section.title}\n{section.instructions}\n")
+  }
+
   shown = @guide.wren.send(Server.preview.of(@guide.id, draft, choices))
   expect (shown.refusal is none) == @model.allows(:update(parts))
   if shown.refusal is none { @compare_preview(shown, parts) }
