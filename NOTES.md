@@ -16,7 +16,7 @@ The guide and its log:
 2. Rewriting a step clears that lamp, and no other.
 3. An entry stays attached to the words that its author read. No entry and no wording is ever changed or removed.
 4. Nobody is shown a step before they're past every step that comes before it, and nobody has two steps open at once.
-5. Nobody is shown a step without that being recorded, and the record is never forgotten. Nobody becomes a fresh reader again, even if the step is split, or added again under a title that it has had.
+5. Nobody is shown a step without that being recorded, and the record is never forgotten. Nobody becomes a fresh reader again, even if the step is split, or added again under a title that it has had. Whether a title was typed or pasted makes no difference.
 6. A tester never sees anyone else's notes.
 7. Nobody logs an entry in someone else's name, or on a step that they haven't opened. The one exception is the sample's made-up testers, whose history arrives with it.
 8. A writer can't test their own guide.
@@ -50,7 +50,7 @@ A split:
 - Trouble spots are ranked by the current wording alone. Each tester counts once, at their worst: 5 for a stop, 3 for help and 1 for a guess. A tie goes to the earlier step.
 - A hold stays until the writer lifts it, even after a rewrite.
 - A step that's taken out can't be put back, and its entries stay in the log. It no longer counts as open for someone who was reading it, but an entry that they still send on it is kept.
-- A new step, typed or pasted, **matches** each older step of its guide that somebody has seen and that has ever had its title. Case, spaces at either end, and how an accented letter was typed don't count. A draft's steps don't match each other.
+- A new step, typed or pasted, **matches** each older step of its guide that somebody has seen and that has ever had its title. Case, spaces at either end, how an accented letter was typed, and numbers such as "1. " at the start don't count. Nor do #s that follow a space at the end, since a pasted heading loses those too. A draft's steps don't match each other.
 - If a matching step is still in the guide, the new one is refused, and a draft then adds nothing. The refusal gives that step's number and current title.
 - Otherwise everyone who had seen a matching step, even a removed tester, counts as having seen an earlier version of the new one, and that goes for later matches too. No entry of theirs on it is a first sight. They still open it in turn and wait at a hold, and old entries stay with the old step.
 - Steps are matched only as they're added. So a rewrite to an old title matches nothing. Two steps that came to share a title before either was seen stay separate, and steps that an earlier release saved stay as they are.
@@ -67,6 +67,7 @@ A split:
 - When a guide is copied out, a block of code ends with its step, and a line of a step that would pass for a heading has its # escaped. A title is put on one line, and one that ends in a lone # gets a closing # after it.
 - Updating from that copy changes nothing, whatever was typed into the steps. So instructions that are just as they were copied count as the step's own, even if the copy is over 5,000 characters. Once they're edited they're taken as written, with any backslash or fence that the copy added.
 - An update pairs the draft's sections with the steps, one to one, in the three rounds that README.md gives. The writer can then pair a section with any step, make it new or leave it out.
+- If a numbered heading and its text fit one step with the number and another without, it goes to the one with. But numbers are ignored if that leaves more of the guide's steps unchanged, as it does for its own copy. A rewritten step's title loses its number, as any pasted heading does.
 - Such a choice breaks only the pairs that it has to. The rounds then run again for any section that has no step and no choice. Editing the draft clears the choices.
 - An update rewrites each paired step whose words differ, and paired steps keep their holds. It takes out the steps that have no section, and only then adds the new ones, so a title that it gives to a paired step can match too. The guide ends in the draft's order, and the limit of 100 is on that result. Its title and briefing stay.
 - The preview lists every section and step, with its old and new numbers, and counts each kind and the green lamps lost. It shows the lamp that a rewritten or taken-out step loses, and who could turn a rewritten or new one green. It warns about renaming if a step is added while one that somebody has seen is taken out.

@@ -9,9 +9,10 @@ A walkthrough log for draft installation guides. Testers follow a guide one step
 Create an account with the code that's printed, and press **Load a sample guide**. To try the other side, open the link on its Testers screen in a private window, and create a second account.
 
 - **A writer** adds steps or pastes a Markdown draft, sends out the link, and rewrites what trips people up. They can hold fresh readers before a step until it's mended, and wave on someone who is stopped. The Summary says what has passed, and who to ask next.
-- **Update from a draft,** on the Steps screen, takes the whole revised draft, and previews what it would cost in lamps and fresh readers before it's applied. Sections are paired with steps in three rounds: by the same title and instructions, then by the same title in any case, and then by the same instructions. In each round the unpaired sections go in order, and each takes the earliest unpaired step that fits. **It guesses no further.** So if you've changed both a step's title and its instructions, pair it yourself in the preview, or it's taken out and its readers count as fresh for the new one.
+- **Update from a draft,** on the Steps screen, takes the whole revised draft, and previews what it would cost in lamps and fresh readers before it's applied. Sections are paired with steps in three rounds: by the same title and instructions, then by the same title in any case and with any numbers, and then by the same instructions. In each round the unpaired sections go in order, and each takes the earliest unpaired step that fits. **It guesses no further.** So if you've changed both a step's title and its instructions, pair it yourself in the preview, or it's taken out and its readers count as fresh for the new one.
 - **Split,** beside Rewrite on a step's screen, cuts a step in two at a line that the writer picks. The first part is the step's next version, and the second is a new step straight after it. **Nobody who had seen the step is a fresh reader of either part,** whatever the second is called.
 - **A step that's added again** under a title that it has had is still known to those who saw it, so they can't turn it green. That goes by the title alone: **a step that's added under a new title is new to everyone,** whatever its instructions, and stays so if it's later given the old title. So use Split to divide a step, and not a rewrite and a new step, by hand or in a draft.
+- **A typed title keeps its number, and a pasted heading loses it.** So "## 1. Download" becomes "Download". Numbers at the start of a title, each with a full stop and a space, don't count when a new step is matched, or when an update pairs by title. An update leaves a step unchanged if the text is the same, and its title is the heading either with its number or without.
 - **A tester** opens each step when they're ready for it, and sees only their own log.
 - **Admins and staff** look after accounts, at /people, and can't see other people's guides. Staff invite and disable members. Admins give roles, and can demote or disable each other.
 
@@ -47,7 +48,7 @@ Loading the sample is the one exception. Its made-up testers don't join by thems
 - Every lamp on the writer's board and first screen has the color that NOTES.md gives it, going by all of that step's entries. So on the board, it's green only if someone got through the current wording unaided, and had neither opened an earlier version nor already known the step.
 - A step's unspoiled are exactly the testers who haven't been removed, didn't already know it, and have neither opened an earlier wording nor logged this one.
 - For a step that isn't green, "Who to ask next" offers someone exactly when their next unaided pass would turn it green, if nothing else happens first (src/promises.stet).
-- A new step isn't fresh to anyone who had seen a step that has had its title. That goes by the title as it's saved, and **a pasted "1. Download" is saved as "Download",** so it doesn't match a typed "1. Download". It's proved of `drafting.add_steps`, through which every step is added today.
+- A new step isn't fresh to anyone who had seen a step that has had its title. It's proved of `drafting.add_steps`, through which every step is added today. Which titles count as the same, such as a typed and a pasted "1. Download", is only tested.
 - A rewrite changes no other lamp. New words are saved as they were sent, and leave that lamp dark. The same words change nothing, even with other spaces at either end, such as the first line's indent.
 
 **Of an update from a draft:**
@@ -89,6 +90,7 @@ Everything else. That includes all of the page, accounts, how a draft is split i
 - src/access.tests tries the routes as strangers. It also checks that no reply, to a query or a mutation, depends on another's entry, a later step, an earlier or a skipped wording, an unopened rewrite or a stranger's guide, nor a removed tester's on their own note.
 - src/state.tests breaks each of the store's rules on purpose, since one that allowed too much would be proved too.
 - Random markup has to show every word that was typed, and a draft that's pasted in or copied out has to keep its steps. Updating from a copy of random markup has to change nothing, and random drafts are paired beside a plain version of the three rounds. Random outlines have to lose no heading, apart from one with no text that's over a deeper one. Random prose and blocks of code can be cut between any two of them, and nowhere else. Random fences at every indent are pasted, split, shown and copied beside a plain model of the rules above.
+- Random titles have to spoil the same readers whether they're typed or pasted. However steps are numbered, both their own titles and their copy have to leave them unchanged.
 - test/largest.py gives the built server the largest guide, a tester who logs all that they can, and the largest updates and splits. It needs Python 3.
 - src/races.tests has several people act at once. Other scenes cover stale screens, lost replies, crashes and restarts, and read back the figures on each screen.
 

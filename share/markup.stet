@@ -111,7 +111,7 @@ pub fn heading_in(line: Str) -> Heading? {
 }
 
 // The # of "C#" stays, since there's no space before it.
-fn without_closing_marks(heading: Str) -> Str {
+pub fn without_closing_marks(heading: Str) -> Str {
   (title, _) = unicode.split_suffix_where(heading, it => it == '#')
   if title.ends_with(" ") { unicode.trim(title) } else { heading }
 }

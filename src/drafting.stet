@@ -1,10 +1,10 @@
 // The changes that a writer makes to a guide's steps. Callers have checked who is asking.
 import calls
-import unicode
 import server/backend { Tx, User }
 import server/private_rows { Private }
 import ./matching
 import ./meaning { has_had_title, has_seen, is_let_in, makes_nobody_fresh_again, words_at }
+import ./outline { title_key }
 import ./records { Guide, OldReader, Step, Wording }
 import ./state { State }
 import ./validity { is_valid }
@@ -47,7 +47,7 @@ pub fn add_steps(
     var old_readers = matching.old_readers(db, guide_id, past, wording.title)
     old_readers.extend(known_to)
     prove every seen: (Text, Text) {
-      if has_had_title(old db, guide_id, seen.1, unicode.name_key(wording.title))
+      if has_had_title(old db, guide_id, seen.1, title_key(wording.title))
           and has_seen(old db, guide_id, seen.0, seen.1) {
         old_readers.has(seen.0)
       }

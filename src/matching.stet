@@ -5,9 +5,10 @@ import unicode
 import server/backend { User }
 import ./access
 import ./meaning { has_had_title, has_seen, is_let_in }
+import ./outline { title_key }
 import ./state { State }
 
-// A title that a step has had. `key` is its `name_key`, which is what's compared.
+// A title that a step has had. `key` is its `title_key`, which is what's compared.
 pub data PastTitle { step_id: Text, title: Text, key: Text }
 
 // One for each wording in the guide, even of a step that's out. Each step's newest comes last.
@@ -23,7 +24,7 @@ pub fn past_titles(db: State, user: User, guide_id: Text) -> List<PastTitle> {
 
   db.wordings.all().under(guide_id).keys().map(((_, step_id, version)) => {
     title = access.wording(db, user, guide_id, step_id, version).title
-    PastTitle { step_id, key: unicode.name_key(title), title }
+    PastTitle { step_id, key: title_key(title), title }
   })
 }
 
@@ -43,13 +44,13 @@ pub fn old_readers(
   claim if succeeds {
     every tester: Text {
       result.has(tester) == any step_id: Text {
-        is_among(past, step_id, unicode.name_key(title)) and has_seen(db, guide_id, tester, step_id)
+        is_among(past, step_id, title_key(title)) and has_seen(db, guide_id, tester, step_id)
       }
     }
   }
 
   guide = db.guides.get(guide_id) else fail calls.not_found()
-  key = unicode.name_key(title)
+  key = title_key(title)
   var found = Set<Text>()
   matched = Set.of(past.filter(it => it.key == key).map(it => it.step_id))
   prove every step_id: Text { matched.has(step_id) == is_among(past, step_id, key) }
@@ -87,7 +88,7 @@ pub fn readers_of(db: State, guide_id: Text, step_id: Text) -> List<Text> {
 // `titles` are those of the step that's in the way.
 fn refusal(number: Int, titles: [PastTitle], typed: Str) -> calls.CallError {
   current = titles.last() else panic("it matched by one of them")
-  is_renamed = current.key != unicode.name_key(typed)
+  is_renamed = current.key != title_key(typed)
   once = if is_renamed { ", which was once “{unicode.trim(typed)}”" } else { "" }
   step = "step {number}, “{unicode.trim(current.title)}”{once}"
   calls.invalid("Someone has already seen {step}. Rewrite that step, or choose another title.")

@@ -1,8 +1,9 @@
 // What the spec's words mean, in terms of the saved rows. Claims use these, and they call none of
-// the code that they judge, so that a slip there can't change both.
-import unicode
+// the code that they judge, so that a slip there can't change both. The exception is `title_key`,
+// which is only tested.
 import server/private_rows
 import ./lamps { Lamp }
+import ./outline { title_key }
 import ./records { Entry, Note, Outcome, Wording }
 import ./state { State }
 import ./validity { has_open }
@@ -65,14 +66,14 @@ pub spec fn has_seen(db: State, guide_id: Text, tester: Text, step_id: Text) -> 
     or db.old_readers.row((guide_id, step_id, tester)) is not none
 }
 
-// The title is given by its `name_key`, so that case and spaces at either end don't count.
-pub spec fn has_had_title(db: State, guide_id: Text, step_id: Text, title_key: Text) -> Bool {
+// The title is given by its `title_key`, so that case and numbers at its start don't count.
+pub spec fn has_had_title(db: State, guide_id: Text, step_id: Text, wanted: Text) -> Bool {
   any key: (Text, Text, Int) {
     key.0 == guide_id
       and key.1 == step_id
       and db.wordings.row(key) is some(stored)
       and stored.read(private_rows.read_as(key.0)) is some(words)
-      and unicode.name_key(words.title) == title_key
+      and title_key(words.title) == wanted
   }
 }
 
@@ -86,7 +87,7 @@ pub spec fn makes_nobody_fresh_again(before: State, after: State) -> Bool {
           and after.steps.row(added) is not none
           and after.wordings.row((guide_id, step_id, 1)) is some(stored)
           and stored.read(private_rows.read_as(guide_id)) is some(words)
-          and has_had_title(before, guide_id, older_id, unicode.name_key(words.title))
+          and has_had_title(before, guide_id, older_id, title_key(words.title))
           and has_seen(before, guide_id, tester, older_id) {
         not is_fresh(after, guide_id, tester, step_id)
       }

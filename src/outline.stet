@@ -7,19 +7,24 @@ import ./records { Instructions, Title, Wording }
 // `lines` begins at the first that isn't blank.
 data Section { heading: Text, depth: Size, lines: List<Text> = [] }
 
+// `heading` still has the number that the wording's title has lost.
+pub data Pasted { heading: Text, wording: Wording }
+
+pub fn steps_in(draft: Str) -> List<Wording> { pasted_in(draft).map(it => it.wording) }
+
 // A heading with no text is only skipped if the next is deeper, as after a document's title.
 // Text that's just what one of the `saved` instructions is copied out as stands for those.
-pub fn steps_in(draft: Str, saved: [Instructions] = []) -> List<Wording> {
+pub fn pasted_in(draft: Str, saved: [Instructions] = []) -> List<Pasted> {
   found = sections(draft)
   if found.is_empty() {
     fail refusal("There are no steps in that. Give each a heading, and some text under it.")
   }
 
   originals = Map.of(saved, it => (as_pasted(it), it))
-  var steps = List<Wording>()
+  var steps = List<Pasted>()
   for i, section in found {
     if not section.lines.is_empty() {
-      steps.push(wording(section, originals))
+      steps.push(Pasted { heading: section.heading, wording: wording(section, originals) })
     } else if not (found.get(i + 1) is some(next) and next.depth > section.depth) {
       fail refusal("The heading “{section.name()}” has no text. Put some under it.")
     }
@@ -41,7 +46,7 @@ fn sections(draft: Str) -> List<Section> {
   for i, line in body {
     // In code, a # begins a comment.
     if parts[i] is :prose and markup.heading_in(line) is some(heading) {
-      found.push(Section { heading: without_number(heading.title), depth: heading.depth })
+      found.push(Section { heading: heading.title, depth: heading.depth })
     } else if not found.is_empty() {
       edit lines = found[found.size - 1].lines
       if not (lines.is_empty() and line.is_blank()) { lines.push(line) }
@@ -72,11 +77,23 @@ fn is_rule(line: Str) -> Bool { line.starts_with("---") and line[3..].is_blank()
 
 // The steps are numbered by their order.
 fn without_number(heading: Str) -> Str {
-  (number, title) = heading.cut_text(". ")
-  if number.parse_digits(10) is not none { title else heading } else { heading }
+  (number, rest) = unicode.split_prefix_where(heading, it => it is '0'..='9')
+  if number.is_empty() { heading } else { rest.strip_prefix(". ") else heading }
 }
 
-fn Section.name(self) -> Str { @heading.first_bytes(40) }
+// What titles are compared by. It leaves out all that pasting a title could drop, however often
+// that's done, so it's the same for one that was typed.
+pub fn title_key(title: Str) -> Text {
+  line = markup.one_line(title)
+  var kept = line[..]
+  loop {
+    pasted = unicode.trim(without_number(markup.without_closing_marks(kept)))
+    if pasted == kept { return unicode.name_key(kept) }
+    kept = pasted
+  }
+}
+
+fn Section.name(self) -> Str { without_number(@heading).first_bytes(40) }
 
 // The first line keeps its indent, which can be part of a command or a file.
 fn Section.text(self) -> Text {
@@ -87,7 +104,7 @@ fn Section.text(self) -> Text {
 fn wording(section: Section, originals: Map<Text, Instructions>) -> Wording {
   text = section.text()
   Wording {
-    title: Title.of(section.heading)
+    title: Title.of(without_number(section.heading))
       else fail refusal("The heading “{section.name()}” has to have 1 to 120 characters."),
     instructions: Instructions.of(originals.get(text) else text)
       else fail refusal("The step “{section.name()}” is over 5,000 characters. Split it in two."),

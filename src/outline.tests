@@ -185,13 +185,13 @@ pub fn copied(steps: [Wording]) -> Text {
 
 test "a step's copy is read as the words that were typed" (typed: TypedStep) {
   step = typed.wording() else return
-  expect steps_in(copied([step]), saved: [step.instructions])
-      .map(it => (markup.one_line(it.title), it.instructions))
+  expect pasted_in(copied([step]), saved: [step.instructions])
+      .map(it => (markup.one_line(it.wording.title), it.wording.instructions))
     == [(markup.one_line(step.title), step.instructions)]
 }
 
 test "a copy that's over the limit is only let in as the step that it came from" {
   step = Wording { title: "Unpack", instructions: "```\n{"x".repeat(4_996)}" }
-  expect steps_in(copied([step]), saved: [step.instructions]) == [step]
+  expect pasted_in(copied([step]), saved: [step.instructions]).map(it => it.wording) == [step]
   expect steps_in(copied([step])) fails e and e.message.contains("over 5,000")
 }

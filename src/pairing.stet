@@ -1,7 +1,7 @@
 // Works out which of a revised draft's sections is which of the guide's steps.
 import unicode
 import ../share/markup
-import ./outline
+import ./outline { Pasted }
 import ./records { Wording }
 
 pub type Target = step(id: Text) | new | left_out
@@ -27,11 +27,12 @@ pub fn fitting(choices: [Choice], section_count: Size, step_ids: [Text]) -> List
 }
 
 // Returns the section of each step that has one, by the step's id. `choices` come from `fitting`.
-pub fn pair(sections: [Wording], steps: [(Text, Wording)], choices: [Choice]) -> Map<Text, Size> {
-  section_keys = sections.map(keys_of)
+pub fn pair(sections: [Pasted], steps: [(Text, Wording)], choices: [Choice]) -> Map<Text, Size> {
+  section_keys = sections.map(keys_of_section)
   step_keys = steps.map(((id, wording)) => (copy id, keys_of(wording)))
+  rounds = rounds_for(section_keys, step_keys)
   var pairs = Map<Text, Size>()
-  play_rounds(edit pairs, section_keys, step_keys, Set())
+  play_rounds(edit pairs, rounds, section_keys, step_keys, Set())
 
   // The choices come second, so that each breaks only the pairs that it has to.
   decided = Set.of(choices.map(choice => choice.section))
@@ -40,24 +41,36 @@ pub fn pair(sections: [Wording], steps: [(Text, Wording)], choices: [Choice]) ->
     if choice.target is :step(id) { pairs[id] = choice.section }
   }
 
-  play_rounds(edit pairs, section_keys, step_keys, decided)
+  play_rounds(edit pairs, rounds, section_keys, step_keys, decided)
   pairs
 }
 
 // Whether a section leaves a step unchanged.
-pub fn are_same(section: Wording, step: Wording) -> Bool {
-  fits(:words, keys_of(section), keys_of(step))
+pub fn are_same(section: Pasted, step: Wording) -> Bool {
+  (section_keys, step_keys) = (keys_of_section(section), keys_of(step))
+  fits(:heading, section_keys, step_keys) or fits(:words, section_keys, step_keys)
 }
 
-type Round = words | title | instructions
+// The first two are both by the same words, with the heading's number and then without it.
+type Round = heading | words | title | instructions
+
+// "1. Start" is usually meant for a step of just that title. But in the guide's own copy it's meant
+// for one called "Start", so numbers are ignored if that leaves more steps unchanged.
+fn rounds_for(sections: [Keys], steps: [(Text, Keys)]) -> List<Round> {
+  var with_numbers = Map<Text, Size>(), without = Map<Text, Size>()
+  play_rounds(edit with_numbers, [:heading, :words], sections, steps, Set())
+  play_rounds(edit without, [:words], sections, steps, Set())
+  Round.all.filter(round => round is not :heading or with_numbers.size >= without.size)
+}
 
 fn play_rounds(
   edit pairs: Map<Text, Size>,
+  rounds: [Round],
   sections: [Keys],
   steps: [(Text, Keys)],
   decided: Set<Size>,
 ) {
-  for round in Round.all {
+  for round in rounds {
     paired = Set.of(pairs.values())
     for position, section in sections {
       if paired.has(position) or decided.has(position) { continue }
@@ -70,12 +83,22 @@ fn play_rounds(
 }
 
 // The forms in which words are compared. Copying a guide out loses a little, and that's no change.
-data Keys { title: Text, title_key: Text, instructions: Text, as_pasted: Text }
+// `heading` is none unless it has a number that the title has lost.
+data Keys { heading: Text?, title: Text, title_key: Text, instructions: Text, as_pasted: Text }
+
+fn keys_of_section(section: Pasted) -> Keys {
+  is_numbered = section.heading != section.wording.title
+  Keys {
+    ..keys_of(section.wording),
+    heading: if is_numbered { markup.one_line(section.heading) } else { none },
+  }
+}
 
 fn keys_of(wording: Wording) -> Keys {
   Keys {
+    heading: none,
     title: markup.one_line(wording.title),
-    title_key: unicode.name_key(wording.title),
+    title_key: outline.title_key(wording.title),
     instructions: unicode.trim(wording.instructions),
     as_pasted: unicode.trim(outline.as_pasted(wording.instructions)),
   }
@@ -83,6 +106,7 @@ fn keys_of(wording: Wording) -> Keys {
 
 fn fits(round: Round, section: Keys, step: Keys) -> Bool {
   match round {
+    :heading => section.heading == step.title and have_same_instructions(section, step)
     :words => section.title == step.title and have_same_instructions(section, step)
     :title => section.title_key == step.title_key
     :instructions => have_same_instructions(section, step)

@@ -9,19 +9,23 @@ fn wordings(texts: [Str]) -> List<Wording> {
   })
 }
 
+fn headed(sections: [Wording]) -> List<Pasted> {
+  sections.flat_map(it => outline.pasted_in("## {it.title}\n{it.instructions}"))
+}
+
 fn numbered(steps: [Wording]) -> List<(Text, Wording)> {
   List.filled_by(steps.size, i => ("{i + 1}", steps[i]))
 }
 
 // Returns the number of each section's step, or "-" if it has none.
-fn partners(sections: [Wording], steps: [Wording], choices: [Choice] = []) -> List<Text> {
+fn partners(sections: [Pasted], steps: [Wording], choices: [Choice] = []) -> List<Text> {
   with_ids = numbered(steps)
   pairs = pair(sections, with_ids, fitting(choices, sections.size, with_ids.map(it => it.0)))
   List.filled_by(sections.size, i => pairs.keys().first_where(id => pairs[id] == i) else "-")
 }
 
 fn paired(sections: [Str], steps: [Str], choices: [Choice] = []) -> Text {
-  partners(wordings(sections), wordings(steps), choices).join(" ")
+  partners(headed(wordings(sections)), wordings(steps), choices).join(" ")
 }
 
 fn choose(section: Size, target: Target) -> Choice { Choice { section, target } }
@@ -32,6 +36,20 @@ test "each round is over before the next begins" {
   expect paired(["Run/Start", " LINUX/Stop"], ["Linux/Start"]) == "- 1"
   expect paired(["Run/ Start\u{a0}", "Run/start"], ["Linux/Start", "Mac/Start"]) == "1 -"
   expect paired(["Cafe\u{301}/Go"], ["Cafe/Sit", "Café/Sit"]) == "2"
+}
+
+test "numbers at the start of a title don't count in the round by title" {
+  expect paired(["B/x", "7. 8. a/y"], ["1. A/1", "2. 3. B/2"]) == "2 1"
+  expect paired(["A/x"], ["1) A/1"]) == "-"
+}
+
+test "of steps that differ only in their numbers, each gets the heading that's meant for it" {
+  steps = ["A/x", "1. A/x"]
+  expect paired(["1. A/x", "A/x"], steps) == "2 1"
+  expect paired(["1. A/x", "2. 1. A/x"], steps) == "1 2"
+  expect paired(["1. A/x", "2. 1. A/x"], steps.reversed()) == "2 1"
+  expect paired(["1. A/x", "2. A/x"], steps.reversed()) == "1 2"
+  expect paired(["5. A/x"], ["2. A/x", "5. A/x"]) == "2"
 }
 
 test "a choice breaks only the pairs that it has to" {
@@ -86,7 +104,25 @@ test "with no choices, the pairs are those of the ticket's three rounds" (
     }
   }
 
-  expect partners(sections, steps) == expected
+  expect partners(headed(sections), steps) == expected
+}
+
+table Number | text: Str {
+  unnumbered | ""
+  first      | "1. "
+  second     | "2. "
+  both       | "2. 1. "
+}
+
+test "steps are left unchanged and in place by their own titles, and by their copy, however they're numbered" (
+  numbers: [Number],
+  is_copied: Bool,
+) {
+  if numbers.is_empty() { return }
+  steps = numbers.flat_map(it => wordings(["{it.text}Reboot/Do it."]))
+  sections = if is_copied { outline.pasted_in(outline.copied(steps)) } else { headed(steps) }
+  expect partners(sections, steps) == numbered(steps).map(it => it.0)
+  for i, step in steps { expect are_same(sections[i], step) }
 }
 
 test "a guide's copy leaves each step unchanged and in place, whatever was typed" (
@@ -96,14 +132,14 @@ test "a guide's copy leaves each step unchanged and in place, whatever was typed
   steps = typed.filter_map(it => it.wording())
   if steps.is_empty() { return }
   text = outline.copied(steps).replace("\n", if is_from_windows { "\r\n" } else { "\n" })
-  sections = outline.steps_in(text, saved: steps.map(it => it.instructions))
+  sections = outline.pasted_in(text, saved: steps.map(it => it.instructions))
   expect partners(sections, steps) == numbered(steps).map(it => it.0)
   for i, step in steps { expect are_same(sections[i], step) }
 }
 
 test "steps that are copied out alike each keep their own place" {
   steps = wordings(["A/Run:\n# sh k", "A/Run:\n\\# sh k", "A/Run:\n  # sh k"])
-  sections = outline.steps_in(outline.copied(steps), saved: steps.map(it => it.instructions))
+  sections = outline.pasted_in(outline.copied(steps), saved: steps.map(it => it.instructions))
   expect partners(sections, steps) == ["1", "2", "3"]
   for i, step in steps { expect are_same(sections[i], step) }
 }
@@ -112,10 +148,13 @@ test "any other difference is a rewrite" {
   (section, step): (Str, Str) = each(
     ("a/Run it.", "A/Run it."),
     ("Use C/Run it.", "Use C #/Run it."),
+    ("A/Run it.", "1. A/Run it."),
+    ("2. A/Run it.", "1. A/Run it."),
+    ("1. A/Run it now.", "1. A/Run it."),
     ("A/Run  it.", "A/Run it."),
     ("A/Run:\n  sh k", "A/Run:\nsh k"),
     ("A/Run:\n\nsh k", "A/Run:\nsh k"),
     ("A/```\n\\# sh k\n```", "A/```\n# sh k\n```"),
   )
-  expect not are_same(wordings([section])[0], wordings([step])[0])
+  expect not are_same(headed(wordings([section]))[0], wordings([step])[0])
 }

@@ -3,7 +3,6 @@ import calls { CallError }
 import codec
 import json { Json }
 import sha256
-import unicode
 import server/backend { User }
 import ./access
 import ./board { Board }
@@ -11,7 +10,7 @@ import ./drafting
 import ./lamps { Lamp }
 import ./matching { PastTitle }
 import ./meaning { is_in_guide, is_let_in, lamp_of }
-import ./outline
+import ./outline { title_key }
 import ./pairing { Choice }
 import ./records { Wording }
 import ./state { State }
@@ -67,18 +66,18 @@ export query of(user: User, db: State, id: Text, draft: Text, choices: List<Choi
   _ = access.written_guide(db, user, id)
   listed = steps.list(user, db, id)
   current = board.of(user, db, id)
-  wordings = outline.steps_in(draft, saved: listed.map(step => step.words.instructions))
-  kept = pairing.fitting(choices, wordings.size, listed.map(step => step.id))
-  pairs = pairing.pair(wordings, listed.map(step => (step.id, wording_of(step.words))), kept)
+  pasted = outline.pasted_in(draft, saved: listed.map(step => step.words.instructions))
+  kept = pairing.fitting(choices, pasted.size, listed.map(step => step.id))
+  pairs = pairing.pair(pasted, listed.map(step => (step.id, wording_of(step.words))), kept)
 
   left_out = Set.of(kept.filter(it => it.target is :left_out).map(it => it.section))
-  var sections = List.filled_by(wordings.size, i => Section {
-    words: Words { title: wordings[i].title, instructions: wordings[i].instructions },
+  var sections = List.filled_by(pasted.size, i => Section {
+    words: Words { title: pasted[i].wording.title, instructions: pasted[i].wording.instructions },
     fate: if left_out.has(i) { :left_out } else { :new(none) },
   })
 
   for position, step in listed {
-    invariant sections.size == wordings.size
+    invariant sections.size == pasted.size
     invariant every i, section in sections {
       if section.step_id() is some(step_id) {
         pairs.get(step_id) == i and is_in_guide(db, id, step_id)
@@ -87,10 +86,11 @@ export query of(user: User, db: State, id: Text, draft: Text, choices: List<Choi
 
     signal = current.signals[position]
     if pairs.get(step.id) is some(i) {
-      sections[i].fate = if pairing.are_same(wordings[i], wording_of(step.words)) {
-        :unchanged(step.id)
+      if pairing.are_same(pasted[i], wording_of(step.words)) {
+        // Its title keeps any number.
+        sections[i] = Section { words: step.words, fate: :unchanged(step.id) }
       } else {
-        :rewritten(step.id, signal.lamp, signal.unseen_by)
+        sections[i].fate = :rewritten(step.id, signal.lamp, signal.unseen_by)
       }
     }
   }
@@ -180,7 +180,7 @@ fn try_adding(
 
 fn given_title(section: Section) -> PastTitle? {
   :rewritten(step_id, _, _) = section.fate else return none
-  PastTitle { step_id, title: section.words.title, key: unicode.name_key(section.words.title) }
+  PastTitle { step_id, title: section.words.title, key: title_key(section.words.title) }
 }
 
 pub fn wording_of(words: Words) -> Wording {
