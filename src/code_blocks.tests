@@ -90,3 +90,35 @@ test "rows of tildes at the margin are fences" {
     ) fails e and e.message == "The step “Run” has a block of code that's never closed."
   })
 }
+
+test "code in a list is shown and copied without the list's indent, and saved with it" {
+  instructions =
+    "1. Write the file:\n\n   ```sh\n   cat > k.conf <<EOF\n     port=80\n   EOF\n   ```"
+  command = "cat > k.conf <<EOF\n  port=80\nEOF"
+  play(() => {
+    guide = typed(Instructions(instructions))
+    tab = reading(guide)
+    expect copies(tab) == [command] and tab.texts(css(".instructions pre")) == [command]
+
+    writing = guide.wren.open_tab("/guides/{guide.id}/steps/{guide.step(1).id}")
+    writing.click("Rewrite")
+    expect writing.value("Instructions") == instructions
+    writing.visit("/guides/{guide.id}/steps")
+    writing.click("Copy as Markdown")
+    expect writing.copied() == "# Install Kestrel\n\n## 1. Configure\n\n{instructions}\n"
+  })
+}
+
+test "each block loses its own fence's indent, whether that follows a bullet or is four deep" {
+  text =
+    "1. ```sh\n   make\n   ```\n2. Then:\n\n    ```sh\n    # as root\n    make install\n    ```"
+  play(() => {
+    guide = pasted("## Build\n{text}")
+    expect guide.titles() == ["Build"] and guide.step(1).words.instructions == text
+    expect copies(reading(guide)) == ["make", "# as root\nmake install"]
+
+    tab = guide.wren.open_tab("/guides/{guide.id}/steps")
+    tab.click("Copy as Markdown")
+    expect not guide.wren.send(Server.preview.of(guide.id, tab.copied() else "", [])).has_changes
+  })
+}
