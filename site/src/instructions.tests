@@ -1,4 +1,4 @@
-import ../../share/markup { Row }
+import ../../share/markup { Indent, Row }
 
 expect blocks("") == []
 expect blocks("One\ntwo\n\n\nThree") == [:prose("One\ntwo"), :prose("Three")]
@@ -48,9 +48,25 @@ test "code in a line keeps the backticks that are part of it" {
   expect pieces("Run {marks}{code}{marks} now") == ["Run ", code, " now"]
 }
 
-test "a block has just the lines between its fences, at any indent" (rows: [Row]) {
+// A tab is written as its spaces here. The next test checks that one is kept.
+fn beyond(fence: Row, row: Row) -> Text {
+  " ".repeat(max(0, row.indent.width - fence.fence_depth()))
+    + row.content.text.replace("\t", "    ")
+}
+
+test "a block has just the lines between its fences, less its own indent, at any indent" (
+  rows: [Row],
+) {
   shown = blocks(markup.typed_out(rows))
-    .filter_map(it => if it is :code(_, code) { some(Text(code)) } else { none })
-  expect shown == markup.fenced(rows)
-    .map(block => rows[block.opening + 1..block.closing].map(row => row.text()).join("\n"))
+    .filter_map(it => if it is :code(_, code) { some(code.replace("\t", "    ")) } else { none })
+  expect shown == markup.fenced(rows).map(block => {
+    rows[block.opening + 1..block.closing].map(row => beyond(rows[block.opening], row)).join("\n")
+  })
+}
+
+test "indenting a whole block makes no difference to its code" (indent: Indent, rows: [Row]) {
+  code = rows.map(row => row.text())
+  fence = [Text("~~~~~")]
+  indented = (fence + code + fence).map(line => "{indent.text}{line}")
+  expect blocks(indented.join("\n")) == [:code("", code.join("\n"))]
 }
