@@ -24,6 +24,8 @@ Code is marked with backticks or tildes. Pasting, updating, splitting, showing a
 - Only fences make a block. Text that's just indented isn't code, and nor is a block that's quoted with ">".
 - A block ends only at its closing fence, and not with its list item. A draft that leaves one open is refused.
 
+As in Markdown, a block's lines are shown and copied without the indent of its opening fence. If that ends partway through a tab, the rest of the tab becomes spaces. The saved words keep every space.
+
 ## What's proved
 The proofs are about the server, and about calls that return. They take Stet's store and sign-in on trust, and say nothing of the page or of timing. Two limits apply to all that follows:
 - **Reading Markdown is only tested.** That's where a draft's steps begin and end, what title a heading gives, and which lines are code. The proofs start from the steps and titles that were found.
@@ -89,7 +91,7 @@ Everything else. That includes all of the page, accounts, how a draft is split i
 - src/model.tests plays random sessions beside a plain model of the spec. The model decides which moves are allowed, and what the board, the log and each tester's screen show after each. It also decides what an update's preview has to say.
 - src/access.tests tries the routes as strangers. It also checks that no reply, to a query or a mutation, depends on another's entry, a later step, an earlier or a skipped wording, an unopened rewrite or a stranger's guide, nor a removed tester's on their own note.
 - src/state.tests breaks each of the store's rules on purpose, since one that allowed too much would be proved too.
-- Random markup has to show every word that was typed, and a draft that's pasted in or copied out has to keep its steps. Updating from a copy of random markup has to change nothing, and random drafts are paired beside a plain version of the three rounds. Random outlines have to lose no heading, apart from one with no text that's over a deeper one. Random prose and blocks of code can be cut between any two of them, and nowhere else. Random fences at every indent are pasted, split, shown and copied beside a plain model of the rules above.
+- Random markup has to show every word that was typed, and a draft that's pasted in or copied out has to keep its steps. Updating from a copy of random markup has to change nothing, and random drafts are paired beside a plain version of the three rounds. Random outlines have to lose no heading, apart from one with no text that's over a deeper one. Random prose and blocks of code can be cut between any two of them, and nowhere else. Random fences at every indent are pasted, split, shown and copied beside a plain model of the rules above, and indenting a whole block has to leave its code the same.
 - Random titles have to spoil the same readers whether they're typed or pasted. However steps are numbered, both their own titles and their copy have to leave them unchanged.
 - test/largest.py gives the built server the largest guide, a tester who logs all that they can, and the largest updates and splits. It needs Python 3.
 - src/races.tests has several people act at once. Other scenes cover stale screens, lost replies, crashes and restarts, and read back the figures on each screen.

@@ -75,6 +75,18 @@ fn Fence.closes(self, opening: Fence) -> Bool {
   @label.is_empty() and @marks.starts_with(opening.marks) and @indent < opening.indent + deep_indent
 }
 
+// Returns a line of this fence's block without the fence's indent. What's left of a tab is spaces.
+pub fn Fence.unindented(self, line: Str) -> Text {
+  var removed = 0, start = 0
+  for char in line.chars {
+    if removed >= @indent or not is_in_indent(char) { break }
+    removed += char_width(char)
+    start += char.utf8_size()
+  }
+
+  " ".repeat(max(0, removed - @indent)) + line[start..]
+}
+
 fn is_in_indent(char: Char) -> Bool { char.is_space() or char == '\u{feff}' }
 
 fn width(indent: Str) -> Int {

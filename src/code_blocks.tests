@@ -98,7 +98,8 @@ test "code in a list is shown and copied without the list's indent, and saved wi
   play(() => {
     guide = typed(Instructions(instructions))
     tab = reading(guide)
-    expect copies(tab) == [command] and tab.texts(css(".instructions pre")) == [command]
+    expect copies(tab) == [command]
+    expect tab.texts(css(".instructions pre")) == ["cat > k.conf <<EOF port=80 EOF"]
 
     writing = guide.wren.open_tab("/guides/{guide.id}/steps/{guide.step(1).id}")
     writing.click("Rewrite")

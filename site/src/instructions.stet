@@ -26,11 +26,10 @@ pub fn blocks(text: Str) -> List<Block> {
 }
 
 fn add_block(edit found: List<Block>, lines: [Text], opening: Fence?) {
-  text = lines.join("\n")
   if opening is some(fence) {
-    found.push(:code(fence.label, text))
+    found.push(:code(fence.label, lines.map(line => fence.unindented(line)).join("\n")))
   } else if not lines.is_empty() {
-    found.push(:prose(text))
+    found.push(:prose(lines.join("\n")))
   }
 }
 
