@@ -237,3 +237,49 @@ test "on a bad network, the pickers end up agreeing with the preview that Apply 
     expect [4, 5, 6].map(number => tab.value(picker(number))) == ["left_out", "left_out", "new"]
   })
 }
+
+const renaming = "## Get it\nFetch it.\n## Set up\nEdit it.\n## Start\nHow to Start."
+
+// Moves through a picker's options while it's closed, which picks each in turn.
+fn press_down(tab: BrowserTab, number: Int, times: Int) {
+  tab.focus(picker(number))
+  for _ in 0..times { tab.press("down") }
+}
+
+test "passing over a step with the arrow keys doesn't take it from another section" {
+  play(() => {
+    (guide, _, _) = tested_by_ann(["Download", "Configure", "Start"])
+    ids = [1, 2, 3].map(number => guide.step(number).id)
+    tab = previewing(guide, renaming)
+    press_down(tab, 1, 2)
+    press_down(tab, 2, 3)
+    tab.press("tab")
+    expect rows(tab) == [
+      "Rewritten: Get it, Step 1 → 1",
+      "Rewritten: Set up, Step 2 → 2",
+      "Unchanged: Start, Step 3 → 3",
+    ]
+    tab.click("Apply")
+    expect [1, 2, 3].map(number => guide.step(number).id) == ids
+    expect guide.titles() == ["Get it", "Set up", "Start"]
+      and guide.lamps() == [:dark, :dark, :green]
+  })
+}
+
+test "settling on a step takes it from another section, which doesn't get it back" {
+  play(() => {
+    (guide, _, _) = tested_by_ann(["Download", "Configure", "Start"])
+    tab = previewing(guide, renaming)
+    press_down(tab, 1, 2)
+    press_down(tab, 2, 2)
+    tab.press("tab")
+    expect rows(tab) == [
+      "New: Get it, Will be step 1",
+      "Rewritten: Set up, Step 1 → 2",
+      "Unchanged: Start, Step 3 → 3",
+      "Taken out: Configure, Was step 2",
+    ]
+    press_down(tab, 2, 1)
+    expect rows(tab)[..2] == ["New: Get it, Will be step 1", "Rewritten: Set up, Step 2 → 2"]
+  })
+}
