@@ -283,3 +283,54 @@ test "settling on a step takes it from another section, which doesn't get it bac
     expect rows(tab)[..2] == ["New: Get it, Will be step 1", "Rewritten: Set up, Step 2 → 2"]
   })
 }
+
+type Arrow = up | down
+type Arrows = List<Arrow> where it.size <= 6
+type SectionNumber = Int where 1 <= it <= 4
+
+// The keys that are pressed in one section's picker before it's left.
+data Visit { section: SectionNumber, keys: Arrows }
+type Visits = List<Visit> where 1 <= it.size <= 4
+
+test "arrow keys give the preview that picking their last option does, on any network" (
+  visits: Visits,
+  is_slow: Bool,
+) {
+  set_time_limit(2m)
+  play(() => {
+    (guide, _, _) = tested_by_ann(["Download", "Configure", "Start"])
+    values = [Text("new"), "left_out"] + [1, 2, 3].map(number => guide.step(number).id)
+    labels = [
+      "Make it a new step",
+      "Leave it out",
+      "Pair with 1. Download",
+      "Pair with 2. Configure",
+      "Pair with 3. Start",
+    ]
+
+    // The last section takes "Start" if it's freed, unless that section has a choice.
+    draft = "{renaming}\n## Start\nRun it."
+    (keyed, direct) = (previewing(guide, draft), previewing(guide, draft))
+    if is_slow {
+      keyed.set_network(:late_request(1s), only: "/_calls/preview/")
+    }
+
+    for visit in visits {
+      target = picker(visit.section)
+      first = values.find(direct.value(target)) else panic("it's one of them")
+      var last = first
+      keyed.focus(target)
+      for key in visit.keys {
+        keyed.press(key.name)
+        wait(600ms)
+        last = (if key is :up { last - 1 } else { last + 1 }).clamp(0, 4)
+      }
+
+      keyed.press("tab")
+      if last != first { direct.type(target, labels[last]) }
+      direct.press_in(target, "tab")
+      wait(10s)
+      expect rows(keyed) == rows(direct) and keyed.value(target) == values[last]
+    }
+  })
+}
