@@ -44,8 +44,28 @@ fn new_numbers(shown: Preview) -> List<Int?> {
   numbers
 }
 
-pub view UpdateRows(shown: Preview, on.choose: Choice) {
+pub fn target_of(fate: Fate) -> Target {
+  match fate {
+    :unchanged(step_id) | :rewritten(step_id, _, _) => :step(step_id)
+    :new(_) => :new
+    :left_out => :left_out
+  }
+}
+
+// The arrow keys pick each option that they pass, so nothing is settled until the picker is left.
+// `is_first` is false for a pick that takes the place of the one before.
+pub data Pick { choice: Choice, is_first: Bool }
+
+// `waiting` has the choices that aren't in the preview yet. Their pickers show them meanwhile, so
+// that the next key goes on from there.
+pub view UpdateRows(shown: Preview, waiting: List<Choice>, on.pick: Pick) {
+  var unsettled_section: Size? = none
   live numbers = new_numbers(shown)
+
+  fn pick(section: Size, target: Target) {
+    on.pick(Pick { choice: Choice { section, target }, is_first: @unsettled_section != section })
+    @unsettled_section = section
+  }
 
   <ul class="update-rows">
     for i, section in shown.sections key i {
@@ -62,10 +82,11 @@ pub view UpdateRows(shown: Preview, on.choose: Choice) {
           now={@numbers[i]}
         >
           <TargetPicker
-            fate={section.fate}
+            target={waiting.last_where(it => it.section == i)?.target else target_of(section.fate)}
             steps={shown.steps}
             aria-label="Pairing of section {i + 1}, {section.words.title}"
-            on.pick={on.choose(Choice { section: i, target: value })}
+            on.pick={pick(i, value)}
+            on.blur={@unsettled_section = none}
           />
         </RowHeader>
         match section.fate {
@@ -108,10 +129,10 @@ view RowHeader(kind: Kind, title: Text, was: Int?, now: Int?, children: view()) 
 }
 
 // A step's option has its id for a value.
-view TargetPicker(fate: Fate, steps: List<ListedStep>, on.pick: Target, ...select) {
-  live picked: Text = match fate {
-    :unchanged(step_id) | :rewritten(step_id, _, _) => step_id
-    :new(_) => "new"
+view TargetPicker(target: Target, steps: List<ListedStep>, on.pick: Target, ...select) {
+  live picked: Text = match target {
+    :step(step_id) => step_id
+    :new => "new"
     :left_out => "left_out"
   }
 

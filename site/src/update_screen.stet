@@ -6,7 +6,7 @@ import ../../src/preview { Preview }
 import ../../src/update
 import ./desk { Desk }
 import ./layout { TextBox }
-import ./update_rows { Kind, UpdateRows, kind_of }
+import ./update_rows { Kind, Pick, UpdateRows, kind_of, target_of }
 
 view UpdateScreen(id: Text) at "/guides/{id}/update" in Desk {
   var typed = ""
@@ -15,6 +15,8 @@ view UpdateScreen(id: Text) at "/guides/{id}/update" in Desk {
   // A draft and its preview. That isn't live, so that nothing in it changes unnoticed.
   var previewed: (Text, Preview)? = none
   var setback: Text? = none  // Why the last Apply saved nothing.
+  var waiting: List<Choice> = []  // The picks that have had no reply.
+  var settled: Preview? = none  // The preview from before the latest picker was first changed.
 
   fn show(draft: Text, choices: List<Choice>) {
     shown = await Server.preview.of(id, draft, choices)
@@ -29,11 +31,20 @@ view UpdateScreen(id: Text) at "/guides/{id}/update" in Desk {
     @is_editing = false
   }
 
-  action choose(choice: Choice) {
+  action choose(pick: Pick) {
     queue if running
 
-    (draft, shown) = @previewed else return
-    await show(draft, shown.choices + [choice])
+    (draft, shown) = @previewed else panic("the pickers are part of a preview")
+    if pick.is_first { @settled = shown }
+    before = @settled else panic("a picker's first pick sets it")
+    is_put_back = pick.choice.target == target_of(before.sections[pick.choice.section].fate)
+    choices = if is_put_back { before.choices } else { before.choices + [pick.choice] }
+    await show(draft, choices) catch problem {
+      _ = @waiting.remove(0)
+      fail problem
+    }
+
+    _ = @waiting.remove(0)
     @setback = none
   }
 
@@ -63,7 +74,7 @@ view UpdateScreen(id: Text) at "/guides/{id}/update" in Desk {
           </button>
         }
       </div>
-      <UpdateRows shown={shown} on.choose={choose(value)}/>
+      <UpdateRows shown={shown} waiting={@waiting} on.pick={@waiting.push(value.choice); choose(value)}/>
     } else {
       <form key={id} on.submit={await show_typed()}>
         <TextBox
