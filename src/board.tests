@@ -197,6 +197,20 @@ test "the summary says who passed each green step, and who is unspoiled for the 
   })
 }
 
+test "who to ask next shows all of a tester's steps on a phone and on a desktop" with test_tabs {
+  play(() => {
+    guide = drafted(["A", "B", "C", "D", "E", "F", "G", "H"])
+    _ = guide.tester("ann")
+    tab = guide.wren.open_tab("/guides/{guide.id}/summary")
+    for width in [390, 1366, 2560] {
+      tab.resize(width, 900)
+      expect (width, tab.overflows_horizontally(css(".reserves small"))) == (width, false)
+    }
+
+    expect tab.texts(css(".reserves small")) == ["Unspoiled for steps 1–8"]
+  })
+}
+
 test "a guide isn't called ready to ship while a green step's wording has stopped someone"
     with test_tabs {
   play(() => {
