@@ -5,8 +5,9 @@ import test_tabs { css }
 import server/scenarios { becomes_true, kill, start }
 import ./journal
 import ./main { play }
-import ./scenes { drafted, sampled, words }
+import ./scenes { drafted, markdown, sampled, words }
 import ./steps { Words }
+import ./update
 import ./walk
 
 with scenarios
@@ -208,6 +209,33 @@ test "who to ask next shows all of a tester's steps on a phone and on a desktop"
     }
 
     expect tab.texts(css(".reserves small")) == ["Unspoiled for steps 1–8"]
+  })
+}
+
+test "nothing in who to ask next is cut off at any width, even for the longest list and name"
+    with test_tabs {
+  set_time_limit(2m)
+  play(() => {
+    titles = List.filled_by(100, i => "Part {i + 1}")
+    guide = drafted(List.filled_by(50, i => titles[2 * i + 1][..]))
+    ann = guide.tester("ann")
+    ann.pass(50)
+    guide.wren.send(update.applying(guide, markdown(titles.map(it => it[..]))))
+    _ = guide.tester("w".repeat(40))
+
+    tab = guide.wren.open_tab("/guides/{guide.id}/summary")
+    for width in [320, 390, 900, 961, 1024, 1366, 1920, 2560] {
+      tab.resize(width, 900)
+      expect (width, tab.overflows_horizontally(css("aside, .reserves :is(li, div, b, small)")))
+        == (width, false)
+      (list, row) =
+        (tab.bounding_box(css(".reserves li:last-child small")), tab.bounding_box(css("aside")))
+      expect list.y + list.height <= row.y + row.height and row.x + row.width <= F64(width)
+    }
+
+    odd_numbers = List.filled_by(49, i => "{2 * i + 1}").join(", ")
+    expect tab.texts(css(".reserves small"))
+      == ["Unspoiled for steps 1–100", "Unspoiled for steps {odd_numbers}, and 99"]
   })
 }
 
