@@ -48,6 +48,7 @@ A split:
 - A tester is at the first step that they aren't past. So one that's put in behind them comes next, after the one that they have open.
 - Any outcome but "It worked" needs a note. The four outcomes are shown in even rows, at every width.
 - Trouble spots are ranked by the current wording alone. Each tester counts once, at their worst: 5 for a stop, 3 for help and 1 for a guess. A tie goes to the earlier step.
+- "Who to ask next" shows all of each tester's steps at every width, and gives three or more in a row as a range.
 - A hold stays until the writer lifts it, even after a rewrite.
 - A step that's taken out can't be put back, and its entries stay in the log. It no longer counts as open for someone who was reading it, but an entry that they still send on it is kept.
 - A new step, typed or pasted, **matches** each older step of its guide that somebody has seen and that has ever had its title. Case, spaces at either end, how an accented letter was typed, and numbers such as "1. " at the start don't count. Nor do #s that follow a space at the end, since a pasted heading loses those too. A draft's steps don't match each other.

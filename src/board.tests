@@ -235,7 +235,7 @@ test "nothing in who to ask next is cut off at any width, even for the longest l
 
     odd_numbers = List.filled_by(49, i => "{2 * i + 1}").join(", ")
     expect tab.texts(css(".reserves small"))
-      == ["Unspoiled for steps 1–100", "Unspoiled for steps {odd_numbers}, and 99"]
+      == List.filled(2, "Unspoiled for steps {odd_numbers}, and 99")
   })
 }
 

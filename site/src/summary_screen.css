@@ -8,3 +8,5 @@
 .state { display: inline-flex; align-items: center; gap: .5rem; white-space: nowrap }
 aside p { margin: 0 }
 .people { padding-block: .25rem }
+.reserves li { align-items: start }
+.reserves b, .reserves small { white-space: normal; overflow-wrap: anywhere }

@@ -63,9 +63,23 @@ view Verdict(signals: List<Signal>) {
   </hgroup>
 }
 
-fn steps_named(numbers: [Int]) -> Text {
+fn steps_named(numbers: [Int], has_ranges: Bool = false) -> Text {
   noun = if numbers.size == 1 { "step" } else { "steps" }
-  "{noun} {locale.list(numbers.map(number => "{number}"))}"
+  names = if has_ranges { ranges(numbers) } else { numbers.map(number => "{number}") }
+  "{noun} {locale.list(names)}"
+}
+
+// Three or more numbers in a row become one range.
+fn ranges(numbers: [Int]) -> List<Text> {
+  var names = List<Text>(), start = 0
+  for i, last in numbers {
+    if numbers.get(i + 1) == last + 1 { continue }
+    run = numbers[start..i + 1]
+    names += if run.size >= 3 { ["{run[0]}–{last}"] } else { run.map(number => "{number}") }
+    start = i + 1
+  }
+
+  names
 }
 
 // What a table sorts by. Its cells are drawn from the step's Signal.
@@ -122,7 +136,8 @@ view Reserves(reserves: List<Reserve>) {
         <li>
           <Avatar name={reserve.name} aria-hidden="true"/>
           <div>
-            <b>{reserve.name}</b><small>"Unspoiled for {steps_named(reserve.steps)}"</small>
+            <b>{reserve.name}</b>
+            <small>"Unspoiled for {steps_named(reserve.steps, has_ranges: true)}"</small>
           </div>
         </li>
       }
