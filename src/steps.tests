@@ -2,7 +2,7 @@ import test_tabs { css }
 import server/scenarios { wait }
 import ./account { joined, signed_in }
 import ./main { play }
-import ./scenes { drafted, words }
+import ./scenes { Draft, drafted, words }
 import ./journal
 
 with scenarios, test_tabs
@@ -200,5 +200,26 @@ test "a draft with a bare heading where a step should be is refused, and adds no
     tab.click("Add these steps")
     expect tab.is_visible("The heading “Reboot” has no text. Put some under it.")
     expect guide.titles().is_empty()
+  })
+}
+
+const full_refusal = "A guide can have up to 100 steps. Take one out, or start a second guide."
+
+fn parts(count: Size) -> Text { List.filled_by(count, i => "## Part {i}\nDo it.\n").join("") }
+
+fn full_guide() -> Draft {
+  guide = drafted([])
+  guide.wren.send(Server.steps.add_draft(guide.id, parts(100)))
+  guide
+}
+
+test "a writer who types a 101st step is told how to make room" {
+  play(() => {
+    guide = full_guide()
+    tab = guide.wren.open_tab("/guides/{guide.id}/steps")
+    tab.type("Step title", "Launch")
+    tab.type("Instructions", "Run it.")
+    tab.click("Add step")
+    expect tab.is_visible(full_refusal)
   })
 }
