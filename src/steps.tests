@@ -3,7 +3,10 @@ import server/scenarios { wait }
 import ./account { joined, signed_in }
 import ./main { play }
 import ./scenes { Draft, drafted, words }
+import ./guides { Details }
 import ./journal
+import ./preview
+import ./update
 
 with scenarios, test_tabs
 
@@ -221,5 +224,41 @@ test "a writer who types a 101st step is told how to make room" {
     tab.type("Instructions", "Run it.")
     tab.click("Add step")
     expect tab.is_visible(full_refusal)
+  })
+}
+
+type Way = typing | pasting | updating
+
+// Tries to add one step, and returns why that was refused.
+fn refusal_of(guide: Draft, way: Way) -> Text? {
+  draft = "## Launch\nRun it."
+  match way {
+    :typing => guide.add("Launch")
+    :pasting => guide.wren.send(Server.steps.add_draft(guide.id, draft))
+    :updating => {
+      whole = parts(guide.titles().size) + draft
+      if guide.wren.send(Server.preview.of(guide.id, whole, [])).refusal is some(reason) {
+        return reason
+      }
+
+      guide.wren.send(update.applying(guide, whole))
+    }
+  } catch refused {
+    return refused.message
+  }
+
+  none
+}
+
+test "however a step is added to a full guide, doing as the refusal says gets it in" {
+  way = Way.all[each(0..Way.all.size)]
+  play(() => {
+    guide = full_guide()
+    expect refusal_of(guide, way) == full_refusal
+    guide.take_out(100)
+    expect refusal_of(guide, way) is none and guide.titles().last() == "Launch"
+
+    id = guide.wren.send(Server.guides.create(Details { title: "Part two", briefing: "" }))
+    expect refusal_of(Draft { wren: guide.wren, id }, way) is none
   })
 }
