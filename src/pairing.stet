@@ -57,10 +57,13 @@ type Round = heading | words | title | instructions
 // "1. Start" is usually meant for a step of just that title. But in the guide's own copy it's meant
 // for one called "Start", so numbers are ignored if that leaves more steps unchanged.
 fn rounds_for(sections: [Keys], steps: [(Text, Keys)]) -> List<Round> {
+  others = Round.all.filter(round => round is not :heading)
   var with_numbers = Map<Text, Size>(), without = Map<Text, Size>()
-  play_rounds(edit with_numbers, [:heading, :words], sections, steps, Set())
+  play_rounds(edit with_numbers, [:heading], sections, steps, Set())
+  if with_numbers.is_empty() { return others }
+  play_rounds(edit with_numbers, [:words], sections, steps, Set())
   play_rounds(edit without, [:words], sections, steps, Set())
-  Round.all.filter(round => round is not :heading or with_numbers.size >= without.size)
+  if without.size > with_numbers.size { others } else { Round.all }
 }
 
 fn play_rounds(
