@@ -94,7 +94,7 @@ Everything else. That includes all of the page, accounts, how a draft is split i
 - Random markup has to show every word that was typed, and a draft that's pasted in or copied out has to keep its steps. Updating from a copy of random markup has to change nothing, and random drafts are paired beside a plain version of the three rounds. Random outlines have to lose no heading, apart from one with no text that's over a deeper one. Random prose and blocks of code can be cut between any two of them, and nowhere else. Random fences at every indent are pasted, split, shown and copied beside a plain model of the rules above, and indenting a whole block has to leave its code the same.
 - Random titles have to spoil the same readers whether they're typed or pasted. However steps are numbered, both their own titles and their copy have to leave them unchanged.
 - Random runs of arrow keys in an update's pickers have to give the preview that picking directly does, even on a slow network.
-- test/largest.py gives the built server the largest guide, a tester who logs all that they can, and the largest updates and splits. It needs Python 3.
+- test/largest.py gives the built server the largest guide, a tester who logs all that they can, the largest updates and splits, and drafts that are all unclosed fences. It needs Python 3.
 - src/races.tests has several people act at once. Other scenes cover stale screens, lost replies, crashes and restarts, and read back the figures on each screen.
 
 ## The code

@@ -75,6 +75,14 @@ def check_updates(wren, guide):
     # Nearly as many sections as a request can hold.
     assert "up to 100 steps" in update(wren, guide, "# a\nb\n" * 240_000)["refusal"]
 
+    assert "up to 100 steps" in update(wren, guide, "# 1. a\nb\n" * 180_000)["refusal"]
+
+    # Indented fences that are never closed, so that each has to know what all the rest are.
+    shrinking = "".join(f"\t{'~' * size}x\n" for size in range(1_200, 3, -1))
+    for text in ["\t```x\n" * 240_000, shrinking + "\t~~~x\n" * 150_000, f"\t{'~' * 1_900_000}"]:
+        status, body = wren.post("steps/add_draft", id=guide, draft=f"# a\n{text}")
+        assert status == 400 and "over 5,000" in json.dumps(body), (status, body)
+
     all_new = [dict(section=i, target="new") for i in range(100)]
     assert len(update(wren, guide, draft, all_new)["taken_out"]) == 100
     signals = wren.call("board/of", id=guide)["signals"]
