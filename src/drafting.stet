@@ -94,7 +94,9 @@ pub fn add_step(
 // Refuses another step for a guide that has this many.
 pub fn check_room(step_count: Int) {
   if step_count >= max_steps {
-    fail calls.invalid("A guide can have up to {max_steps} steps. Take one out, or start a second guide.")
+    fail calls.invalid(
+      "A guide can have up to {max_steps} steps. Take one out, or start a second guide."
+    )
   }
 }
 

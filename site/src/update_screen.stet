@@ -14,9 +14,9 @@ view UpdateScreen(id: Text) at "/guides/{id}/update" in Desk {
 
   // A draft and its preview. That isn't live, so that nothing in it changes unnoticed.
   var previewed: (Text, Preview)? = none
-  var setback: Text? = none  // Why the last Apply saved nothing.
+  var setback: Text? = none       // Why the last Apply saved nothing.
   var waiting: List<Choice> = []  // The picks that have had no reply.
-  var settled: Preview? = none  // The preview from before the latest picker was first changed.
+  var settled: Preview? = none    // The preview from before the latest picker was first changed.
 
   fn show(draft: Text, choices: List<Choice>) {
     shown = await Server.preview.of(id, draft, choices)
@@ -74,7 +74,14 @@ view UpdateScreen(id: Text) at "/guides/{id}/update" in Desk {
           </button>
         }
       </div>
-      <UpdateRows shown={shown} waiting={@waiting} on.pick={@waiting.push(value.choice); choose(value)}/>
+      <UpdateRows
+        shown={shown}
+        waiting={@waiting}
+        on.pick={
+          @waiting.push(value.choice)
+          choose(value)
+        }
+      />
     } else {
       <form key={id} on.submit={await show_typed()}>
         <TextBox
