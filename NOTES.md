@@ -1,7 +1,7 @@
 # Notes
 
 ## Open questions about the spec
-None.
+- Should "Use C #" and "Use C" be the same title? A pasted heading loses its closing #s as well as its number, and typing or pasting mustn't change who is fresh. So for now they match.
 
 ## Rules that must always hold
 Who may see and do what:
@@ -68,9 +68,9 @@ A split:
 - When a guide is copied out, a block of code ends with its step, and a line of a step that would pass for a heading has its # escaped. A title is put on one line, and one that ends in a lone # gets a closing # after it.
 - Updating from that copy changes nothing, whatever was typed into the steps. So instructions that are just as they were copied count as the step's own, even if the copy is over 5,000 characters. Once they're edited they're taken as written, with any backslash or fence that the copy added.
 - An update pairs the draft's sections with the steps, one to one, in the three rounds that README.md gives. The writer can then pair a section with any step, make it new or leave it out.
-- If a numbered heading and its text fit one step with the number and another without, it goes to the one with. But numbers are ignored if that leaves more of the guide's steps unchanged, as it does for its own copy. A rewritten step's title loses its number, as any pasted heading does.
 - Such a choice breaks only the pairs that it has to. The rounds then run again for any section that has no step and no choice. Editing the draft clears the choices.
 - The preview follows a picker as it changes, but the choice is only settled when the writer leaves that picker. Until then each option takes the place of the one before, and going back to the first is no choice. A section that loses its step to a settled choice loses its own choice too.
+- If a numbered heading and its text fit one step with the number and another without, it goes to the one with. But numbers are ignored if that leaves more of the guide's steps unchanged, as it does for its own copy. A rewritten step's title loses its number, as any pasted heading does.
 - An update rewrites each paired step whose words differ, and paired steps keep their holds. It takes out the steps that have no section, and only then adds the new ones, so a title that it gives to a paired step can match too. The guide ends in the draft's order, and the limit of 100 is on that result. Its title and briefing stay.
 - The preview lists every section and step, with its old and new numbers, and counts each kind and the green lamps lost. It shows the lamp that a rewritten or taken-out step loses, and who could turn a rewritten or new one green. It warns about renaming if a step is added while one that somebody has seen is taken out.
 - There's no Apply if the update would be refused, or would change nothing. A new order alone is a change.

@@ -98,7 +98,7 @@ Everything else. That includes all of the page, accounts, how a draft is split i
 - src/races.tests has several people act at once. Other scenes cover stale screens, lost replies, crashes and restarts, and read back the figures on each screen.
 
 ## The code
-- src/records.stet and src/state.stet are the saved data, and src/access.stet says who may see what. `drafting` and `reading` make the changes, `matching` finds who already knows a new step, and `progress`, `lamps` and `trouble` work out what they mean. `outline` splits a draft, `pairing` pairs it with the steps, `preview` says what that would do, and `update` does it. `split` cuts a step in two. The files that src/routes.stet lists export what the page calls.
+- src/records.stet and src/state.stet are the saved data, and src/access.stet says who may see what. `drafting` and `reading` make the changes, `matching` finds who already knows a new step, and `progress`, `lamps` and `trouble` work out what they mean. `outline` splits a draft and says which titles are the same, `pairing` pairs a draft with the steps, `preview` says what that would do, and `update` does it. `split` cuts a step in two. The files that src/routes.stet lists export what the page calls.
 - `meaning`, `promises` and `privacy` are only for proofs, and the server never runs them.
 - site/src/ is the page, which starts in app.stet. share/markup.stet finds headings and code in a text, for both the page and the server, and writes a guide out as Markdown. share/cuts.stet says where a step can be cut, and what its parts are.
 - Of Stet's parts, it leaves out extra/panes, since the line wraps to fit whatever room the log leaves, and widgets/tabs, since each of a guide's screens has its own address. It has no MultiSelect for testers, since they join by a link and nobody is shown the list of accounts. An update's preview is a list and not extra/data_table, since its rows hold whole diffs and have to stay in the draft's order. Its pickers are plain selects and not widgets/combobox, since each chooses among the guide's numbered steps, with nothing to type. Split's lines are plain radio buttons and not extra/code_view, which can mark a line but has no way to pick one.
