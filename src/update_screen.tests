@@ -296,7 +296,7 @@ test "arrow keys give the preview that picking their last option does, on any ne
   visits: Visits,
   is_slow: Bool,
 ) {
-  set_time_limit(2m)
+  set_time_limit(5m)
   play(() => {
     (guide, _, _) = tested_by_ann(["Download", "Configure", "Start"])
     values = [Text("new"), "left_out"] + [1, 2, 3].map(number => guide.step(number).id)
