@@ -1,8 +1,5 @@
 # Notes
 
-## Open questions about the spec
-- Should "Use C #" and "Use C" be the same title? A pasted heading loses its closing #s as well as its number, and typing or pasting mustn't change who is fresh. So for now they match.
-
 ## Rules that must always hold
 Who may see and do what:
 - A guide's **writer** sees all of it and its whole log. Nobody else can change the guide, its steps or who tests it, or preview an update.
@@ -44,14 +41,14 @@ A split:
 - The briefing isn't part of any step's wording. It has no versions, changing it clears no lamp, and it's left out when the guide is copied.
 - A rewrite doesn't change the words under someone who is reading them. They can read it once they've logged the step and are past all that come before it, even one that has since been put in front, and being stopped by it doesn't cost them their place if they were already past it.
 - A stopped tester can't go on by themselves. They can try again or read a rewrite, and the writer can wave them on.
-- Only a step that has been opened and not yet logged counts as open. A stopped tester can log another try at any time. But once they have 20 entries on a step, they can't log that the same wording has stopped them again.
+- Only a step that has been opened and not yet logged counts as open. A stopped tester's screen offers another try only while they're at that step, though one that's sent from an older screen is still saved. Once they have 20 entries on a step, they can't log that the same wording has stopped them again.
 - A tester is at the first step that they aren't past. So one that's put in behind them comes next, after the one that they have open.
 - Any outcome but "It worked" needs a note. The four outcomes are shown in even rows, at every width.
 - Trouble spots are ranked by the current wording alone. Each tester counts once, at their worst: 5 for a stop, 3 for help and 1 for a guess. A tie goes to the earlier step.
 - "Who to ask next" shows all of each tester's steps at every width, and gives three or more in a row as a range.
 - A hold stays until the writer lifts it, even after a rewrite.
 - A step that's taken out can't be put back, and its entries stay in the log. It no longer counts as open for someone who was reading it, but an entry that they still send on it is kept.
-- A new step, typed or pasted, **matches** each older step of its guide that somebody has seen and that has ever had its title. Case, spaces at either end, how an accented letter was typed, and numbers such as "1. " at the start don't count. Nor do #s that follow a space at the end, since a pasted heading loses those too. A draft's steps don't match each other.
+- A new step, typed or pasted, **matches** each older step of its guide that somebody has seen and that has ever had its title. Case, spaces at either end, how an accented letter was typed, and numbers such as "1. " at the start don't count. Nor do #s that follow a space at the end, since a pasted heading loses those too. So "Use C #" and "Use C" are the same title. A draft's steps don't match each other.
 - If a matching step is still in the guide, the new one is refused, and a draft then adds nothing. The refusal gives that step's number and current title.
 - Otherwise everyone who had seen a matching step, even a removed tester, counts as having seen an earlier version of the new one, and that goes for later matches too. No entry of theirs on it is a first sight. They still open it in turn and wait at a hold, and old entries stay with the old step.
 - Steps are matched only as they're added. So a rewrite to an old title matches nothing. Two steps that came to share a title before either was seen stay separate, and steps that an earlier release saved stay as they are.
