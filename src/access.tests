@@ -8,7 +8,7 @@ import ./journal
 import ./main { play }
 import ./people { invited }
 import ./preview
-import ./scenes { Draft, Reader, drafted, markdown, words }
+import ./scenes { TestGuide, Reader, drafted, markdown, words }
 import ./reset
 import ./split { splitting }
 import ./steps { ListedStep, Words }
@@ -161,7 +161,7 @@ test "a stranger can't tell that a guide exists" with scenarios {
 }
 
 // Gives a step different words in each world.
-fn rewrite_secretly(edit worlds: Worlds, guide: Draft, number: Int, outsiders: [TestClient]) {
+fn rewrite_secretly(edit worlds: Worlds, guide: TestGuide, number: Int, outsiders: [TestClient]) {
   step = guide.step(number)
   _ = worlds.secretly_either(
     owner: guide.wren,
@@ -177,7 +177,7 @@ fn rewrite_secretly(edit worlds: Worlds, guide: Draft, number: Int, outsiders: [
 
 // Has each outsider send the calls whose arguments two_worlds can't make up. They also guess at
 // the secret words, since a refusal of a stale screen could say whether the guess was right.
-fn pry(outsiders: [TestClient], guide: Draft, tester: Str) {
+fn pry(outsiders: [TestClient], guide: TestGuide, tester: Str) {
   (tester_id, listed) = (guide.tester_id(tester), guide.wren.send(Server.steps.list(guide.id)))
   for outsider in outsiders {
     for step in listed {

@@ -5,26 +5,26 @@ import ../share/cuts
 import ./main { play }
 import ./preview
 import ./records { Instructions }
-import ./scenes { Draft, drafted }
+import ./scenes { TestGuide, drafted }
 import ./split { splitting }
 import ./steps { Words }
 
 with scenarios, test_tabs
 
-fn pasted(draft: Str) -> Draft {
+fn pasted(draft: Str) -> TestGuide {
   guide = drafted([])
   guide.wren.send(Server.steps.add_draft(guide.id, draft))
   guide
 }
 
-fn typed(instructions: Instructions) -> Draft {
+fn typed(instructions: Instructions) -> TestGuide {
   guide = drafted([])
   guide.wren.send(Server.steps.add(guide.id, Words { title: "Configure", instructions }))
   guide
 }
 
 // The screen of a tester who has opened the first step.
-fn reading(guide: Draft) -> BrowserTab {
+fn reading(guide: TestGuide) -> BrowserTab {
   ann = guide.tester("ann")
   ann.open()
   ann.client.open_tab("/walk/{guide.id}")

@@ -1,7 +1,7 @@
 import test_tabs { css }
 import server/scenarios { becomes_true }
 import ./main { play }
-import ./scenes { Draft, drafted, sampled }
+import ./scenes { TestGuide, drafted, sampled }
 
 with scenarios, test_tabs
 
@@ -31,7 +31,7 @@ test "the log runs newest first, and an old entry keeps the title that its autho
 }
 
 // A guide whose first step has stopped three testers 41 times in all.
-fn much_tried() -> Draft {
+fn much_tried() -> TestGuide {
   guide = drafted()
   readers = ["ann", "bo", "cy"].map(name => guide.tester(name))
   for reader in readers { reader.open() }

@@ -5,7 +5,7 @@ import ./guides { Details }
 import ./journal
 import ./main { play }
 import ./preview
-import ./scenes { Draft, Reader, drafted }
+import ./scenes { TestGuide, Reader, drafted }
 import ./steps { Words }
 import ./testers
 import ./traffic
@@ -13,7 +13,7 @@ import ./walk
 
 with scenarios, test_tabs
 
-fn with_ann_and_bo(titles: [Str]) -> (Draft, Reader, Reader) {
+fn with_ann_and_bo(titles: [Str]) -> (TestGuide, Reader, Reader) {
   guide = drafted(titles)
   (copy guide, guide.tester("ann"), guide.tester("bo"))
 }
@@ -116,7 +116,7 @@ test "a step is new to everyone under a new title, or in another guide" {
     expect guide.signal(1).unspoiled == ["ann", "bo"]
 
     id = guide.wren.send(Server.guides.create(Details { title: "Install Osprey", briefing: "" }))
-    second = Draft { wren: guide.wren, id }
+    second = TestGuide { wren: guide.wren, id }
     _ = ann.client.send(Server.testers.join(second.code()))
     second.add("Unzip")
     expect second.signal(1).unspoiled == ["ann"]
@@ -171,14 +171,14 @@ test "titles match whatever their case, and whatever spaces are at their ends" {
 const numbered = Words { title: "1. Set the port", instructions: "Set it." }
 
 // A guide whose one step has stopped Ann.
-fn stopped_by_numbered(is_pasted: Bool = false) -> (Draft, Reader, Reader) {
+fn stopped_by_numbered(is_pasted: Bool = false) -> (TestGuide, Reader, Reader) {
   (guide, ann, bo) = with_ann_and_bo([])
   add_titled(guide, numbered.title, is_pasted)
   ann.attempt(:stopped)
   (guide, ann, bo)
 }
 
-fn add_titled(guide: Draft, title: Str, is_pasted: Bool) {
+fn add_titled(guide: TestGuide, title: Str, is_pasted: Bool) {
   if is_pasted {
     guide.wren.send(Server.steps.add_draft(guide.id, "## {title}\nSet it."))
   } else {

@@ -15,7 +15,7 @@ import ./preview { Fate, Preview, TakenOut }
 import ./progress { Place }
 import ./reading { Report }
 import ./records { Outcome }
-import ./scenes { Draft, drafted }
+import ./scenes { TestGuide, drafted }
 import ./split
 import ./steps { ListedStep, Words }
 import ./testers
@@ -311,7 +311,7 @@ fn Model.trouble_score(self, step: Int) -> Int {
 // ## The server beside it
 
 data Session {
-  guide: Draft,
+  guide: TestGuide,
   clients: List<TestClient>,
   step_ids: List<Text>,
   model: Model = Model {},

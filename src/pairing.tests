@@ -82,7 +82,7 @@ fn sampled(drawn: [(Sample, Sample)]) -> List<Wording> {
   drawn.flat_map(it => wordings(["{it.0.text}/{it.1.text}"]))
 }
 
-test "with no choices, the pairs are those of the ticket's three rounds" (
+test "with no choices, the pairs are those of a plain version of the three rounds" (
   drawn_sections: [(Sample, Sample)],
   drawn_steps: [(Sample, Sample)],
 ) {

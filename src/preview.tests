@@ -2,13 +2,13 @@
 import server/scenarios
 import ./account { joined }
 import ./main { play }
-import ./scenes { Draft, drafted, markdown, tested_by_ann }
+import ./scenes { TestGuide, drafted, markdown, tested_by_ann }
 
 with scenarios
 
 pub fn choose(section: Size, target: pairing.Target) -> Choice { Choice { section, target } }
 
-fn previewed(guide: Draft, draft: Str, choices: List<Choice> = []) -> Preview {
+fn previewed(guide: TestGuide, draft: Str, choices: List<Choice> = []) -> Preview {
   guide.wren.send(Server.preview.of(guide.id, draft, choices))
 }
 

@@ -12,71 +12,75 @@ import ./testers
 import ./walk { Walk }
 import ./sample
 
-pub data Draft { wren: TestClient, id: Text }
+// A guide, and its writer's client.
+pub data TestGuide { wren: TestClient, id: Text }
 
 // A guide whose steps have these titles. Each one's instructions are "How to TITLE."
-pub fn drafted(titles: [Str] = ["Unpack", "Configure", "Launch"], writer: Str = "wren") -> Draft {
+pub fn drafted(
+  titles: [Str] = ["Unpack", "Configure", "Launch"],
+  writer: Str = "wren",
+) -> TestGuide {
   wren = joined(writer)
   details = Details { title: "Install Kestrel", briefing: "Use a clean laptop." }
   id = wren.send(Server.guides.create(details))
   for title in titles { wren.send(Server.steps.add(id, words(title))) }
-  Draft { wren, id }
+  TestGuide { wren, id }
 }
 
-pub fn sampled() -> Draft {
+pub fn sampled() -> TestGuide {
   wren = joined("wren")
   id = wren.send(Server.sample.load())
-  Draft { wren, id }
+  TestGuide { wren, id }
 }
 
 pub fn words(title: Str) -> Words { Words { title, instructions: "How to {title}." } }
 
 // Steps are numbered from 1, as they are on the screen.
-pub fn Draft.step(self, number: Int) -> ListedStep {
+pub fn TestGuide.step(self, number: Int) -> ListedStep {
   copy @wren.send(Server.steps.list(@id))[number - 1]
 }
 
-pub fn Draft.titles(self) -> List<Text> {
+pub fn TestGuide.titles(self) -> List<Text> {
   @wren.send(Server.steps.list(@id)).map(step => step.words.title)
 }
 
-pub fn Draft.add(self, title: Str) { @wren.send(Server.steps.add(@id, words(title))) }
+pub fn TestGuide.add(self, title: Str) { @wren.send(Server.steps.add(@id, words(title))) }
 
-pub fn Draft.take_out(self, number: Int) {
+pub fn TestGuide.take_out(self, number: Int) {
   @wren.send(Server.steps.take_out(@id, Seen.of(@step(number))))
 }
 
-pub fn Draft.rewrite(self, number: Int, title: Str) {
+pub fn TestGuide.rewrite(self, number: Int, title: Str) {
   step = @step(number)
   _ = @wren.send(Server.steps.rewrite(@id, step.id, Edit.of(step.words, words(title))))
 }
 
-pub fn Draft.signal(self, number: Int) -> Signal {
+pub fn TestGuide.signal(self, number: Int) -> Signal {
   copy @wren.send(Server.board.of(@id)).signals[number - 1]
 }
 
-pub fn Draft.lamps(self) -> List<Lamp> {
+pub fn TestGuide.lamps(self) -> List<Lamp> {
   @wren.send(Server.board.of(@id)).signals.map(signal => signal.lamp)
 }
 
-pub fn Draft.code(self) -> Text { @wren.send(Server.testers.roster(@id)).code }
+pub fn TestGuide.code(self) -> Text { @wren.send(Server.testers.roster(@id)).code }
 
 // A tester, and the id of the guide that they're testing.
 pub data Reader { client: TestClient, id: Text }
 
 // Has someone make an account, and join the guide by its link.
-pub fn Draft.tester(self, name: Str) -> Reader {
+pub fn TestGuide.tester(self, name: Str) -> Reader {
   client = joined(name)
   id = client.send(Server.testers.join(@code()))
   Reader { client, id }
 }
 
-pub fn Draft.tester_id(self, name: Str) -> Text {
+pub fn TestGuide.tester_id(self, name: Str) -> Text {
   testers = @wren.send(Server.testers.roster(@id)).testers
   copy (testers.first_where(tester => tester.name == name) else panic("not listed")).id
 }
 
-pub fn Draft.set_removed(self, name: Str, is_removed: Bool) {
+pub fn TestGuide.set_removed(self, name: Str, is_removed: Bool) {
   @wren.send(Server.testers.set_removed(@id, @tester_id(name), is_removed))
 }
 
@@ -108,7 +112,7 @@ pub fn Reader.pass(self, step_count: Int) {
 // A guide in which Ann has passed every step at her first try, and Bo has opened none.
 pub fn tested_by_ann(
   titles: [Str] = ["Download", "Set the port", "Start"],
-) -> (Draft, Reader, Reader) {
+) -> (TestGuide, Reader, Reader) {
   guide = drafted(titles)
   (ann, bo) = (guide.tester("ann"), guide.tester("bo"))
   ann.pass(titles.size)

@@ -8,7 +8,7 @@ import ./journal
 import ./main { play }
 import ./preview
 import ./progress { Place }
-import ./scenes { Draft, Reader, drafted }
+import ./scenes { TestGuide, Reader, drafted }
 import ./steps { Words }
 import ./traffic
 
@@ -19,7 +19,7 @@ pub const with_code = "Run this:\n```\nmake\n\nmake install\n```\n  Then wait."
 
 // A guide whose second step has these instructions. Ann has passed the first, and Bo has opened
 // none.
-pub fn configuring(instructions: Instructions = two_things) -> (Draft, Reader, Reader) {
+pub fn configuring(instructions: Instructions = two_things) -> (TestGuide, Reader, Reader) {
   guide = drafted(["Download"])
   guide.wren.send(Server.steps.add(guide.id, Words { title: "Configure", instructions }))
   guide.add("Start")
@@ -30,7 +30,7 @@ pub fn configuring(instructions: Instructions = two_things) -> (Draft, Reader, R
 
 // Returns the call that splits a step as it is now.
 pub fn splitting(
-  guide: Draft,
+  guide: TestGuide,
   number: Int = 2,
   line: Int = 2,
   title: Str = "Choose a port",
@@ -38,20 +38,20 @@ pub fn splitting(
   Server.split.save(guide.id, Seen.of(guide.step(number)), line, title)
 }
 
-fn listed(guide: Draft) -> List<ListedStep> { guide.wren.send(Server.steps.list(guide.id)) }
+fn listed(guide: TestGuide) -> List<ListedStep> { guide.wren.send(Server.steps.list(guide.id)) }
 
-fn set_held(guide: Draft, number: Int, is_held: Bool) {
+fn set_held(guide: TestGuide, number: Int, is_held: Bool) {
   guide.wren.send(Server.traffic.set_held(guide.id, guide.step(number).id, is_held))
 }
 
-fn rewrite_configure(guide: Draft, instructions: Instructions) {
+fn rewrite_configure(guide: TestGuide, instructions: Instructions) {
   step = guide.step(2)
   change = Edit.of(step.words, Words { title: "Configure", instructions })
   _ = guide.wren.send(Server.steps.rewrite(guide.id, step.id, change))
 }
 
 // Returns the reason, and expects that nothing has changed.
-fn refusal(guide: Draft, call: ExportCall<()>) -> Text {
+fn refusal(guide: TestGuide, call: ExportCall<()>) -> Text {
   before = (listed(guide), guide.wren.send(Server.board.of(guide.id)))
   guide.wren.send(call) catch refused {
     expect (listed(guide), guide.wren.send(Server.board.of(guide.id))) == before

@@ -2,16 +2,16 @@
 import test_tabs { BrowserTab, css }
 import server/scenarios { wait }
 import ./main { play }
-import ./scenes { Draft }
+import ./scenes { TestGuide }
 import ./split { configuring, two_things, with_code }
 
 with scenarios, test_tabs
 
-fn step_screen(guide: Draft) -> BrowserTab {
+fn step_screen(guide: TestGuide) -> BrowserTab {
   guide.wren.open_tab("/guides/{guide.id}/steps/{guide.step(2).id}")
 }
 
-fn split_form(guide: Draft) -> BrowserTab {
+fn split_form(guide: TestGuide) -> BrowserTab {
   tab = step_screen(guide)
   tab.click("Split")
   expect tab.is_focused(css(".picked input"))

@@ -2,7 +2,7 @@ import test_tabs { css }
 import server/scenarios { wait }
 import ./account { joined, signed_in }
 import ./main { play }
-import ./scenes { Draft, drafted, words }
+import ./scenes { TestGuide, drafted, words }
 import ./guides { Details }
 import ./journal
 import ./preview
@@ -210,7 +210,7 @@ const full_refusal = "A guide can have up to 100 steps. Take one out, or start a
 
 fn parts(count: Size) -> Text { List.filled_by(count, i => "## Part {i}\nDo it.\n").join("") }
 
-fn full_guide() -> Draft {
+fn full_guide() -> TestGuide {
   guide = drafted([])
   guide.wren.send(Server.steps.add_draft(guide.id, parts(100)))
   guide
@@ -230,7 +230,7 @@ test "a writer who types a 101st step is told how to make room" {
 type Way = typing | pasting | updating
 
 // Tries to add one step, and returns why that was refused.
-fn refusal_of(guide: Draft, way: Way) -> Text? {
+fn refusal_of(guide: TestGuide, way: Way) -> Text? {
   draft = "## Launch\nRun it."
   match way {
     :typing => guide.add("Launch")
@@ -259,6 +259,6 @@ test "however a step is added to a full guide, doing as the refusal says gets it
     expect refusal_of(guide, way) is none and guide.titles().last() == "Launch"
 
     id = guide.wren.send(Server.guides.create(Details { title: "Part two", briefing: "" }))
-    expect refusal_of(Draft { wren: guide.wren, id }, way) is none
+    expect refusal_of(TestGuide { wren: guide.wren, id }, way) is none
   })
 }

@@ -7,36 +7,36 @@ import ./guides
 import ./journal
 import ./main { play }
 import ./preview { Preview, choose }
-import ./scenes { Draft, drafted, markdown, tested_by_ann }
+import ./scenes { TestGuide, drafted, markdown, tested_by_ann }
 import ./steps { Words }
 import ./traffic
 
 with scenarios
 
-fn previewed(guide: Draft, draft: Str, choices: List<Choice> = []) -> Preview {
+fn previewed(guide: TestGuide, draft: Str, choices: List<Choice> = []) -> Preview {
   guide.wren.send(Server.preview.of(guide.id, draft, choices))
 }
 
 // Previews a draft now, and returns the call that its Apply would send.
-pub fn applying(guide: Draft, draft: Str, choices: List<Choice> = []) -> ExportCall<()> {
+pub fn applying(guide: TestGuide, draft: Str, choices: List<Choice> = []) -> ExportCall<()> {
   Server.update.apply(guide.id, draft, choices, previewed(guide, draft, choices).stamp)
 }
 
-fn update(guide: Draft, draft: Str, choices: List<Choice> = []) {
+fn update(guide: TestGuide, draft: Str, choices: List<Choice> = []) {
   guide.wren.send(applying(guide, draft, choices))
 }
 
-fn versions(guide: Draft) -> List<Int> {
+fn versions(guide: TestGuide) -> List<Int> {
   guide.wren.send(Server.steps.list(guide.id)).map(step => step.version)
 }
 
-fn expect_refused(guide: Draft, call: ExportCall<()>, reason: Str) {
+fn expect_refused(guide: TestGuide, call: ExportCall<()>, reason: Str) {
   before = guide.wren.send(Server.board.of(guide.id))
   expect guide.wren.send(call) fails e and e.kind is :invalid and e.message.contains(reason)
   expect guide.wren.send(Server.board.of(guide.id)) == before
 }
 
-fn log_titles(guide: Draft) -> List<Text> {
+fn log_titles(guide: TestGuide) -> List<Text> {
   guide.wren.send(Server.journal.latest(guide.id, false, 9)).lines.reversed().map(it => it.title)
 }
 

@@ -2,14 +2,14 @@
 import test_tabs { BrowserTab, css }
 import server/scenarios { wait }
 import ./main { play }
-import ./scenes { Draft, markdown, tested_by_ann }
+import ./scenes { TestGuide, markdown, tested_by_ann }
 import ./steps { Words }
 import ./update { new_start }
 import ./preview
 
 with scenarios, test_tabs
 
-fn previewing(guide: Draft, draft: Str) -> BrowserTab {
+fn previewing(guide: TestGuide, draft: Str) -> BrowserTab {
   tab = guide.wren.open_tab("/guides/{guide.id}/steps")
   tab.click("Update from a draft")
   tab.type("Markdown", draft)
