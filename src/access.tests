@@ -8,7 +8,7 @@ import ./journal
 import ./main { play }
 import ./people { invited }
 import ./preview
-import ./scenes { TestGuide, Reader, drafted, markdown, words }
+import ./scenes { Reader, TestGuide, drafted, markdown, words }
 import ./reset
 import ./split { splitting }
 import ./steps { ListedStep, Words }

@@ -3,7 +3,6 @@ import test_tabs { BrowserTab, css }
 import server/scenarios
 import ../share/cuts
 import ./main { play }
-import ./preview
 import ./records { Instructions }
 import ./scenes { TestGuide, drafted }
 import ./split { splitting }
@@ -44,7 +43,7 @@ test "a fence that's inside a block of code doesn't show a tester the next step"
   play(() => {
     guide = pasted(draft)
     expect guide.titles() == ["Configure", "Start"]
-    expect guide.wren.send(Server.preview.of(guide.id, draft, [])).sections.map(it => it.words)
+    expect guide.preview(draft).sections.map(it => it.words)
       == [guide.step(1).words, guide.step(2).words]
 
     expect guide.step(1).words.instructions == "```yaml\n{motd}\n```"
@@ -120,6 +119,6 @@ test "each block loses its own fence's indent, whether that follows a bullet or 
 
     tab = guide.wren.open_tab("/guides/{guide.id}/steps")
     tab.click("Copy as Markdown")
-    expect not guide.wren.send(Server.preview.of(guide.id, tab.copied() else "", [])).has_changes
+    expect not guide.preview(tab.copied() else "").has_changes
   })
 }

@@ -1,9 +1,9 @@
 import server/saved_state
 import ./records { Guide }
 
-const words = Wording { title: "Unpack", instructions: "Unpack it." }
+pub const words = Wording { title: "Unpack", instructions: "Unpack it." }
 
-fn empty_guide() -> State {
+pub fn empty_guide() -> State {
   var db = State {}
   db.guides.insert("g", Guide {
     writer: "wren",

@@ -4,19 +4,13 @@ import server/scenarios
 import ./guides { Details }
 import ./journal
 import ./main { play }
-import ./preview
-import ./scenes { TestGuide, Reader, drafted }
+import ./scenes { Reader, TestGuide, with_ann_and_bo }
 import ./steps { Words }
 import ./testers
 import ./traffic
 import ./walk
 
 with scenarios, test_tabs
-
-fn with_ann_and_bo(titles: [Str]) -> (TestGuide, Reader, Reader) {
-  guide = drafted(titles)
-  (copy guide, guide.tester("ann"), guide.tester("bo"))
-}
 
 test "a step that's added again is blue for the tester it stopped, and green for a fresh one" {
   play(() => {
@@ -220,11 +214,11 @@ test "an update leaves a step unchanged if its title is the heading, number and 
   play(() => {
     (guide, _, bo) = stopped_by_numbered()
     bo.pass(1)
-    same = guide.wren.send(Server.preview.of(guide.id, "## 1. Set the port\nSet it.", []))
+    same = guide.preview("## 1. Set the port\nSet it.")
     expect not same.has_changes and same.sections[0].words == numbered
 
     for draft in ["## 1. Set the port\nSet it to 80.", "## 2. Set the port\nSet it."] {
-      shown = guide.wren.send(Server.preview.of(guide.id, draft, []))
+      shown = guide.preview(draft)
       expect shown.sections.map(it => it.fate) == [:rewritten(guide.step(1).id, :green, [])]
       expect shown.taken_out.is_empty() and shown.sections[0].words.title == "Set the port"
     }

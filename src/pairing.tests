@@ -28,7 +28,7 @@ fn paired(sections: [Str], steps: [Str], choices: [Choice] = []) -> Text {
   partners(headed(wordings(sections)), wordings(steps), choices).join(" ")
 }
 
-fn choose(section: Size, target: Target) -> Choice { Choice { section, target } }
+pub fn choose(section: Size, target: Target) -> Choice { Choice { section, target } }
 
 test "each round is over before the next begins" {
   expect paired(["Linux/Start"], ["Linux/Install", "Linux/Start"]) == "2"

@@ -2,15 +2,10 @@
 import server/scenarios
 import ./account { joined }
 import ./main { play }
-import ./scenes { TestGuide, drafted, markdown, tested_by_ann }
+import ./pairing { choose }
+import ./scenes { drafted, markdown, tested_by_ann }
 
 with scenarios
-
-pub fn choose(section: Size, target: pairing.Target) -> Choice { Choice { section, target } }
-
-fn previewed(guide: TestGuide, draft: Str, choices: List<Choice> = []) -> Preview {
-  guide.wren.send(Server.preview.of(guide.id, draft, choices))
-}
 
 fn fates(shown: Preview) -> List<Fate> { shown.sections.map(section => section.fate) }
 
@@ -19,7 +14,7 @@ test "a preview gives each section's fate and cost, and changes nothing" {
     (guide, _, _) = tested_by_ann()
     before = guide.wren.send(Server.board.of(guide.id))
     draft = markdown(["Download", "Check the sum", "Start"]) + "## Set the port\nUse 8080."
-    shown = previewed(guide, draft)
+    shown = guide.preview(draft)
     expect fates(shown) == [
       :unchanged(guide.step(1).id),
       :new(["ann", "bo"]),
@@ -35,13 +30,13 @@ test "it warns of a renaming only while a step is added and a seen one is taken 
   play(() => {
     (guide, _, _) = tested_by_ann()
     (draft, port) = (markdown(["Download", "Choose a port", "Start"]), guide.step(2).id)
-    shown = previewed(guide, draft)
+    shown = guide.preview(draft)
     expect shown.may_hide_renaming and shown.taken_out == [TakenOut { step_id: port, lamp: :green }]
-    expect not previewed(guide, draft, [choose(1, :step(port))]).may_hide_renaming
-    expect not previewed(guide, draft, [choose(1, :left_out)]).may_hide_renaming
+    expect not guide.preview(draft, [choose(1, :step(port))]).may_hide_renaming
+    expect not guide.preview(draft, [choose(1, :left_out)]).may_hide_renaming
 
     guide.add("Unseen")
-    expect not previewed(guide, markdown([
+    expect not guide.preview(markdown([
       "Download", "Set the port", "Start", "Other",
     ])).may_hide_renaming
 
@@ -49,7 +44,7 @@ test "it warns of a renaming only while a step is added and a seen one is taken 
     guide.take_out(3)
     guide.add("Start")
     guide.set_removed("ann", true)
-    expect previewed(guide, markdown([
+    expect guide.preview(markdown([
       "Download", "Set the port", "Unseen", "Other",
     ])).may_hide_renaming
   })
@@ -59,10 +54,10 @@ test "a new step gets the readers of one that's taken out, and is refused if tha
   play(() => {
     (guide, _, _) = tested_by_ann()
     draft = markdown(["Download", "Set the port", "Start", "Choose a port"])
-    shown = previewed(guide, draft, [choose(1, :new)])
+    shown = guide.preview(draft, [choose(1, :new)])
     expect fates(shown)[1] == :new(["bo"]) and shown.refusal is none
 
-    refused = previewed(guide, draft, [choose(1, :new), choose(3, :step(guide.step(2).id))])
+    refused = guide.preview(draft, [choose(1, :new), choose(3, :step(guide.step(2).id))])
     expect fates(refused)[1] == :new(none)
     expect refused.refusal?.contains("step 2, “Choose a port”, which was once “Set the port”")
       == true
@@ -73,13 +68,13 @@ test "a title that the update gives to a seen step can't also be a new step's" {
   play(() => {
     (guide, _, _) = tested_by_ann()
     draft = markdown(["Download", "Set the port", "Launch"]) + "## Launch\nHow to Start."
-    expect previewed(guide, draft).refusal?.contains("step 3, “Launch”") == true
+    expect guide.preview(draft).refusal?.contains("step 3, “Launch”") == true
   })
 }
 
 test "a draft is refused as it is when it's pasted" {
   play(() => {
-    expect previewed(drafted(), "## Install\nRun it.\n## Reboot") fails e
+    expect drafted().preview("## Install\nRun it.\n## Reboot") fails e
       and e.message.contains("“Reboot” has no text")
   })
 }

@@ -1,21 +1,11 @@
 import server/saved_state
-import ./drafting
-import ./records { Guide, Wording }
-
-const words = Wording { title: "Unpack", instructions: "Unpack it." }
+import ./drafting { empty_guide, words }
 
 // A guide of two steps, which Ann is testing.
 data Bench { db: State, tx: Tx, first: Text, second: Text }
 
 fn bench() -> Bench {
-  var db = State {}, tx = saved_state.fake_tx("ann", Moment.epoch())
-  db.guides.insert("g", Guide {
-    writer: "wren",
-    title: "Install",
-    briefing: "",
-    invitation: "code",
-  })
-
+  var db = empty_guide(), tx = saved_state.fake_tx("ann", Moment.epoch())
   first = drafting.add_step(edit db, edit tx, "g", words, Set())
   second = drafting.add_step(edit db, edit tx, "g", words, Set())
   Bench { db, tx, first, second }

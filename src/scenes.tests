@@ -1,10 +1,12 @@
 // What the scenes share. Wren is always the writer.
-import calls { Edit, ExportCall, Seen }
+import calls { CallErrorKind, Edit, ExportCall, Seen }
 import server/scenarios { TestClient }
 import ./account { joined }
 import ./board { Signal }
 import ./guides { Details }
 import ./lamps { Lamp }
+import ./pairing { Choice }
+import ./preview { Preview }
 import ./reading { Report }
 import ./records { Note, Outcome }
 import ./steps { ListedStep, Words }
@@ -35,14 +37,14 @@ pub fn sampled() -> TestGuide {
 
 pub fn words(title: Str) -> Words { Words { title, instructions: "How to {title}." } }
 
-// Steps are numbered from 1, as they are on the screen.
-pub fn TestGuide.step(self, number: Int) -> ListedStep {
-  copy @wren.send(Server.steps.list(@id))[number - 1]
-}
+pub fn TestGuide.listed(self) -> List<ListedStep> { @wren.send(Server.steps.list(@id)) }
 
-pub fn TestGuide.titles(self) -> List<Text> {
-  @wren.send(Server.steps.list(@id)).map(step => step.words.title)
-}
+// Steps are numbered from 1, as they are on the screen.
+pub fn TestGuide.step(self, number: Int) -> ListedStep { copy @listed()[number - 1] }
+
+pub fn TestGuide.titles(self) -> List<Text> { @listed().map(step => step.words.title) }
+
+pub fn TestGuide.versions(self) -> List<Int> { @listed().map(step => step.version) }
 
 pub fn TestGuide.add(self, title: Str) { @wren.send(Server.steps.add(@id, words(title))) }
 
@@ -61,6 +63,22 @@ pub fn TestGuide.signal(self, number: Int) -> Signal {
 
 pub fn TestGuide.lamps(self) -> List<Lamp> {
   @wren.send(Server.board.of(@id)).signals.map(signal => signal.lamp)
+}
+
+pub fn TestGuide.preview(self, draft: Str, choices: List<Choice> = []) -> Preview {
+  @wren.send(Server.preview.of(@id, draft, choices))
+}
+
+// Has the writer send a call, and returns why it's refused. It expects that nothing has changed.
+pub fn TestGuide.refusal(self, call: ExportCall<()>, kind: CallErrorKind = :invalid) -> Text {
+  before = (@listed(), @wren.send(Server.board.of(@id)))
+  @wren.send(call) catch refused {
+    expect refused.kind == kind
+    expect (@listed(), @wren.send(Server.board.of(@id))) == before
+    return refused.message
+  }
+
+  "It was accepted."
 }
 
 pub fn TestGuide.code(self) -> Text { @wren.send(Server.testers.roster(@id)).code }
@@ -109,12 +127,17 @@ pub fn Reader.pass(self, step_count: Int) {
   for _ in 0..step_count { @attempt(:worked, "") }
 }
 
+// A guide that Ann and Bo have joined.
+pub fn with_ann_and_bo(titles: [Str]) -> (TestGuide, Reader, Reader) {
+  guide = drafted(titles)
+  (copy guide, guide.tester("ann"), guide.tester("bo"))
+}
+
 // A guide in which Ann has passed every step at her first try, and Bo has opened none.
 pub fn tested_by_ann(
   titles: [Str] = ["Download", "Set the port", "Start"],
 ) -> (TestGuide, Reader, Reader) {
-  guide = drafted(titles)
-  (ann, bo) = (guide.tester("ann"), guide.tester("bo"))
+  (guide, ann, bo) = with_ann_and_bo(titles)
   ann.pass(titles.size)
   (guide, ann, bo)
 }

@@ -3,12 +3,10 @@ import calls { Edit, ExportCall }
 import server/scenarios { kill, start }
 import ../share/markup
 import ./account { joined }
-import ./board
 import ./journal
 import ./main { play }
-import ./preview
 import ./progress { Place }
-import ./scenes { TestGuide, Reader, drafted }
+import ./scenes { Reader, TestGuide, drafted }
 import ./steps { Words }
 import ./traffic
 
@@ -38,8 +36,6 @@ pub fn splitting(
   Server.split.save(guide.id, Seen.of(guide.step(number)), line, title)
 }
 
-fn listed(guide: TestGuide) -> List<ListedStep> { guide.wren.send(Server.steps.list(guide.id)) }
-
 fn set_held(guide: TestGuide, number: Int, is_held: Bool) {
   guide.wren.send(Server.traffic.set_held(guide.id, guide.step(number).id, is_held))
 }
@@ -50,24 +46,13 @@ fn rewrite_configure(guide: TestGuide, instructions: Instructions) {
   _ = guide.wren.send(Server.steps.rewrite(guide.id, step.id, change))
 }
 
-// Returns the reason, and expects that nothing has changed.
-fn refusal(guide: TestGuide, call: ExportCall<()>) -> Text {
-  before = (listed(guide), guide.wren.send(Server.board.of(guide.id)))
-  guide.wren.send(call) catch refused {
-    expect (listed(guide), guide.wren.send(Server.board.of(guide.id))) == before
-    return refused.message
-  }
-
-  "It was accepted."
-}
-
 test "a split rewrites its step, and puts the second part straight after it" {
   play(() => {
     (guide, ann, _) = configuring()
     guide.wren.send(splitting(guide))
     kill()
     start([])
-    expect listed(guide).map(it => "{it.words.title} v{it.version}: {it.words.instructions}") == [
+    expect guide.listed().map(it => "{it.words.title} v{it.version}: {it.words.instructions}") == [
       "Download v1: How to Download.",
       "Configure v2: Open the config.",
       "Choose a port v1: Set the port.",
@@ -85,8 +70,8 @@ test "a split rewrites its step, and puts the second part straight after it" {
     expect guide.lamps() == [:green, :green, :green, :dark]
 
     copied =
-      markup.document("Kestrel", listed(guide).map(it => (it.words.title, it.words.instructions)))
-    expect not guide.wren.send(Server.preview.of(guide.id, copied, [])).has_changes
+      markup.document("Kestrel", guide.listed().map(it => (it.words.title, it.words.instructions)))
+    expect not guide.preview(copied).has_changes
   })
 }
 
@@ -94,13 +79,13 @@ test "a split can't begin at the first line, at a blank one, in code or outside 
   play(() => {
     (guide, _, _) = configuring(with_code)
     for line in [Int.min_value(), -1, 0, 2, 3, 4, 5, 7, Int.max_value()] {
-      expect refusal(guide, splitting(guide, line: line))
+      expect guide.refusal(splitting(guide, line: line))
         == "The second part can't begin at that line."
     }
 
     guide.wren.send(splitting(guide, line: 6))
     guide.wren.send(splitting(guide, line: 1, title: "Build"))
-    expect listed(guide)[1..4].map(it => Text(it.words.instructions))
+    expect guide.listed()[1..4].map(it => Text(it.words.instructions))
       == ["Run this:", "```\nmake\n\nmake install\n```", "  Then wait."]
   })
 }
@@ -120,15 +105,15 @@ test "both parts of a held step are held, and each hold is lifted separately" {
 test "the second part's title is refused as any new step's is" {
   play(() => {
     (guide, ann, _) = configuring()
-    expect refusal(guide, splitting(guide, title: "download"))
+    expect guide.refusal(splitting(guide, title: "download"))
       == "Someone has already seen step 1, “Download”. Rewrite that step, or choose another title."
-    expect refusal(guide, splitting(guide, title: " ")) == "Enter a title for the second part."
-    expect refusal(guide, splitting(guide, title: "é".repeat(121)))
+    expect guide.refusal(splitting(guide, title: " ")) == "Enter a title for the second part."
+    expect guide.refusal(splitting(guide, title: "é".repeat(121)))
       == "Enter a title of up to 120 characters."
 
     ann.pass(2)
-    expect refusal(guide, splitting(guide, title: "Configure")).contains("seen step 2, ")
-    expect refusal(guide, splitting(guide, title: "Start")).contains("seen step 3, ")
+    expect guide.refusal(splitting(guide, title: "Configure")).contains("seen step 2, ")
+    expect guide.refusal(splitting(guide, title: "Start")).contains("seen step 3, ")
     guide.wren.send(splitting(guide, title: "é".repeat(120)))
   })
 }
@@ -139,12 +124,12 @@ test "a split is refused once its step is rewritten, even back to the same words
     stale = splitting(guide)
     for instructions in ["Open it.\n\nSet it.", two_things] {
       rewrite_configure(guide, instructions)
-      expect refusal(guide, stale).contains("has been rewritten since your screen showed it")
+      expect guide.refusal(stale).contains("has been rewritten since your screen showed it")
     }
 
     latest = splitting(guide)
     guide.take_out(2)
-    expect refusal(guide, latest) == "That step has been taken out."
+    expect guide.refusal(latest, kind: :not_found) == "That step has been taken out."
   })
 }
 
@@ -169,7 +154,7 @@ test "a guide of 99 steps can be split, and one of 100 can't" {
       guide.wren.send(splitting(guide))
       expect guide.titles().size == 100 and guide.titles()[2] == "Choose a port"
     } else {
-      expect refusal(guide, splitting(guide))
+      expect guide.refusal(splitting(guide))
         == "A guide can have up to 100 steps, and this one is full."
     }
   })
@@ -178,7 +163,7 @@ test "a guide of 99 steps can be split, and one of 100 can't" {
 test "a tester and a stranger are refused a split just as if there were no such guide" {
   play(() => {
     (guide, ann, _) = configuring()
-    before = listed(guide)
+    before = guide.listed()
     nowhere = Server.split.save("no-such-guide", Seen.of(guide.step(2)), 2, "Choose a port")
     for outsider in [ann.client, joined("mal")] {
       (here, there) = (outsider.post_call(splitting(guide)), outsider.post_call(nowhere))
@@ -186,7 +171,7 @@ test "a tester and a stranger are refused a split just as if there were no such 
       expect here.body == there.body
     }
 
-    expect listed(guide) == before
+    expect guide.listed() == before
   })
 }
 

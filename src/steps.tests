@@ -5,7 +5,6 @@ import ./main { play }
 import ./scenes { TestGuide, drafted, words }
 import ./guides { Details }
 import ./journal
-import ./preview
 import ./update
 
 with scenarios, test_tabs
@@ -237,9 +236,7 @@ fn refusal_of(guide: TestGuide, way: Way) -> Text? {
     :pasting => guide.wren.send(Server.steps.add_draft(guide.id, draft))
     :updating => {
       whole = parts(guide.titles().size) + draft
-      if guide.wren.send(Server.preview.of(guide.id, whole, [])).refusal is some(reason) {
-        return reason
-      }
+      if guide.preview(whole).refusal is some(reason) { return reason }
 
       guide.wren.send(update.applying(guide, whole))
     }

@@ -2,38 +2,23 @@
 import calls { ExportCall }
 import server/scenarios { kill, start }
 import ./account { joined }
-import ./board
 import ./guides
 import ./journal
 import ./main { play }
-import ./preview { Preview, choose }
+import ./pairing { choose }
 import ./scenes { TestGuide, drafted, markdown, tested_by_ann }
 import ./steps { Words }
 import ./traffic
 
 with scenarios
 
-fn previewed(guide: TestGuide, draft: Str, choices: List<Choice> = []) -> Preview {
-  guide.wren.send(Server.preview.of(guide.id, draft, choices))
-}
-
 // Previews a draft now, and returns the call that its Apply would send.
 pub fn applying(guide: TestGuide, draft: Str, choices: List<Choice> = []) -> ExportCall<()> {
-  Server.update.apply(guide.id, draft, choices, previewed(guide, draft, choices).stamp)
+  Server.update.apply(guide.id, draft, choices, guide.preview(draft, choices).stamp)
 }
 
 fn update(guide: TestGuide, draft: Str, choices: List<Choice> = []) {
   guide.wren.send(applying(guide, draft, choices))
-}
-
-fn versions(guide: TestGuide) -> List<Int> {
-  guide.wren.send(Server.steps.list(guide.id)).map(step => step.version)
-}
-
-fn expect_refused(guide: TestGuide, call: ExportCall<()>, reason: Str) {
-  before = guide.wren.send(Server.board.of(guide.id))
-  expect guide.wren.send(call) fails e and e.kind is :invalid and e.message.contains(reason)
-  expect guide.wren.send(Server.board.of(guide.id)) == before
 }
 
 fn log_titles(guide: TestGuide) -> List<Text> {
@@ -52,7 +37,7 @@ test "an update adds, moves and rewrites, and clears only the rewritten lamp" {
     kill()
     start([])
     expect guide.titles() == ["Download", "Check the sum", "Start", "Set the port"]
-    expect guide.lamps() == [:green, :dark, :green, :dark] and versions(guide) == [1, 1, 1, 2]
+    expect guide.lamps() == [:green, :dark, :green, :dark] and guide.versions() == [1, 1, 1, 2]
     expect guide.wren.send(Server.journal.history(guide.id, guide.step(4).id, 9))
         .map(it => (Text(it.words.instructions), it.lines.map(line => line.tester)))
       == [("Use 8080.", []), ("How to Set the port.", ["ann"])]
@@ -88,7 +73,7 @@ test "of two steps with one title, the one whose instructions are gone is taken 
     guide.tester("ann").pass(2)
     second = guide.step(2)
     update(guide, begin)
-    expect guide.step(1) == second and guide.lamps() == [:green] and versions(guide) == [1]
+    expect guide.step(1) == second and guide.lamps() == [:green] and guide.versions() == [1]
     expect log_titles(guide) == ["On Linux", "On Linux"]
   })
 }
@@ -99,10 +84,10 @@ test "making a section new doesn't make its readers fresh" {
     draft = markdown(["Download", "Set the port", "Start"])
     both = [choose(3, :step(guide.step(2).id)), choose(1, :new)]
     call = applying(guide, draft + "## Choose a port\nUse 8080.", both)
-    expect_refused(guide, call, "Someone has already seen step 2")
+    expect guide.refusal(call).contains("Someone has already seen step 2")
 
     update(guide, draft, [choose(1, :new)])
-    expect guide.lamps() == [:green, :dark, :green] and versions(guide) == [1, 1, 1]
+    expect guide.lamps() == [:green, :dark, :green] and guide.versions() == [1, 1, 1]
     expect guide.signal(2).unspoiled == ["bo"]
   })
 }
@@ -111,10 +96,10 @@ test "a new order alone is a change, and the same draft again is none" {
   play(() => {
     (guide, _, _) = tested_by_ann()
     draft = markdown(["Start", "Download", "Set the port"])
-    expect previewed(guide, draft).has_changes
+    expect guide.preview(draft).has_changes
     update(guide, draft)
     expect guide.titles() == ["Start", "Download", "Set the port"]
-    expect guide.lamps() == [:green, :green, :green] and not previewed(guide, draft).has_changes
+    expect guide.lamps() == [:green, :green, :green] and not guide.preview(draft).has_changes
   })
 }
 
@@ -125,7 +110,7 @@ test "progress on unchanged steps doesn't block an update" {
     bo.pass(1)
     bo.attempt(:stopped)
     guide.wren.send(call)
-    expect versions(guide) == [1, 1, 2]
+    expect guide.versions() == [1, 1, 2]
   })
 }
 
@@ -142,7 +127,7 @@ test "nothing is saved if the steps have changed since the preview" {
       else => guide.wren.send(call)
     }
 
-    expect_refused(guide, call, "words or order have changed")
+    expect guide.refusal(call).contains("words or order have changed")
   })
 }
 
@@ -163,7 +148,7 @@ test "nothing is saved if a rewritten or new step's fresh readers have changed" 
       else => guide.set_removed("bo", true)
     }
 
-    expect_refused(guide, call, "lamps or fresh readers")
+    expect guide.refusal(call).contains("lamps or fresh readers")
   })
 }
 
@@ -173,12 +158,14 @@ test "nothing is saved if a step would lose another lamp, or would now be warned
     ann = guide.tester("ann")
     replacing = applying(guide, markdown(["Fetch", "Start"]))
     ann.open()
-    expect_refused(guide, replacing, "lamps or fresh readers")
+    expect guide.refusal(replacing).contains("lamps or fresh readers")
 
     dropping = applying(guide, markdown(["Start"]))
     rewriting = applying(guide, "## Download\nGet it.\n" + markdown(["Start"]))
     ann.log(:worked)
-    for call in [dropping, rewriting] { expect_refused(guide, call, "lamps or fresh readers") }
+    for call in [dropping, rewriting] {
+      expect guide.refusal(call).contains("lamps or fresh readers")
+    }
   })
 }
 
@@ -188,17 +175,19 @@ test "opening an unchanged step has an update refused, if a new step has its tit
     ann = guide.tester("ann")
     call = applying(guide, markdown(["Reboot", "Reboot"]))
     ann.open()
-    expect_refused(guide, call, "Someone has already seen step 1")
+    expect guide.refusal(call).contains("Someone has already seen step 1")
   })
 }
 
 test "one preview doesn't stand for another draft or other choices" {
   play(() => {
     guide = drafted(["Download", "Set the port", "Start"])
-    stamp = previewed(guide, new_start).stamp
+    stamp = guide.preview(new_start).stamp
     other_words = Server.update.apply(guide.id, new_start.replace("Run", "Stop"), [], stamp)
     other_choice = Server.update.apply(guide.id, new_start, [choose(0, :left_out)], stamp)
-    for call in [other_words, other_choice] { expect_refused(guide, call, "since your preview") }
+    for call in [other_words, other_choice] {
+      expect guide.refusal(call).contains("since your preview")
+    }
   })
 }
 
@@ -209,7 +198,7 @@ test "neither a tester nor a stranger can apply an update" {
       expect other.send(applying(guide, new_start)) fails e and e.kind is :not_found
     }
 
-    expect versions(guide) == [1, 1, 1]
+    expect guide.versions() == [1, 1, 1]
   })
 }
 
@@ -220,9 +209,9 @@ test "the limit of 100 steps is on the result" {
     (first, all, last) = (titles[..100], titles[..], titles[1..])
     draft_of = [first, all, last].map(some_titles => markdown(some_titles.map(it => it[..])))
     guide.wren.send(Server.steps.add_draft(guide.id, draft_of[0]))
-    expect previewed(guide, draft_of[1]).refusal?.contains("up to 100 steps") == true
-    expect_refused(guide, applying(guide, draft_of[1]), "up to 100 steps")
-    expect previewed(guide, draft_of[1], [choose(0, :left_out)]).refusal is none
+    expect guide.preview(draft_of[1]).refusal?.contains("up to 100 steps") == true
+    expect guide.refusal(applying(guide, draft_of[1])).contains("up to 100 steps")
+    expect guide.preview(draft_of[1], [choose(0, :left_out)]).refusal is none
     update(guide, draft_of[2])
     expect guide.titles() == last
   })

@@ -5,7 +5,6 @@ import ./main { play }
 import ./scenes { TestGuide, markdown, tested_by_ann }
 import ./steps { Words }
 import ./update { new_start }
-import ./preview
 
 with scenarios, test_tabs
 
@@ -90,7 +89,7 @@ test "pasting the guide's own copy changes nothing, even with other line ends or
     steps_tab = guide.wren.open_tab("/guides/{guide.id}/steps")
     steps_tab.click("Copy as Markdown")
     draft = (steps_tab.copied() else "").replace(from, to)
-    expect not guide.wren.send(Server.preview.of(guide.id, draft, [])).has_changes
+    expect not guide.preview(draft).has_changes
     tab = previewing(guide, draft)
     expect totals(tab) == "4 0 0 0 0 0" and alerts(tab) == ["There's nothing to change."]
     expect not tab.is_visible("Apply")
