@@ -1,7 +1,9 @@
 // Indented fences, from the writer's draft to the tester's screen.
+import calls { Edit }
 import test_tabs { BrowserTab, css }
 import server/scenarios
 import ../share/cuts
+import ./guides { Details }
 import ./main { play }
 import ./records { Instructions }
 import ./scenes { TestGuide, drafted }
@@ -106,6 +108,17 @@ test "code in a list is shown and copied without the list's indent, and saved wi
     writing.visit("/guides/{guide.id}/steps")
     writing.click("Copy as Markdown")
     expect writing.copied() == "# Install Kestrel\n\n## 1. Configure\n\n{instructions}\n"
+  })
+}
+
+test "code in the briefing loses its fence's indent too" {
+  briefing = "1. Log in:\n\n   ```sh\n   ssh lab\n     -v\n   ```"
+  play(() => {
+    guide = drafted(["Download", "Start"])
+    details = guide.wren.send(Server.guides.details(guide.id))
+    change = Edit.of(details, Details { ..details, briefing })
+    _ = guide.wren.send(Server.guides.update(guide.id, change))
+    expect copies(guide.tester("ann").client.open_tab("/walk/{guide.id}")) == ["ssh lab\n  -v"]
   })
 }
 

@@ -162,6 +162,16 @@ test "titles match whatever their case, and whatever spaces are at their ends" {
   })
 }
 
+test "a # at a title's end only counts if there's no space before it" {
+  play(() => {
+    (guide, ann, _) = with_ann_and_bo(["Use C #", "Start"])
+    ann.attempt(:stopped)
+    expect guide.add("Use C") fails e and e.message.contains("seen step 1, “Use C #”.")
+    guide.add("Use C#")
+    expect guide.signal(3).unspoiled == ["ann", "bo"]
+  })
+}
+
 const numbered = Words { title: "1. Set the port", instructions: "Set it." }
 
 // A guide whose one step has stopped Ann.

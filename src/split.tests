@@ -3,12 +3,14 @@ import calls { Edit, ExportCall }
 import server/scenarios { kill, start }
 import ../share/markup
 import ./account { joined }
+import ./guides
 import ./journal
 import ./main { play }
 import ./progress { Place }
-import ./scenes { Reader, TestGuide, drafted }
+import ./scenes { Reader, TestGuide, drafted, with_ann_and_bo }
 import ./steps { Words }
 import ./traffic
+import ./update { applying }
 
 with scenarios
 
@@ -216,5 +218,41 @@ test "a second part is also known to those who saw a step that its title matches
     guide.take_out(1)
     guide.wren.send(splitting(guide, number: 1, title: "Download"))
     expect guide.signal(1).unspoiled == ["ann", "bo"] and guide.signal(2).unspoiled == ["bo"]
+  })
+}
+
+const download_then_start =
+  "## Download\nHow to Download.\nThen wait.\n## Start\nHow to Start.\nThen wait."
+
+// Ann has passed "Download".
+fn with_two_lines_each() -> (TestGuide, Reader) {
+  (guide, ann, _) = with_ann_and_bo([])
+  guide.wren.send(Server.steps.add_draft(guide.id, download_then_start))
+  ann.pass(1)
+  (guide, ann)
+}
+
+test "a step can be split and then updated while the testing is closed" {
+  play(() => {
+    (guide, ann) = with_two_lines_each()
+    guide.wren.send(Server.guides.set_closed(guide.id, true))
+    guide.wren.send(splitting(guide, line: 1, title: "Wait"))
+    draft = "## Download\nHow to Download.\nThen wait.\n## Start\nRun it.\n## Wait\nThen wait."
+    guide.wren.send(applying(guide, draft))
+    expect guide.titles() == ["Download", "Start", "Wait"] and guide.versions() == [1, 3, 1]
+    expect guide.lamps() == [:green, :dark, :dark]
+
+    guide.wren.send(Server.guides.set_closed(guide.id, false))
+    expect ann.walk().place == Place { position: 1, status: :ready }
+  })
+}
+
+test "a second part's title is matched without its number, and saved with it" {
+  play(() => {
+    (guide, _) = with_two_lines_each()
+    expect guide.refusal(splitting(guide, line: 1, title: "3. download"))
+      .contains("seen step 1, “Download”")
+    guide.wren.send(splitting(guide, line: 1, title: "3. Wait"))
+    expect guide.titles() == ["Download", "Start", "3. Wait"]
   })
 }

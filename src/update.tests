@@ -6,7 +6,7 @@ import ./guides
 import ./journal
 import ./main { play }
 import ./pairing { choose }
-import ./scenes { TestGuide, drafted, markdown, tested_by_ann }
+import ./scenes { TestGuide, drafted, markdown, tested_by_ann, with_ann_and_bo }
 import ./steps { Words }
 import ./traffic
 
@@ -214,5 +214,41 @@ test "the limit of 100 steps is on the result" {
     expect guide.preview(draft_of[1], [choose(0, :left_out)]).refusal is none
     update(guide, draft_of[2])
     expect guide.titles() == last
+  })
+}
+
+test "each new section that can't be added is marked, and the first gives the refusal" {
+  play(() => {
+    (guide, _, _) = tested_by_ann(["Download", "Start"])
+    draft = markdown(["Download", "Start", "7. start", "Check", "DOWNLOAD"])
+    reason = "Someone has already seen step 2, “Start”. Rewrite that step, or choose another title."
+    shown = guide.preview(draft)
+    expect shown.sections[2..].map(it => it.fate) == [:new(none), :new(["ann", "bo"]), :new(none)]
+    expect shown.refusal == reason and guide.refusal(applying(guide, draft)) == reason
+    expect guide.lamps() == [:green, :green]
+  })
+}
+
+test "only the new sections that are over the limit can't be added" {
+  play(() => {
+    (guide, _, _) = with_ann_and_bo([])
+    saved = List.filled_by(99, i => markdown(["Part {i}"])).join("")
+    guide.wren.send(Server.steps.add_draft(guide.id, saved))
+    shown = guide.preview(saved + markdown(["Check", "Clean up"]))
+    expect shown.sections[99..].map(it => it.fate) == [:new(["ann", "bo"]), :new(none)]
+    expect shown.refusal
+      == "A guide can have up to 100 steps. Take one out, or start a second guide."
+  })
+}
+
+test "a preview can still be applied after a restart" {
+  play(() => {
+    (guide, ann, _) = with_ann_and_bo(["Download", "Start"])
+    ann.pass(1)
+    call = applying(guide, markdown(["Download", "Check", "Start"]))
+    kill()
+    start([])
+    guide.wren.send(call)
+    expect guide.versions() == [1, 1, 1] and guide.lamps() == [:green, :dark, :dark]
   })
 }

@@ -2,7 +2,7 @@
 import test_tabs { BrowserTab, css }
 import server/scenarios { wait }
 import ./main { play }
-import ./scenes { TestGuide, markdown, tested_by_ann }
+import ./scenes { TestGuide, markdown, tested_by_ann, with_ann_and_bo }
 import ./steps { Words }
 import ./update { new_start }
 
@@ -280,6 +280,29 @@ test "settling on a step takes it from another section, which doesn't get it bac
     ]
     press_down(tab, 2, 1)
     expect rows(tab)[..2] == ["New: Get it, Will be step 1", "Rewritten: Set up, Step 2 → 2"]
+  })
+}
+
+test "a pairing is kept, and can be changed, after going back to the draft" {
+  play(() => {
+    (guide, _, _) = with_ann_and_bo(["Download", "Start"])
+    paired: List<Text> = ["Rewritten: Get it, Step 1 → 1", "Unchanged: Start, Step 2 → 2"]
+    tab = previewing(guide, "## Get it\nFetch it.\n" + markdown(["Start"]))
+    press_down(tab, 1, 2)
+    tab.click("Edit the draft")
+    tab.click("Preview")
+    expect rows(tab) == paired
+
+    tab.press_in(picker(1), "up")
+    expect rows(tab) == [
+      "Left out: Get it, Not a step",
+      "Unchanged: Start, Step 2 → 1",
+      "Taken out: Download, Was step 1",
+    ]
+    tab.press("down")
+    expect rows(tab) == paired
+    tab.click("Apply")
+    expect guide.titles() == ["Get it", "Start"] and guide.versions() == [2, 1]
   })
 }
 
