@@ -624,10 +624,14 @@ fn next_move(edit rng: random.Rng, model: Model, seed: Int) -> Move {
 }
 
 const session_count = 110
+const session_length = 100
+
+// These three kinds of move keep sending testers back to a new step. With all of them, testers log
+// half as much and hardly ever reread a step. So the first sessions have none, and each kind joins
+// in from its own seed.
 const first_redrafting_seed = 40
 const first_updating_seed = 60
 const first_splitting_seed = 80
-const session_length = 100
 
 test "what the server accepts, and what it shows each person, agree with the model" with scenarios {
   set_time_limit(5m)
