@@ -5,7 +5,7 @@ import server/store
 import ./access
 import ./meaning { is_let_in, note_of, words_at }
 import ./progress
-import ./records { Entry, Guide, Outcome, Wording }
+import ./records { Entry, Guide, Outcome }
 import ./state { State }
 import ./steps { Words }
 import ./testers
@@ -120,10 +120,9 @@ export query history(user: User, db: State, id: Text, step_id: Text, count: Size
       is_true(db, id, it) and (it.step_id, it.version) == (step_id, number)
     }
 
-    Wording { title, instructions } = access.wording(db, user, id, step_id, number)
     versions.push(Version {
       number,
-      words: Words { title, instructions },
+      words: Words.of(access.wording(db, user, id, step_id, number)),
       lines,
       has_more: logged.size > count,
     })

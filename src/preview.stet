@@ -12,7 +12,6 @@ import ./matching { PastTitle }
 import ./meaning { is_in_guide, is_let_in, lamp_of }
 import ./outline { title_key }
 import ./pairing { Choice }
-import ./records { Wording }
 import ./state { State }
 import ./steps { ListedStep, Words }
 
@@ -68,11 +67,11 @@ export query of(user: User, db: State, id: Text, draft: Text, choices: List<Choi
   current = board.of(user, db, id)
   pasted = outline.pasted_in(draft, saved: listed.map(step => step.words.instructions))
   kept = pairing.fitting(choices, pasted.size, listed.map(step => step.id))
-  pairs = pairing.pair(pasted, listed.map(step => (step.id, wording_of(step.words))), kept)
+  pairs = pairing.pair(pasted, listed.map(step => (step.id, step.words.to_wording())), kept)
 
   left_out = Set.of(kept.filter(it => it.target is :left_out).map(it => it.section))
   var sections = List.filled_by(pasted.size, i => Section {
-    words: Words { title: pasted[i].wording.title, instructions: pasted[i].wording.instructions },
+    words: Words.of(pasted[i].wording),
     fate: if left_out.has(i) { :left_out } else { :new(none) },
   })
 
@@ -86,7 +85,7 @@ export query of(user: User, db: State, id: Text, draft: Text, choices: List<Choi
 
     signal = current.signals[position]
     if pairs.get(step.id) is some(i) {
-      if pairing.are_same(pasted[i], wording_of(step.words)) {
+      if pairing.are_same(pasted[i], step.words.to_wording()) {
         // Its title keeps any number.
         sections[i] = Section { words: step.words, fate: :unchanged(step.id) }
       } else {
@@ -181,8 +180,4 @@ fn try_adding(
 fn given_title(section: Section) -> PastTitle? {
   :rewritten(step_id, _, _) = section.fate else return none
   PastTitle { step_id, title: section.words.title, key: title_key(section.words.title) }
-}
-
-pub fn wording_of(words: Words) -> Wording {
-  Wording { title: words.title, instructions: words.instructions }
 }

@@ -11,8 +11,16 @@ import ./records { Guide, Instructions, Title, Wording }
 import ./state { State }
 import ./validity { is_valid }
 
-// What the writer types for a step.
+// What the writer's page gets and sends for a step. It can't be a `Wording`, since that's a saved
+// row, and any field that was added to it could then be read and set from the page.
 pub data Words { title: Title, instructions: Instructions }
+
+// Code only converts by these two. Claims spell the fields out, so that they'd catch a slip here.
+pub fn Words.of(saved: Wording) -> Words {
+  Words { title: saved.title, instructions: saved.instructions }
+}
+
+pub fn Words.to_wording(self) -> Wording { Wording { title: @title, instructions: @instructions } }
 
 pub data ListedStep { key id: Text, version: Int, words: Words }
 
@@ -30,14 +38,13 @@ pub fn listed(db: State, user: User, guide_id: Str, guide: Guide, step_id: Str) 
 
   if not guide.order.has(step_id) { fail calls.not_found("That step has been taken out.") }
   step = db.steps.get((guide_id, step_id)) else panic("each step in a guide's order is saved")
-  Wording { title, instructions } = access.wording(db, user, guide_id, step_id, step.version)
-  ListedStep { id: step_id, version: step.version, words: Words { title, instructions } }
+  words = Words.of(access.wording(db, user, guide_id, step_id, step.version))
+  ListedStep { id: step_id, version: step.version, words }
 }
 
 export mutation add(user: User, edit db: State, edit tx: Tx, id: Text, words: Words) {
   _ = access.written_guide(db, user, id)
-  wording = Wording { title: words.title, instructions: words.instructions }
-  _ = drafting.add_steps(edit db, edit tx, user, id, [wording])
+  _ = drafting.add_steps(edit db, edit tx, user, id, [words.to_wording()])
 }
 
 // Adds all of a Markdown draft's steps, or none of them.
@@ -82,11 +89,7 @@ export mutation rewrite(
     return saved
   }
 
-  drafting.rewrite(edit db, id, step_id, Wording {
-    title: typed.title,
-    instructions: typed.instructions,
-  })
-
+  drafting.rewrite(edit db, id, step_id, typed.to_wording())
   typed
 }
 

@@ -5,7 +5,7 @@ import ./access
 import ./drafting { only_revises }
 import ./meaning { current_words, is_let_in, is_untouched, makes_nobody_fresh_again }
 import ./pairing { Choice }
-import ./preview { Section, Stamp, are_paired_in, wording_of }
+import ./preview { Section, Stamp, are_paired_in }
 import ./records { Guide, Wording }
 import ./state { State }
 import ./validity { is_valid }
@@ -143,7 +143,7 @@ fn add_new_steps(
     }
   }
 
-  added = sections.filter(it => it.fate is :new(_)).map(it => wording_of(it.words))
+  added = sections.filter(it => it.fate is :new(_)).map(it => it.words.to_wording())
   new_ids = drafting.add_steps(edit db, edit tx, user, id, added)
   var order = List<Text>(), used = 0
   for done, section in sections {
@@ -178,7 +178,7 @@ fn rewrite_steps(edit db: State, id: Text, sections: [Section]) {
     invariant only_rewrites(old db, db, id, sections, done)
 
     if section.fate is :rewritten(step_id, _, _) {
-      drafting.rewrite(edit db, id, step_id, wording_of(section.words))
+      drafting.rewrite(edit db, id, step_id, section.words.to_wording())
     }
   }
 }
