@@ -54,7 +54,8 @@ pub spec fn was_read_cold(db: State, guide_id: Text, step_id: Text) -> Bool {
   }
 }
 
-// Whether they've seen no earlier wording, nor a step that it matched, and haven't logged this one.
+// Whether they've seen no earlier wording, nor a step that it matched or was split from, and
+// haven't logged this one.
 pub spec fn is_fresh(db: State, guide_id: Text, tester: Text, step_id: Text) -> Bool {
   if db.old_readers.row((guide_id, step_id, tester)) is not none { return false }
   seen = db.sightings.row((guide_id, tester, step_id)) else return true

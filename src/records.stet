@@ -44,8 +44,9 @@ pub data Sighting {
   entry_count: Size = 0,
 } where stage is :reading or entry_count > 0  // Nobody gets past a step without logging it.
 
-// The record that a tester had seen a step that this one matched as it was added. They count as
-// having seen an earlier version, though they still have to open this one.
+// The record that a tester already knew a step as it was added. They had seen one that it matched,
+// or the one that it was split from. They count as having seen an earlier version, though they
+// still have to open this one.
 pub data OldReader {}
 
 pub type Outcome = worked | guessed | helped | stopped
@@ -55,7 +56,8 @@ pub data Entry {
   step: Text,
   version: Int,
   outcome: Outcome,
-  // Whether this is their first try at the first wording that they saw, here or in a matched step.
+  // Whether this is their first try, at the first wording that they saw. It never is for an
+  // `OldReader`, who knew the step from one that it matched or was split from.
   is_first_sight: Bool,
   at: Moment,
 }
