@@ -7,13 +7,15 @@ pub data Line { start: Size, text: Text, is_cut: Bool }
 
 pub fn lines(instructions: Str) -> List<Line> {
   texts = instructions.split('\n').list()
-  kinds = markup.parts(texts)
   var found = List<Line>(), start = 0, has_begun = false
-  for i, text in texts {
-    is_outside_code = kinds[i] is :prose | :opening
-    found.push(Line { start, text, is_cut: has_begun and is_outside_code and not text.is_blank() })
-    if not text.is_blank() { has_begun = true }
-    start += text.size + 1
+  for passage in markup.passages(texts) {
+    for i, text in passage.lines() {
+      // A block of code goes whole into one part.
+      is_cut = has_begun and (passage is :prose(_) or i == 0) and not text.is_blank()
+      found.push(Line { start, text, is_cut })
+      if not text.is_blank() { has_begun = true }
+      start += text.size + 1
+    }
   }
 
   found

@@ -1,57 +1,72 @@
-// The parts of Markdown that matter here, which are headings and blocks of code. Pasting a draft,
-// drawing a step and copying the guide out all go by this.
+// As much of Markdown as matters here, which is headings and blocks of code. Pasting a draft,
+// splitting or drawing a step and copying the guide out all go by this.
 import unicode
 
-// What one line is.
-pub type Part = prose | opening | code | closing
+// A block of code, or all the lines between two blocks.
+pub type Passage = prose(lines: [Str]) | code(CodeBlock)
+
+// `lines` includes its fences. A block that isn't closed runs to the end of the text.
+pub type CodeBlock { opening: Fence, lines: [Str], pub readonly is_closed: Bool }
 
 // A tab is as wide as this, and a fence that's this much deeper is part of what's around it.
 const deep_indent = 4
 
-// Returns what each of a text's lines is.
-pub fn parts(lines: [Str]) -> List<Part> {
+// Each line is in just one passage, and they stay in order.
+pub fn passages(lines: [Str]) -> List<Passage> {
   strays = stray_fences(lines)
-  var found = List<Part>(), open_fence: Fence? = none
-  for position, line in lines {
-    fence = fence_in(line)
-    if open_fence is some(opening) {
-      is_closing = fence is some(it) and it.closes(opening)
-      found.push(if is_closing { :closing } else { :code })
-      if is_closing { open_fence = none }
-    } else if fence is none or strays.has(position) {
-      found.push(:prose)
+  var found = List<Passage>(), prose_start = 0, at = 0
+  while at < lines.size {
+    if fence_in(lines[at]) is some(opening) and not strays.has(at) {
+      if prose_start < at { found.push(:prose(lines[prose_start..at])) }
+      block = first_block(opening, lines[at..])
+      at += block.lines.size
+      prose_start = at
+      found.push(:code(block))
     } else {
-      found.push(:opening)
-      open_fence = fence
+      at += 1
     }
   }
 
+  if prose_start < at { found.push(:prose(lines[prose_start..])) }
   found
 }
 
-// Whether the last block is never closed.
-pub fn is_left_open(found: [Part]) -> Bool { found.last() is some(:opening | :code) }
+// `lines` begins at the opening fence.
+fn first_block(take opening: Fence, lines: [Str]) -> CodeBlock {
+  match lines[1..].find_where(line => fence_in(line) is some(it) and it.closes(opening)) {
+    some(code_size) => CodeBlock { opening, lines: lines[..code_size + 2], is_closed: true }
+    none => CodeBlock { opening, lines, is_closed: false }
+  }
+}
+
+pub fn Passage.lines(self) -> [Str] {
+  match self {
+    :prose(lines) => lines
+    :code(block) => block.lines
+  }
+}
+
+pub fn CodeBlock.label(self) -> Str { @opening.label }
+
+// What's between its fences, without the first one's indent.
+pub fn CodeBlock.code(self) -> Text {
+  end = if @is_closed { @lines.size - 1 } else { @lines.size }
+  @lines[1..end].map(line => @opening.unindented(line)).join("\n")
+}
+
+fn CodeBlock.closing_fence(self) -> Text { " ".repeat(@opening.indent) + @opening.marks }
 
 // Returns the positions of the deeply indented fences that nothing would close before the text is
 // back at the margin. It works upwards, since a search down from each could take minutes.
 fn stray_fences(lines: [Str]) -> Set<Size> {
-  // For each mark, item n is the least indent of a fence in reach that has over n of them.
-  var strays = Set<Size>(), closers = Map<u8, List<Int>>()
+  var strays = Set<Size>(), in_reach = Closers {}
   for position, line in reverse lines {
     if line.is_blank() { continue }
     is_deep = width(unicode.split_prefix_where(line, is_in_indent).0) >= deep_indent
-    if not is_deep { closers.clear() }
+    if not is_deep { in_reach.least_indents.clear() }
     fence = fence_in(line) else continue
-    edit indents = closers.get_or_insert(fence.marks[0], [])
-    is_closed = indents.get(fence.marks.size - 1) is some(it) and it < fence.indent + deep_indent
-    if is_deep and not is_closed { strays.add(position) }
-    if not fence.label.is_empty() { continue }
-
-    for edit indent in indents[..min(indents.size, fence.marks.size)] {
-      indent = min(indent, fence.indent)
-    }
-
-    while indents.size < fence.marks.size { indents.push(fence.indent) }
+    if is_deep and not in_reach.any_closes(fence) { strays.add(position) }
+    in_reach.add(fence)
   }
 
   strays
@@ -59,9 +74,9 @@ fn stray_fences(lines: [Str]) -> Set<Size> {
 
 // `indent` is the width of all that's before the marks. `label` is the rest of the line, such as
 // "sh", along with any bullet.
-pub data Fence { indent: Int, marks: Str, label: Text }
+data Fence { indent: Int, marks: Str, label: Text }
 
-pub fn fence_in(line: Str) -> Fence? {
+fn fence_in(line: Str) -> Fence? {
   (bullet, unlisted) = unicode.split_prefix_where(unicode.trim(line), is_in_bullet)
   (marks, rest) = split_marks(unlisted)
 
@@ -71,12 +86,36 @@ pub fn fence_in(line: Str) -> Fence? {
 }
 
 // A shorter, different or deeper fence is part of the code, as when a guide shows some Markdown.
+// `Closers` has to agree with this.
 fn Fence.closes(self, opening: Fence) -> Bool {
-  @label.is_empty() and @marks.starts_with(opening.marks) and @indent < opening.indent + deep_indent
+  @is_bare() and @marks.starts_with(opening.marks) and opening.can_end_at(@indent)
+}
+
+fn Fence.is_bare(self) -> Bool { @label.is_empty() }
+fn Fence.can_end_at(self, indent: Int) -> Bool { indent < @indent + deep_indent }
+
+// Some fences, kept so as to tell at once whether any of them `closes` a block. If the two
+// disagreed, an indented fence could swallow the later steps, so markup.tests compares them.
+// For each mark, item n is the least indent of a bare fence that has over n of them.
+data Closers { least_indents: Map<u8, List<Int>> = Map() }
+
+fn Closers.add(edit self, fence: Fence) {
+  if not fence.is_bare() { return }
+  edit indents = @least_indents.get_or_insert(fence.marks[0], [])
+  for edit indent in indents[..min(indents.size, fence.marks.size)] {
+    indent = min(indent, fence.indent)
+  }
+
+  while indents.size < fence.marks.size { indents.push(fence.indent) }
+}
+
+fn Closers.any_closes(self, opening: Fence) -> Bool {
+  indents = @least_indents.get(opening.marks[0]) else return false
+  indents.get(opening.marks.size - 1) is some(indent) and opening.can_end_at(indent)
 }
 
 // Returns a line of this fence's block without the fence's indent. What's left of a tab is spaces.
-pub fn Fence.unindented(self, line: Str) -> Text {
+fn Fence.unindented(self, line: Str) -> Text {
   var removed = 0, start = 0
   for char in line.chars {
     if removed >= @indent or not is_in_indent(char) { break }
@@ -151,19 +190,17 @@ pub fn self_contained(instructions: Str) -> Text {
   // A text box ends a line at a lone CR too, once this is pasted into it.
   text = instructions.replace("\r\n", "\n").replace("\r", "\n")
   typed = text.lines()
-  found = parts(typed)
-  var lines = List<Text>(), last_opening: Fence? = none
-  for i, line in typed {
-    if found[i] is :opening { last_opening = fence_in(line) }
-    if found[i] is :prose and heading_in(line) is not none {
-      lines.push("\\{line.trim()}")
-    } else {
-      lines.push(line)
+  var lines = List<Text>()
+  for passage in passages(typed) {
+    for line in passage.lines() {
+      if passage is :prose(_) and heading_in(line) is not none {
+        lines.push("\\{line.trim()}")
+      } else {
+        lines.push(line)
+      }
     }
-  }
 
-  if is_left_open(found) and last_opening is some(fence) {
-    lines.push(" ".repeat(fence.indent) + fence.marks)
+    if passage is :code(block) and not block.is_closed { lines.push(block.closing_fence()) }
   }
 
   lines.join("\n")

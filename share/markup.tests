@@ -89,3 +89,19 @@ test "a copy escapes just the headings, and closes just an open block, at any in
 
   expect self_contained(typed_out(rows)) == expected.join("\n")
 }
+
+test "a text's passages have each of its lines once, in order" (rows: [Row]) {
+  text = typed_out(rows)
+  lines = text.lines()
+  expect passages(lines).flat_map(passage => passage.lines()) == lines
+}
+
+test "Closers agrees with asking each of its fences" (rows: [Row]) {
+  text = typed_out(rows)
+  fences = text.lines().filter_map(fence_in)
+  var closers = Closers {}
+  for i, fence in fences {
+    expect closers.any_closes(fence) == fences[..i].any(it => it.closes(fence))
+    closers.add(fence)
+  }
+}

@@ -40,26 +40,26 @@ pub fn as_pasted(instructions: Str) -> Text {
 
 fn sections(draft: Str) -> List<Section> {
   all_lines = draft.lines()
-  body = without_front_matter(all_lines)
-  parts = markup.parts(body)
   var found = List<Section>()
-  for i, line in body {
-    // In code, a # begins a comment.
-    if parts[i] is :prose and markup.heading_in(line) is some(heading) {
-      found.push(Section { heading: heading.title, depth: heading.depth })
-    } else if not found.is_empty() {
-      edit lines = found[found.size - 1].lines
-      if not (lines.is_empty() and line.is_blank()) { lines.push(line) }
-    } else if not line.is_blank() {
-      fail refusal(
-        "Begin with a heading, such as “## Download it”. An introduction can go in the briefing."
-      )
+  for passage in markup.passages(without_front_matter(all_lines)) {
+    for line in passage.lines() {
+      // In code, a # begins a comment.
+      if passage is :prose(_) and markup.heading_in(line) is some(heading) {
+        found.push(Section { heading: heading.title, depth: heading.depth })
+      } else if not found.is_empty() {
+        edit lines = found[found.size - 1].lines
+        if not (lines.is_empty() and line.is_blank()) { lines.push(line) }
+      } else if not line.is_blank() {
+        fail refusal(
+          "Begin with a heading, such as “## Download it”. An introduction can go in the briefing."
+        )
+      }
     }
-  }
 
-  // It would take in all the later steps, and testers would read those early.
-  if markup.is_left_open(parts) and found.last() is some(section) {
-    fail refusal("The step “{section.name()}” has a block of code that's never closed.")
+    // It would take in all the later steps, and testers would read those early.
+    if passage is :code(block) and not block.is_closed and found.last() is some(section) {
+      fail refusal("The step “{section.name()}” has a block of code that's never closed.")
+    }
   }
 
   found

@@ -1,36 +1,28 @@
 // Draws a step's instructions. They're plain text, except for code, which is marked as in Markdown.
 import extra/code_view
-import ../../share/markup { Fence }
+import ../../share/markup
 
 // A writer may have begun a command on its fence's line, so the label is always shown.
 pub type Block = prose(Text) | code(label: Text, text: Text)
 
-// Code goes between fences, and blank lines part the paragraphs.
 pub fn blocks(text: Str) -> List<Block> {
   typed = text.lines()
-  var found = List<Block>(), lines = List<Text>(), opening: Fence? = none
-  for i, part in markup.parts(typed) {
-    line = typed[i]
-    if part is :code or (part is :prose and not line.is_blank()) {
-      lines.push(line)
-      continue
-    }
-
-    add_block(edit found, lines, opening)
-    lines.clear()
-    opening = if part is :opening { markup.fence_in(line) } else { none }
-  }
-
-  add_block(edit found, lines, opening)
-  found
+  markup.passages(typed).flat_map(passage => match passage {
+    :prose(lines) => paragraphs(lines)
+    :code(block) => [Block.code(block.label(), block.code())]
+  })
 }
 
-fn add_block(edit found: List<Block>, lines: [Text], opening: Fence?) {
-  if opening is some(fence) {
-    found.push(:code(fence.label, lines.map(line => fence.unindented(line)).join("\n")))
-  } else if not lines.is_empty() {
-    found.push(:prose(lines.join("\n")))
+// Blank lines come between them.
+fn paragraphs(lines: [Str]) -> List<Block> {
+  var found = List<Block>(), start = 0
+  for end in 0..=lines.size {
+    if end < lines.size and not lines[end].is_blank() { continue }
+    if start < end { found.push(:prose(lines[start..end].join("\n"))) }
+    start = end + 1
   }
+
+  found
 }
 
 const backtick = ascii_set("`")
