@@ -1,6 +1,7 @@
 // As much of Markdown as matters here, which is headings and blocks of code. Pasting a draft,
 // splitting or drawing a step and copying the guide out all go by this.
 import unicode
+import ./titles
 
 // A block of code, or all the lines between two blocks.
 pub type Passage = prose(lines: [Str]) | code(CodeBlock)
@@ -158,31 +159,18 @@ pub fn heading_in(line: Str) -> Heading? {
   (marks, rest) = unicode.split_prefix_where(unindented, it => it == '#')
   (gap, heading) = unicode.split_prefix_where(rest, it => it.is_space())
   if indent.size > 3 or not (1 <= marks.size <= 6) or gap.is_empty() { return none }
-  Heading { depth: marks.size, title: without_closing_marks(unicode.trim(heading)) }
-}
-
-// The # of "C#" stays, since there's no space before it.
-pub fn without_closing_marks(heading: Str) -> Str {
-  (title, _) = unicode.split_suffix_where(heading, it => it == '#')
-  if title.ends_with(" ") { unicode.trim(title) } else { heading }
+  Heading { depth: marks.size, title: titles.without_closing_marks(unicode.trim(heading)) }
 }
 
 // Writes a guide as Markdown. Each step is its title and its instructions.
 pub fn document(guide_title: Str, steps: [(Text, Text)]) -> Text {
-  var text = "# {one_line(guide_title)}\n"
+  var text = "# {titles.one_line(guide_title)}\n"
   for i, (title, instructions) in steps {
-    heading = "{i + 1}. {one_line(title)}"
-
-    // The # of "Use C #" would pass for a closing mark, unless a real one follows it.
-    closing = if without_closing_marks(heading) == heading { "" } else { " #" }
-    text.add("\n## {heading}{closing}\n\n{self_contained(instructions)}\n")
+    text.add("\n## {titles.as_heading(i + 1, title)}\n\n{self_contained(instructions)}\n")
   }
 
   text
 }
-
-// A title as it's written in a heading.
-pub fn one_line(title: Str) -> Text { unicode.trim(title).replace("\r", " ").replace("\n", " ") }
 
 // Returns Markdown that reads as a step's instructions do on the page, where a # is only a # and
 // code ends with its step.

@@ -2,9 +2,9 @@
 import calls
 import server/backend { Tx, User }
 import server/private_rows { Private }
+import ../share/titles { title_key }
 import ./matching
 import ./meaning { has_had_title, has_seen, is_let_in, makes_nobody_fresh_again, words_at }
-import ./outline { title_key }
 import ./records { Guide, OldReader, Step, Wording }
 import ./state { State }
 import ./validity { is_valid }

@@ -3,9 +3,9 @@
 import calls
 import unicode
 import server/backend { User }
+import ../share/titles { title_key }
 import ./access
 import ./meaning { has_had_title, has_seen, is_let_in }
-import ./outline { title_key }
 import ./state { State }
 
 // A title that a step has had. `key` is its `title_key`, which is what's compared.

@@ -1,7 +1,9 @@
-// Splits a Markdown draft into steps, one for each heading.
+// Splits a Markdown draft into steps, one for each heading, and reads a guide's own copy back as
+// the words that it was made from.
 import calls
 import unicode
 import ../share/markup
+import ../share/titles { without_number }
 import ./records { Instructions, Title, Wording }
 
 // `lines` begins at the first that isn't blank.
@@ -74,24 +76,6 @@ fn without_front_matter(lines: [Str]) -> [Str] {
 }
 
 fn is_rule(line: Str) -> Bool { line.starts_with("---") and line[3..].is_blank() }
-
-// The steps are numbered by their order.
-fn without_number(heading: Str) -> Str {
-  (number, rest) = unicode.split_prefix_where(heading, it => it is '0'..='9')
-  if number.is_empty() { heading } else { rest.strip_prefix(". ") else heading }
-}
-
-// What titles are compared by. It leaves out all that pasting a title could drop, however often
-// that's done, so it's the same for one that was typed.
-pub fn title_key(title: Str) -> Text {
-  line = markup.one_line(title)
-  var kept = line[..]
-  loop {
-    pasted = unicode.trim(without_number(markup.without_closing_marks(kept)))
-    if pasted == kept { return unicode.name_key(kept) }
-    kept = pasted
-  }
-}
 
 fn Section.name(self) -> Str { without_number(@heading).first_bytes(40) }
 

@@ -1,4 +1,5 @@
 import ../share/markup { Row }
+import ../share/titles { one_line }
 
 test "each heading with text under it is a step, and a comment in code isn't one" {
   draft = "# Kestrel\n\n## 1. Unpack\nRun:\n```\n# as root\ntar xf k\n```\n\n### Use v2. It's new\r\n#1 rule.\r\n"
@@ -186,8 +187,8 @@ pub fn copied(steps: [Wording]) -> Text {
 test "a step's copy is read as the words that were typed" (typed: TypedStep) {
   step = typed.wording() else return
   expect pasted_in(copied([step]), saved: [step.instructions])
-      .map(it => (markup.one_line(it.wording.title), it.wording.instructions))
-    == [(markup.one_line(step.title), step.instructions)]
+      .map(it => (one_line(it.wording.title), it.wording.instructions))
+    == [(one_line(step.title), step.instructions)]
 }
 
 test "a copy that's over the limit is only let in as the step that it came from" {

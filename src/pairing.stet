@@ -1,6 +1,6 @@
 // Works out which of a revised draft's sections is which of the guide's steps.
 import unicode
-import ../share/markup
+import ../share/titles
 import ./outline { Pasted }
 import ./records { Wording }
 
@@ -93,15 +93,15 @@ fn keys_of_section(section: Pasted) -> Keys {
   is_numbered = section.heading != section.wording.title
   Keys {
     ..keys_of(section.wording),
-    heading: if is_numbered { markup.one_line(section.heading) } else { none },
+    heading: if is_numbered { titles.one_line(section.heading) } else { none },
   }
 }
 
 fn keys_of(wording: Wording) -> Keys {
   Keys {
     heading: none,
-    title: markup.one_line(wording.title),
-    title_key: outline.title_key(wording.title),
+    title: titles.one_line(wording.title),
+    title_key: titles.title_key(wording.title),
     instructions: unicode.trim(wording.instructions),
     as_pasted: unicode.trim(outline.as_pasted(wording.instructions)),
   }

@@ -4,13 +4,14 @@ import codec
 import json { Json }
 import sha256
 import server/backend { User }
+import ../share/titles { title_key }
 import ./access
 import ./board { Board }
 import ./drafting
 import ./lamps { Lamp }
 import ./matching { PastTitle }
 import ./meaning { is_in_guide, is_let_in, lamp_of }
-import ./outline { title_key }
+import ./outline
 import ./pairing { Choice }
 import ./state { State }
 import ./steps { ListedStep, Words }
