@@ -1,4 +1,5 @@
-// Works out which of a revised draft's sections is which of the guide's steps.
+// Works out which of a revised draft's sections is which of the guide's steps. It does that in
+// three rounds: by the same words, by the same title, and by the same instructions.
 import unicode
 import ../share/titles
 import ./outline { Pasted }
@@ -26,13 +27,44 @@ pub fn fitting(choices: [Choice], section_count: Size, step_ids: [Text]) -> List
   kept.reversed()
 }
 
-// Returns the section of each step that has one, by the step's id. `choices` come from `fitting`.
-pub fn pair(sections: [Pasted], steps: [(Text, Wording)], choices: [Choice]) -> Map<Text, Size> {
-  section_keys = sections.map(keys_of_section)
-  step_keys = steps.map(((id, wording)) => (copy id, keys_of(wording)))
-  rounds = rounds_for(section_keys, step_keys)
-  var pairs = Map<Text, Size>()
-  play_rounds(edit pairs, rounds, section_keys, step_keys, Set())
+pub type Pairing = paired(step_id: Text, is_unchanged: Bool) | new | left_out
+
+// Returns each section's pairing. `steps` have their ids, and `choices` come from `fitting`.
+pub fn pair(sections: [Pasted], steps: [(Text, Wording)], choices: [Choice]) -> List<Pairing> {
+  sides = Sides {
+    sections: sections.map(keys_of_section),
+    steps: steps.map(((id, wording)) => (copy id, keys_of(wording))),
+  }
+
+  pairs = sides.pairs(choices)
+  var pairings = List.filled(sections.size, Pairing.new)
+  for choice in choices {
+    if choice.target is :left_out { pairings[choice.section] = :left_out }
+  }
+
+  for (id, step) in sides.steps {
+    position = pairs.get(id) else continue
+    section = sides.sections[position]
+    is_unchanged = is_same_with_number(section, step) or is_same_without_number(section, step)
+    pairings[position] = :paired(id, is_unchanged)
+  }
+
+  pairings
+}
+
+// ## The rounds
+
+data Sides { sections: List<SectionKeys>, steps: List<(Text, Keys)> }
+
+// The position of each paired step's section, by the step's id.
+type Pairs = Map<Text, Size>
+
+// Whether the first round prefers a step whose title has the heading's number.
+type Numbers = counted | ignored
+
+fn Sides.pairs(self, choices: [Choice]) -> Pairs {
+  var (pairs, numbers) = @best_first_round()
+  @play_later_rounds(edit pairs, Set())
 
   // The choices come second, so that each breaks only the pairs that it has to.
   decided = Set.of(choices.map(choice => choice.section))
@@ -41,65 +73,63 @@ pub fn pair(sections: [Pasted], steps: [(Text, Wording)], choices: [Choice]) -> 
     if choice.target is :step(id) { pairs[id] = choice.section }
   }
 
-  play_rounds(edit pairs, rounds, section_keys, step_keys, decided)
+  @play_first_round(edit pairs, decided, numbers)
+  @play_later_rounds(edit pairs, decided)
   pairs
 }
 
-// Whether a section leaves a step unchanged.
-pub fn are_same(section: Pasted, step: Wording) -> Bool {
-  (section_keys, step_keys) = (keys_of_section(section), keys_of(step))
-  fits(:heading, section_keys, step_keys) or fits(:words, section_keys, step_keys)
-}
-
-// The first two are both by the same words, with the heading's number and then without it.
-type Round = heading | words | title | instructions
-
 // "1. Start" is usually meant for a step of just that title. But in the guide's own copy it's meant
 // for one called "Start", so numbers are ignored if that leaves more steps unchanged.
-fn rounds_for(sections: [Keys], steps: [(Text, Keys)]) -> List<Round> {
-  others = Round.all.filter(round => round is not :heading)
-  var with_numbers = Map<Text, Size>(), without = Map<Text, Size>()
-  play_rounds(edit with_numbers, [:heading], sections, steps, Set())
-  if with_numbers.is_empty() { return others }
-  play_rounds(edit with_numbers, [:words], sections, steps, Set())
-  play_rounds(edit without, [:words], sections, steps, Set())
-  if without.size > with_numbers.size { others } else { Round.all }
+fn Sides.best_first_round(self) -> (Pairs, Numbers) {
+  var ignoring = Pairs(), counting = Pairs()
+  @play_first_round(edit ignoring, Set(), :ignored)
+
+  // If no number fits a step, counting them would only take longer.
+  if not @sections.any(section => @steps.any(((_, step)) => is_same_with_number(section, step))) {
+    return (ignoring, :ignored)
+  }
+
+  @play_first_round(edit counting, Set(), :counted)
+  if ignoring.size > counting.size { (ignoring, :ignored) } else { (counting, :counted) }
 }
 
-fn play_rounds(
-  edit pairs: Map<Text, Size>,
-  rounds: [Round],
-  sections: [Keys],
-  steps: [(Text, Keys)],
+fn Sides.play_first_round(self, edit pairs: Pairs, decided: Set<Size>, numbers: Numbers) {
+  if numbers is :counted { @pair_where(edit pairs, decided, is_same_with_number) }
+  @pair_where(edit pairs, decided, is_same_without_number)
+}
+
+fn Sides.play_later_rounds(self, edit pairs: Pairs, decided: Set<Size>) {
+  @pair_where(edit pairs, decided, have_same_title)
+  @pair_where(edit pairs, decided, have_same_instructions)
+}
+
+// Each section that has no step and isn't `decided` takes the earliest unpaired step that fits.
+fn Sides.pair_where(
+  self,
+  edit pairs: Pairs,
   decided: Set<Size>,
+  fits: fn(SectionKeys, Keys) -> Bool,
 ) {
-  for round in rounds {
-    paired = Set.of(pairs.values())
-    for position, section in sections {
-      if paired.has(position) or decided.has(position) { continue }
-      if steps.first_where(((id, step)) => fits(round, section, step) and not pairs.has(id))
-          is some((id, _)) {
-        pairs[id] = position
-      }
+  paired = Set.of(pairs.values())
+  for position, section in @sections {
+    if paired.has(position) or decided.has(position) { continue }
+    if @steps.first_where(((id, step)) => fits(section, step) and not pairs.has(id))
+        is some((id, _)) {
+      pairs[id] = position
     }
   }
 }
 
-// The forms in which words are compared. Copying a guide out loses a little, and that's no change.
-// `heading` is none unless it has a number that the title has lost.
-data Keys { heading: Text?, title: Text, title_key: Text, instructions: Text, as_pasted: Text }
+// ## What the rounds compare
 
-fn keys_of_section(section: Pasted) -> Keys {
-  is_numbered = section.heading != section.wording.title
-  Keys {
-    ..keys_of(section.wording),
-    heading: if is_numbered { titles.one_line(section.heading) } else { none },
-  }
-}
+// The forms in which words are compared. Copying a guide out loses a little, and that's no change.
+data Keys { title: Text, title_key: Text, instructions: Text, as_pasted: Text }
+
+// `numbered_title` is the heading, if that has a number which the title has lost.
+data SectionKeys { keys: Keys, numbered_title: Text? }
 
 fn keys_of(wording: Wording) -> Keys {
   Keys {
-    heading: none,
     title: titles.one_line(wording.title),
     title_key: titles.title_key(wording.title),
     instructions: unicode.trim(wording.instructions),
@@ -107,15 +137,26 @@ fn keys_of(wording: Wording) -> Keys {
   }
 }
 
-fn fits(round: Round, section: Keys, step: Keys) -> Bool {
-  match round {
-    :heading => section.heading == step.title and have_same_instructions(section, step)
-    :words => section.title == step.title and have_same_instructions(section, step)
-    :title => section.title_key == step.title_key
-    :instructions => have_same_instructions(section, step)
+fn keys_of_section(section: Pasted) -> SectionKeys {
+  is_numbered = section.heading != section.wording.title
+  SectionKeys {
+    keys: keys_of(section.wording),
+    numbered_title: if is_numbered { titles.one_line(section.heading) } else { none },
   }
 }
 
-fn have_same_instructions(section: Keys, step: Keys) -> Bool {
-  section.instructions == step.instructions or section.as_pasted == step.as_pasted
+fn is_same_with_number(section: SectionKeys, step: Keys) -> Bool {
+  section.numbered_title == step.title and have_same_instructions(section, step)
+}
+
+fn is_same_without_number(section: SectionKeys, step: Keys) -> Bool {
+  section.keys.title == step.title and have_same_instructions(section, step)
+}
+
+fn have_same_title(section: SectionKeys, step: Keys) -> Bool {
+  section.keys.title_key == step.title_key
+}
+
+fn have_same_instructions(section: SectionKeys, step: Keys) -> Bool {
+  section.keys.instructions == step.instructions or section.keys.as_pasted == step.as_pasted
 }

@@ -20,8 +20,13 @@ fn numbered(steps: [Wording]) -> List<(Text, Wording)> {
 // Returns the number of each section's step, or "-" if it has none.
 fn partners(sections: [Pasted], steps: [Wording], choices: [Choice] = []) -> List<Text> {
   with_ids = numbered(steps)
-  pairs = pair(sections, with_ids, fitting(choices, sections.size, with_ids.map(it => it.0)))
-  List.filled_by(sections.size, i => pairs.keys().first_where(id => pairs[id] == i) else "-")
+  pair(sections, with_ids, fitting(choices, sections.size, with_ids.map(it => it.0)))
+    .map(it => if it is :paired(id, _) { id } else { "-" })
+}
+
+fn expect_unchanged_and_in_place(sections: [Pasted], steps: [Wording]) {
+  with_ids = numbered(steps)
+  expect pair(sections, with_ids, []) == with_ids.map(it => Pairing.paired(it.0, true))
 }
 
 fn paired(sections: [Str], steps: [Str], choices: [Choice] = []) -> Text {
@@ -121,8 +126,7 @@ test "steps are left unchanged and in place by their own titles, and by their co
   if numbers.is_empty() { return }
   steps = numbers.flat_map(it => wordings(["{it.text}Reboot/Do it."]))
   sections = if is_copied { outline.pasted_in(outline.copied(steps)) } else { headed(steps) }
-  expect partners(sections, steps) == numbered(steps).map(it => it.0)
-  for i, step in steps { expect are_same(sections[i], step) }
+  expect_unchanged_and_in_place(sections, steps)
 }
 
 test "a guide's copy leaves each step unchanged and in place, whatever was typed" (
@@ -133,15 +137,13 @@ test "a guide's copy leaves each step unchanged and in place, whatever was typed
   if steps.is_empty() { return }
   text = outline.copied(steps).replace("\n", if is_from_windows { "\r\n" } else { "\n" })
   sections = outline.pasted_in(text, saved: steps.map(it => it.instructions))
-  expect partners(sections, steps) == numbered(steps).map(it => it.0)
-  for i, step in steps { expect are_same(sections[i], step) }
+  expect_unchanged_and_in_place(sections, steps)
 }
 
 test "steps that are copied out alike each keep their own place" {
   steps = wordings(["A/Run:\n# sh k", "A/Run:\n\\# sh k", "A/Run:\n  # sh k"])
   sections = outline.pasted_in(outline.copied(steps), saved: steps.map(it => it.instructions))
-  expect partners(sections, steps) == ["1", "2", "3"]
-  for i, step in steps { expect are_same(sections[i], step) }
+  expect_unchanged_and_in_place(sections, steps)
 }
 
 test "any other difference is a rewrite" {
@@ -156,5 +158,6 @@ test "any other difference is a rewrite" {
     ("A/Run:\n\nsh k", "A/Run:\nsh k"),
     ("A/```\n\\# sh k\n```", "A/```\n# sh k\n```"),
   )
-  expect not are_same(headed(wordings([section]))[0], wordings([step])[0])
+  expect pair(headed(wordings([section])), numbered(wordings([step])), [choose(0, :step("1"))])
+    == [:paired("1", false)]
 }

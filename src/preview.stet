@@ -68,32 +68,16 @@ export query of(user: User, db: State, id: Text, draft: Text, choices: List<Choi
   current = board.of(user, db, id)
   pasted = outline.pasted_in(draft, saved: listed.map(step => step.words.instructions))
   kept = pairing.fitting(choices, pasted.size, listed.map(step => step.id))
-  pairs = pairing.pair(pasted, listed.map(step => (step.id, step.words.to_wording())), kept)
-
-  left_out = Set.of(kept.filter(it => it.target is :left_out).map(it => it.section))
-  var sections = List.filled_by(pasted.size, i => Section {
-    words: Words.of(pasted[i].wording),
-    fate: if left_out.has(i) { :left_out } else { :new(none) },
+  pairings = pairing.pair(pasted, listed.map(step => (step.id, step.words.to_wording())), kept)
+  var sections = List.filled_by(pasted.size, i => {
+    words = Words.of(pasted[i].wording)
+    match pairings[i] {
+      :paired(step_id, is_unchanged) =>
+        paired_section(words, step_id, is_unchanged, listed, current)
+      :new => Section { words, fate: :new(none) }
+      :left_out => Section { words, fate: :left_out }
+    }
   })
-
-  for position, step in listed {
-    invariant sections.size == pasted.size
-    invariant every i, section in sections {
-      if section.step_id() is some(step_id) {
-        pairs.get(step_id) == i and is_in_guide(db, id, step_id)
-      }
-    }
-
-    signal = current.signals[position]
-    if pairs.get(step.id) is some(i) {
-      if pairing.are_same(pasted[i], step.words.to_wording()) {
-        // Its title keeps any number.
-        sections[i] = Section { words: step.words, fate: :unchanged(step.id) }
-      } else {
-        sections[i].fate = :rewritten(step.id, signal.lamp, signal.unseen_by)
-      }
-    }
-  }
 
   staying = Set.of(sections.filter_map(section => section.step_id()))
   taken_out = current.signals
@@ -117,6 +101,25 @@ export query of(user: User, db: State, id: Text, draft: Text, choices: List<Choi
     may_hide_renaming,
     refusal,
   }
+}
+
+fn paired_section(
+  words: Words,
+  step_id: Text,
+  is_unchanged: Bool,
+  listed: [ListedStep],
+  current: Board,
+) -> Section {
+  position =
+    listed.find_where(step => step.id == step_id) else panic("it's paired with one of them")
+
+  // The step's title keeps any number that the section's has lost.
+  if is_unchanged {
+    return Section { words: listed[position].words, fate: :unchanged(step_id) }
+  }
+
+  signal = current.signals[position]
+  Section { words, fate: :rewritten(step_id, signal.lamp, signal.unseen_by) }
 }
 
 // Whether each paired section has a step of the guide to itself.
