@@ -6,13 +6,13 @@ import sha256
 import server/backend { User }
 import ../share/titles { title_key }
 import ./access
-import ./board { Board }
+import ./board { Board, Signal }
 import ./drafting
 import ./lamps { Lamp }
 import ./matching { PastTitle }
 import ./meaning { is_in_guide, is_let_in, lamp_of }
-import ./outline
-import ./pairing { Choice }
+import ./outline { Pasted }
+import ./pairing { Choice, Pairing }
 import ./state { State }
 import ./steps { ListedStep, Words }
 
@@ -69,57 +69,24 @@ export query of(user: User, db: State, id: Text, draft: Text, choices: List<Choi
   pasted = outline.pasted_in(draft, saved: listed.map(step => step.words.instructions))
   kept = pairing.fitting(choices, pasted.size, listed.map(step => step.id))
   pairings = pairing.pair(pasted, listed.map(step => (step.id, step.words.to_wording())), kept)
-  var sections = List.filled_by(pasted.size, i => {
-    words = Words.of(pasted[i].wording)
-    match pairings[i] {
-      :paired(step_id, is_unchanged) =>
-        paired_section(words, step_id, is_unchanged, listed, current)
-      :new => Section { words, fate: :new(none) }
-      :left_out => Section { words, fate: :left_out }
-    }
-  })
+  taken_out = unpaired_steps(current.signals, pairings)
+  additions = foresee_additions(db, user, id, current, pasted, pairings, taken_out)
+  sections = List.filled_by(
+    pasted.size,
+    i => section_of(pasted[i], pairings[i], additions.fresh.get(i), listed, current.signals),
+  )
 
-  staying = Set.of(sections.filter_map(section => section.step_id()))
-  taken_out = current.signals
-    .filter(signal => not staying.has(signal.id))
-    .map(signal => TakenOut { step_id: signal.id, lamp: signal.lamp })
-
-  refusal = try_adding(db, user, id, current, edit sections, taken_out)
-  may_hide_renaming = sections.any(section => section.fate is :new(_))
-    and taken_out.any(it => not matching.readers_of(db, id, it.step_id).is_empty())
-  outcome = sections.map(section => section.fate).filter(fate => fate is not :left_out)
+  may_hide_renaming = could_be_renaming(db, id, pairings, taken_out)
   Preview {
-    has_changes: outcome != listed.map(step => Fate.unchanged(step.id)),
-    stamp: Stamp {
-      steps: hash(listed.map(step => (step.id, step.version))),
-      effects: hash((sections, taken_out, may_hide_renaming)),
-    },
+    has_changes: changes_anything(listed, sections),
+    stamp: stamp_of(listed, sections, taken_out, may_hide_renaming),
     steps: listed,
     sections,
     taken_out,
     choices: kept,
     may_hide_renaming,
-    refusal,
+    refusal: additions.refusal,
   }
-}
-
-fn paired_section(
-  words: Words,
-  step_id: Text,
-  is_unchanged: Bool,
-  listed: [ListedStep],
-  current: Board,
-) -> Section {
-  position =
-    listed.find_where(step => step.id == step_id) else panic("it's paired with one of them")
-
-  // The step's title keeps any number that the section's has lost.
-  if is_unchanged {
-    return Section { words: listed[position].words, fate: :unchanged(step_id) }
-  }
-
-  signal = current.signals[position]
-  Section { words, fate: :rewritten(step_id, signal.lamp, signal.unseen_by) }
 }
 
 // Whether each paired section has a step of the guide to itself.
@@ -137,8 +104,6 @@ pub spec fn are_one_to_one(sections: [Section]) -> Bool {
   }
 }
 
-fn hash<T: Json>(value: T) -> Text { codec.hex(sha256.sha256(json.encode(value))) }
-
 pub fn Section.step_id(self) -> Text? {
   match @fate {
     :unchanged(step_id) | :rewritten(step_id, _, _) => step_id
@@ -146,42 +111,119 @@ pub fn Section.step_id(self) -> Text? {
   }
 }
 
-// Names the fresh readers of each new section that could be added once the rest of the update is
-// made. It returns why the first of any others couldn't.
-fn try_adding(
+fn unpaired_steps(signals: [Signal], pairings: [Pairing]) -> List<TakenOut> {
+  staying = Set.of(pairings.filter_map(it => if it is :paired(step_id, _) {
+    some(copy step_id)
+  } else {
+    none
+  }))
+
+  signals
+    .filter(signal => not staying.has(signal.id))
+    .map(signal => TakenOut { step_id: signal.id, lamp: signal.lamp })
+}
+
+// `fresh` names the fresh readers of each new section that can be added, by its position. `refusal`
+// says why the first of any others can't.
+data Additions { fresh: Map<Size, List<Text>> = Map(), refusal: Text? = none }
+
+// New steps are added last, so they're counted and matched against what the rest of the update
+// leaves.
+fn foresee_additions(
   db: State,
   user: User,
   guide_id: Text,
   current: Board,
-  edit sections: List<Section>,
+  pasted: [Pasted],
+  pairings: [Pairing],
   taken_out: [TakenOut],
-) -> Text? {
+) -> Additions {
   proved require is_let_in(db, guide_id, user.id)
-  claim sections.size == old sections.size
-  claim every i, section in sections { section.step_id() == (old sections)[i].step_id() }
 
   leaving = taken_out.map(it => it.step_id)
-  past = matching.past_titles(db, user, guide_id) + sections.filter_map(given_title)
-  var step_count = current.signals.size - leaving.size, refusal: Text? = none
-  for edit section in sections {
-    if section.fate is not :new(_) { continue }
+  past = matching.past_titles(db, user, guide_id) + given_titles(pasted, pairings)
+  var additions = Additions {}, step_count = current.signals.size - leaving.size
+  for i, section in pasted {
+    if pairings[i] is not :new { continue }
     old_readers = {
       drafting.check_room(step_count)
       step_count += 1
-      matching.old_readers(db, guide_id, past, section.words.title, leaving: leaving)
+      matching.old_readers(db, guide_id, past, section.wording.title, leaving: leaving)
     } catch CallError(reason) {
-      if refusal is none { refusal = reason.message }
+      if additions.refusal is none { additions.refusal = reason.message }
       continue
     }
 
     fresh = current.testers.filter(tester => not old_readers.has(tester.id))
-    section.fate = :new(fresh.map(tester => tester.name))
+    additions.fresh[i] = fresh.map(tester => tester.name)
   }
 
-  refusal
+  additions
 }
 
-fn given_title(section: Section) -> PastTitle? {
-  :rewritten(step_id, _, _) = section.fate else return none
-  PastTitle { step_id, title: section.words.title, key: title_key(section.words.title) }
+// The titles that the update's rewrites will give their steps.
+fn given_titles(pasted: [Pasted], pairings: [Pairing]) -> List<PastTitle> {
+  var given = List<PastTitle>()
+  for i, section in pasted {
+    :paired(step_id, false) = pairings[i] else continue
+    title = section.wording.title
+    given.push(PastTitle { step_id, title, key: title_key(title) })
+  }
+
+  given
 }
+
+// `fresh` is only for a new section. `listed` and `signals` are both in the guide's order.
+fn section_of(
+  pasted: Pasted,
+  paired_as: Pairing,
+  fresh: List<Text>?,
+  listed: [ListedStep],
+  signals: [Signal],
+) -> Section {
+  words = Words.of(pasted.wording)
+  match paired_as {
+    :paired(step_id, is_unchanged) => {
+      at = listed.find_where(step => step.id == step_id) else panic("only these were paired")
+      if is_unchanged {
+        // The step's title keeps any number that the section's has lost.
+        Section { words: listed[at].words, fate: :unchanged(step_id) }
+      } else {
+        Section { words, fate: :rewritten(step_id, signals[at].lamp, signals[at].unseen_by) }
+      }
+    }
+    :new => Section { words, fate: :new(fresh) }
+    :left_out => Section { words, fate: :left_out }
+  }
+}
+
+// A step that has both a new title and new instructions looks like one added and one taken out.
+fn could_be_renaming(
+  db: State,
+  guide_id: Text,
+  pairings: [Pairing],
+  taken_out: [TakenOut],
+) -> Bool {
+  pairings.has(:new)
+    and taken_out.any(it => not matching.readers_of(db, guide_id, it.step_id).is_empty())
+}
+
+// A new order alone is a change.
+fn changes_anything(listed: [ListedStep], sections: [Section]) -> Bool {
+  outcome = sections.map(section => section.fate).filter(fate => fate is not :left_out)
+  outcome != listed.map(step => Fate.unchanged(step.id))
+}
+
+fn stamp_of(
+  listed: [ListedStep],
+  sections: List<Section>,
+  taken_out: List<TakenOut>,
+  may_hide_renaming: Bool,
+) -> Stamp {
+  Stamp {
+    steps: hash(listed.map(step => (step.id, step.version))),
+    effects: hash((sections, taken_out, may_hide_renaming)),
+  }
+}
+
+fn hash<T: Json>(value: T) -> Text { codec.hex(sha256.sha256(json.encode(value))) }
