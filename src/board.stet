@@ -1,7 +1,8 @@
 // The state of a whole guide, for its writer: each step's lamp, and where each tester is.
 import server/backend { User }
+import ../share/lamp_colors { Lamp }
 import ./access
-import ./lamps { Lamp }
+import ./lamps
 import ./meaning { is_fresh, is_let_in, is_tester, lamp_of, was_read_cold }
 import ./records { Entry, Tester }
 import ./state { State }

@@ -1,9 +1,9 @@
 // The guides that someone writes, and those that they test.
 import server/backend { User }
+import ../share/lamp_colors { Lamp }
 import ./access
 import ./account
 import ./board
-import ./lamps { Lamp }
 import ./meaning { lamp_of }
 import ./progress { Place }
 import ./state { State }

@@ -1,13 +1,7 @@
 // What a step's lamp shows, and who could still turn it green. Lamps aren't saved. Each is worked
 // out from its own step's version and entries, which is why a rewrite clears just that one.
+import ../share/lamp_colors { Lamp }
 import ./records { Entry, Sighting }
-
-pub type Lamp =
-  | green  // A fresh reader has passed the current wording.
-  | red    // It has stopped someone.
-  | amber  // It took a guess or outside help.
-  | blue   // It has only worked for people who already knew the step.
-  | dark   // Nobody has logged it.
 
 // `entries` are one step's, and `version` is its current one.
 pub fn lamp(version: Int, entries: [Entry]) -> Lamp {

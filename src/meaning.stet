@@ -2,8 +2,8 @@
 // the code that they judge, so that a slip there can't change both. The exception is `title_key`,
 // which is only tested.
 import server/private_rows
+import ../share/lamp_colors { Lamp }
 import ../share/titles { title_key }
-import ./lamps { Lamp }
 import ./records { Entry, Note, Outcome, Wording }
 import ./state { State }
 import ./validity { has_open }

@@ -4,14 +4,15 @@
 import calls { Edit, Seen }
 import random
 import server/scenarios { TestClient, kill, start }
+import ../share/fates { Fate }
+import ../share/lamp_colors { Lamp }
 import ./account { joined }
 import ./board
 import ./guides
 import ./journal
-import ./lamps { Lamp }
 import ./main { play }
 import ./pairing { Choice, Target }
-import ./preview { Fate, Preview, TakenOut }
+import ./preview { Preview, TakenOut }
 import ./progress { Place }
 import ./reading { Report }
 import ./records { Outcome }

@@ -4,11 +4,12 @@ import codec
 import json { Json }
 import sha256
 import server/backend { User }
+import ../share/fates { Fate }
+import ../share/lamp_colors { Lamp }
 import ../share/titles { title_key }
 import ./access
 import ./board { Board, Signal }
 import ./drafting
-import ./lamps { Lamp }
 import ./matching { PastTitle }
 import ./meaning { is_in_guide, is_let_in, lamp_of }
 import ./outline { Pasted }
@@ -16,18 +17,9 @@ import ./pairing { Choice, Pairing }
 import ./state { State }
 import ./steps { ListedStep, Words }
 
-// What becomes of a section. `lamp` is the one that's lost, and `fresh` names those who could then
-// turn it green. That's none for a step that can't be added.
-pub type Fate =
-  | unchanged(step_id: Text)
-  | rewritten(step_id: Text, lamp: Lamp, fresh: List<Text>)
-  | new(fresh: List<Text>?)
-  | left_out
-
 pub data Section { words: Words, fate: Fate }
 pub data TakenOut { step_id: Text, lamp: Lamp }
 
-Fate is Json
 Section is Json
 TakenOut is Json
 
@@ -54,7 +46,7 @@ export query of(user: User, db: State, id: Text, draft: Text, choices: List<Choi
   // No step is lost without the writer being told, along with its lamp.
   claim if succeeds {
     db.guides.row(id) is some(guide) and every step_id in guide.order {
-      result.sections.any(section => section.step_id() == step_id)
+      result.sections.any(section => section.fate.step_id() == step_id)
         != result.taken_out.any(it => it.step_id == step_id)
     }
   }
@@ -92,22 +84,15 @@ export query of(user: User, db: State, id: Text, draft: Text, choices: List<Choi
 // Whether each paired section has a step of the guide to itself.
 pub spec fn are_paired_in(db: State, guide_id: Text, sections: [Section]) -> Bool {
   are_one_to_one(sections) and every section in sections {
-    if section.step_id() is some(step_id) { is_in_guide(db, guide_id, step_id) }
+    if section.fate.step_id() is some(step_id) { is_in_guide(db, guide_id, step_id) }
   }
 }
 
 pub spec fn are_one_to_one(sections: [Section]) -> Bool {
   every i, one in sections {
     every j, other in sections {
-      i == j or one.step_id() is none or one.step_id() != other.step_id()
+      i == j or one.fate.step_id() is none or one.fate.step_id() != other.fate.step_id()
     }
-  }
-}
-
-pub fn Section.step_id(self) -> Text? {
-  match @fate {
-    :unchanged(step_id) | :rewritten(step_id, _, _) => step_id
-    :new(_) | :left_out => none
   }
 }
 

@@ -3,8 +3,8 @@
 import calls { ExportCall, Seen }
 import tasks
 import server/scenarios { TestClient }
+import ../share/lamp_colors { Lamp }
 import ./guides
-import ./lamps { Lamp }
 import ./main { play }
 import ./scenes { drafted, markdown }
 import ./split { configuring, splitting }

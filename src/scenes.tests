@@ -1,10 +1,10 @@
 // What the scenes share. Wren is always the writer.
 import calls { CallErrorKind, Edit, ExportCall, Seen }
 import server/scenarios { TestClient }
+import ../share/lamp_colors { Lamp }
 import ./account { joined }
 import ./board { Signal }
 import ./guides { Details }
-import ./lamps { Lamp }
 import ./pairing { Choice }
 import ./preview { Preview }
 import ./reading { Report }

@@ -89,12 +89,16 @@ fn carry_out(edit db: State, edit tx: Tx, user: User, id: Text, sections: [Secti
   guide = access.written_guide(db, user, id)
 
   // This takes out each step that has no section.
-  db.guides.put(id, Guide { ..guide, order: sections.filter_map(section => section.step_id()) })
+  db.guides.put(id, Guide {
+    ..guide,
+    order: sections.filter_map(section => section.fate.step_id()),
+  })
+
   prove only_revises(old db, db, id) and if is_valid(old db) { is_valid(db) }
   rewrite_steps(edit db, id, sections)
   prove only_revises(old db, db, id)
   prove every section in sections {
-    if section.step_id() is some(step_id) { has_become(old db, db, id, section, step_id) }
+    if section.fate.step_id() is some(step_id) { has_become(old db, db, id, section, step_id) }
   }
 
   order = add_new_steps(edit db, edit tx, user, id, sections)
@@ -138,7 +142,7 @@ fn add_new_steps(
       if section.fate is :new(_) {
         has_become(old db, db, id, section, result[i])
       } else {
-        section.step_id() == result[i]
+        section.fate.step_id() == result[i]
       }
     }
   }
@@ -152,11 +156,11 @@ fn add_new_steps(
       if sections[i].fate is :new(_) {
         has_become(old db, db, id, sections[i], order[i])
       } else {
-        sections[i].step_id() == order[i]
+        sections[i].fate.step_id() == order[i]
       }
     }
 
-    if section.step_id() is some(step_id) {
+    if section.fate.step_id() is some(step_id) {
       order.push(step_id)
     } else {
       proof place_among_new(sections, done)

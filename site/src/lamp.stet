@@ -1,6 +1,6 @@
 // A signal lamp. Each color has a symbol and a name too, for those who can't tell them apart.
 import icons { Icon }
-import ../../src/lamps { Lamp }
+import ../../share/lamp_colors { Lamp }
 
 pub table meaning(lamp: Lamp) -> Str {
   :green => "Passed on first sight"

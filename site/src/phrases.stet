@@ -1,6 +1,6 @@
 // The words that several screens use for the same thing.
+import ../../share/lamp_colors { Lamp }
 import ../../src/journal { Line }
-import ../../src/lamps { Lamp }
 import ../../src/progress { Place }
 import ../../src/records { Outcome }
 

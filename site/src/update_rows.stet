@@ -1,8 +1,9 @@
 // A row of an update's preview for each section of the draft, and each step that it takes out.
 import locale
-import ../../src/lamps { Lamp }
+import ../../share/fates { Fate }
+import ../../share/lamp_colors { Lamp }
 import ../../src/pairing { Choice, Target }
-import ../../src/preview { Fate, Preview }
+import ../../src/preview { Preview }
 import ../../src/steps { ListedStep, Words }
 import ./changed_words { ChangedWords }
 import ./instructions { Instructions }
@@ -45,11 +46,8 @@ fn new_numbers(shown: Preview) -> List<Int?> {
 }
 
 pub fn target_of(fate: Fate) -> Target {
-  match fate {
-    :unchanged(step_id) | :rewritten(step_id, _, _) => :step(step_id)
-    :new(_) => :new
-    :left_out => :left_out
-  }
+  if fate.step_id() is some(step_id) { return :step(step_id) }
+  if fate is :left_out { :left_out } else { :new }
 }
 
 // The arrow keys pick each option that they pass, so nothing is settled until the picker is left.
@@ -69,11 +67,7 @@ pub view UpdateRows(shown: Preview, waiting: List<Choice>, on.pick: Pick) {
 
   <ul class="update-rows">
     for i, section in shown.sections key i {
-      paired = match section.fate {
-        :unchanged(step_id) | :rewritten(step_id, _, _) => some(find_step(shown, step_id))
-        else => none
-      }
-
+      paired = section.fate.step_id().map(step_id => find_step(shown, step_id))
       <li class="panel">
         <RowHeader
           kind={kind_of(section.fate)}

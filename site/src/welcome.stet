@@ -1,6 +1,6 @@
 // What a visitor sees in place of any screen that needs an account.
 import router
-import ../../src/lamps { Lamp }
+import ../../share/lamp_colors { Lamp }
 import ./lamp { LampLight }
 import ./sign_in { SignInForm }
 
