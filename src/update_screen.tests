@@ -237,6 +237,22 @@ test "on a bad network, the pickers end up agreeing with the preview that Apply 
   })
 }
 
+test "after several picks have failed, the next one is previewed by itself" {
+  play(() => {
+    (guide, _, _) = tested_by_ann()
+    tab = previewing(guide, markdown(["Download", "Set the port", "Start", "One", "Two", "Three"]))
+    tab.set_network(:offline)
+    tab.type(picker(4), "Leave it out")
+    tab.type(picker(5), "Leave it out")
+    wait(2m)
+    tab.set_network(:ok)
+    tab.type(picker(6), "Leave it out")
+    wait(10s)
+    expect totals(tab) == "3 0 2 1 0 0"
+    expect [4, 5, 6].map(number => tab.value(picker(number))) == ["new", "new", "left_out"]
+  })
+}
+
 const renaming = "## Get it\nFetch it.\n## Set up\nEdit it.\n## Start\nHow to Start."
 
 // Moves through a picker's options while it's closed, which picks each in turn.

@@ -2,7 +2,6 @@
 import locale
 import ../../share/fates { Fate }
 import ../../share/lamp_colors { Lamp }
-import ../../src/pairing { Choice, Target }
 import ../../src/preview { Preview }
 import ../../src/steps { ListedStep, Words }
 import ./changed_words { ChangedWords }
@@ -45,25 +44,9 @@ fn new_numbers(shown: Preview) -> List<Int?> {
   numbers
 }
 
-pub fn target_of(fate: Fate) -> Target {
-  if fate.step_id() is some(step_id) { return :step(step_id) }
-  if fate is :left_out { :left_out } else { :new }
-}
-
-// The arrow keys pick each option that they pass, so nothing is settled until the picker is left.
-// `is_first` is false for a pick that takes the place of the one before.
-pub data Pick { choice: Choice, is_first: Bool }
-
-// `waiting` has the choices that aren't in the preview yet. Their pickers show them meanwhile, so
-// that the next key goes on from there.
-pub view UpdateRows(shown: Preview, waiting: List<Choice>, on.pick: Pick) {
-  var unsettled_section: Size? = none
+// `picker` draws the picker of the section at a position.
+pub view UpdateRows(shown: Preview, picker: view(Size)) {
   live numbers = new_numbers(shown)
-
-  fn pick(section: Size, target: Target) {
-    on.pick(Pick { choice: Choice { section, target }, is_first: @unsettled_section != section })
-    @unsettled_section = section
-  }
 
   <ul class="update-rows">
     for i, section in shown.sections key i {
@@ -75,13 +58,7 @@ pub view UpdateRows(shown: Preview, waiting: List<Choice>, on.pick: Pick) {
           was={paired?.0}
           now={@numbers[i]}
         >
-          <TargetPicker
-            target={waiting.last_where(it => it.section == i)?.target else target_of(section.fate)}
-            steps={shown.steps}
-            aria-label="Pairing of section {i + 1}, {section.words.title}"
-            on.pick={pick(i, value)}
-            on.blur={@unsettled_section = none}
-          />
+          picker(i)
         </RowHeader>
         match section.fate {
           :rewritten(step_id, lost, fresh) => {
@@ -120,31 +97,6 @@ view RowHeader(kind: Kind, title: Text, was: Int?, now: Int?, children: view()) 
     <span class="numbers muted">{renumbering(was, now)}</span>
     children()
   </header>
-}
-
-// A step's option has its id for a value.
-view TargetPicker(target: Target, steps: List<ListedStep>, on.pick: Target, ...select) {
-  live picked: Text = match target {
-    :step(step_id) => step_id
-    :new => "new"
-    :left_out => "left_out"
-  }
-
-  <select value={@picked} on.change={on.pick(target_named(value))} ...>
-    <option value="new">"Make it a new step"</option>
-    <option value="left_out">"Leave it out"</option>
-    for position, step in steps {
-      <option value={step.id}>"Pair with {position + 1}. {step.words.title}"</option>
-    }
-  </select>
-}
-
-fn target_named(option: Text) -> Target {
-  match option {
-    "new" => :new
-    "left_out" => :left_out
-    else => :step(option)
-  }
 }
 
 fn renumbering(was: Int?, now: Int?) -> Text {

@@ -1,4 +1,5 @@
 // Where the writer pastes their revised draft, checks what it would do, and applies it.
+import calls { CallError }
 import router
 import widgets/toasts
 import ../../src/pairing { Choice }
@@ -6,7 +7,8 @@ import ../../src/preview { Preview }
 import ../../src/update
 import ./desk { Desk }
 import ./layout { TextBox }
-import ./update_rows { Kind, Pick, UpdateRows, kind_of, target_of }
+import ./pickers { Picker, Picks }
+import ./update_rows { Kind, UpdateRows, kind_of }
 
 view UpdateScreen(id: Text) at "/guides/{id}/update" in Desk {
   var typed = ""
@@ -14,9 +16,8 @@ view UpdateScreen(id: Text) at "/guides/{id}/update" in Desk {
 
   // A draft and its preview. That isn't live, so that nothing in it changes unnoticed.
   var previewed: (Text, Preview)? = none
-  var setback: Text? = none       // Why the last Apply saved nothing.
-  var waiting: List<Choice> = []  // The picks that have had no reply.
-  var settled: Preview? = none    // The preview from before the latest picker was first changed.
+  var setback: Text? = none  // Why the last Apply saved nothing.
+  var picks = Picks()
 
   fn show(draft: Text, choices: List<Choice>) {
     shown = await Server.preview.of(id, draft, choices)
@@ -27,24 +28,20 @@ view UpdateScreen(id: Text) at "/guides/{id}/update" in Desk {
     // A choice names its section by position, so it only fits the same draft.
     kept = if @previewed is some((draft, shown)) and draft == @typed { shown.choices } else { [] }
     await show(@typed, kept)
+    @picks.settle()
     @setback = none
     @is_editing = false
   }
 
-  action choose(pick: Pick) {
+  action send_pick() {
     queue if running
 
     (draft, shown) = @previewed else panic("the pickers are part of a preview")
-    if pick.is_first { @settled = shown }
-    before = @settled else panic("a picker's first pick sets it")
-    is_put_back = pick.choice.target == target_of(before.sections[pick.choice.section].fate)
-    choices = if is_put_back { before.choices } else { before.choices + [pick.choice] }
-    await show(draft, choices) catch problem {
-      _ = @waiting.remove(0)
-      fail problem
-    }
-
-    _ = @waiting.remove(0)
+    choices = @picks.begin_oldest(shown)
+    var failure: CallError? = none
+    await show(draft, choices) catch problem { failure = problem }
+    @picks.end_oldest()
+    if failure is some(problem) { fail problem }
     @setback = none
   }
 
@@ -67,21 +64,18 @@ view UpdateScreen(id: Text) at "/guides/{id}/update" in Desk {
       <Alerts shown={shown} setback={@setback}/>
       <div class="row buttons">
         <button on.click={router.push("/guides/{id}/steps")}>"Cancel"</button>
-        <button disabled={choose.running} on.click={@is_editing = true}>"Edit the draft"</button>
+        <button disabled={send_pick.running} on.click={@is_editing = true}>"Edit the draft"</button>
         if shown.has_changes and shown.refusal is none {
-          <button class="primary" disabled={choose.running} on.click={await apply(draft, shown)}>
+          <button class="primary" disabled={send_pick.running} on.click={await apply(draft, shown)}>
             "Apply"
           </button>
         }
       </div>
-      <UpdateRows
-        shown={shown}
-        waiting={@waiting}
-        on.pick={
-          @waiting.push(value.choice)
-          choose(value)
+      <UpdateRows shown={shown}>
+        view picker(section) {
+          <Picker shown={shown} section={section} picks={edit @picks} on.pick={send_pick()}/>
         }
-      />
+      </UpdateRows>
     } else {
       <form key={id} on.submit={await show_typed()}>
         <TextBox
