@@ -29,8 +29,24 @@ pub fn fitting(choices: [Choice], section_count: Size, step_ids: [Text]) -> List
 
 pub type Pairing = paired(step_id: Text, is_unchanged: Bool) | new | left_out
 
+pub fn Pairing.step_id(self) -> Text? {
+  :paired(step_id, _) = self else return none
+  step_id
+}
+
 // Returns each section's pairing. `steps` have their ids, and `choices` come from `fitting`.
 pub fn pair(sections: [Pasted], steps: [(Text, Wording)], choices: [Choice]) -> List<Pairing> {
+  claim if succeeds { result.size == sections.size }
+
+  // No step is given to two sections.
+  claim if succeeds {
+    every i, one in result {
+      every j, other in result {
+        i == j or one.step_id() is none or one.step_id() != other.step_id()
+      }
+    }
+  }
+
   sides = Sides {
     sections: sections.map(keys_of_section),
     steps: steps.map(((id, wording)) => (copy id, keys_of(wording))),
@@ -43,6 +59,10 @@ pub fn pair(sections: [Pasted], steps: [(Text, Wording)], choices: [Choice]) -> 
   }
 
   for (id, step) in sides.steps {
+    invariant every i, it in pairings {
+      if it.step_id() is some(paired) { pairs.get(paired) == i }
+    }
+
     position = pairs.get(id) else continue
     section = sides.sections[position]
     is_unchanged = is_same_with_number(section, step) or is_same_without_number(section, step)

@@ -97,12 +97,7 @@ pub spec fn are_one_to_one(sections: [Section]) -> Bool {
 }
 
 fn unpaired_steps(signals: [Signal], pairings: [Pairing]) -> List<TakenOut> {
-  staying = Set.of(pairings.filter_map(it => if it is :paired(step_id, _) {
-    some(copy step_id)
-  } else {
-    none
-  }))
-
+  staying = Set.of(pairings.filter_map(it => it.step_id()))
   signals
     .filter(signal => not staying.has(signal.id))
     .map(signal => TakenOut { step_id: signal.id, lamp: signal.lamp })
@@ -166,6 +161,9 @@ fn section_of(
   listed: [ListedStep],
   signals: [Signal],
 ) -> Section {
+  claim result.fate.step_id() == paired_as.step_id()
+  claim if paired_as.step_id() is some(step_id) { listed.any(step => step.id == step_id) }
+
   words = Words.of(pasted.wording)
   match paired_as {
     :paired(step_id, is_unchanged) => {
