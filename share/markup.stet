@@ -64,7 +64,7 @@ fn stray_fences(lines: [Str]) -> Set<Size> {
   for position, line in reverse lines {
     if line.is_blank() { continue }
     is_deep = width(unicode.split_prefix_where(line, is_in_indent).0) >= deep_indent
-    if not is_deep { in_reach.least_indents.clear() }
+    if not is_deep { in_reach.clear() }
     fence = fence_in(line) else continue
     if is_deep and not in_reach.any_closes(fence) { strays.add(position) }
     in_reach.add(fence)
@@ -99,6 +99,11 @@ fn Fence.can_end_at(self, indent: Int) -> Bool { indent < @indent + deep_indent 
 // disagreed, an indented fence could swallow the later steps, so markup.tests compares them.
 // For each mark, item n is the least indent of a bare fence that has over n of them.
 data Closers { least_indents: Map<u8, List<Int>> = Map() }
+
+// This keeps the lists, since it's called for each line at the margin.
+fn Closers.clear(edit self) {
+  for _, edit indents in @least_indents { indents.clear() }
+}
 
 fn Closers.add(edit self, fence: Fence) {
   if not fence.is_bare() { return }
